@@ -4,5 +4,8 @@
 pub module
 
 import ./src/geometry
+import ./src/tiling
 
 pub type Point = geometry.Point
+pub type Tiling = tiling.Tiling
+pub type TilingError = tiling.TilingError

@@ -1,0 +1,56 @@
+import ./helpers { at, outline_of, rectangle }
+
+const square = rectangle(0.0, 0.0, 1.0, 1.0)
+
+expect Tiling([]).polygons.is_empty()
+
+test "a clockwise polygon is reversed, and a repeated corner is dropped" {
+  expect Tiling([square.reversed()]).polygons == [square]
+  expect Tiling([square + [square[0]]]).polygons == [square]
+}
+
+test "corners that nearly agree become the very same point" {
+  tiling = Tiling([square, rectangle(1.00001, 0.00001, 2.0, 1.0)])
+  expect tiling.polygons[1] == outline_of([(1.0, 0.0), (2.0, 0.00001), (2.0, 1.0), (1.0, 1.0)])
+}
+
+test "the tolerance says how near is near enough" {
+  apart = [square, rectangle(1.01, 0.0, 3.0, 1.0)]
+  expect Tiling(apart).tolerance == 1e-4
+  expect Tiling(apart).polygons == apart
+  expect Tiling(apart, tolerance: 0.02).polygons[1] == rectangle(1.0, 0.0, 3.0, 1.0)
+}
+
+test "an edge is split where a neighbor's corners lie on it" {
+  tiling = Tiling([rectangle(-1.0, 1.0, 3.0, 2.0), square, rectangle(-2.0, 2.0, 2.0, 3.0)])
+  expect tiling.polygons[0] == outline_of([
+    (-1.0, 1.0),
+    (0.0, 1.0),
+    (1.0, 1.0),
+    (3.0, 1.0),
+    (3.0, 2.0),
+    (2.0, 2.0),
+    (-1.0, 2.0),
+  ])
+
+  expect tiling.polygons[1] == square
+  expect tiling.polygons[2].size == 5
+}
+
+test "a polygon needs three corners" {
+  corners = each([], [(5.0, 5.0)], [(5.0, 5.0), (6.0, 5.0)], [(5.0, 5.0), (5.0, 5.0), (5.0, 5.0)])
+  expect Tiling([square, outline_of(corners)]) fails :too_few_corners(1)
+  expect Tiling([square, outline_of(corners)], tolerance: 0.01) fails :too_few_corners(1)
+}
+
+test "a corner must be in range" {
+  x = each(F64.nan(), F64.infinity(), -1e200, 1e9)
+  expect Tiling([square, [at(5.0, 0.0), at(x, 1.0), at(5.0, 2.0)]]) fails :out_of_range(1)
+}
+
+test "the tolerance must be a length" {
+  expect Tiling(
+    [square],
+    tolerance: each(0.0, -1.0, F64.nan(), F64.infinity()),
+  ) fails :bad_tolerance
+}
