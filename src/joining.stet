@@ -73,3 +73,16 @@ pub fn points_between(
   if from > to { between.reverse() }
   between
 }
+
+// Returns the positions of two segments that pass through each other, the lower first.
+pub fn find_crossing(segments: [Segment]) -> (Size, Size)? {
+  bounds = segments.map(segment => Bounds.of([segment.start, segment.end]))
+  index = Index(bounds)
+  for at, segment in segments {
+    for other in index.overlapping(bounds[at]) {
+      if other > at and segment.crossing(segments[other]) is not none { return (at, other) }
+    }
+  }
+
+  none
+}

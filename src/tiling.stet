@@ -1,7 +1,8 @@
 // The hidden tiling that a pattern is drawn over.
 
-import ./geometry { Point, edges, signed_area }
+import ./geometry { Point, edges, encloses, midpoint, signed_area }
 import ./joining
+import ./nearby { Bounds, Index }
 
 // The default tolerance, as a fraction of the smallest polygon's longest edge.
 const default_precision = 1e-4
@@ -24,7 +25,12 @@ pub type Tiling {
 }
 
 // A polygon is named by its position in the list that was given.
-pub type TilingError = bad_tolerance | out_of_range(polygon: Size) | too_few_corners(polygon: Size)
+pub type TilingError =
+  | bad_tolerance
+  | out_of_range(polygon: Size)
+  | too_few_corners(polygon: Size)
+  | self_intersecting(polygon: Size)
+  | overlapping(first: Size, second: Size)
 
 TilingError is Shown {
   fn text(self) -> Text {
@@ -34,6 +40,9 @@ TilingError is Shown {
         "polygon {polygon} has a corner that isn't finite, or is too far out for the tolerance"
       :too_few_corners(polygon) =>
         "polygon {polygon} doesn't have three corners that are farther apart than the tolerance"
+      :self_intersecting(polygon) => "polygon {polygon} crosses or touches itself"
+      :overlapping(first, second) =>
+        "polygons {first} and {second} overlap by more than the tolerance"
     }
   }
 }
@@ -49,11 +58,15 @@ pub fn Tiling.new(polygons: [List<Point>], tolerance: F64? = none) -> Tiling fai
 
   var mesh = joining.join(polygons, chosen)
   for polygon in 0..mesh.rings.size {
-    if mesh.rings[polygon].size < 3 { fail :too_few_corners(polygon) }
+    distinct = Set.of(mesh.rings[polygon]).size
+    if distinct < 3 { fail :too_few_corners(polygon) }
+    if distinct < mesh.rings[polygon].size { fail :self_intersecting(polygon) }
     if signed_area(mesh.outline(polygon)) < 0.0 { mesh.rings[polygon].reverse() }
   }
 
   outlines = List.filled_by(mesh.rings.size, polygon => mesh.outline(polygon))
+  check_crossings(outlines)
+  check_nesting(mesh.rings, outlines)
   Tiling { polygons: outlines, tolerance: chosen }
 }
 
@@ -78,4 +91,39 @@ fn default_tolerance(polygons: [List<Point>]) -> F64 fails TilingError {
   }
 
   smallest * default_precision
+}
+
+fn check_crossings(outlines: [List<Point>]) fails TilingError {
+  (first, second) = joining.find_crossing(outlines.flat_map(edges)) else return
+
+  var owners = List<Size>()
+  for polygon, outline in outlines { owners.grow_by(outline.size, polygon) }
+  if owners[first] == owners[second] { fail :self_intersecting(owners[first]) }
+  fail :overlapping(owners[first], owners[second])
+}
+
+// Edges don't cross, and are split wherever they touch. So if two polygons still overlap, then they
+// lie on the same side of an edge, or a whole edge of one is inside the other.
+fn check_nesting(rings: [List<Size>], outlines: [List<Point>]) fails TilingError {
+  var owners = Map<(Size, Size), Size>()
+  for polygon, ring in rings {
+    for at, from in ring {
+      to = ring[(at + 1) % ring.size]
+      if owners.get((from, to)) is some(other) { fail :overlapping(other, polygon) }
+      owners[(from, to)] = polygon
+    }
+  }
+
+  index = Index(outlines.map(outline => Bounds.of(outline)))
+  for polygon, ring in rings {
+    for at, edge in edges(outlines[polygon]) {
+      neighbor = owners.get((ring[(at + 1) % ring.size], ring[at]))
+      middle = midpoint(edge.start, edge.end)
+      for other in index.overlapping(Bounds.of([middle])) {
+        if other != polygon and neighbor != other and encloses(outlines[other], middle) {
+          fail :overlapping(min(polygon, other), max(polygon, other))
+        }
+      }
+    }
+  }
 }

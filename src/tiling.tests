@@ -1,3 +1,4 @@
+import ./geometry { heading }
 import ./helpers { at, outline_of, rectangle }
 
 const square = rectangle(0.0, 0.0, 1.0, 1.0)
@@ -53,4 +54,51 @@ test "the tolerance must be a length" {
     [square],
     tolerance: each(0.0, -1.0, F64.nan(), F64.infinity()),
   ) fails :bad_tolerance
+}
+
+test "a polygon can't cross or touch itself" {
+  corners = each(
+    [(5.0, 0.0), (7.0, 2.0), (7.0, 0.0), (5.0, 2.0)],
+    [(5.0, 0.0), (7.0, 0.0), (7.0, 2.0), (6.0, 0.0), (5.0, 2.0)],
+    [(5.0, 0.0), (6.0, 0.0), (7.0, 0.0)],
+  )
+
+  expect Tiling([square, outline_of(corners)]) fails :self_intersecting(1)
+}
+
+test "polygons can't overlap, even if no edges cross" {
+  other = each(
+    square.reversed(),
+    rectangle(0.5, 0.5, 2.0, 2.0),
+    rectangle(0.25, 0.25, 0.75, 0.75),
+    rectangle(-1.0, -1.0, 2.0, 2.0),
+    outline_of([(0.5, 0.0), (1.0, 0.5), (0.5, 1.0), (0.0, 0.5)]),
+    outline_of([(0.0, 0.0), (3.0, -3.0), (3.0, 3.0), (1.0, 1.0)]),
+  )
+
+  expect Tiling([square, other]) fails :overlapping(0, 1)
+}
+
+test "a polygon can fill another's notch" {
+  notched = outline_of([(0.0, 0.0), (4.0, 0.0), (4.0, 4.0), (2.0, 1.0), (0.0, 4.0)])
+  expect Tiling([notched, outline_of([(4.0, 4.0), (2.0, 1.0), (0.0, 4.0)])]).polygons.size == 2
+}
+
+type Step = Int where 0 <= it <= 3
+data Block { left: Step, bottom: Step, extra_width: Step, extra_height: Step }
+
+fn Block.right(self) -> Int { @left + @extra_width + 1 }
+fn Block.top(self) -> Int { @bottom + @extra_height + 1 }
+
+test "rectangles are refused exactly when they overlap" (a: Block, b: Block, degrees: u8) {
+  outlines = [a, b].map(block => {
+    upright = rectangle(F64(block.left), F64(block.bottom), F64(block.right()), F64(block.top()))
+    upright.map(corner => corner.rotate(heading(F64(degrees))))
+  })
+
+  if a.left < b.right() and b.left < a.right() and a.bottom < b.top() and b.bottom < a.top() {
+    expect Tiling(outlines) fails :overlapping(0, 1)
+  } else {
+    expect Tiling(outlines).polygons.size == 2
+  }
 }
