@@ -59,6 +59,15 @@ pub fn edges(outline: [Point]) -> List<Segment> {
   List.filled_by(outline.size, index => edge(outline, index))
 }
 
+// Returns the mean of some points.
+pub fn centroid(points: [Point]) -> Point {
+  require not points.is_empty()
+
+  var total = Point { x: 0.0, y: 0.0 }
+  for point in points { total += point - points[0] }
+  points[0] + total / F64(points.size)
+}
+
 // This is positive if the outline runs counterclockwise.
 pub fn signed_area(outline: [Point]) -> F64 {
   // Measuring from a corner keeps the precision of an outline that's far from the origin.
