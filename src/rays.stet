@@ -1,0 +1,97 @@
+// Sends two rays into a polygon from each edge's midpoint, and finds where they meet.
+//
+// The polygon runs counterclockwise. Ray 2i leans toward the end of edge i, and ray 2i + 1 leans
+// toward its start.
+
+import ./geometry { Point, Segment, distance, edges, heading, midpoint }
+
+// A way to pair two rays. If they point straight at each other, there's no bend. The length is how
+// far the two travel in all.
+pub data Meeting { first_ray: Size, second_ray: Size, bend: Point?, length: F64 }
+
+// The direction's length is 1. The reach is how far the ray goes before it comes within the
+// tolerance of a corner or another edge.
+type Ray { origin: Point, direction: Point, reach: F64 }
+
+// Returns every meeting of two rays inside the polygon.
+pub fn meetings(outline: [Point], degrees: F64, tolerance: F64) -> List<Meeting> {
+  rays = rays_of(outline, degrees, tolerance)
+  var found = List<Meeting>()
+  for first_ray, first in rays {
+    // The two rays of one edge only meet where they start.
+    for second_ray in (first_ray / 2 + 1) * 2..rays.size {
+      (bend, length) = meet(first, rays[second_ray], tolerance) else continue
+      found.push(Meeting { first_ray, second_ray, bend, length })
+    }
+  }
+
+  found
+}
+
+fn rays_of(outline: [Point], degrees: F64, tolerance: F64) -> List<Ray> {
+  sides = edges(outline)
+  turns = [heading(degrees), heading(180.0 - degrees)]
+  List.filled_by(2 * sides.size, ray => {
+    side = sides[ray / 2]
+    origin = midpoint(side.start, side.end)
+    direction = (side.vector() / side.length()).rotate(turns[ray % 2])
+
+    var reach = F64.infinity()
+    for at, other in sides {
+      if reach_to_corner(origin, direction, other.start, tolerance) is some(length) {
+        reach = min(reach, length)
+      }
+
+      if at != ray / 2 and reach_to_edge(origin, direction, other, tolerance) is some(length) {
+        reach = min(reach, length)
+      }
+    }
+
+    Ray { origin, direction, reach }
+  })
+}
+
+fn reach_to_corner(origin: Point, direction: Point, corner: Point, tolerance: F64) -> F64? {
+  (ahead, aside) = (direction.dot(corner - origin), direction.cross(corner - origin))
+  if aside.abs() > tolerance { return none }
+
+  half_chord = (tolerance * tolerance - aside * aside).sqrt()
+  if ahead + half_chord < 0.0 { none } else { ahead - half_chord }
+}
+
+fn reach_to_edge(origin: Point, direction: Point, edge: Segment, tolerance: F64) -> F64? {
+  along = edge.vector() / edge.length()
+  (height, climb) = (along.cross(origin - edge.start), along.cross(direction))
+  length = if height.abs() <= tolerance {
+    0.0
+  } else if height * climb < 0.0 {
+    (height.abs() - tolerance) / climb.abs()
+  } else {
+    return none
+  }
+
+  if 0.0 <= edge.fraction_at(origin + direction * length) <= 1.0 { length } else { none }
+}
+
+// Returns the bend and the length of two rays' meeting.
+fn meet(a: Ray, b: Ray, tolerance: F64) -> (Point?, F64)? {
+  gap = b.origin - a.origin
+  if a.aims_at(b.origin, tolerance) and b.aims_at(a.origin, tolerance) {
+    return if gap.length() / 2.0 <= min(a.reach, b.reach) { (none, gap.length()) } else { none }
+  }
+
+  sine = a.direction.cross(b.direction)
+  if sine == 0.0 { return none }
+
+  (a_length, b_length) = (gap.cross(b.direction) / sine, gap.cross(a.direction) / sine)
+  if not (0.0 < a_length <= a.reach and 0.0 < b_length <= b.reach) { return none }
+
+  // If the rays follow each other along one line, those lengths are nothing but rounding error.
+  (a_tip, b_tip) = (a.origin + a.direction * a_length, b.origin + b.direction * b_length)
+  if distance(a_tip, b_tip) > tolerance { return none }
+  (some(midpoint(a_tip, b_tip)), a_length + b_length)
+}
+
+fn Ray.aims_at(self, point: Point, tolerance: F64) -> Bool {
+  @direction.dot(point - @origin) > 0.0 and @direction.cross(point - @origin).abs() <= tolerance
+}
