@@ -5,6 +5,7 @@ pub module
 
 import ./src/built_in
 import ./src/geometry
+import ./src/lines { lines_in }
 import ./src/tiling
 
 pub type Point = geometry.Point
@@ -12,3 +13,56 @@ pub type Tiling = tiling.Tiling
 pub type TilingError = tiling.TilingError
 pub type BuiltIn = built_in.BuiltIn
 pub type BadSize = built_in.BadSize
+pub type Line = lines.Line
+
+pub data Pattern {
+  // These are in the order of their polygons.
+  lines: List<Line>,
+  // The polygons that have no lines. Only `draw_partial` returns any.
+  unsuitable: List<Unsuitable>,
+}
+
+pub data Unsuitable { polygon: Size, reason: Reason }
+
+pub table Reason | description: Str {
+  unpaired_ray   | "a ray has no partner to meet"
+}
+
+pub type PatternError = bad_angle | unsuitable(List<Unsuitable>)
+
+PatternError is Shown {
+  fn text(self) -> Text {
+    match self {
+      :bad_angle => "the contact angle must be more than 0 degrees and less than 90"
+      :unsuitable(reports) => {
+        count = reports.size.with_noun("polygon", "polygons")
+        first = reports.first() else return "the angle doesn't suit the tiling"
+        "the angle doesn't suit {count}. In polygon {first.polygon}, {first.reason.description}"
+      }
+    }
+  }
+}
+
+// Draws the pattern whose rays leave each edge at this contact angle to it. It fails, and lists the
+// polygons, if any are unsuitable for that angle.
+pub fn draw(tiling: Tiling, degrees: F64) -> Pattern fails PatternError {
+  pattern = draw_partial(tiling, degrees)
+  if not pattern.unsuitable.is_empty() { fail :unsuitable(pattern.unsuitable) }
+  pattern
+}
+
+// Like `draw`, but leaves the unsuitable polygons blank and lists them in the pattern.
+pub fn draw_partial(tiling: Tiling, degrees: F64) -> Pattern fails PatternError {
+  if not (0.0 < degrees < 90.0) { fail :bad_angle }
+
+  var all_lines = List<Line>(), unsuitable = List<Unsuitable>()
+  for polygon, outline in tiling.polygons {
+    if lines_in(polygon, outline, degrees, tiling.tolerance) is some(drawn) {
+      all_lines.append(drawn)
+    } else {
+      unsuitable.push(Unsuitable { polygon, reason: :unpaired_ray })
+    }
+  }
+
+  Pattern { lines: all_lines, unsuitable }
+}

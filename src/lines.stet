@@ -1,0 +1,42 @@
+// Draws the lines inside one polygon of a tiling.
+
+import ./geometry { Point, Segment, edge, midpoint }
+import ./pairing
+import ./rays { Meeting }
+
+// Two paired rays of a polygon. The line runs from the midpoint where the first ray starts, by the
+// bend if there is one, to the midpoint where the second starts. Ray 2i leans toward the end of
+// edge i, which runs from the polygon's corner i to the next, and ray 2i + 1 leans toward its
+// start.
+pub data Line {
+  polygon: Size,
+  first_ray: Size,
+  second_ray: Size,
+  start: Point,
+  bend: Point?,
+  end: Point,
+}
+
+// Returns the two or three points that the line joins.
+pub fn Line.points(self) -> List<Point> {
+  if @bend is some(bend) { [@start, bend, @end] } else { [@start, @end] }
+}
+
+// Returns none if a ray is left without a partner.
+pub fn lines_in(polygon: Size, outline: [Point], degrees: F64, tolerance: F64) -> List<Line>? {
+  offered = pairing.shortest_first(outline, rays.meetings(outline, degrees, tolerance), tolerance)
+  chosen = try pairing.pair_up(2 * outline.size, offered)
+  chosen.map(meeting => Line {
+    polygon,
+    first_ray: meeting.first_ray,
+    second_ray: meeting.second_ray,
+    start: origin_of(outline, meeting.first_ray),
+    bend: meeting.bend,
+    end: origin_of(outline, meeting.second_ray),
+  })
+}
+
+fn origin_of(outline: [Point], ray: Size) -> Point {
+  side = edge(outline, ray / 2)
+  midpoint(side.start, side.end)
+}

@@ -1,0 +1,58 @@
+import ./src/geometry { distance }
+import ./src/helpers { at, outline_of, rectangle }
+
+const square = rectangle(0.0, 0.0, 2.0, 2.0)
+
+// It's so thin that at 45 degrees, the rays from its long edges hit the far side almost at once.
+const sliver = rectangle(0.0, -0.1, 2.0, 0.0)
+
+test "a square at 45 degrees gets a diamond" {
+  lines = draw(Tiling([square]), 45.0).lines
+  expect lines.map(line => line.points()) == [
+    outline_of([(1.0, 0.0), (2.0, 1.0)]),
+    outline_of([(1.0, 0.0), (0.0, 1.0)]),
+    outline_of([(2.0, 1.0), (1.0, 2.0)]),
+    outline_of([(1.0, 2.0), (0.0, 1.0)]),
+  ]
+}
+
+test "a hexagon at 60 degrees gets a six-pointed star" {
+  lines = draw(BuiltIn.hexagons.tiling(1.0, 1.0), 60.0).lines
+  expect lines.size == 6
+  expect lines.all(
+    line => line.bend is some(bend) and distance(bend, at(0.0, 0.0)).is_near(0.5, 1e-12)
+  )
+}
+
+test "the angle must be between 0 and 90 degrees" {
+  degrees = each(0.0, 90.0, -30.0, 120.0, F64.nan(), F64.infinity())
+  expect draw(Tiling([square]), degrees) fails :bad_angle
+  expect draw_partial(Tiling([square]), degrees) fails :bad_angle
+}
+
+test "an unsuitable polygon is reported, and only draw_partial carries on" {
+  tiling = Tiling([square, sliver])
+  report = Unsuitable { polygon: 1, reason: :unpaired_ray }
+  expect draw(tiling, 45.0) fails :unsuitable(reports) and reports == [report]
+
+  pattern = draw_partial(tiling, 45.0)
+  expect pattern.unsuitable == [report]
+  expect pattern.lines.map(line => line.polygon) == [0, 0, 0, 0]
+}
+
+test "a built-in tiling suits its classic angle" {
+  kind = each(BuiltIn.all)
+  tiling = kind.tiling(12.0, 12.0)
+  expect draw(tiling, kind.classic_angle).lines.size == tiling.polygons.sum(outline => outline.size)
+}
+
+test "lines meet at the very same point on part of an edge, whose corners were given apart" {
+  brick = rectangle(0.0, 1.0, 2.0, 2.0)
+  above = [rectangle(1.0, 2.00001, 2.0, 3.0), rectangle(0.0, 2.0, 1.0, 3.0)]
+  below = [rectangle(0.0, 0.0, 1.0, 1.0), rectangle(1.0, 0.0, 2.0, 1.0)]
+  lines = draw(Tiling([brick] + above + below), 30.0).lines
+  ends = lines.flat_map(line => [(line.polygon, line.start), (line.polygon, line.end)])
+  shared = ends.filter(((_, point)) => distance(point, at(1.5, 2.0)) < 0.01)
+  expect shared.map(((polygon, _)) => polygon) == [0, 0, 1, 1]
+  expect shared.all(((_, point)) => point == shared[0].1)
+}
