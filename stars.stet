@@ -4,6 +4,7 @@
 pub module
 
 import ./src/built_in
+import ./src/crossings
 import ./src/geometry
 import ./src/lines { lines_in }
 import ./src/tiling
@@ -26,6 +27,7 @@ pub data Unsuitable { polygon: Size, reason: Reason }
 
 pub table Reason | description: Str {
   unpaired_ray   | "a ray has no partner to meet"
+  crowded_lines  | "two lines run together, or too close to tell apart"
 }
 
 pub type PatternError = bad_angle | unsuitable(List<Unsuitable>)
@@ -57,11 +59,17 @@ pub fn draw_partial(tiling: Tiling, degrees: F64) -> Pattern fails PatternError 
 
   var all_lines = List<Line>(), unsuitable = List<Unsuitable>()
   for polygon, outline in tiling.polygons {
-    if lines_in(polygon, outline, degrees, tiling.tolerance) is some(drawn) {
-      all_lines.append(drawn)
-    } else {
+    drawn = lines_in(polygon, outline, degrees, tiling.tolerance) else {
       unsuitable.push(Unsuitable { polygon, reason: :unpaired_ray })
+      continue
     }
+
+    if crossings.split_lines(drawn, tiling.tolerance) is none {
+      unsuitable.push(Unsuitable { polygon, reason: :crowded_lines })
+      continue
+    }
+
+    all_lines.append(drawn)
   }
 
   Pattern { lines: all_lines, unsuitable }

@@ -56,3 +56,13 @@ test "lines meet at the very same point on part of an edge, whose corners were g
   expect shared.map(((polygon, _)) => polygon) == [0, 0, 1, 1]
   expect shared.all(((_, point)) => point == shared[0].1)
 }
+
+test "an angle is unsuitable if the tolerance can't tell its lines from each other or an edge" {
+  expect draw(Tiling([square]), 89.9999) fails :unsuitable([
+    Unsuitable { reason: :crowded_lines, .. },
+  ])
+  expect draw(Tiling([square]), 0.0001) fails :unsuitable([
+    Unsuitable { reason: :unpaired_ray, .. },
+  ])
+  expect draw(Tiling([square], tolerance: 1e-9), each(0.0001, 89.9999)).lines.size == 4
+}
