@@ -5,7 +5,8 @@ pub module
 
 import ./src/built_in
 import ./src/crossings
-import ./src/geometry
+import ./src/faces
+import ./src/geometry { Segment }
 import ./src/lines { lines_in }
 import ./src/tiling
 
@@ -15,10 +16,13 @@ pub type TilingError = tiling.TilingError
 pub type BuiltIn = built_in.BuiltIn
 pub type BadSize = built_in.BadSize
 pub type Line = lines.Line
+pub type Face = faces.Face
 
 pub data Pattern {
   // These are in the order of their polygons.
   lines: List<Line>,
+  // Every region that the lines enclose. Those that are open to the outside aren't faces.
+  faces: List<Face>,
   // The polygons that have no lines. Only `draw_partial` returns any.
   unsuitable: List<Unsuitable>,
 }
@@ -57,20 +61,21 @@ pub fn draw(tiling: Tiling, degrees: F64) -> Pattern fails PatternError {
 pub fn draw_partial(tiling: Tiling, degrees: F64) -> Pattern fails PatternError {
   if not (0.0 < degrees < 90.0) { fail :bad_angle }
 
-  var all_lines = List<Line>(), unsuitable = List<Unsuitable>()
+  var all_lines = List<Line>(), segments = List<Segment>(), unsuitable = List<Unsuitable>()
   for polygon, outline in tiling.polygons {
     drawn = lines_in(polygon, outline, degrees, tiling.tolerance) else {
       unsuitable.push(Unsuitable { polygon, reason: :unpaired_ray })
       continue
     }
 
-    if crossings.split_lines(drawn, tiling.tolerance) is none {
+    pieces = crossings.split_lines(drawn, tiling.tolerance) else {
       unsuitable.push(Unsuitable { polygon, reason: :crowded_lines })
       continue
     }
 
     all_lines.append(drawn)
+    segments.append(pieces)
   }
 
-  Pattern { lines: all_lines, unsuitable }
+  Pattern { lines: all_lines, faces: faces.trace(segments, tiling.tolerance), unsuitable }
 }

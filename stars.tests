@@ -66,3 +66,19 @@ test "an angle is unsuitable if the tolerance can't tell its lines from each oth
   ])
   expect draw(Tiling([square], tolerance: 1e-9), each(0.0001, 89.9999)).lines.size == 4
 }
+
+test "squares enclose a star in each, and a petal at each inner corner" {
+  pattern = draw(BuiltIn.squares.tiling(2.0, 4.0), 60.0)
+  expect pattern.faces.size == 3 * 5 + 2 * 4
+  expect pattern.faces.all(face => face.outline.size == 8 and face.holes.is_empty())
+}
+
+test "a polygon alone in a gap makes a hole in the face around it" {
+  grid = BuiltIn.squares.tiling(4.0, 4.0).polygons
+  ring = grid.filter(outline => outline.any(corner => corner.max_abs_component() > 2.0))
+  pattern = draw(Tiling(ring + [rectangle(-0.5, -0.5, 0.5, 0.5)]), 45.0)
+  [moat] = pattern.faces.filter(face => not face.holes.is_empty()) else panic("there should be one")
+
+  // The gap, less the island's diamond, and the corners of the ring's squares that open onto it.
+  expect moat.area().is_near(9.0 - 0.5 + (12.0 * 2.0 + 4.0) / 8.0, 1e-9)
+}
