@@ -1,0 +1,76 @@
+// Decides whether two faces have the same shape and size.
+
+import ./faces { Face }
+import ./geometry { Point, centroid, distance }
+
+// Says whether a piece with this shape can be slid and turned, and if allowed turned over, so that
+// each of its corners is within the tolerance of the face's. Their holes have to agree too.
+pub fn fits(shape: Face, face: Face, tolerance: F64, can_flip: Bool) -> Bool {
+  fits_face_up(shape, face, tolerance)
+    or (can_flip and fits_face_up(flipped(shape), face, tolerance))
+}
+
+// The mean distance from a face's center to its corners. If one face fits another, theirs differ by
+// no more than the tolerance.
+pub fn mean_radius(face: Face) -> F64 {
+  center = centroid(face.outline)
+  face.outline.sum(corner => distance(center, corner)) / F64(face.outline.size)
+}
+
+fn flipped(face: Face) -> Face {
+  Face { outline: mirrored(face.outline), holes: face.holes.map(hole => mirrored(hole)) }
+}
+
+// Mirroring changes an outline's direction, and reversing it changes that back.
+fn mirrored(outline: [Point]) -> List<Point> {
+  outline.reversed().map(corner => Point { x: -corner.x, y: corner.y })
+}
+
+// Turns points around `from`, and then slides `from` to `to`. The turn is a cosine and a sine.
+type Motion { from: Point, turn: Point, to: Point }
+
+fn fits_face_up(shape: Face, face: Face, tolerance: F64) -> Bool {
+  if shape.outline.size != face.outline.size or shape.holes.size != face.holes.size { return false }
+
+  (from, to) = (centroid(shape.outline), centroid(face.outline))
+  first_radius = distance(from, shape.outline[0])
+  for shift, corner in face.outline {
+    if not distance(to, corner).is_near(first_radius, tolerance) { continue }
+
+    // This is the turn that leaves the least squared distance between the corners.
+    var total = Point { x: 0.0, y: 0.0 }
+    for at, own in shape.outline {
+      (before, after) = (own - from, face.outline[(at + shift) % face.outline.size] - to)
+      total += Point { x: before.dot(after), y: before.cross(after) }
+    }
+
+    motion = Motion { from, turn: total.normalize() else continue, to }
+    if motion.carries(shape.outline, face.outline, shift, tolerance)
+        and shape.holes.all(hole => motion.carries_to_any(hole, face.holes, tolerance)) {
+      return true
+    }
+  }
+
+  false
+}
+
+// Says whether each corner lands on the target's corner that's `shift` places further on.
+fn Motion.carries(self, outline: [Point], target: [Point], shift: Size, tolerance: F64) -> Bool {
+  if outline.size != target.size { return false }
+  for at, corner in outline {
+    moved = @to + (corner - @from).rotate(@turn)
+    if distance(moved, target[(at + shift) % target.size]) > tolerance { return false }
+  }
+
+  true
+}
+
+fn Motion.carries_to_any(self, outline: [Point], targets: [List<Point>], tolerance: F64) -> Bool {
+  for target in targets {
+    for shift in 0..target.size {
+      if @carries(outline, target, shift, tolerance) { return true }
+    }
+  }
+
+  false
+}
