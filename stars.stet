@@ -7,6 +7,7 @@ import ./src/built_in
 import ./src/crossings
 import ./src/faces
 import ./src/geometry { Segment }
+import ./src/groups
 import ./src/lines { lines_in }
 import ./src/tiling
 
@@ -17,12 +18,15 @@ pub type BuiltIn = built_in.BuiltIn
 pub type BadSize = built_in.BadSize
 pub type Line = lines.Line
 pub type Face = faces.Face
+pub type Group = groups.Group
 
 pub data Pattern {
   // These are in the order of their polygons.
   lines: List<Line>,
   // Every region that the lines enclose. Those that are open to the outside aren't faces.
   faces: List<Face>,
+  // Each face is in exactly one of these.
+  groups: List<Group>,
   // The polygons that have no lines. Only `draw_partial` returns any.
   unsuitable: List<Unsuitable>,
 }
@@ -50,15 +54,17 @@ PatternError is Shown {
 }
 
 // Draws the pattern whose rays leave each edge at this contact angle to it. It fails, and lists the
-// polygons, if any are unsuitable for that angle.
-pub fn draw(tiling: Tiling, degrees: F64) -> Pattern fails PatternError {
-  pattern = draw_partial(tiling, degrees)
+// polygons, if any are unsuitable for that angle. Pass `can_flip` if a piece may be turned over,
+// so that mirror images are counted together.
+pub fn draw(tiling: Tiling, degrees: F64, can_flip: Bool = false) -> Pattern fails PatternError {
+  pattern = draw_partial(tiling, degrees, can_flip)
   if not pattern.unsuitable.is_empty() { fail :unsuitable(pattern.unsuitable) }
   pattern
 }
 
 // Like `draw`, but leaves the unsuitable polygons blank and lists them in the pattern.
-pub fn draw_partial(tiling: Tiling, degrees: F64) -> Pattern fails PatternError {
+pub fn draw_partial(tiling: Tiling, degrees: F64, can_flip: Bool = false) -> Pattern
+    fails PatternError {
   if not (0.0 < degrees < 90.0) { fail :bad_angle }
 
   var all_lines = List<Line>(), segments = List<Segment>(), unsuitable = List<Unsuitable>()
@@ -77,5 +83,7 @@ pub fn draw_partial(tiling: Tiling, degrees: F64) -> Pattern fails PatternError 
     segments.append(pieces)
   }
 
-  Pattern { lines: all_lines, faces: faces.trace(segments, tiling.tolerance), unsuitable }
+  traced = faces.trace(segments, tiling.tolerance)
+  grouped = groups.group_faces(traced, tiling.tolerance, can_flip)
+  Pattern { lines: all_lines, faces: traced, groups: grouped, unsuitable }
 }
