@@ -1,0 +1,48 @@
+// Slow and obvious geometry, which shares no code with the package.
+
+import stars { Face, Line, Point }
+
+pub data Span { from: Point, to: Point }
+
+pub fn sides(outline: [Point]) -> List<Span> {
+  List.filled_by(outline.size, at => Span {
+    from: outline[at],
+    to: outline[(at + 1) % outline.size],
+  })
+}
+
+pub fn legs(lines: [Line]) -> List<Span> {
+  lines.flat_map(line => sides(line.points()).first_items(line.points().size - 1).map(leg => leg))
+}
+
+pub fn Span.at(self, fraction: F64) -> Point { @from + (@to - @from) * fraction }
+
+pub fn Span.gap_to(self, point: Point) -> F64 {
+  along = @to - @from
+  if along.dot(point - @from) <= 0.0 { return (point - @from).length() }
+  if along.dot(point - @to) >= 0.0 { return (point - @to).length() }
+  along.cross(point - @from).abs() / along.length()
+}
+
+// Returns how far along each span their lines cross, as fractions. It's none if they're parallel.
+pub fn Span.fractions(self, other: Span) -> (F64, F64)? {
+  (a, b, gap) = (@to - @from, other.to - other.from, other.from - @from)
+  if a.cross(b).abs() < 1e-9 * a.length() * b.length() { return none }
+  (gap.cross(b) / a.cross(b), gap.cross(a) / a.cross(b))
+}
+
+pub fn Span.crossing(self, other: Span) -> Point? {
+  (own, others) = try @fractions(other)
+  if 1e-9 < own < 1.0 - 1e-9 and 1e-9 < others < 1.0 - 1e-9 { @at(own) } else { none }
+}
+
+pub fn degrees_between(a: Point, b: Point) -> F64 { a.cross(b).atan2(a.dot(b)).to_degrees() }
+
+// Adds up the angles that the sides span, as seen from the point.
+pub fn winds_around(outline: [Point], point: Point) -> Bool {
+  sides(outline).sum(side => degrees_between(side.from - point, side.to - point)).abs() > 180.0
+}
+
+pub fn covers(face: Face, point: Point) -> Bool {
+  winds_around(face.outline, point) and not face.holes.any(hole => winds_around(hole, point))
+}

@@ -1,0 +1,67 @@
+// Random tilings and angles, for the tests of the rules.
+
+import random { Rng }
+import stars { BuiltIn, Point }
+
+pub type Family = built_in | irregular | on_lattice
+
+pub data Sample { polygons: List<List<Point>>, degrees: F64 }
+
+pub fn sample(family: Family, seed: u64) -> Sample {
+  var rng = random.new(seed)
+  polygons = match family {
+    :built_in => BuiltIn.all[rng.below(BuiltIn.all.size)].tiling(5.0, 4.0).polygons
+    :irregular => merged_cells(edit rng, 0.4)
+    :on_lattice => merged_cells(edit rng, 0.0)
+  }
+
+  // Round angles make ties, and lines that meet exactly.
+  degrees = match rng.below(3) {
+    0 => 15.0 * F64(1 + rng.below(5))
+    1 => 9.0 * F64(1 + rng.below(9))
+    else => 1.0 + 88.0 * rng.float()
+  }
+
+  // Some polygons are left out, and the rest are turned, moved and listed in different ways.
+  radians = 7.0 * rng.float()
+  (turn, offset) =
+    (Point { x: radians.cos(), y: radians.sin() }, Point { x: 9.0 * rng.float(), y: -3.0 })
+  var kept = List<List<Point>>()
+  for polygon in polygons {
+    if rng.below(8) == 0 { continue }
+    first = rng.below(polygon.size)
+    moved = (polygon[first..] + polygon[..first]).map(corner => corner.rotate(turn) + offset)
+    kept.push(if rng.below(2) == 0 { moved } else { moved.reversed() })
+  }
+
+  Sample { polygons: kept, degrees }
+}
+
+// Ways to divide a block of two by two cells, whose corners are numbered in rows of three.
+const divisions: List<List<List<Int>>> = [
+  [[0, 1, 4, 3], [1, 2, 5, 4], [3, 4, 7, 6], [4, 5, 8, 7]],
+  [[0, 1, 2, 5, 8, 7, 6, 3]],
+  [[0, 1, 2, 5, 4, 3], [3, 4, 5, 8, 7, 6]],
+  [[0, 1, 2, 5, 4, 7, 6, 3], [4, 5, 8, 7]],
+  [[0, 1, 3], [1, 2, 5, 7, 6, 3], [5, 8, 7]],
+  [[0, 1, 2, 4], [2, 5, 8, 7, 6, 3, 0, 4]],
+]
+
+// Returns convex and concave polygons on a square or a slanted grid, whose points are moved at
+// random.
+fn merged_cells(edit rng: Rng, jitter: F64) -> List<List<Point>> {
+  up = if rng.below(2) == 0 { Point { x: 0.0, y: 1.0 } } else { Point { x: 0.5, y: 0.75.sqrt() } }
+  grid = List.filled_by(25, at => {
+    Point { x: F64(at % 5) + jitter * rng.float(), y: 0.0 }
+      + up * (F64(at / 5) + jitter * rng.float())
+  })
+
+  var polygons = List<List<Point>>()
+  for block in [0, 2, 10, 12] {
+    for corners in divisions[rng.below(divisions.size)] {
+      polygons.push(corners.map(corner => grid[block + corner / 3 * 5 + corner % 3]))
+    }
+  }
+
+  polygons
+}
