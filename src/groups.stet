@@ -1,7 +1,7 @@
 // Counts matching faces together.
 
 import ./faces { Face }
-import ./shapes { fits, mean_radius }
+import ./shapes { Radii, fits }
 
 // One shape to cut, and the positions of the faces that it fits. The shape is the first of them.
 pub data Group { shape: Face, faces: List<Size> }
@@ -13,12 +13,12 @@ pub fn Group.count(self) -> Int { @faces.size }
 pub fn group_faces(faces: [Face], tolerance: F64, can_flip: Bool) -> List<Group> {
   var groups = List<Group>(), shelves = Map<Shelf, List<Size>>()
   for position, face in faces {
-    shelf = shelf_for(face, tolerance)
-    match candidates(shelves, shelf)
-        .first_where(at => fits(groups[at].shape, face, tolerance, can_flip)) {
+    radii = Radii.of(face)
+    similar = groups_near(shelves, radii, tolerance)
+    match similar.first_where(at => fits(groups[at].shape, face, tolerance, can_flip)) {
       some(at) => groups[at].faces.push(position)
       none => {
-        shelves.get_or_insert(shelf, []).push(groups.size)
+        shelves.get_or_insert(shelf_for(radii, 0.0, tolerance), []).push(groups.size)
         groups.push(Group { shape: face, faces: [position] })
       }
     }
@@ -27,21 +27,37 @@ pub fn group_faces(faces: [Face], tolerance: F64, can_flip: Bool) -> List<Group>
   groups
 }
 
-// Groups are shelved by size, so that an irregular tiling's faces aren't each compared with all the
-// others. The band is the mean radius, in whole tolerances.
-type Shelf { corners: Size, band: Int }
+// Groups are shelved by the band that each of their radii is in, so that an irregular tiling's
+// faces aren't each compared with all the others. With just one radius, the shelves get too
+// crowded.
+type Shelf { least: Int, mean: Int, greatest: Int }
 
-fn shelf_for(face: Face, tolerance: F64) -> Shelf {
-  band = (mean_radius(face) / tolerance).to_int()
-    else panic("a tiling's size is limited by its tolerance")
-  Shelf { corners: face.outline.size, band }
+const tolerances_per_band = 4.0
+
+// Returns the shelf for radii that are each `extra` longer than these.
+fn shelf_for(radii: Radii, extra: F64, tolerance: F64) -> Shelf {
+  Shelf {
+    least: band_of(radii.least + extra, tolerance),
+    mean: band_of(radii.mean + extra, tolerance),
+    greatest: band_of(radii.greatest + extra, tolerance),
+  }
 }
 
-// Returns the groups that a face on this shelf might fit.
-fn candidates(shelves: Map<Shelf, List<Size>>, shelf: Shelf) -> List<Size> {
+fn band_of(radius: F64, tolerance: F64) -> Int {
+  band = (radius / (tolerances_per_band * tolerance)).floor()
+  band.to_int() else panic("a tiling's size is limited by its tolerance")
+}
+
+// Returns the groups that a face with these radii might fit.
+fn groups_near(shelves: Map<Shelf, List<Size>>, radii: Radii, tolerance: F64) -> List<Size> {
+  (low, high) = (shelf_for(radii, -tolerance, tolerance), shelf_for(radii, tolerance, tolerance))
   var found = List<Size>()
-  for band in shelf.band - 1..=shelf.band + 1 {
-    if shelves.get(Shelf { ..shelf, band }) is some(groups) { found.extend(groups) }
+  for least in low.least..=high.least {
+    for mean in low.mean..=high.mean {
+      for greatest in low.greatest..=high.greatest {
+        if shelves.get(Shelf { least, mean, greatest }) is some(groups) { found.extend(groups) }
+      }
+    }
   }
 
   found

@@ -1,6 +1,6 @@
 import random
 import ./geometry { heading }
-import ./helpers { rectangle }
+import ./helpers { at, rectangle }
 
 fn plank(length: F64, degrees: F64 = 0.0) -> Face {
   Face { outline: rectangle(0.0, 0.0, length, 1.0).map(corner => corner.rotate(heading(degrees))) }
@@ -25,9 +25,28 @@ test "small differences don't add up" {
 
 test "shelving never keeps a face from a group that it fits" (seed: u64) {
   var rng = random.new(seed)
-  faces = List.filled_by(40, _ => plank(5.0 + 0.3 * rng.float(), 360.0 * rng.float()))
+  faces = List.filled_by(40, _ => {
+    corners = plank(5.0 + 0.3 * rng.float(), 360.0 * rng.float()).outline
+    Face { outline: corners.map(corner => corner + at(rng.float(), rng.float()) * 0.01) }
+  })
+
   groups = group_faces(faces, 0.01, false)
-  for at, group in groups {
-    expect not groups[..at].any(earlier => fits(earlier.shape, group.shape, 0.01, false))
+  for position, group in groups {
+    expect not groups[..position].any(earlier => fits(earlier.shape, group.shape, 0.01, false))
   }
+}
+
+test "many different shapes aren't each compared with all the others" {
+  var rng = random.new(1), shelves = Map<Shelf, List<Size>>()
+  all = List.filled_by(20_000, _ => {
+    Radii.of(Face {
+      outline: plank(1.0).outline.map(corner => corner + at(rng.float(), rng.float()) * 0.1),
+    })
+  })
+
+  for position, radii in all {
+    shelves.get_or_insert(shelf_for(radii, 0.0, 1e-4), []).push(position)
+  }
+
+  expect all.sum(radii => groups_near(shelves, radii, 1e-4).size) < 2 * all.size
 }

@@ -10,11 +10,21 @@ pub fn fits(shape: Face, face: Face, tolerance: F64, can_flip: Bool) -> Bool {
     or (can_flip and fits_face_up(flipped(shape), face, tolerance))
 }
 
-// The mean distance from a face's center to its corners. If one face fits another, theirs differ by
-// no more than the tolerance.
-pub fn mean_radius(face: Face) -> F64 {
+// The distances from a face's center to its corners. If one face fits another, then each of these
+// differs between them by no more than the tolerance.
+pub data Radii { least: F64, mean: F64, greatest: F64 }
+
+pub fn Radii.of(face: Face) -> Radii {
   center = centroid(face.outline)
-  face.outline.sum(corner => distance(center, corner)) / F64(face.outline.size)
+  var least = F64.infinity(), total = 0.0, greatest = 0.0
+  for corner in face.outline {
+    radius = distance(center, corner)
+    least = min(least, radius)
+    total += radius
+    greatest = max(greatest, radius)
+  }
+
+  Radii { least, mean: total / F64(face.outline.size), greatest }
 }
 
 fn flipped(face: Face) -> Face {
