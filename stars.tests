@@ -40,10 +40,12 @@ test "an unsuitable polygon is reported, and only draw_partial carries on" {
   expect pattern.lines.map(line => line.polygon) == [0, 0, 0, 0]
 }
 
-test "a built-in tiling suits its classic angle" {
-  kind = each(BuiltIn.all)
-  tiling = kind.tiling(12.0, 12.0)
-  expect draw(tiling, kind.classic_angle).lines.size == tiling.polygons.sum(outline => outline.size)
+test "a built-in tiling suits every half degree" {
+  tiling = each(BuiltIn.all).tiling(6.0, 6.0)
+  for halves in 1..180 {
+    expect draw(tiling, F64(halves) / 2.0).lines.size
+      == tiling.polygons.sum(outline => outline.size)
+  }
 }
 
 test "lines meet at the very same point on part of an edge, whose corners were given apart" {
