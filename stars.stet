@@ -57,6 +57,10 @@ PatternError is Shown {
 // polygons, if any are unsuitable for that angle. Pass `can_flip` if a piece may be turned over,
 // so that mirror images are counted together.
 pub fn draw(tiling: Tiling, degrees: F64, can_flip: Bool = false) -> Pattern fails PatternError {
+  claim if succeeds {
+    pairs_each_ray_once(tiling, result.lines, [], tiling.polygons.size)
+  }
+
   pattern = draw_partial(tiling, degrees, can_flip)
   if not pattern.unsuitable.is_empty() { fail :unsuitable(pattern.unsuitable) }
   pattern
@@ -65,10 +69,20 @@ pub fn draw(tiling: Tiling, degrees: F64, can_flip: Bool = false) -> Pattern fai
 // Like `draw`, but leaves the unsuitable polygons blank and lists them in the pattern.
 pub fn draw_partial(tiling: Tiling, degrees: F64, can_flip: Bool = false) -> Pattern
     fails PatternError {
+  claim if succeeds {
+    pairs_each_ray_once(tiling, result.lines, result.unsuitable, tiling.polygons.size)
+  }
+
+  claim fails == not (0.0 < degrees < 90.0)
+
   if not (0.0 < degrees < 90.0) { fail :bad_angle }
 
   var all_lines = List<Line>(), segments = List<Segment>(), unsuitable = List<Unsuitable>()
   for polygon, outline in tiling.polygons {
+    invariant every line in all_lines { line.polygon < polygon }
+    invariant every report in unsuitable { report.polygon < polygon }
+    invariant pairs_each_ray_once(tiling, all_lines, unsuitable, polygon)
+
     drawn = lines_in(polygon, outline, degrees, tiling.tolerance) else {
       unsuitable.push(Unsuitable { polygon, reason: :unpaired_ray })
       continue
@@ -86,4 +100,22 @@ pub fn draw_partial(tiling: Tiling, degrees: F64, can_flip: Bool = false) -> Pat
   traced = faces.trace(segments, tiling.tolerance)
   grouped = groups.group_faces(traced, tiling.tolerance, can_flip)
   Pattern { lines: all_lines, faces: traced, groups: grouped, unsuitable }
+}
+
+// Each of the first `done` polygons is either reported and blank, or has each ray in just one line.
+spec fn pairs_each_ray_once(
+  tiling: Tiling,
+  drawn: [Line],
+  unsuitable: [Unsuitable],
+  done: Int,
+) -> Bool {
+  every polygon, outline in tiling.polygons {
+    if polygon < done {
+      if unsuitable.any(report => report.polygon == polygon) {
+        every line in drawn { line.polygon != polygon }
+      } else {
+        every ray in 0..2 * outline.size { drawn.count(line => line.has_ray(polygon, ray)) == 1 }
+      }
+    }
+  }
 }

@@ -22,8 +22,22 @@ pub fn Line.points(self) -> List<Point> {
   if @bend is some(bend) { [@start, bend, @end] } else { [@start, @end] }
 }
 
+pub spec fn Line.has_ray(self, polygon: Int, ray: Int) -> Bool {
+  @polygon == polygon and (@first_ray == ray or @second_ray == ray)
+}
+
 // Returns none if a ray is left without a partner.
 pub fn lines_in(polygon: Size, outline: [Point], degrees: F64, tolerance: F64) -> List<Line>? {
+  claim if result is some(lines) {
+    every line in lines {
+      line.polygon == polygon and line.first_ray < line.second_ray < 2 * outline.size
+    }
+  }
+
+  claim if result is some(lines) {
+    every ray in 0..2 * outline.size { lines.count(line => line.has_ray(polygon, ray)) == 1 }
+  }
+
   offered = pairing.shortest_first(outline, rays.meetings(outline, degrees, tolerance), tolerance)
   chosen = try pairing.pair_up(2 * outline.size, offered)
   chosen.map(meeting => Line {

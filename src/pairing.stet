@@ -6,8 +6,25 @@ import ./rays { Meeting }
 // Takes each meeting in turn if both of its rays are still free. Returns none if a ray is left
 // over.
 pub fn pair_up(ray_count: Size, meetings: [Meeting]) -> List<Meeting>? {
+  claim if result is some(pairs) {
+    every ray in 0..ray_count {
+      pairs.count(pair => pair.first_ray == ray or pair.second_ray == ray) == 1
+    }
+  }
+
+  claim if result is some(pairs) {
+    every pair in pairs { pair.second_ray < ray_count }
+  }
+
   var is_paired = List.filled(ray_count, false), chosen = List<Meeting>()
   for meeting in meetings {
+    invariant is_paired.size == ray_count
+    invariant every pair in chosen { pair.second_ray < ray_count }
+    invariant every ray in 0..ray_count {
+      chosen.count(pair => pair.first_ray == ray or pair.second_ray == ray)
+        == if is_paired[ray] { 1 } else { 0 }
+    }
+
     if is_paired[meeting.first_ray] or is_paired[meeting.second_ray] { continue }
     is_paired[meeting.first_ray] = true
     is_paired[meeting.second_ray] = true

@@ -8,6 +8,7 @@ import ./geometry { Point, Segment, distance, edges, heading, midpoint }
 // A way to pair two rays. If they point straight at each other, there's no bend. The length is how
 // far the two travel in all.
 pub data Meeting { first_ray: Size, second_ray: Size, bend: Point?, length: F64 }
+  where first_ray < second_ray
 
 // The direction's length is 1. The reach is how far the ray goes before it comes within the
 // tolerance of a corner or another edge.
