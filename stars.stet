@@ -73,6 +73,7 @@ pub fn draw_partial(tiling: Tiling, degrees: F64, can_flip: Bool = false) -> Pat
     pairs_each_ray_once(tiling, result.lines, result.unsuitable, tiling.polygons.size)
   }
 
+  claim if succeeds { all_join_midpoints(tiling, result.lines) }
   claim fails == not (0.0 < degrees < 90.0)
 
   if not (0.0 < degrees < 90.0) { fail :bad_angle }
@@ -81,6 +82,7 @@ pub fn draw_partial(tiling: Tiling, degrees: F64, can_flip: Bool = false) -> Pat
   for polygon, outline in tiling.polygons {
     invariant every line in all_lines { line.polygon < polygon }
     invariant every report in unsuitable { report.polygon < polygon }
+    invariant all_join_midpoints(tiling, all_lines)
     invariant pairs_each_ray_once(tiling, all_lines, unsuitable, polygon)
 
     drawn = lines_in(polygon, outline, degrees, tiling.tolerance) else {
@@ -117,5 +119,11 @@ spec fn pairs_each_ray_once(
         every ray in 0..2 * outline.size { drawn.count(line => line.has_ray(polygon, ray)) == 1 }
       }
     }
+  }
+}
+
+spec fn all_join_midpoints(tiling: Tiling, drawn: [Line]) -> Bool {
+  every line in drawn {
+    line.polygon < tiling.polygons.size and line.joins_midpoints(tiling.polygons[line.polygon])
   }
 }

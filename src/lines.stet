@@ -26,12 +26,25 @@ pub spec fn Line.has_ray(self, polygon: Int, ray: Int) -> Bool {
   @polygon == polygon and (@first_ray == ray or @second_ray == ray)
 }
 
+pub spec fn Line.joins_midpoints(self, outline: [Point]) -> Bool {
+  @first_ray < @second_ray < 2 * outline.size
+    and is_midpoint(@start, outline, @first_ray / 2)
+    and is_midpoint(@end, outline, @second_ray / 2)
+}
+
+spec fn is_midpoint(point: Point, outline: [Point], side: Int) -> Bool {
+  (from, to) = (outline[side], outline[(side + 1) % outline.size])
+  identical(point.x, (from.x + to.x) * 0.5) and identical(point.y, (from.y + to.y) * 0.5)
+}
+
 // Returns none if a ray is left without a partner.
 pub fn lines_in(polygon: Size, outline: [Point], degrees: F64, tolerance: F64) -> List<Line>? {
   claim if result is some(lines) {
-    every line in lines {
-      line.polygon == polygon and line.first_ray < line.second_ray < 2 * outline.size
-    }
+    every line in lines { line.joins_midpoints(outline) }
+  }
+
+  claim if result is some(lines) {
+    every line in lines { line.polygon == polygon }
   }
 
   claim if result is some(lines) {

@@ -1,0 +1,45 @@
+// This file is only here for its proof. It has no "pub module" line, so the package's users can't
+// import it.
+
+import ./stars { Line, Point, Tiling, draw_partial }
+
+// If two rays leave one edge from its two sides, their lines end at the very same point.
+pub fn neighbors_meet(tiling: Tiling, degrees: F64, can_flip: Bool) -> List<Line> {
+  claim if succeeds {
+    every a in result {
+      every b in result { meet_on_shared_edges(tiling, a, b) }
+    }
+  }
+
+  lines = draw_partial(tiling, degrees, can_flip).lines
+  prove every a in lines {
+    every b in lines { meet_on_shared_edges(tiling, a, b) }
+  } by {
+    sums_commute(tiling.polygons[a.polygon], a.first_ray / 2)
+    sums_commute(tiling.polygons[a.polygon], a.second_ray / 2)
+  }
+
+  lines
+}
+
+// Adding the ends of an edge rounds the same way in either order.
+proof fn sums_commute(outline: [Point], side: Int) {
+  require 0 <= side < outline.size
+
+  spec a = outline[side]
+  spec b = outline[(side + 1) % outline.size]
+  claim identical(a.x + b.x, b.x + a.x) and identical(a.y + b.y, b.y + a.y)
+}
+
+spec fn meet_on_shared_edges(tiling: Tiling, a: Line, b: Line) -> Bool {
+  (own, other) = (tiling.polygons[a.polygon], tiling.polygons[b.polygon])
+  (not share_edge(own, a.first_ray, other, b.first_ray) or identical(a.start, b.start))
+    and (not share_edge(own, a.first_ray, other, b.second_ray) or identical(a.start, b.end))
+    and (not share_edge(own, a.second_ray, other, b.second_ray) or identical(a.end, b.end))
+}
+
+// Neighbors run along their shared edge in opposite directions.
+spec fn share_edge(own: [Point], own_ray: Int, other: [Point], other_ray: Int) -> Bool {
+  identical(own[own_ray / 2], other[(other_ray / 2 + 1) % other.size])
+    and identical(other[other_ray / 2], own[(own_ray / 2 + 1) % own.size])
+}
