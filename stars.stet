@@ -74,6 +74,7 @@ pub fn draw_partial(tiling: Tiling, degrees: F64, can_flip: Bool = false) -> Pat
   }
 
   claim if succeeds { all_join_midpoints(tiling, result.lines) }
+  claim if succeeds { groups_each_face(result, tiling.tolerance, can_flip) }
   claim fails == not (0.0 < degrees < 90.0)
 
   if not (0.0 < degrees < 90.0) { fail :bad_angle }
@@ -126,4 +127,9 @@ spec fn all_join_midpoints(tiling: Tiling, drawn: [Line]) -> Bool {
   every line in drawn {
     line.polygon < tiling.polygons.size and line.joins_midpoints(tiling.polygons[line.polygon])
   }
+}
+
+spec fn groups_each_face(pattern: Pattern, tolerance: F64, can_flip: Bool) -> Bool {
+  groups.holds_each_once(pattern.groups, pattern.faces.size)
+    and groups.shapes_fit(pattern.groups, pattern.faces, tolerance, can_flip)
 }

@@ -11,8 +11,14 @@ pub fn Group.count(self) -> Int { @faces.size }
 // The groups are in the order of their first faces. A face is compared with a group's shape and not
 // with its other faces, so that small differences can't add up.
 pub fn group_faces(faces: [Face], tolerance: F64, can_flip: Bool) -> List<Group> {
+  claim holds_each_once(result, faces.size)
+  claim shapes_fit(result, faces, tolerance, can_flip)
+
   var groups = List<Group>(), shelves = Map<Shelf, List<Size>>()
   for position, face in faces {
+    invariant holds_each_once(groups, position)
+    invariant shapes_fit(groups, faces, tolerance, can_flip)
+
     radii = Radii.of(face)
     similar = groups_near(shelves, radii, tolerance)
     match similar.first_where(at => fits(groups[at].shape, face, tolerance, can_flip)) {
@@ -25,6 +31,28 @@ pub fn group_faces(faces: [Face], tolerance: F64, can_flip: Bool) -> List<Group>
   }
 
   groups
+}
+
+// Each of the first `count` faces is listed exactly once, and nothing else is.
+pub spec fn holds_each_once(groups: [Group], count: Int) -> Bool {
+  every position: Int {
+    groups.sum(group => group.faces.count(member => member == position))
+      == if 0 <= position < count { 1 } else { 0 }
+  }
+}
+
+// A group's shape is its first face, and fits each of the others.
+pub spec fn shapes_fit(groups: [Group], faces: [Face], tolerance: F64, can_flip: Bool) -> Bool {
+  every group in groups {
+    group.faces.size > 0 and every at, member in group.faces {
+      member < faces.size
+        and if at == 0 {
+          identical(group.shape, faces[member])
+        } else {
+          fits(group.shape, faces[member], tolerance, can_flip)
+        }
+    }
+  }
 }
 
 // Groups are shelved by the band that each of their radii is in, so that an irregular tiling's
