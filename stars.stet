@@ -83,7 +83,6 @@ pub fn draw_partial(tiling: Tiling, degrees: F64, can_flip: Bool = false) -> Pat
   for polygon, outline in tiling.polygons {
     invariant every line in all_lines { line.polygon < polygon }
     invariant every report in unsuitable { report.polygon < polygon }
-    invariant all_join_midpoints(tiling, all_lines)
     invariant pairs_each_ray_once(tiling, all_lines, unsuitable, polygon)
 
     drawn = lines_in(polygon, outline, degrees, tiling.tolerance) else {

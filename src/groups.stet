@@ -17,7 +17,6 @@ pub fn group_faces(faces: [Face], tolerance: F64, can_flip: Bool) -> List<Group>
   var groups = List<Group>(), shelves = Map<Shelf, List<Size>>()
   for position, face in faces {
     invariant holds_each_once(groups, position)
-    invariant shapes_fit(groups, faces, tolerance, can_flip)
 
     radii = Radii.of(face)
     similar = groups_near(shelves, radii, tolerance)

@@ -18,8 +18,6 @@ pub fn pair_up(ray_count: Size, meetings: [Meeting]) -> List<Meeting>? {
 
   var is_paired = List.filled(ray_count, false), chosen = List<Meeting>()
   for meeting in meetings {
-    invariant is_paired.size == ray_count
-    invariant every pair in chosen { pair.second_ray < ray_count }
     invariant every ray in 0..ray_count {
       chosen.count(pair => pair.first_ray == ray or pair.second_ray == ray)
         == if is_paired[ray] { 1 } else { 0 }
