@@ -57,6 +57,9 @@ PatternError is Shown {
 // polygons, if any are unsuitable for that angle. Pass `can_flip` if a piece may be turned over,
 // so that mirror images are counted together.
 pub fn draw(tiling: Tiling, degrees: F64, can_flip: Bool = false) -> Pattern fails PatternError {
+  claim if succeeds { identical(result, draw_partial(tiling, degrees, can_flip)) }
+  claim succeeds
+    == (0.0 < degrees < 90.0 and draw_partial(tiling, degrees, can_flip).unsuitable.is_empty())
   claim if succeeds {
     pairs_each_ray_once(tiling, result.lines, [], tiling.polygons.size)
   }
