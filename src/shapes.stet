@@ -1,7 +1,7 @@
 // Decides whether two faces have the same shape and size.
 
 import ./faces { Face }
-import ./geometry { Point, centroid, distance }
+import ./geometry { Point, centroid, distance, heading }
 
 // Says whether a piece with this shape can be slid and turned, and if allowed turned over, so that
 // each of its corners is within the tolerance of the face's. Their holes have to agree too.
@@ -54,7 +54,8 @@ fn fits_face_up(shape: Face, face: Face, tolerance: F64) -> Bool {
       total += Point { x: before.dot(after), y: before.cross(after) }
     }
 
-    motion = Motion { from, turn: total.normalize() else continue, to }
+    // Normalizing the total would square it, which overflows or vanishes at extreme sizes.
+    motion = Motion { from, turn: heading(total.y.atan2(total.x).to_degrees()), to }
     if motion.carries(shape.outline, face.outline, shift, tolerance)
         and shape.holes.all(hole => motion.carries_to_any(hole, face.holes, tolerance)) {
       return true
