@@ -2,8 +2,9 @@
 
 import graph { UnionFind }
 import stars { BuiltIn, Face, Line, Pattern, Point, Tiling }
-import ./plain { covers, legs, sides }
-import ./samples { Family, sample }
+import ./plain { Span, covers, legs, sides }
+import ./regions { enclosed_regions, landmarks }
+import ./samples { Family, Sample, nudged, sample }
 
 fn pattern_of(family: Family, seed: u64, tolerance: F64, can_flip: Bool = false) -> Pattern {
   given = sample(family, seed)
@@ -69,6 +70,114 @@ test "faces don't overlap, even with a coarse tolerance" (family: Family, seed: 
       }
     }
   }
+}
+
+// Returns the pattern, and the tolerance that was used. With none, that's the default.
+fn pattern_at(tolerance: F64?, given: Sample) -> (Pattern, F64) {
+  tiling = Tiling(given.polygons, tolerance)
+  (stars.draw_partial(tiling, given.degrees), tiling.tolerance)
+}
+
+// Says whether every end and crossing is either right on a span or well away from it, and likewise
+// for each other. Then the tolerance has nothing to merge, and there's just one right answer.
+fn is_clear_cut(spans: [Span], tolerance: F64) -> Bool {
+  points = landmarks(spans)
+  points.all(point => {
+    gaps = spans.map(span => span.gap_to(point)) + points.map(other => (other - point).length())
+    gaps.all(gap => gap < 1e-9 or gap > 2.0 * tolerance)
+  })
+}
+
+fn borders_of(face: Face) -> List<Span> { sides(face.outline) + face.holes.flat_map(sides) }
+
+test "at the default tolerance, the faces are just the enclosed regions" (
+  family: Family,
+  seed: u64,
+) {
+  (pattern, tolerance) = pattern_at(none, sample(family, seed))
+  spans = legs(pattern.lines)
+
+  // The next two tests cover the other patterns.
+  if not is_clear_cut(spans, tolerance) { return }
+
+  regions = enclosed_regions(spans)
+  expect pattern.faces.size == region_count(pattern.lines) and pattern.faces.size == regions.size
+  for region in regions {
+    around = pattern.faces.filter(face => covers(face, region.probe))
+    expect around.size == 1
+
+    // A bend that's flat to within the tolerance is dropped, which cuts a sliver off or adds one.
+    perimeter = borders_of(around[0]).sum(side => (side.to - side.from).length())
+    expect around[0].area().is_near(region.area, tolerance * perimeter / 2.0)
+  }
+}
+
+test "where lines nearly meet, no region is lost or merged with another" (
+  family: Family,
+  seed: u64,
+) {
+  given = each(sample(family, seed), nudged(family, seed))
+  (pattern, tolerance) = pattern_at(each(none, 0.02), given)
+  spans = legs(pattern.lines)
+  regions = enclosed_regions(spans)
+
+  // Only a region that's about as thin as the tolerance may vanish.
+  var used = Set<Size>()
+  for region in regions {
+    if spans.any(span => span.gap_to(region.probe) <= 2.0 * tolerance) { continue }
+    expect pattern.faces.count(face => covers(face, region.probe)) == 1
+    expect pattern.faces.find_where(face => covers(face, region.probe)) is some(at) and used.add(at)
+  }
+
+  // A near miss may close off a region that's strictly open, so the faces can have more area.
+  slack = tolerance * spans.sum(span => (span.to - span.from).length())
+  expect pattern.faces.sum(face => face.area()) >= regions.sum(region => region.area) - slack
+}
+
+test "where lines nearly meet, faces keep to the lines and don't overlap" (
+  family: Family,
+  seed: u64,
+) {
+  given = each(sample(family, seed), nudged(family, seed))
+  (pattern, tolerance) = pattern_at(each(none, 0.02), given)
+  spans = legs(pattern.lines)
+  points = spans.map(span => span.at(0.37))
+  for at, face in pattern.faces {
+    expect face.area() > 0.0
+    borders = borders_of(face)
+    for side in borders {
+      expect spans.any(span => span.gap_to(side.from) <= tolerance)
+
+      // Merging points can move a side by the tolerance, and so can dropping a flat corner.
+      expect spans.any(span => span.gap_to(side.at(0.37)) <= 2.0 * tolerance)
+    }
+
+    inward = borders.map(side => {
+      side.at(0.37) + (side.to - side.from).perpendicular().normalize_or_zero() * (3.0 * tolerance)
+    })
+
+    expect not points.any(point => is_deep_in(face, point, 2.0 * tolerance))
+    for point in inward.filter(point => is_deep_in(face, point, 2.0 * tolerance)) {
+      expect not pattern.faces[..at].any(other => covers(other, point))
+    }
+  }
+}
+
+fn is_deep_in(face: Face, point: Point, depth: F64) -> Bool {
+  covers(face, point) and borders_of(face).all(side => side.gap_to(point) > depth)
+}
+
+// A built-in tiling's lines don't cross, so it's the lattice that has near misses.
+test "most samples are clear-cut, and nudging makes some that aren't" {
+  var clear_cut = 0, near_misses = 0
+  for seed in 0..60 {
+    (pattern, tolerance) = pattern_at(none, sample(Family.all[seed % Family.all.size], u64(seed)))
+    if is_clear_cut(legs(pattern.lines), tolerance) { clear_cut += 1 }
+    (other, other_tolerance) = pattern_at(none, nudged(:on_lattice, u64(seed)))
+    if not is_clear_cut(legs(other.lines), other_tolerance) { near_misses += 1 }
+  }
+
+  expect clear_cut >= 55 and near_misses >= 3
 }
 
 // Two outlines are congruent if every distance between two corners is the same in both.

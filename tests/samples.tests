@@ -37,6 +37,14 @@ pub fn sample(family: Family, seed: u64) -> Sample {
   Sample { polygons: kept, degrees }
 }
 
+// Uses an angle that's just off a round one, so that lines which would have met exactly now miss
+// each other, by anything from far less than the default tolerance to far more.
+pub fn nudged(family: Family, seed: u64) -> Sample {
+  var rng = random.new(~seed)
+  round = [30.0, 36.0, 45.0, 54.0, 60.0, 67.5, 72.0, 75.0][rng.below(8)]
+  Sample { ..sample(family, seed), degrees: round + (rng.float() - 0.5) * 0.001.pow(rng.float()) }
+}
+
 // Ways to divide a block of two by two cells, whose corners are numbered in rows of three.
 const divisions: List<List<List<Int>>> = [
   [[0, 1, 4, 3], [1, 2, 5, 4], [3, 4, 7, 6], [4, 5, 8, 7]],
