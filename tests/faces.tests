@@ -1,14 +1,14 @@
-// Checks the rules about faces and groups on random tilings.
+// Checks the rules about faces on random tilings.
 
 import graph { UnionFind }
-import stars { BuiltIn, Face, Line, Pattern, Point, Tiling }
+import stars { Face, Line, Pattern, Point, Tiling }
 import ./plain { Span, covers, legs, sides }
 import ./regions { enclosed_regions, landmarks }
 import ./samples { Family, Sample, nudged, sample }
 
-fn pattern_of(family: Family, seed: u64, tolerance: F64, can_flip: Bool = false) -> Pattern {
+fn pattern_of(family: Family, seed: u64, tolerance: F64) -> Pattern {
   given = sample(family, seed)
-  stars.draw_partial(Tiling(given.polygons, tolerance), given.degrees, can_flip)
+  stars.draw_partial(Tiling(given.polygons, tolerance), given.degrees)
 }
 
 // Counts regions without tracing them. Each link between two points that are already connected
@@ -178,58 +178,4 @@ test "most samples are clear-cut, and nudging makes some that aren't" {
   }
 
   expect clear_cut >= 55 and near_misses >= 3
-}
-
-// Two outlines are congruent if every distance between two corners is the same in both.
-fn is_congruent(a: [Point], b: [Point], slack: F64) -> Bool {
-  a.size == b.size and List.filled_by(a.size, shift => b[shift..] + b[..shift]).any(turned => {
-    for i in 0..a.size {
-      for j in 0..i {
-        if not (a[i] - a[j]).length().is_near((turned[i] - turned[j]).length(), slack) {
-          return false
-        }
-      }
-    }
-
-    true
-  })
-}
-
-fn is_alike(a: Face, b: Face, can_flip: Bool, slack: F64) -> Bool {
-  is_congruent(a.outline, b.outline, slack)
-    or (can_flip and is_congruent(a.outline, b.outline.reversed(), slack))
-}
-
-test "each face is in the one group that has its shape" (
-  family: Family,
-  seed: u64,
-  can_flip: Bool,
-) {
-  pattern = pattern_of(family, seed, 1e-6, can_flip)
-  grouped = pattern.groups.flat_map(group => group.faces).sorted()
-  expect grouped == List<Size>.filled_by(pattern.faces.size, at => at)
-  for at, group in pattern.groups {
-    expect group.faces.all(face => is_alike(group.shape, pattern.faces[face], can_flip, 2e-6))
-    expect not pattern.groups[..at].any(
-      other => is_alike(other.shape, group.shape, can_flip, 1e-11)
-    )
-  }
-}
-
-fn counts(pattern: Pattern) -> List<Int> { pattern.groups.map(group => group.count()).sorted() }
-
-test "the counts don't depend on the units, the position or rounded corners" {
-  kind = each(BuiltIn.all)
-  tiling = kind.tiling(9.0, 9.0)
-  expected = counts(stars.draw(tiling, kind.classic_angle))
-  for scale in [1e-40, 25.4, 1e40] {
-    moved = tiling.polygons.map(outline => outline.map(corner => (corner + 1e6) * scale))
-    expect counts(stars.draw(Tiling(moved), kind.classic_angle)) == expected
-  }
-
-  turn = Point { x: 0.6, y: 0.8 }
-  rounded = tiling.polygons.map(
-    outline => outline.map(corner => corner.rotate(turn).map(x => x.round_to(3)))
-  )
-  expect counts(stars.draw(Tiling(rounded, tolerance: 0.005), kind.classic_angle)) == expected
 }

@@ -96,5 +96,5 @@ test "most samples have lines, and some polygons are unsuitable" {
     unsuitable += pattern.unsuitable.size
   }
 
-  expect drawn > 30 and (unsuitable > 0 or family is :built_in)
+  expect drawn > 30 and (unsuitable > 0 or family is :built_in | :with_islands)
 }

@@ -3,7 +3,7 @@
 import random { Rng }
 import stars { BuiltIn, Point }
 
-pub type Family = built_in | irregular | on_lattice
+pub type Family = built_in | irregular | on_lattice | with_islands
 
 pub data Sample { polygons: List<List<Point>>, degrees: F64 }
 
@@ -13,6 +13,7 @@ pub fn sample(family: Family, seed: u64) -> Sample {
     :built_in => BuiltIn.all[rng.below(BuiltIn.all.size)].tiling(5.0, 4.0).polygons
     :irregular => merged_cells(edit rng, 0.4)
     :on_lattice => merged_cells(edit rng, 0.0)
+    :with_islands => ponds(edit rng)
   }
 
   // Round angles make ties, and lines that meet exactly.
@@ -28,7 +29,7 @@ pub fn sample(family: Family, seed: u64) -> Sample {
     (Point { x: radians.cos(), y: radians.sin() }, Point { x: 9.0 * rng.float(), y: -3.0 })
   var kept = List<List<Point>>()
   for polygon in polygons {
-    if rng.below(8) == 0 { continue }
+    if rng.below(if family is :with_islands { 40 } else { 8 }) == 0 { continue }
     first = rng.below(polygon.size)
     moved = (polygon[first..] + polygon[..first]).map(corner => corner.rotate(turn) + offset)
     kept.push(if rng.below(2) == 0 { moved } else { moved.reversed() })
@@ -72,4 +73,35 @@ fn merged_cells(edit rng: Rng, jitter: F64) -> List<List<Point>> {
   }
 
   polygons
+}
+
+// Returns a row of three square gaps with a border of squares. Each gap has up to two islands,
+// which make holes in the face that covers it. There are few ways to place them, so gaps often have
+// the same holes, or holes that are turned or mirrored.
+fn ponds(edit rng: Rng) -> List<List<Point>> {
+  var polygons = List<List<Point>>()
+  for x in 0..10 {
+    for y in 0..4 {
+      if x % 3 == 0 or y % 3 == 0 { polygons.push(square(Point { x: F64(x), y: F64(y) }, 0.5)) }
+    }
+  }
+
+  spots = [Point { x: 0.6, y: 0.25 }, Point { x: -0.5, y: -0.1 }, Point { x: -0.1, y: 0.6 }]
+  for pond in 0..3 {
+    (quarters, mirror) = (rng.below(4), if rng.below(2) == 0 { 1.0 } else { -1.0 })
+    for spot in [spots[0], spots[1 + rng.below(2)]].first_items([0, 1, 1, 2, 2, 2][rng.below(6)]) {
+      var offset = Point { x: spot.x * mirror, y: spot.y }
+      for _ in 0..quarters { offset = offset.perpendicular() }
+      half = if rng.below(6) == 0 { 0.15 } else { 0.2 }
+      polygons.push(square(Point { x: 3.0 * F64(pond) + 1.5, y: 1.5 } + offset, half))
+    }
+  }
+
+  polygons
+}
+
+fn square(center: Point, half: F64) -> List<Point> {
+  [(-half, -half), (half, -half), (half, half), (-half, half)].map(
+    ((x, y)) => center + Point { x, y }
+  )
 }
