@@ -2,8 +2,8 @@
 
 import graph { UnionFind }
 import stars { Face, Line, Pattern, Point, Tiling }
-import ./plain { Span, covers, legs, sides }
-import ./regions { enclosed_regions, landmarks }
+import ./plain { Span, covers, is_clear_cut, legs, sides }
+import ./regions { enclosed_regions }
 import ./samples { Family, Sample, nudged, sample }
 
 fn pattern_of(family: Family, seed: u64, tolerance: F64) -> Pattern {
@@ -76,16 +76,6 @@ test "faces don't overlap, even with a coarse tolerance" (family: Family, seed: 
 fn pattern_at(tolerance: F64?, given: Sample) -> (Pattern, F64) {
   tiling = Tiling(given.polygons, tolerance)
   (stars.draw_partial(tiling, given.degrees), tiling.tolerance)
-}
-
-// Says whether every end and crossing is either right on a span or well away from it, and likewise
-// for each other. Then the tolerance has nothing to merge, and there's just one right answer.
-fn is_clear_cut(spans: [Span], tolerance: F64) -> Bool {
-  points = landmarks(spans)
-  points.all(point => {
-    gaps = spans.map(span => span.gap_to(point)) + points.map(other => (other - point).length())
-    gaps.all(gap => gap < 1e-9 or gap > 2.0 * tolerance)
-  })
 }
 
 fn borders_of(face: Face) -> List<Span> { sides(face.outline) + face.holes.flat_map(sides) }

@@ -46,3 +46,23 @@ pub fn winds_around(outline: [Point], point: Point) -> Bool {
 pub fn covers(face: Face, point: Point) -> Bool {
   winds_around(face.outline, point) and not face.holes.any(hole => winds_around(hole, point))
 }
+
+// Returns the spans' ends and crossings.
+pub fn landmarks(spans: [Span]) -> List<Point> {
+  var points = List<Point>()
+  for at, span in spans {
+    points.extend([span.from, span.to] + spans[..at].filter_map(other => span.crossing(other)))
+  }
+
+  points
+}
+
+// Says whether every end and crossing is either right on a span or well away from it, and likewise
+// for each other. Then the tolerance has nothing to merge, and there's just one right answer.
+pub fn is_clear_cut(spans: [Span], tolerance: F64) -> Bool {
+  points = landmarks(spans)
+  points.all(point => {
+    gaps = spans.map(span => span.gap_to(point)) + points.map(other => (other - point).length())
+    gaps.all(gap => gap < 1e-9 or gap > 2.0 * tolerance)
+  })
+}

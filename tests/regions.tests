@@ -4,7 +4,7 @@
 
 import graph { UnionFind }
 import stars { Point }
-import ./plain { Span }
+import ./plain { Span, landmarks }
 
 // The probe is a point that's well inside the region.
 pub data Region { area: F64, probe: Point }
@@ -44,16 +44,6 @@ pub fn enclosed_regions(spans: [Span]) -> List<Region> {
   }
 
   regions
-}
-
-// Returns the spans' ends and crossings.
-pub fn landmarks(spans: [Span]) -> List<Point> {
-  var points = List<Point>()
-  for at, span in spans {
-    points.extend([span.from, span.to] + spans[..at].filter_map(other => span.crossing(other)))
-  }
-
-  points
 }
 
 fn cells_between(spans: [Span], left: F64, right: F64) -> List<Cell> {

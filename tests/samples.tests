@@ -46,6 +46,29 @@ pub fn nudged(family: Family, seed: u64) -> Sample {
   Sample { ..sample(family, seed), degrees: round + (rng.float() - 0.5) * 0.001.pow(rng.float()) }
 }
 
+// Returns separate polygons with their corners on a square or a slanted grid, and an angle that
+// lines up with it. They have far more ties than the polygons of the other samples.
+pub fn lone_polygons(seed: u64) -> Sample {
+  var rng = random.new(seed)
+  is_square = rng.below(2) == 0
+  up = if is_square { Point { x: 0.0, y: 1.0 } } else { Point { x: 0.5, y: 0.75.sqrt() } }
+  spokes = [(1, 0), (1, 1), (0, 1), (-1, 1), (-1, 0), (-1, -1), (0, -1), (1, -1)]
+  polygons = List.filled_by(10, position => {
+    var corners = List<Point>()
+    for at, (x, y) in spokes {
+      if at % 2 == 1 and rng.below(2) == 0 { continue }
+      reach = F64(1 + rng.below(2))
+      corners.push(
+        Point { x: F64(x) * reach + 9.0 * F64(position), y: 0.0 } + up * (F64(y) * reach)
+      )
+    }
+
+    corners
+  })
+
+  Sample { polygons, degrees: if is_square { 45.0 } else { 30.0 * F64(1 + rng.below(2)) } }
+}
+
 // Ways to divide a block of two by two cells, whose corners are numbered in rows of three.
 const divisions: List<List<List<Int>>> = [
   [[0, 1, 4, 3], [1, 2, 5, 4], [3, 4, 7, 6], [4, 5, 8, 7]],

@@ -1,0 +1,189 @@
+// Checks the pairing against a plain search that allows for ties and straight lines.
+
+import stars { Line, Point, Tiling }
+import ./plain { Span, is_clear_cut, legs, sides }
+import ./samples { Family, Sample, lone_polygons, nudged, sample }
+
+// One way to pair two rays. The steps are how many edges apart they start.
+data Option { rays: (Size, Size), paths: List<Span>, is_straight: Bool, length: F64, steps: Int }
+
+fn options_in(outline: [Point], degrees: F64, tolerance: F64) -> List<Option> {
+  rays = sides(outline).flat_map(side => [degrees, 180.0 - degrees].map(turn => {
+    radians = (side.to.y - side.from.y).atan2(side.to.x - side.from.x) + turn.to_radians()
+    Span { from: side.at(0.5), to: side.at(0.5) + Point { x: radians.cos(), y: radians.sin() } }
+  }))
+
+  var options = List<Option>()
+  for a, first in rays {
+    for b, second in rays {
+      if b / 2 <= a / 2 { continue }
+      gap = (second.from - first.from).length()
+      is_straight = passes(first, second.from, tolerance) and passes(second, first.from, tolerance)
+      (s, t) = if is_straight {
+        (gap / 2.0, gap / 2.0)
+      } else {
+        first.fractions(second) else continue
+      }
+
+      paths: List<Span> = [Span { ..first, to: first.at(s) }, Span { ..second, to: second.at(t) }]
+      if s > 0.0
+          and t > 0.0
+          and keeps_clear(paths[0], outline, a / 2, tolerance)
+          and keeps_clear(paths[1], outline, b / 2, tolerance) {
+        steps = min(b / 2 - a / 2, outline.size + a / 2 - b / 2)
+        options.push(Option { rays: (a, b), paths, is_straight, length: s + t, steps })
+      }
+    }
+  }
+
+  options
+}
+
+fn passes(ray: Span, point: Point, tolerance: F64) -> Bool {
+  Span { ..ray, to: ray.at(100.0) }.gap_to(point) <= tolerance
+}
+
+// Says whether a path is farther than the tolerance from every edge but the one that it leaves.
+fn keeps_clear(path: Span, outline: [Point], own: Size, tolerance: F64) -> Bool {
+  for at, side in sides(outline) {
+    if at == own { continue }
+    gaps = [
+      path.gap_to(side.from),
+      path.gap_to(side.to),
+      side.gap_to(path.from),
+      side.gap_to(path.to),
+    ]
+    if path.crossing(side) is not none or gaps.any(gap => gap <= tolerance) { return false }
+  }
+
+  true
+}
+
+fn Option.shares_ray(self, other: Option) -> Bool {
+  [@rays.0, @rays.1].any(ray => ray == other.rays.0 or ray == other.rays.1)
+}
+
+fn Option.beats(self, other: Option, tolerance: F64) -> Bool {
+  @length < other.length - tolerance
+    or (@length.is_near(other.length, 1e-11) and @steps < other.steps)
+}
+
+// Returns what's chosen, for each way of settling the ties that length and steps leave open.
+fn outcomes(free: [Option], tolerance: F64) -> List<List<Option>> {
+  shortest = free.min_by(option => option.length) else return [[]]
+  tied = free.filter(option => option.length.is_near(shortest.length, 1e-11))
+  best = tied.min_by(option => option.steps) else panic("the shortest ties with itself")
+
+  // Either the best is taken, or a rival that's as good takes one of its rays first.
+  rivals = free.filter(option => option.shares_ray(best) and not best.beats(option, tolerance))
+  rivals.flat_map(taken => {
+    rest = outcomes(free.filter(option => not option.shares_ray(taken)), tolerance)
+    rest.map(chosen => [taken] + chosen)
+  })
+}
+
+fn run_together(paths: [Span]) -> Bool {
+  for at, a in paths {
+    for b in paths[..at] {
+      shared = [a.from, a.to, b.from, b.to].filter(end => max(a.gap_to(end), b.gap_to(end)) < 1e-11)
+      if shared.any(end => (end - shared[0]).length() > 1e-6) { return true }
+    }
+  }
+
+  false
+}
+
+fn Option.is_drawn_as(self, line: Line) -> Bool {
+  @rays == (line.first_ray, line.second_ray)
+    and if line.bend is some(bend) {
+      not @is_straight and (bend - @paths[0].to).length() < 1e-7
+    } else {
+      @is_straight
+    }
+}
+
+fn expect_plain_pairing(given: Sample, tolerance: F64?) {
+  tiling = Tiling(given.polygons, tolerance)
+  pattern = stars.draw_partial(tiling, given.degrees)
+  for polygon, outline in tiling.polygons {
+    all = outcomes(options_in(outline, given.degrees, tiling.tolerance), tiling.tolerance)
+    complete = all.filter(chosen => chosen.size == outline.size)
+    lines = pattern.lines.filter(line => line.polygon == polygon)
+    match pattern.unsuitable.first_where(report => report.polygon == polygon)?.reason {
+      none => {
+        expect complete.any(
+          chosen => chosen.all(option => lines.any(line => option.is_drawn_as(line)))
+        )
+        expect not run_together(legs(lines))
+      }
+      some(:unpaired_ray) => { expect complete.size < all.size }
+      some(:crowded_lines) => {
+        expect complete.any(chosen => {
+          paths = chosen.flat_map(option => option.paths)
+          run_together(paths) or not is_clear_cut(paths, tiling.tolerance)
+        })
+      }
+    }
+  }
+}
+
+test "each polygon is drawn or reported as a plain search says, with ties and straight lines" (
+  family: Family,
+  seed: u64,
+) {
+  given = each(sample(family, seed), nudged(family, seed), lone_polygons(seed))
+  expect_plain_pairing(given, each(1e-9, none, 0.02))
+}
+
+test "near 90 degrees, a polygon is only reported if its lines crowd each other" (
+  family: Family,
+  seed: u64,
+) {
+  // Nearly all of a regular polygon's meetings tie here, which makes the plain search slow.
+  polygons = copy sample(family, seed).polygons.first_items(if family is :built_in { 1 } else { 8 })
+  expect_plain_pairing(Sample { polygons, degrees: each(89.9, 89.99, 89.999) }, none)
+}
+
+// A polygon's symmetry may turn its lines, but it doesn't change their lengths.
+fn leg_lengths(outline: [Point], degrees: F64) -> List<F64> {
+  lines = stars.draw_partial(Tiling([copy outline]), degrees).lines
+  legs(lines).map(leg => (leg.to - leg.from).length()).sorted_by(length => length)
+}
+
+test "a polygon's ties are settled the same way however it's turned or listed" (
+  family: Family,
+  seed: u64,
+  turn: u8,
+) {
+  given = each(sample(family, seed), lone_polygons(seed))
+  for outline in Tiling(given.polygons).polygons {
+    shift = Int(turn) % outline.size
+    moved = (outline[shift..] + outline[..shift]).reversed().map(corner => {
+      corner.rotate(Point { x: F64(turn).cos(), y: F64(turn).sin() })
+    })
+
+    (before, after) = (leg_lengths(outline, given.degrees), leg_lengths(moved, given.degrees))
+    expect before.size == after.size
+    for at, length in before { expect length.is_near(after[at], 1e-7) }
+  }
+}
+
+test "the samples have straight lines, ties that steps settle, and ties that they don't" {
+  var straight = 0, settled = 0, open = 0
+  for seed in 0..40 {
+    given = lone_polygons(u64(seed))
+    for outline in Tiling(given.polygons).polygons {
+      options = options_in(outline, given.degrees, 1e-4)
+      straight += options.count(option => option.is_straight)
+      settled += options.count(a => {
+        options.any(
+          b => a.shares_ray(b) and a.length.is_near(b.length, 1e-11) and a.steps < b.steps
+        )
+      })
+
+      if outcomes(options, 1e-4).size > 1 { open += 1 }
+    }
+  }
+
+  expect straight > 0 and settled > 0 and open > 0
+}
