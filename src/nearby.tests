@@ -22,3 +22,8 @@ test "the index finds what a search of everything finds" (seed: u64, count: u8) 
 
   expect Index(bounds).overlapping(Bounds.of([at(F64(left), F64(bottom))]).grown(2.0)) == expected
 }
+
+test "bounds with a NaN overlap nothing, and don't hide the others" {
+  bounds = List.filled_by(20, x => Bounds.of([at(if x == 3 { F64.nan() } else { F64(x) }, 0.0)]))
+  expect Index(bounds).overlapping(Bounds.of([at(2.0, 0.0), at(4.0, 0.0)])) == [2, 4]
+}
