@@ -1,9 +1,11 @@
 // This file is only here for its proof. It has no "pub module" line, so the package's users can't
 // import it.
 
+import ./src/tiling { is_same_corner }
 import ./stars { Line, Point, Tiling, draw_partial }
 
-// If two rays leave one edge from its two sides, their lines end at the very same point.
+// If two rays leave one edge from its two sides, their lines end at the very same point. Two edges
+// count as one if their corners are within the tolerance.
 pub fn neighbors_meet(tiling: Tiling, degrees: F64, can_flip: Bool) -> List<Line> {
   claim if succeeds {
     every a in result {
@@ -32,14 +34,14 @@ proof fn sums_commute(outline: [Point], side: Int) {
 }
 
 spec fn meet_on_shared_edges(tiling: Tiling, a: Line, b: Line) -> Bool {
-  (own, other) = (tiling.polygons[a.polygon], tiling.polygons[b.polygon])
-  (not share_edge(own, a.first_ray, other, b.first_ray) or identical(a.start, b.start))
-    and (not share_edge(own, a.first_ray, other, b.second_ray) or identical(a.start, b.end))
-    and (not share_edge(own, a.second_ray, other, b.second_ray) or identical(a.end, b.end))
+  (not share_edge(tiling, a, a.first_ray, b, b.first_ray) or identical(a.start, b.start))
+    and (not share_edge(tiling, a, a.first_ray, b, b.second_ray) or identical(a.start, b.end))
+    and (not share_edge(tiling, a, a.second_ray, b, b.second_ray) or identical(a.end, b.end))
 }
 
 // Neighbors run along their shared edge in opposite directions.
-spec fn share_edge(own: [Point], own_ray: Int, other: [Point], other_ray: Int) -> Bool {
-  identical(own[own_ray / 2], other[(other_ray / 2 + 1) % other.size])
-    and identical(other[other_ray / 2], own[(own_ray / 2 + 1) % own.size])
+spec fn share_edge(tiling: Tiling, a: Line, a_ray: Int, b: Line, b_ray: Int) -> Bool {
+  (own, other) = (tiling.polygons[a.polygon], tiling.polygons[b.polygon])
+  is_same_corner(own[a_ray / 2], other[(b_ray / 2 + 1) % other.size], tiling.tolerance)
+    and is_same_corner(other[b_ray / 2], own[(a_ray / 2 + 1) % own.size], tiling.tolerance)
 }

@@ -7,44 +7,140 @@ import ./nearby { Bounds, Index }
 // Each ring lists one polygon's corners, as positions in `corners`.
 pub data Mesh { corners: List<Point>, rings: List<List<Size>> }
 
-pub fn Mesh.outline(self, polygon: Size) -> List<Point> {
-  @rings[polygon].map(corner => @corners[corner])
+pub spec fn Mesh.is_whole(self) -> Bool {
+  every ring in @rings {
+    every corner in ring { corner < @corners.size }
+  }
+}
+
+// Says whether the second point is within the tolerance of the first. The test of the bounds only
+// differs from that of the distance by rounding.
+pub spec fn is_within(point: Point, other: Point, tolerance: F64) -> Bool {
+  distance(point, other) <= tolerance
+    and point.x - tolerance <= other.x <= point.x + tolerance
+    and point.y - tolerance <= other.y <= point.y + tolerance
+}
+
+pub spec fn are_apart(points: [Point], tolerance: F64) -> Bool {
+  every later in 0..points.size {
+    every at in 0..later { not is_within(points[at], points[later], tolerance) }
+  }
 }
 
 // Merges corners that are within the tolerance, and splits each edge at the corners that lie on it.
 pub fn join(polygons: [List<Point>], tolerance: F64) -> Mesh {
-  (corners, corner_of) = weld(polygons.flat_map(polygon => polygon), tolerance)
+  claim result.rings.size == polygons.size and result.is_whole()
+  claim are_apart(result.corners, tolerance)
+  claim every at, polygon in polygons {
+    result.rings[at].is_empty() or every point in polygon {
+      result.rings[at].any(corner => is_stand_in(result.corners, corner, point, tolerance))
+    }
+  }
+
+  points = polygons.flat_map(polygon => polygon)
+  (corners, corner_of) = weld(points, tolerance)
   index = index_of(corners)
 
   var rings = List<List<Size>>(), start = 0
-  for polygon in polygons {
-    given = corner_of[start..start + polygon.size]
-    start += polygon.size
-
-    var ring = List<Size>()
-    for at, from in given {
-      to = given[(at + 1) % given.size]
-      if from == to { continue }
-      ring.push(from)
-      ring.append(points_between(corners, index, from, to, tolerance))
+  for at, polygon in polygons {
+    invariant rings.size == at and 0 <= start <= points.size
+    invariant identical(points[start..], polygons[at..].flat_map(it => it))
+    invariant every ring in rings {
+      every corner in ring { corner < corners.size }
     }
 
-    rings.push(ring)
+    invariant every done, ring in rings {
+      ring.is_empty() or every point in polygons[done] {
+        ring.any(corner => is_stand_in(corners, corner, point, tolerance))
+      }
+    }
+
+    prove identical(points[start..], polygon + polygons[at + 1..].flat_map(it => it))
+    prove start + polygon.size <= points.size
+    prove every i, point in polygon { identical(points[start + i], point) }
+    given = corner_of[start..start + polygon.size]
+    prove every i, point in polygon { is_stand_in(corners, given[i], point, tolerance) }
+    rings.push(ring_through(given, corners, index, tolerance))
+    start += polygon.size
   }
 
   Mesh { corners, rings }
 }
 
-pub fn index_of(points: [Point]) -> Index { Index(points.map(point => Bounds.of([point]))) }
+// Returns the given corners without repeats, and with the others that lie on the edges between
+// them.
+fn ring_through(given: [Size], corners: [Point], index: Index, tolerance: F64) -> List<Size> {
+  require given.all(corner => corner < corners.size)
+  proved require index.given.size == corners.size
+
+  claim result.all(corner => corner < corners.size)
+  claim result.is_empty() or given.all(corner => result.has(corner))
+
+  var ring = List<Size>()
+  for at, from in given {
+    spec here = given.get(at) else given.first()
+
+    invariant ring.all(corner => corner < corners.size)
+    invariant given.first() == (ring.first() else here)
+    invariant every done in 0..at { ring.has(given[done]) or here == given[done] }
+
+    to = given[(at + 1) % given.size]
+    if from == to { continue }
+    ring.push(from)
+    ring.append(points_between(corners, index, from, to, tolerance))
+  }
+
+  ring
+}
+
+pub fn index_of(points: [Point]) -> Index {
+  claim result.given.size == points.size
+  claim every at, point in points { identical(result.given[at], Bounds.at(point)) }
+
+  Index(points.map(point => Bounds.at(point)))
+}
 
 // Drops each point that's within the tolerance of an earlier one that was kept. Returns the points
 // that were kept, and for each given point, the position of the one that stands for it.
 pub fn weld(points: [Point], tolerance: F64) -> (List<Point>, List<Size>) {
+  spec kept_points = result.0
+  spec positions = result.1
+  claim are_apart(kept_points, tolerance)
+  claim positions.size == points.size
+  claim every at, position in positions {
+    is_stand_in(kept_points, position, points[at], tolerance)
+  }
+
   index = index_of(points)
   var kept = List<Point>(), stand_ins = List<Size?>.filled(points.size, none)
   for at, point in points {
+    invariant stand_ins.size == points.size
+    invariant are_apart(kept, tolerance)
+    invariant every done in 0..at { stand_ins[done] is not none }
+    invariant every other, stand_in in stand_ins {
+      match stand_in {
+        some(position) => is_stand_in(kept, position, points[other], tolerance)
+        none => kept.all(it => not is_within(it, points[other], tolerance))
+      }
+    }
+
     if stand_ins[at] is not none { continue }
-    for other in index.overlapping(Bounds.of([point]).grown(tolerance)) {
+    stand_ins[at] = kept.size
+    spec before = stand_ins
+    near = index.overlapping(Bounds.at(point).grown(tolerance))
+    for done, other in near {
+      invariant stand_ins.size == points.size
+      invariant every it in 0..points.size {
+        stand_ins[it]
+          == if before[it] is none
+              and near[..done].has(it)
+              and distance(point, points[it]) <= tolerance {
+                some(kept.size)
+              } else {
+                before[it]
+              }
+      }
+
       if stand_ins[other] is none and distance(point, points[other]) <= tolerance {
         stand_ins[other] = kept.size
       }
@@ -53,7 +149,20 @@ pub fn weld(points: [Point], tolerance: F64) -> (List<Point>, List<Size>) {
     kept.push(point)
   }
 
-  (kept, stand_ins.map(stand_in => stand_in else panic("a finite point is near itself")))
+  (kept, stand_ins.map(stand_in => stand_in else panic("each point has a stand-in")))
+}
+
+// A point's stand-in is the first of the kept points that's near enough, or else the point itself.
+pub spec fn is_stand_in(kept: [Point], position: Int, point: Point, tolerance: F64) -> Bool {
+  0 <= position < kept.size
+    and (is_within(kept[position], point, tolerance) or identical(kept[position], point))
+    and every earlier in 0..position { not is_within(kept[earlier], point, tolerance) }
+}
+
+pub proof fn is_within_itself(point: Point, tolerance: F64) {
+  require point.x.is_finite() and point.y.is_finite() and tolerance >= 0.0
+
+  claim is_within(point, point, tolerance)
 }
 
 // Returns the other points that lie on the segment between two of them, in order along it.
@@ -64,6 +173,11 @@ pub fn points_between(
   to: Size,
   tolerance: F64,
 ) -> List<Size> {
+  require from < points.size and to < points.size
+  proved require index.given.size == points.size
+
+  claim every at in result { at < points.size }
+
   // Neighbors run along their shared edge in opposite directions, and must get the same answer.
   segment = Segment { start: points[min(from, to)], end: points[max(from, to)] }
 
@@ -76,6 +190,8 @@ pub fn points_between(
 
 // Returns the positions of two segments that pass through each other, the lower first.
 pub fn find_crossing(segments: [Segment]) -> (Size, Size)? {
+  claim if result is some((first, second)) { first < second < segments.size }
+
   bounds = segments.map(segment => Bounds.of([segment.start, segment.end]))
   index = Index(bounds)
   for at, segment in segments {

@@ -18,6 +18,8 @@ pub fn Bounds.of(points: [Point]) -> Bounds {
   Bounds { low, high }
 }
 
+pub fn Bounds.at(point: Point) -> Bounds { Bounds { low: point, high: point } }
+
 pub fn Bounds.grown(self, margin: F64) -> Bounds {
   step = Point { x: margin, y: margin }
   Bounds { low: @low - step, high: @high + step }

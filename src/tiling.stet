@@ -23,6 +23,44 @@ pub type Tiling {
   // Points that are no farther apart than this count as the same point.
   pub readonly tolerance: F64,
 }
+  claim @tolerance.is_finite() and @tolerance >= min_tolerance
+  claim every outline in @polygons { outline.size >= 3 }
+  // Corners that nearly agree are the very same point, so neighbors share their edges exactly.
+  claim corners_are_joined(@polygons, @tolerance)
+
+pub spec fn corners_are_joined(polygons: [List<Point>], tolerance: F64) -> Bool {
+  every own in polygons {
+    every other in polygons {
+      every a in own {
+        every b in other {
+          if is_same_corner(a, b, tolerance) { identical(a, b) }
+        }
+      }
+    }
+  }
+}
+
+pub spec fn is_same_corner(a: Point, b: Point, tolerance: F64) -> Bool {
+  joining.is_within(a, b, tolerance) and joining.is_within(b, a, tolerance)
+}
+
+// Each corner that was given has moved by no more than the tolerance, and every polygon that had it
+// has the very same point for it.
+pub spec fn keeps_corners(given: [List<Point>], joined: [List<Point>], tolerance: F64) -> Bool {
+  joined.size == given.size and every polygon, corners in given {
+    every corner in corners {
+      any moved in joined[polygon] {
+        joining.is_within(moved, corner, tolerance) and every other in 0..given.size {
+          if has_point(given[other], corner) { has_point(joined[other], moved) }
+        }
+      }
+    }
+  }
+}
+
+spec fn has_point(points: [Point], point: Point) -> Bool {
+  any it in points { identical(it, point) }
+}
 
 // A polygon is named by its position in the list that was given.
 pub type TilingError =
@@ -51,26 +89,71 @@ TilingError is Shown {
 // rounded, pass a tolerance of about ten times the rounding error. The default is a ten-thousandth
 // of the smallest polygon's longest edge.
 pub fn Tiling.new(polygons: [List<Point>], tolerance: F64? = none) -> Tiling fails TilingError {
+  claim if succeeds { result.polygons.size == polygons.size }
+  claim if succeeds and tolerance is some(given) { result.tolerance == given }
+  claim if succeeds { keeps_corners(polygons, result.polygons, result.tolerance) }
+
   check_range(polygons, max_coordinate)
   chosen = tolerance else default_tolerance(polygons)
   if not (chosen.is_finite() and chosen >= min_tolerance) { fail :bad_tolerance }
   check_range(polygons, chosen * max_tolerances_from_origin)
 
-  var mesh = joining.join(polygons, chosen)
-  for polygon in 0..mesh.rings.size {
-    distinct = Set.of(mesh.rings[polygon]).size
+  mesh = joining.join(polygons, chosen)
+  var rings = List<List<Size>>(), outlines = List<List<Point>>()
+  for polygon, given in mesh.rings {
+    invariant rings.size == polygon and outlines.size == polygon
+    invariant every at, outline in outlines { outline.size == rings[at].size >= 3 }
+    invariant every outline in outlines {
+      every corner in outline {
+        any it in mesh.corners { identical(it, corner) }
+      }
+    }
+
+    invariant every at, outline in outlines {
+      mesh.rings[at].size > 0
+        and every corner in mesh.rings[at] { has_point(outline, mesh.corners[corner]) }
+    }
+
+    distinct = Set.of(given).size
     if distinct < 3 { fail :too_few_corners(polygon) }
-    if distinct < mesh.rings[polygon].size { fail :self_intersecting(polygon) }
-    if signed_area(mesh.outline(polygon)) < 0.0 { mesh.rings[polygon].reverse() }
+    if distinct < given.size { fail :self_intersecting(polygon) }
+
+    var ring = copy given, outline = given.map(corner => mesh.corners[corner])
+    if signed_area(outline) < 0.0 {
+      ring.reverse()
+      outline.reverse()
+    }
+
+    rings.push(ring)
+    outlines.push(outline)
   }
 
-  outlines = List.filled_by(mesh.rings.size, polygon => mesh.outline(polygon))
+  prove every corners in polygons {
+    every corner in corners { joining.is_within(corner, corner, chosen) }
+  } by {
+    joining.is_within_itself(corner, chosen)
+  }
+
+  prove every polygon, corners in polygons {
+    every corner in corners {
+      every at in 0..mesh.corners.size {
+        if joining.is_stand_in(mesh.corners, at, corner, chosen) {
+          has_point(outlines[polygon], mesh.corners[at])
+        }
+      }
+    }
+  }
+
   check_crossings(outlines)
-  check_nesting(mesh.rings, outlines)
+  check_nesting(rings, outlines)
   Tiling { polygons: outlines, tolerance: chosen }
 }
 
 fn check_range(polygons: [List<Point>], limit: F64) fails TilingError {
+  claim succeeds == every corners in polygons {
+    every corner in corners { corner.x.abs() <= limit and corner.y.abs() <= limit }
+  }
+
   for polygon, corners in polygons {
     // A NaN isn't within any limit.
     if not corners.all(corner => corner.x.abs() <= limit and corner.y.abs() <= limit) {
@@ -119,7 +202,7 @@ fn check_nesting(rings: [List<Size>], outlines: [List<Point>]) fails TilingError
     for at, edge in edges(outlines[polygon]) {
       neighbor = owners.get((ring[(at + 1) % ring.size], ring[at]))
       middle = midpoint(edge.start, edge.end)
-      for other in index.overlapping(Bounds.of([middle])) {
+      for other in index.overlapping(Bounds.at(middle)) {
         if other != polygon and neighbor != other and encloses(outlines[other], middle) {
           fail :overlapping(min(polygon, other), max(polygon, other))
         }
