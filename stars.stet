@@ -8,7 +8,9 @@ import ./src/crossings
 import ./src/faces
 import ./src/geometry { Segment }
 import ./src/groups
-import ./src/lines { lines_in }
+import ./src/lines { follow_shortest, lines_in }
+import ./src/pairing { strands_a_ray }
+import ./src/rays
 import ./src/tiling
 
 pub type Point = geometry.Point
@@ -76,6 +78,14 @@ pub fn draw_partial(tiling: Tiling, degrees: F64, can_flip: Bool = false) -> Pat
     pairs_each_ray_once(tiling, result.lines, result.unsuitable, tiling.polygons.size)
   }
 
+  claim if succeeds {
+    pairs_shortest_first(tiling, degrees, result.lines, result.unsuitable, tiling.polygons.size)
+  }
+
+  claim if succeeds {
+    every report in result.unsuitable { has_cause(tiling, degrees, report) }
+  }
+
   claim if succeeds { all_join_midpoints(tiling, result.lines) }
   claim if succeeds { groups_each_face(result, tiling.tolerance, can_flip) }
   claim fails == not (0.0 < degrees < 90.0)
@@ -87,6 +97,8 @@ pub fn draw_partial(tiling: Tiling, degrees: F64, can_flip: Bool = false) -> Pat
     invariant every line in all_lines { line.polygon < polygon }
     invariant every report in unsuitable { report.polygon < polygon }
     invariant pairs_each_ray_once(tiling, all_lines, unsuitable, polygon)
+    invariant pairs_shortest_first(tiling, degrees, all_lines, unsuitable, polygon)
+    invariant every report in unsuitable { has_cause(tiling, degrees, report) }
 
     drawn = lines_in(polygon, outline, degrees, tiling.tolerance) else {
       unsuitable.push(Unsuitable { polygon, reason: :unpaired_ray })
@@ -122,6 +134,39 @@ spec fn pairs_each_ray_once(
         every ray in 0..2 * outline.size { drawn.count(line => line.has_ray(polygon, ray)) == 1 }
       }
     }
+  }
+}
+
+// Each of the first `done` polygons that isn't reported has the lines of its shortest meetings.
+spec fn pairs_shortest_first(
+  tiling: Tiling,
+  degrees: F64,
+  drawn: [Line],
+  unsuitable: [Unsuitable],
+  done: Int,
+) -> Bool {
+  every polygon, outline in tiling.polygons {
+    if polygon < done and not unsuitable.any(report => report.polygon == polygon) {
+      follow_shortest(
+        drawn,
+        polygon,
+        rays.meetings(outline, degrees, tiling.tolerance),
+        tiling.tolerance,
+      )
+    }
+  }
+}
+
+spec fn has_cause(tiling: Tiling, degrees: F64, report: Unsuitable) -> Bool {
+  outline = tiling.polygons.get(report.polygon) else return false
+  match report.reason {
+    :unpaired_ray => strands_a_ray(
+      2 * outline.size,
+      rays.meetings(outline, degrees, tiling.tolerance),
+      tiling.tolerance,
+    )
+    :crowded_lines => lines_in(report.polygon, outline, degrees, tiling.tolerance) is some(drawn)
+      and crossings.split_lines(drawn, tiling.tolerance) is none
   }
 }
 

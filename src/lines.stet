@@ -1,7 +1,7 @@
 // Draws the lines inside one polygon of a tiling.
 
 import ./geometry { Point, Segment, edge, midpoint }
-import ./pairing
+import ./pairing { is_shortest_first, strands_a_ray }
 import ./rays { Meeting }
 
 // Two paired rays of a polygon. The line runs from the midpoint where the first ray starts, by the
@@ -37,8 +37,35 @@ spec fn is_midpoint(point: Point, outline: [Point], side: Int) -> Bool {
   identical(point.x, (from.x + to.x) * 0.5) and identical(point.y, (from.y + to.y) * 0.5)
 }
 
+// The polygon has a line for each meeting of some shortest-first choice.
+pub spec fn follow_shortest(
+  lines: [Line],
+  polygon: Int,
+  meetings: [Meeting],
+  tolerance: F64,
+) -> Bool {
+  any chosen: List<Meeting> {
+    is_shortest_first(chosen, meetings, tolerance) and every pair in chosen {
+      any line in lines {
+        line.polygon == polygon
+          and line.first_ray == pair.first_ray
+          and line.second_ray == pair.second_ray
+          and identical(line.bend, pair.bend)
+      }
+    }
+  }
+}
+
 // Returns none if a ray is left without a partner.
 pub fn lines_in(polygon: Size, outline: [Point], degrees: F64, tolerance: F64) -> List<Line>? {
+  proved require tolerance.is_finite() and tolerance >= 0.0
+
+  spec meetings = rays.meetings(outline, degrees, tolerance)
+  claim match result {
+    some(lines) => follow_shortest(lines, polygon, meetings, tolerance)
+    none => strands_a_ray(2 * outline.size, meetings, tolerance)
+  }
+
   claim if result is some(lines) {
     every line in lines { line.joins_midpoints(outline) }
   }
@@ -51,8 +78,7 @@ pub fn lines_in(polygon: Size, outline: [Point], degrees: F64, tolerance: F64) -
     every ray in 0..2 * outline.size { lines.count(line => line.has_ray(polygon, ray)) == 1 }
   }
 
-  offered = pairing.shortest_first(outline, rays.meetings(outline, degrees, tolerance), tolerance)
-  chosen = try pairing.pair_up(2 * outline.size, offered)
+  chosen = try pairing.pair_up(outline, rays.meetings(outline, degrees, tolerance), tolerance)
   chosen.map(meeting => Line {
     polygon,
     first_ray: meeting.first_ray,

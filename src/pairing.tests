@@ -8,19 +8,20 @@ fn meetings_of(pairs: [(Size, Size)]) -> List<Meeting> {
 
 test "a ray goes to the first meeting that can have it" {
   offered = meetings_of([(0, 3), (0, 2), (1, 3), (1, 2)])
-  expect pair_up(4, offered) == meetings_of([(0, 3), (1, 2)])
+  expect take_in_turn(4, offered).0 == meetings_of([(0, 3), (1, 2)])
 }
 
 test "nothing is paired if a ray would be left over" {
-  expect pair_up(4, meetings_of([(0, 3), (0, 2), (1, 3)])) is none
-  expect pair_up(4, []) is none
+  two_edges = outline_of([(0.0, 0.0), (1.0, 0.0)])
+  expect pair_up(two_edges, meetings_of([(0, 3), (0, 2)]), 1e-4) is none
+  expect pair_up(two_edges, [], 1e-4) is none
+  expect take_in_turn(4, meetings_of([(0, 3), (0, 2), (1, 3)])).1 == [true, false, false, true]
 }
 
 // Returns the pairs of rays, numbered as if the list of corners hadn't been shifted.
 fn pairs_in(given: [Point], shift: Size, turn: F64, degrees: F64) -> List<(Int, Int)>? {
   outline = (given[shift..] + given[..shift]).map(corner => corner.rotate(heading(turn)))
-  offered = shortest_first(outline, rays.meetings(outline, degrees, 1e-4), 1e-4)
-  chosen = try pair_up(2 * outline.size, offered)
+  chosen = try pair_up(outline, rays.meetings(outline, degrees, 1e-4), 1e-4)
   pairs = chosen.map(meeting => {
     first = (meeting.first_ray + 2 * shift) % (2 * outline.size)
     second = (meeting.second_ray + 2 * shift) % (2 * outline.size)

@@ -10,12 +10,18 @@ import ./geometry { Point, Segment, distance, edges, heading, midpoint }
 pub data Meeting { first_ray: Size, second_ray: Size, bend: Point?, length: F64 }
   where first_ray < second_ray
 
+pub spec fn Meeting.has_ray(self, ray: Int) -> Bool { @first_ray == ray or @second_ray == ray }
+
 // The direction's length is 1. The reach is how far the ray goes before it comes within the
 // tolerance of a corner or another edge.
 type Ray { origin: Point, direction: Point, reach: F64 }
 
 // Returns every meeting of two rays inside the polygon.
 pub fn meetings(outline: [Point], degrees: F64, tolerance: F64) -> List<Meeting> {
+  claim every meeting in result {
+    meeting.second_ray < 2 * outline.size and meeting.length >= 0.0
+  }
+
   rays = rays_of(outline, degrees, tolerance)
   var found = List<Meeting>()
   for first_ray, first in rays {
@@ -76,6 +82,8 @@ fn reach_to_edge(origin: Point, direction: Point, edge: Segment, tolerance: F64)
 
 // Returns the bend and the length of two rays' meeting.
 fn meet(a: Ray, b: Ray, tolerance: F64) -> (Point?, F64)? {
+  claim if result is some((_, length)) { length >= 0.0 }
+
   gap = b.origin - a.origin
   if a.aims_at(b.origin, tolerance) and b.aims_at(a.origin, tolerance) {
     return if gap.length() / 2.0 <= min(a.reach, b.reach) { (none, gap.length()) } else { none }
