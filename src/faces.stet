@@ -1,5 +1,6 @@
 // Traces the regions that a pattern's lines enclose.
 
+import ./circuits { Circuit, circuits, walk_each_side_once }
 import ./geometry { Point, Segment, distance, encloses, signed_area }
 import ./nearby { Bounds, Index }
 
@@ -11,22 +12,56 @@ pub fn Face.area(self) -> F64 {
   signed_area(@outline) + @holes.sum(hole => signed_area(hole))
 }
 
+// Both sides of every segment are on exactly one circuit, and there's a face for each circuit that
+// runs counterclockwise, and for nothing else.
+pub spec fn are_all_traced(faces: [Face], segments: [Segment], tolerance: F64) -> Bool {
+  opaque
+
+  any all: List<Circuit> {
+    walk_each_side_once(all, segments)
+      and keep_shapes(faces, all.filter(it => it.is_around_face()), tolerance)
+  }
+}
+
+spec fn keep_shapes(faces: [Face], borders: [Circuit], tolerance: F64) -> Bool {
+  faces.size == borders.size
+    and every at, face in faces { keeps_shape(face.outline, borders[at].corners, tolerance) }
+}
+
 // The segments must meet only at their ends, and share the very same point there.
 pub fn trace(segments: [Segment], tolerance: F64) -> List<Face> {
+  claim are_all_traced(result, segments, tolerance)
+  claim every face in result { face.outline.size >= 3 }
+
   var faces = List<Face>(), rims = List<List<Point>>()
-  for circuit in take circuits(segments) {
-    // A circuit runs clockwise if it goes around the outside of some connected lines.
-    if signed_area(circuit) > 0.0 {
-      faces.push(Face { outline: circuit })
+  var found = circuits(segments)
+  spec all = found
+  spec borders = all.filter(it => it.is_around_face())
+  for done, circuit in take found {
+    invariant identical(
+      faces.map(face => face.outline),
+      all[..done].filter(it => it.is_around_face()).map(it => it.corners),
+    )
+    invariant every face in faces { face.outline.size >= 3 }
+    invariant every rim in rims { rim.size > 0 }
+
+    if circuit.is_around_face() {
+      faces.push(Face { outline: circuit.corners })
     } else {
-      rims.push(circuit)
+      rims.push(circuit.corners)
     }
   }
 
+  prove faces.size == borders.size
+    and every at, face in faces { identical(face.outline, borders[at].corners) }
   index = Index(faces.map(face => Bounds.of(face.outline)))
   for rim in rims {
+    invariant faces.size == borders.size and every at, face in faces {
+      identical(face.outline, borders[at].corners) and face.outline.size >= 3
+    }
+
     // A face that shares a corner with the rim is inside it.
-    around = index.overlapping(Bounds.of([rim[0]])).filter(at => {
+    around = index.overlapping(Bounds.at(rim[0])).filter(at => {
       not faces[at].outline.has(rim[0]) and encloses(faces[at].outline, rim[0])
     })
 
@@ -35,69 +70,70 @@ pub fn trace(segments: [Segment], tolerance: F64) -> List<Face> {
   }
 
   for edit face in faces { face.outline = without_flat_corners(face.outline, tolerance) }
+  prove keep_shapes(faces, borders, tolerance)
   faces
 }
 
-// Walks along each side of each segment once, always turning as far left as possible. Walk 2i goes
-// forward along segment i, and walk 2i + 1 goes back.
-fn circuits(segments: [Segment]) -> List<List<Point>> {
-  starts = segments.flat_map(segment => [segment.start, segment.end])
-  next = left_turns(starts)
+// Each corner of the outline is one of the circuit's, and each that was dropped is within the
+// tolerance of a side.
+spec fn keeps_shape(outline: [Point], circuit: [Point], tolerance: F64) -> Bool {
+  opaque
 
-  var found = List<List<Point>>(), is_walked = List.filled(starts.size, false)
-  for first in 0..starts.size {
-    var circuit = List<Point>(), walk = first
-    while not is_walked[walk] {
-      is_walked[walk] = true
-      circuit.push(starts[walk])
-      walk = next[walk]
+  (every corner in outline {
+    any it in circuit { identical(it, corner) }
+  })
+    and every corner in circuit {
+      any at, start in outline {
+        is_beside(corner, start, outline[(at + 1) % outline.size], tolerance)
+      }
     }
-
-    if not circuit.is_empty() { found.push(circuit) }
-  }
-
-  found
 }
 
-// Returns the walk that follows each walk.
-fn left_turns(starts: [Point]) -> List<Size> {
-  var leaving = Map<(u64, u64), List<Size>>()
-  for walk, start in starts {
-    // Adding 0 turns -0 into 0, which is the same place but has different bits.
-    leaving.get_or_insert(((start.x + 0.0).bits(), (start.y + 0.0).bits()), []).push(walk)
-  }
-
-  var next = List<Size>.filled(starts.size, 0)
-  for _, walks in leaving {
-    counterclockwise = walks.sorted_by(walk => {
-      direction = starts[opposite(walk)] - starts[walk]
-      direction.y.atan2(direction.x)
-    })
-
-    for at, walk in counterclockwise {
-      next[opposite(counterclockwise[(at + 1) % walks.size])] = walk
-    }
-  }
-
-  next
+spec fn is_beside(corner: Point, start: Point, end: Point, tolerance: F64) -> Bool {
+  identical(corner, start) or not (Segment { start, end }.distance_to(corner) > tolerance)
 }
-
-fn opposite(walk: Size) -> Size { walk ^ 1 }
 
 // Where a line touches a face's side from outside, the circuit has a corner that the face's shape
 // doesn't. Left in, it would keep the face from matching others of the same shape.
 fn without_flat_corners(circuit: [Point], tolerance: F64) -> List<Point> {
+  claim keeps_shape(result, circuit, tolerance)
+  claim result.size >= min(circuit.size, 3)
+
   // The corner that's farthest from any other can't be in the middle of a side.
   first = circuit.find_max_by(corner => distance(circuit[0], corner)) else return []
   path = circuit[first..] + circuit[..first + 1]
 
   var kept: List<Point> = [path[0]], last_kept = 0
   for at in 1..path.size - 1 {
+    invariant 0 <= last_kept < at and kept.size > 0
+    invariant identical(kept[0], path[0]) and identical(kept[kept.size - 1], path[last_kept])
+    invariant every corner in kept {
+      any it in path { identical(it, corner) }
+    }
+
+    invariant every done in 0..last_kept {
+      any side in 0..kept.size - 1 { is_beside(path[done], kept[side], kept[side + 1], tolerance) }
+    }
+
+    invariant every done in last_kept..at {
+      is_beside(path[done], path[last_kept], path[at], tolerance)
+    }
+
     shortcut = Segment { start: path[last_kept], end: path[at + 1] }
     if path[last_kept + 1..at + 1].any(corner => shortcut.distance_to(corner) > tolerance) {
       kept.push(path[at])
       last_kept = at
     }
+  }
+
+  prove every done in 0..path.size - 1 {
+    any at, start in kept {
+      is_beside(path[done], start, kept[(at + 1) % kept.size], tolerance)
+    }
+  }
+
+  prove every at, corner in circuit {
+    identical(corner, path[if at < first { at + circuit.size - first } else { at - first }])
   }
 
   // A sliver about as thin as the tolerance needs its corners to have any area.
