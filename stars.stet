@@ -4,7 +4,7 @@
 pub module
 
 import ./src/built_in
-import ./src/crossings
+import ./src/crossings { keep_line }
 import ./src/faces
 import ./src/geometry { Segment }
 import ./src/groups
@@ -87,6 +87,11 @@ pub fn draw_partial(tiling: Tiling, degrees: F64, can_flip: Bool = false) -> Pat
   }
 
   claim if succeeds { all_join_midpoints(tiling, result.lines) }
+  claim if succeeds { has_every_face(result.faces, result.lines, tiling.tolerance) }
+  claim if succeeds {
+    every face in result.faces { face.outline.size >= 3 }
+  }
+
   claim if succeeds { groups_each_face(result, tiling.tolerance, can_flip) }
   claim fails == not (0.0 < degrees < 90.0)
 
@@ -99,6 +104,7 @@ pub fn draw_partial(tiling: Tiling, degrees: F64, can_flip: Bool = false) -> Pat
     invariant pairs_each_ray_once(tiling, all_lines, unsuitable, polygon)
     invariant pairs_shortest_first(tiling, degrees, all_lines, unsuitable, polygon)
     invariant every report in unsuitable { has_cause(tiling, degrees, report) }
+    invariant every line in all_lines { keep_line(segments, line, tiling.tolerance) }
 
     drawn = lines_in(polygon, outline, degrees, tiling.tolerance) else {
       unsuitable.push(Unsuitable { polygon, reason: :unpaired_ray })
@@ -108,6 +114,12 @@ pub fn draw_partial(tiling: Tiling, degrees: F64, can_flip: Bool = false) -> Pat
     pieces = crossings.split_lines(drawn, tiling.tolerance) else {
       unsuitable.push(Unsuitable { polygon, reason: :crowded_lines })
       continue
+    }
+
+    prove every line in all_lines + drawn {
+      keep_line(segments + pieces, line, tiling.tolerance)
+    } by {
+      crossings.more_segments_keep_line(segments, pieces, line, tiling.tolerance)
     }
 
     all_lines.append(drawn)
@@ -173,6 +185,14 @@ spec fn has_cause(tiling: Tiling, degrees: F64, report: Unsuitable) -> Bool {
 spec fn all_join_midpoints(tiling: Tiling, drawn: [Line]) -> Bool {
   every line in drawn {
     line.polygon < tiling.polygons.size and line.joins_midpoints(tiling.polygons[line.polygon])
+  }
+}
+
+// The faces are all those of some segments that follow every line from midpoint to midpoint.
+spec fn has_every_face(traced: [Face], drawn: [Line], tolerance: F64) -> Bool {
+  any segments: List<Segment> {
+    faces.are_all_traced(traced, segments, tolerance)
+      and every line in drawn { keep_line(segments, line, tolerance) }
   }
 }
 

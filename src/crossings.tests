@@ -29,3 +29,8 @@ test "a bend that touches a line cuts it" {
 test "lines can't run together" {
   expect counts([level, line(at(0.0, 1.0), at(0.5, 0.00001), at(2.0, 0.0))]) is none
 }
+
+test "a midpoint isn't moved onto another that's within the tolerance" {
+  expect counts([level, line(at(1.00002, 0.0), none, at(2.0, 1.0))]) is none
+  expect counts([level, line(at(1.0, 0.0), none, at(2.0, 1.0))]) == (2, 0)
+}
