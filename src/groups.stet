@@ -1,7 +1,7 @@
 // Counts matching faces together.
 
 import ./faces { Face }
-import ./shapes { Radii, fits }
+import ./shapes { Radii, fits, matches }
 
 // One shape to cut, and the positions of the faces that it fits. The shape is the first of them.
 pub data Group { shape: Face, faces: List<Size> }
@@ -48,7 +48,7 @@ pub spec fn shapes_fit(groups: [Group], faces: [Face], tolerance: F64, can_flip:
         and if at == 0 {
           identical(group.shape, faces[member])
         } else {
-          fits(group.shape, faces[member], tolerance, can_flip)
+          matches(group.shape, faces[member], tolerance, can_flip)
         }
     }
   }

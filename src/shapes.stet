@@ -6,8 +6,73 @@ import ./geometry { Point, centroid, distance, heading }
 // Says whether a piece with this shape can be slid and turned, and if allowed turned over, so that
 // each of its corners is within the tolerance of the face's. Their holes have to agree too.
 pub fn fits(shape: Face, face: Face, tolerance: F64, can_flip: Bool) -> Bool {
+  claim if result { matches(shape, face, tolerance, can_flip) }
+
   fits_face_up(shape, face, tolerance)
     or (can_flip and fits_face_up(flipped(shape), face, tolerance))
+}
+
+// What it means for faces to match. This shares no code with the search that `fits` makes.
+pub spec fn matches(shape: Face, face: Face, tolerance: F64, can_flip: Bool) -> Bool {
+  opaque
+
+  can_be_laid_on(shape, face, tolerance)
+    or (can_flip and any back: Face {
+      is_back_of(back, shape) and can_be_laid_on(back, face, tolerance)
+    })
+}
+
+spec fn can_be_laid_on(shape: Face, face: Face, tolerance: F64) -> Bool {
+  any motion: Motion {
+    is_rigid(motion) and lays_face(motion, shape, face, tolerance)
+  }
+}
+
+spec fn is_rigid(motion: Motion) -> Bool {
+  any radians: F64 {
+    identical(motion.turn, Point { x: radians.cos(), y: radians.sin() })
+  }
+}
+
+spec fn lays_face(motion: Motion, shape: Face, face: Face, tolerance: F64) -> Bool {
+  lays_ring(motion, shape.outline, face.outline, tolerance)
+    and shape.holes.size == face.holes.size
+    and (every own in shape.holes {
+      any hole in face.holes { lays_ring(motion, own, hole, tolerance) }
+    })
+    and every hole in face.holes {
+      any own in shape.holes { lays_ring(motion, own, hole, tolerance) }
+    }
+}
+
+spec fn lays_ring(motion: Motion, ring: [Point], target: [Point], tolerance: F64) -> Bool {
+  any shift in 0..target.size { lays_corners(motion, ring, target, shift, tolerance) }
+}
+
+spec fn lays_corners(
+  motion: Motion,
+  ring: [Point],
+  target: [Point],
+  shift: Int,
+  tolerance: F64,
+) -> Bool {
+  ring.size == target.size and every at, corner in ring {
+    (
+      target[(at + shift) % target.size] - (motion.to + (corner - motion.from).rotate(motion.turn))
+    ).length() <= tolerance
+  }
+}
+
+spec fn is_back_of(back: Face, front: Face) -> Bool {
+  is_mirror_image(back.outline, front.outline)
+    and back.holes.size == front.holes.size
+    and every at, hole in back.holes { is_mirror_image(hole, front.holes[at]) }
+}
+
+spec fn is_mirror_image(image: [Point], ring: [Point]) -> Bool {
+  image.size == ring.size and every at, corner in ring {
+    identical(image[ring.size - 1 - at], Point { x: -corner.x, y: corner.y })
+  }
 }
 
 // The distances from a face's center to its corners. If one face fits another, then each of these
@@ -28,6 +93,8 @@ pub fn Radii.of(face: Face) -> Radii {
 }
 
 fn flipped(face: Face) -> Face {
+  claim is_back_of(result, face)
+
   Face { outline: mirrored(face.outline), holes: face.holes.map(hole => mirrored(hole)) }
 }
 
@@ -40,6 +107,8 @@ fn mirrored(outline: [Point]) -> List<Point> {
 type Motion { from: Point, turn: Point, to: Point }
 
 fn fits_face_up(shape: Face, face: Face, tolerance: F64) -> Bool {
+  claim if result { can_be_laid_on(shape, face, tolerance) }
+
   if shape.outline.size != face.outline.size or shape.holes.size != face.holes.size { return false }
 
   (from, to) = (centroid(shape.outline), centroid(face.outline))
@@ -57,7 +126,11 @@ fn fits_face_up(shape: Face, face: Face, tolerance: F64) -> Bool {
     // Normalizing the total would square it, which overflows or vanishes at extreme sizes.
     motion = Motion { from, turn: heading(total.y.atan2(total.x).to_degrees()), to }
     if motion.carries(shape.outline, face.outline, shift, tolerance)
-        and shape.holes.all(hole => motion.carries_to_any(hole, face.holes, tolerance)) {
+        and shape.holes.all(own => face.holes.any(hole => motion.carries_to(own, hole, tolerance)))
+        and face.holes.all(
+          hole => shape.holes.any(own => motion.carries_to(own, hole, tolerance))
+        ) {
+      prove is_rigid(motion) and lays_face(motion, shape, face, tolerance)
       return true
     }
   }
@@ -67,20 +140,22 @@ fn fits_face_up(shape: Face, face: Face, tolerance: F64) -> Bool {
 
 // Says whether each corner lands on the target's corner that's `shift` places further on.
 fn Motion.carries(self, outline: [Point], target: [Point], shift: Size, tolerance: F64) -> Bool {
+  claim result == lays_corners(self, outline, target, shift, tolerance)
+
   if outline.size != target.size { return false }
   for at, corner in outline {
     moved = @to + (corner - @from).rotate(@turn)
-    if distance(moved, target[(at + shift) % target.size]) > tolerance { return false }
+    if not (distance(moved, target[(at + shift) % target.size]) <= tolerance) { return false }
   }
 
   true
 }
 
-fn Motion.carries_to_any(self, outline: [Point], targets: [List<Point>], tolerance: F64) -> Bool {
-  for target in targets {
-    for shift in 0..target.size {
-      if @carries(outline, target, shift, tolerance) { return true }
-    }
+fn Motion.carries_to(self, outline: [Point], target: [Point], tolerance: F64) -> Bool {
+  claim result == lays_ring(self, outline, target, tolerance)
+
+  for shift in 0..target.size {
+    if @carries(outline, target, shift, tolerance) { return true }
   }
 
   false

@@ -53,3 +53,21 @@ test "holes have to be in the same place" {
   expect not fits(shape, square_with_hole(3.0, 3.0), 1e-4, true)
   expect not fits(Face { outline: shape.outline }, shape, 1e-4, true)
 }
+
+test "two holes can't both stand for one of the face's, and leave another unmatched" {
+  speck = outline_of([(0.5, 2.0), (0.5, 2.00002), (0.50002, 2.0)])
+  twins = Face { outline: boot, holes: [speck, speck.map(corner => corner + at(0.00005, 0.0))] }
+  apart = Face { outline: boot, holes: [speck, speck.map(corner => corner + at(0.0, -1.5))] }
+  expect not fits(twins, apart, 1e-4, true) and not fits(apart, twins, 1e-4, true)
+}
+
+test "a hole needs the same size, turn and number of corners" {
+  other = each(
+    rectangle(1.0, 2.0, 2.0, 3.001),
+    outline_of([(1.5, 1.8), (2.2, 2.5), (1.5, 3.2), (0.8, 2.5)]),
+    outline_of([(1.0, 2.0), (2.0, 2.0), (2.0, 3.0)]),
+  )
+
+  shape = square_with_hole(1.0, 2.0)
+  expect not fits(shape, Face { ..shape, holes: [other.reversed()] }, 1e-4, true)
+}
