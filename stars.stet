@@ -3,6 +3,9 @@
 
 pub module
 
+must only panic explicitly
+must terminate
+
 import ./src/built_in
 import ./src/crossings { keep_line }
 import ./src/faces
@@ -59,6 +62,8 @@ PatternError is Shown {
 // polygons, if any are unsuitable for that angle. Pass `can_flip` if a piece may be turned over,
 // so that mirror images are counted together.
 pub fn draw(tiling: Tiling, degrees: F64, can_flip: Bool = false) -> Pattern fails PatternError {
+  claim never panics
+  claim terminates
   claim if succeeds { identical(result, draw_partial(tiling, degrees, can_flip)) }
   claim succeeds
     == (0.0 < degrees < 90.0 and draw_partial(tiling, degrees, can_flip).unsuitable.is_empty())
@@ -88,12 +93,10 @@ pub fn draw_partial(tiling: Tiling, degrees: F64, can_flip: Bool = false) -> Pat
 
   claim if succeeds { all_join_midpoints(tiling, result.lines) }
   claim if succeeds { has_every_face(result.faces, result.lines, tiling.tolerance) }
-  claim if succeeds {
-    every face in result.faces { face.outline.size >= 3 }
-  }
-
   claim if succeeds { groups_each_face(result, tiling.tolerance, can_flip) }
   claim fails == not (0.0 < degrees < 90.0)
+  claim never panics
+  claim terminates
 
   if not (0.0 < degrees < 90.0) { fail :bad_angle }
 

@@ -50,6 +50,7 @@ pub fn BuiltIn.tiling(self, width: F64, height: F64, edge_length: F64 = 1.0) -> 
 
 // The edges are 1 long. In a staggered tiling, every other row is shifted by half a cell.
 type Cell { width: F64, height: F64, is_staggered: Bool, polygons: List<List<Point>> }
+  claim every outline in @polygons { outline.size > 0 }
 
 fn Cell.fill(self, width: F64, height: F64) -> List<List<Point>> {
   // The slack keeps rounding from taking a polygon on one border and leaving its twin on the other.
@@ -74,8 +75,8 @@ fn Cell.fill(self, width: F64, height: F64) -> List<List<Point>> {
 }
 
 // The extra cells allow for a row's shift, and for polygons that aren't at their cell's origin.
-fn cells_to_reach(length: F64, cell_size: F64) -> Int {
-  ((length / cell_size).ceil() + 1.0).to_int() else panic("the patch's size was checked")
+fn cells_to_reach(length: F64, cell_size: F64) -> Size {
+  ((length / cell_size).ceil() + 1.0).to_int(0, 1 << 32) else panic("the patch's size was checked")
 }
 
 fn cell_of(kind: BuiltIn) -> Cell {
@@ -109,6 +110,8 @@ fn cell_of(kind: BuiltIn) -> Cell {
 
 // A cell that has six neighbors, all at the same distance.
 fn honeycomb(spacing: F64, take polygons: List<List<Point>>) -> Cell {
+  proved require every outline in polygons { outline.size > 0 }
+
   Cell { width: spacing, height: spacing * heading(60.0).y, is_staggered: true, polygons }
 }
 

@@ -218,7 +218,14 @@ fn link_around(edit neighbors: [Size], walks: [Size], exits: [Exit], place: (u64
     neighbors[walk] = counterclockwise[if at == 0 { walks.size - 1 } else { at - 1 }]
   }
 
-  prove every walk in counterclockwise { is_next_clockwise(neighbors[walk], walk, exits) }
+  prove every at, walk in counterclockwise { is_next_clockwise(neighbors[walk], walk, exits) } by {
+    spec neighbor = neighbors[walk]
+    prove neighbor == counterclockwise[if at == 0 { walks.size - 1 } else { at - 1 }]
+    prove (neighbor == walk) == (walks.size == 1)
+    prove every other in counterclockwise {
+      not is_between(exits[neighbor].angle, exits[other].angle, exits[walk].angle, walks.size == 1)
+    }
+  }
 }
 
 spec fn are_all_at(place: (u64, u64), walks: [Size], exits: [Exit]) -> Bool {
@@ -242,6 +249,6 @@ fn walks_by_place(exits: [Exit]) -> Map<(u64, u64), List<Size>> {
   leaving
 }
 
-fn opposite(walk: Size) -> Size {
+fn opposite(walk: Size) -> Int {
   if walk % 2 == 0 { walk + 1 } else { walk - 1 }
 }

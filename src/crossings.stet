@@ -158,6 +158,8 @@ pub proof fn more_segments_keep_line(
 }
 
 fn segments_between(points: [Point], links: [Link]) -> List<Segment> {
+  proved require every (from, to) in links { from < points.size and to < points.size }
+
   links.map(((from, to)) => Segment { start: points[from], end: points[to] })
 }
 

@@ -6,7 +6,7 @@ import ./nearby { Bounds, Index }
 
 // A region that no line passes through. Its outline runs counterclockwise. A hole runs clockwise,
 // around lines that are inside the face and don't touch its outline.
-pub data Face { outline: List<Point>, holes: List<List<Point>> = [] }
+pub data Face { outline: List<Point>, holes: List<List<Point>> = [] } where outline.size >= 3
 
 pub fn Face.area(self) -> F64 {
   signed_area(@outline) + @holes.sum(hole => signed_area(hole))
@@ -31,7 +31,6 @@ spec fn keep_shapes(faces: [Face], borders: [Circuit], tolerance: F64) -> Bool {
 // The segments must meet only at their ends, and share the very same point there.
 pub fn trace(segments: [Segment], tolerance: F64) -> List<Face> {
   claim are_all_traced(result, segments, tolerance)
-  claim every face in result { face.outline.size >= 3 }
 
   var faces = List<Face>(), rims = List<List<Point>>()
   var found = circuits(segments)
@@ -42,7 +41,6 @@ pub fn trace(segments: [Segment], tolerance: F64) -> List<Face> {
       faces.map(face => face.outline),
       all[..done].filter(it => it.is_around_face()).map(it => it.corners),
     )
-    invariant every face in faces { face.outline.size >= 3 }
     invariant every rim in rims { rim.size > 0 }
 
     if circuit.is_around_face() {
@@ -56,9 +54,8 @@ pub fn trace(segments: [Segment], tolerance: F64) -> List<Face> {
     and every at, face in faces { identical(face.outline, borders[at].corners) }
   index = Index(faces.map(face => Bounds.of(face.outline)))
   for rim in rims {
-    invariant faces.size == borders.size and every at, face in faces {
-      identical(face.outline, borders[at].corners) and face.outline.size >= 3
-    }
+    invariant faces.size == borders.size
+      and every at, face in faces { identical(face.outline, borders[at].corners) }
 
     // A face that shares a corner with the rim is inside it.
     around = index.overlapping(Bounds.at(rim[0])).filter(at => {

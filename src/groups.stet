@@ -17,6 +17,7 @@ pub fn group_faces(faces: [Face], tolerance: F64, can_flip: Bool) -> List<Group>
   var groups = List<Group>(), shelves = Map<Shelf, List<Size>>()
   for position, face in faces {
     invariant holds_each_once(groups, position)
+    invariant every _, shelved in shelves { shelved.all(at => at < groups.size) }
 
     radii = Radii.of(face)
     similar = groups_near(shelves, radii, tolerance)
@@ -70,13 +71,17 @@ fn shelf_for(radii: Radii, extra: F64, tolerance: F64) -> Shelf {
   }
 }
 
+// Radii beyond the last band would share it, which could only make the search slower.
 fn band_of(radius: F64, tolerance: F64) -> Int {
-  band = (radius / (tolerances_per_band * tolerance)).floor()
-  band.to_int() else panic("a tiling's size is limited by its tolerance")
+  (radius / (tolerances_per_band * tolerance)).floor().to_int_clamped(-1, 1 << 53)
 }
 
 // Returns the groups that a face with these radii might fit.
 fn groups_near(shelves: Map<Shelf, List<Size>>, radii: Radii, tolerance: F64) -> List<Size> {
+  claim every at in result {
+    any _, shelved in shelves { shelved.has(at) }
+  }
+
   (low, high) = (shelf_for(radii, -tolerance, tolerance), shelf_for(radii, tolerance, tolerance))
   var found = List<Size>()
   for least in low.least..=high.least {

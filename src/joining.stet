@@ -70,7 +70,7 @@ pub fn join(polygons: [List<Point>], tolerance: F64) -> Mesh {
 // Returns the given corners without repeats, and with the others that lie on the edges between
 // them.
 fn ring_through(given: [Size], corners: [Point], index: Index, tolerance: F64) -> List<Size> {
-  require given.all(corner => corner < corners.size)
+  proved require given.all(corner => corner < corners.size)
   proved require index.given.size == corners.size
 
   claim result.all(corner => corner < corners.size)
@@ -149,7 +149,7 @@ pub fn weld(points: [Point], tolerance: F64) -> (List<Point>, List<Size>) {
     kept.push(point)
   }
 
-  (kept, stand_ins.map(stand_in => stand_in else panic("each point has a stand-in")))
+  (kept, stand_ins.map(stand_in => stand_in else never))
 }
 
 // A point's stand-in is the first of the kept points that's near enough, or else the point itself.
@@ -166,7 +166,7 @@ pub proof fn is_within_itself(point: Point, tolerance: F64) {
 }
 
 // Returns the other points that lie on the segment between two of them, in order along it.
-pub fn points_between(
+internal fn points_between(
   points: [Point],
   index: Index,
   from: Size,

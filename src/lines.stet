@@ -58,7 +58,7 @@ pub spec fn follow_shortest(
 
 // Returns none if a ray is left without a partner.
 pub fn lines_in(polygon: Size, outline: [Point], degrees: F64, tolerance: F64) -> List<Line>? {
-  proved require tolerance.is_finite() and tolerance >= 0.0
+  require tolerance.is_finite() and tolerance >= 0.0
 
   spec meetings = rays.meetings(outline, degrees, tolerance)
   claim match result {
@@ -90,6 +90,8 @@ pub fn lines_in(polygon: Size, outline: [Point], degrees: F64, tolerance: F64) -
 }
 
 fn origin_of(outline: [Point], ray: Size) -> Point {
+  proved require ray < 2 * outline.size
+
   side = edge(outline, ray / 2)
   midpoint(side.start, side.end)
 }

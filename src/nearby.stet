@@ -117,6 +117,9 @@ pub fn Index.new(bounds: [Bounds]) -> Index {
     invariant can_sort_from(branches, next)
     decreases branches[next..].sum(branch => branch.weight())
 
+    spec later = branches[next + 1..]
+    prove branches[next..].sum(it => it.weight())
+      == branches[next].weight() + later.sum(it => it.weight())
     Branch { bounds: whole, start, end, .. } = branches[next]
     if end - start > leaf_size {
       sort_along(edit items, start, end, whole)
@@ -124,6 +127,12 @@ pub fn Index.new(bounds: [Bounds]) -> Index {
       branches[next].first_child = branches.size
       branches.push(branch_over(items, start, middle))
       branches.push(branch_over(items, middle, end))
+
+      // This keeps the proof quick, since a program that needs the loop to end proves it again.
+      prove identical(
+        branches[next + 1..],
+        later + [branches[branches.size - 2], branches[branches.size - 1]],
+      )
     }
 
     next += 1

@@ -42,7 +42,7 @@ pub spec fn strands_a_ray(ray_count: Int, meetings: [Meeting], tolerance: F64) -
 }
 
 // Pairs all of a polygon's rays, shortest meeting first. Returns none if a ray is left over.
-pub fn pair_up(outline: [Point], meetings: [Meeting], tolerance: F64) -> List<Meeting>? {
+internal fn pair_up(outline: [Point], meetings: [Meeting], tolerance: F64) -> List<Meeting>? {
   proved require tolerance.is_finite() and tolerance >= 0.0
   proved require every meeting in meetings {
     meeting.second_ray < 2 * outline.size and meeting.length >= 0.0

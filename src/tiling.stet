@@ -92,6 +92,8 @@ pub fn Tiling.new(polygons: [List<Point>], tolerance: F64? = none) -> Tiling fai
   claim if succeeds { result.polygons.size == polygons.size }
   claim if succeeds and tolerance is some(given) { result.tolerance == given }
   claim if succeeds { keeps_corners(polygons, result.polygons, result.tolerance) }
+  claim never panics
+  claim terminates
 
   check_range(polygons, max_coordinate)
   chosen = tolerance else default_tolerance(polygons)
@@ -180,7 +182,12 @@ fn check_crossings(outlines: [List<Point>]) fails TilingError {
   (first, second) = joining.find_crossing(outlines.flat_map(edges)) else return
 
   var owners = List<Size>()
-  for polygon, outline in outlines { owners.grow_by(outline.size, polygon) }
+  for polygon, outline in outlines {
+    invariant owners.size == outlines[..polygon].flat_map(edges).size
+
+    owners.grow_by(outline.size, polygon)
+  }
+
   if owners[first] == owners[second] { fail :self_intersecting(owners[first]) }
   fail :overlapping(owners[first], owners[second])
 }
@@ -188,6 +195,9 @@ fn check_crossings(outlines: [List<Point>]) fails TilingError {
 // Edges don't cross, and are split wherever they touch. So if two polygons still overlap, then they
 // lie on the same side of an edge, or a whole edge of one is inside the other.
 fn check_nesting(rings: [List<Size>], outlines: [List<Point>]) fails TilingError {
+  proved require rings.size == outlines.size
+  proved require every at, ring in rings { ring.size == outlines[at].size }
+
   var owners = Map<(Size, Size), Size>()
   for polygon, ring in rings {
     for at, from in ring {

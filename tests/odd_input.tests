@@ -50,3 +50,13 @@ test "a failure names the polygon" {
     "the angle doesn't suit 1 polygon. In polygon 0, a ray has no partner to meet",
   ]
 }
+
+test "a built-in tiling is refused or whole, whatever its edge length" (kind: BuiltIn, power: i16) {
+  edge = 2.0.pow(F64(power % 1100) + 0.3)
+  tiling = kind.tiling(4.1 * edge, 3.3 * edge, edge) catch _ {
+    expect not 1e-95 < edge < 1e99
+    return
+  }
+
+  expect tiling.polygons.size == kind.tiling(4.1, 3.3).polygons.size
+}
