@@ -8,6 +8,10 @@ import ./stars { Line, Point, Tiling, draw_partial }
 // count as one if their corners are within the tolerance.
 pub fn neighbors_meet(tiling: Tiling, degrees: F64, can_flip: Bool) -> List<Line> {
   claim if succeeds {
+    identical(result, draw_partial(tiling, degrees, can_flip).lines)
+  }
+
+  claim if succeeds {
     every a in result {
       every b in result { meet_on_shared_edges(tiling, a, b) }
     }

@@ -250,5 +250,7 @@ fn walks_by_place(exits: [Exit]) -> Map<(u64, u64), List<Size>> {
 }
 
 fn opposite(walk: Size) -> Int {
+  claim result != walk and result >= 0 and result / 2 == walk / 2
+
   if walk % 2 == 0 { walk + 1 } else { walk - 1 }
 }

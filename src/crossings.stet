@@ -88,7 +88,7 @@ spec fn has_bend(route: [Size], points: [Point], line: Line) -> Bool {
 // Returns the route's nodes, with the others that lie on the way between them.
 fn stops_along(route: [Size], nodes: [Point], index: Index, tolerance: F64) -> List<Size> {
   proved require route.size >= 2 and route.all(node => node < nodes.size)
-  proved require index.given.size == nodes.size
+  proved require joining.is_index_of(index, nodes)
 
   claim result.size >= 2 and result.all(node => node < nodes.size)
   claim every node in route { result.has(node) }

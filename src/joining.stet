@@ -71,7 +71,7 @@ pub fn join(polygons: [List<Point>], tolerance: F64) -> Mesh {
 // them.
 fn ring_through(given: [Size], corners: [Point], index: Index, tolerance: F64) -> List<Size> {
   proved require given.all(corner => corner < corners.size)
-  proved require index.given.size == corners.size
+  proved require is_index_of(index, corners)
 
   claim result.all(corner => corner < corners.size)
   claim result.is_empty() or given.all(corner => result.has(corner))
@@ -93,9 +93,13 @@ fn ring_through(given: [Size], corners: [Point], index: Index, tolerance: F64) -
   ring
 }
 
+pub spec fn is_index_of(index: Index, points: [Point]) -> Bool {
+  index.given.size == points.size
+    and every at, point in points { identical(index.given[at], Bounds.at(point)) }
+}
+
 pub fn index_of(points: [Point]) -> Index {
-  claim result.given.size == points.size
-  claim every at, point in points { identical(result.given[at], Bounds.at(point)) }
+  claim is_index_of(result, points)
 
   Index(points.map(point => Bounds.at(point)))
 }
@@ -174,9 +178,13 @@ internal fn points_between(
   tolerance: F64,
 ) -> List<Size> {
   require from < points.size and to < points.size
-  proved require index.given.size == points.size
+  proved require is_index_of(index, points)
 
+  spec ends = Segment { start: points[min(from, to)], end: points[max(from, to)] }
   claim every at in result { at < points.size }
+  claim every at, point in points {
+    result.has(at) == (at != from and at != to and lies_on(point, ends, tolerance))
+  }
 
   // Neighbors run along their shared edge in opposite directions, and must get the same answer.
   segment = Segment { start: points[min(from, to)], end: points[max(from, to)] }
@@ -186,6 +194,12 @@ internal fn points_between(
   between.sort_by(at => segment.fraction_at(points[at]))
   if from > to { between.reverse() }
   between
+}
+
+// The test of the bounds only differs from that of the distance by rounding.
+spec fn lies_on(point: Point, segment: Segment, tolerance: F64) -> Bool {
+  segment.distance_to(point) <= tolerance
+    and Bounds.at(point).overlaps(Bounds.of([segment.start, segment.end]).grown(tolerance))
 }
 
 // Returns the positions of two segments that pass through each other, the lower first.

@@ -22,11 +22,20 @@ pub fn meetings(outline: [Point], degrees: F64, tolerance: F64) -> List<Meeting>
     meeting.second_ray < 2 * outline.size and meeting.length >= 0.0
   }
 
+  claim are_all_meetings(result, rays_of(outline, degrees, tolerance), 2 * outline.size, tolerance)
+
   rays = rays_of(outline, degrees, tolerance)
   var found = List<Meeting>()
   for first_ray, first in rays {
+    invariant are_all_meetings(found, rays, first_ray, tolerance)
+
     // The two rays of one edge only meet where they start.
     for second_ray in (first_ray / 2 + 1) * 2..rays.size {
+      invariant are_all_meetings(found, rays, first_ray, tolerance)
+      invariant every done in (first_ray / 2 + 1) * 2..second_ray {
+        is_offered(first_ray, done, found, rays, tolerance)
+      }
+
       (bend, length) = meet(first, rays[second_ray], tolerance) else continue
       found.push(Meeting { first_ray, second_ray, bend, length })
     }
@@ -35,7 +44,31 @@ pub fn meetings(outline: [Point], degrees: F64, tolerance: F64) -> List<Meeting>
   found
 }
 
+// The list has every meeting that one of the first `done` rays has with a later edge's ray, and
+// nothing that isn't a meeting.
+spec fn are_all_meetings(found: [Meeting], rays: [Ray], done: Int, tolerance: F64) -> Bool {
+  (every it in found {
+    it.second_ray < rays.size
+      and identical(
+        meet(rays[it.first_ray], rays[it.second_ray], tolerance),
+        some((it.bend, it.length)),
+      )
+  })
+    and every second in 0..rays.size {
+      every first in 0..min(done, second / 2 * 2) {
+        is_offered(first, second, found, rays, tolerance)
+      }
+    }
+}
+
+spec fn is_offered(first: Int, second: Int, found: [Meeting], rays: [Ray], tolerance: F64) -> Bool {
+  meet(rays[first], rays[second], tolerance) is none
+    or found.any(it => it.first_ray == first and it.second_ray == second)
+}
+
 fn rays_of(outline: [Point], degrees: F64, tolerance: F64) -> List<Ray> {
+  claim result.size == 2 * outline.size
+
   sides = edges(outline)
   turns = [heading(degrees), heading(180.0 - degrees)]
   List.filled_by(2 * sides.size, ray => {
@@ -83,6 +116,12 @@ fn reach_to_edge(origin: Point, direction: Point, edge: Segment, tolerance: F64)
 // Returns the bend and the length of two rays' meeting.
 fn meet(a: Ray, b: Ray, tolerance: F64) -> (Point?, F64)? {
   claim if result is some((_, length)) { length >= 0.0 }
+
+  // Rays that point at each other always make a straight line, unless something is in the way.
+  spec span = (b.origin - a.origin).length()
+  claim if a.aims_at(b.origin, tolerance) and b.aims_at(a.origin, tolerance) {
+    (result is some((none, _))) == (span / 2.0 <= a.reach and span / 2.0 <= b.reach)
+  }
 
   gap = b.origin - a.origin
   if a.aims_at(b.origin, tolerance) and b.aims_at(a.origin, tolerance) {
