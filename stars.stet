@@ -105,7 +105,11 @@ pub fn draw_partial(tiling: Tiling, degrees: F64, can_flip: Bool = false) -> Pat
     invariant every line in all_lines { line.polygon < polygon }
     invariant every report in unsuitable { report.polygon < polygon }
     invariant pairs_each_ray_once(tiling, all_lines, unsuitable, polygon)
+
+    // A later polygon never changes what was drawn or reported for an earlier one.
     invariant pairs_shortest_first(tiling, degrees, all_lines, unsuitable, polygon)
+
+    // A report is only added where its cause has just been found.
     invariant every report in unsuitable { has_cause(tiling, degrees, report) }
     invariant every line in all_lines { keep_line(segments, line, tiling.tolerance) }
 

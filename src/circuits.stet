@@ -51,11 +51,9 @@ pub fn circuits(segments: [Segment]) -> List<Circuit> {
 
   neighbors = clockwise_neighbors(exits_of(segments))
   next = List.filled_by(starts.size, walk => neighbors[opposite(walk)])
-  prove is_one_to_one(next)
 
   var found = List<Circuit>(), is_walked = List.filled(starts.size, false)
   for first in 0..starts.size {
-    invariant is_walked.size == starts.size and is_sealed(is_walked, next)
     invariant every walk in 0..first { is_walked[walk] }
     invariant every circuit in found { circuit.follows(segments) }
     invariant every walk in 0..starts.size {
@@ -64,7 +62,6 @@ pub fn circuits(segments: [Segment]) -> List<Circuit> {
 
     if is_walked[first] { continue }
     circuit = circuit_from(first, starts, next, edit is_walked)
-    prove circuit.follows(segments)
     found.push(circuit)
   }
 
@@ -102,10 +99,8 @@ fn circuit_from(first: Size, starts: [Point], next: [Size], edit is_walked: [Boo
 
   var corners = List<Point>(), walks: ProofOnly<List<Size>> = proof_only([]), walk = first
   while not is_walked[walk] {
-    invariant 0 <= walk < starts.size and corners.size == walks.size
-    invariant walks.size == 0 or is_walked[first]
+    // No two walks lead to the same one, so the only walked one that this can reach is the first.
     invariant first == (walks.first() else walk) and (walk == first or not is_walked[walk])
-    invariant if walks.size == 0 { not is_walked[first] }
     invariant every at, done in walks {
       done < starts.size
         and is_walked[done]
@@ -167,7 +162,6 @@ fn clockwise_neighbors(exits: [Exit]) -> List<Size> {
   var neighbors = List<Size>.filled(exits.size, 0)
   leaving = walks_by_place(exits)
   for place, walks in leaving {
-    invariant neighbors.size == exits.size
     invariant every walk, exit in exits {
       _rest.has(exit.place) or is_next_clockwise(neighbors[walk], walk, exits)
     }

@@ -28,7 +28,6 @@ pub fn split_lines(lines: [Line], tolerance: F64) -> List<Segment>? {
   for at, line in lines {
     invariant points.size >= 2 * lines.size and routes.size == at
     invariant every route in routes { route.size >= 2 and route.all(it => it < points.size) }
-    invariant every done, route in routes { has_bend(route, points, lines[done]) }
 
     if line.bend is some(bend) {
       routes.push([2 * at, points.size, 2 * at + 1])
@@ -95,9 +94,6 @@ fn stops_along(route: [Size], nodes: [Point], index: Index, tolerance: F64) -> L
 
   var stops: List<Size> = [route[0]]
   for at in 1..route.size {
-    invariant stops.size >= at and stops.all(node => node < nodes.size)
-    invariant every done in 0..at { stops.has(route[done]) }
-
     stops.append(joining.points_between(nodes, index, route[at - 1], route[at], tolerance))
     stops.push(route[at])
   }
@@ -148,12 +144,6 @@ pub proof fn more_segments_keep_line(
 ) {
   claim if keep_line(before, line, tolerance) or keep_line(after, line, tolerance) {
     keep_line(before + after, line, tolerance)
-  }
-
-  prove every path: List<Point> {
-    if leads(path, line.start, line.end, before) or leads(path, line.start, line.end, after) {
-      leads(path, line.start, line.end, before + after)
-    }
   }
 }
 

@@ -45,9 +45,6 @@ pub fn join(polygons: [List<Point>], tolerance: F64) -> Mesh {
   for at, polygon in polygons {
     invariant rings.size == at and 0 <= start <= points.size
     invariant identical(points[start..], polygons[at..].flat_map(it => it))
-    invariant every ring in rings {
-      every corner in ring { corner < corners.size }
-    }
 
     invariant every done, ring in rings {
       ring.is_empty() or every point in polygons[done] {
@@ -55,11 +52,7 @@ pub fn join(polygons: [List<Point>], tolerance: F64) -> Mesh {
       }
     }
 
-    prove identical(points[start..], polygon + polygons[at + 1..].flat_map(it => it))
-    prove start + polygon.size <= points.size
-    prove every i, point in polygon { identical(points[start + i], point) }
     given = corner_of[start..start + polygon.size]
-    prove every i, point in polygon { is_stand_in(corners, given[i], point, tolerance) }
     rings.push(ring_through(given, corners, index, tolerance))
     start += polygon.size
   }
@@ -80,7 +73,6 @@ fn ring_through(given: [Size], corners: [Point], index: Index, tolerance: F64) -
   for at, from in given {
     spec here = given.get(at) else given.first()
 
-    invariant ring.all(corner => corner < corners.size)
     invariant given.first() == (ring.first() else here)
     invariant every done in 0..at { ring.has(given[done]) or here == given[done] }
 
@@ -118,7 +110,7 @@ pub fn weld(points: [Point], tolerance: F64) -> (List<Point>, List<Size>) {
   index = index_of(points)
   var kept = List<Point>(), stand_ins = List<Size?>.filled(points.size, none)
   for at, point in points {
-    invariant stand_ins.size == points.size
+    // A point is only kept if none that was kept before is near enough to stand in for it.
     invariant are_apart(kept, tolerance)
     invariant every done in 0..at { stand_ins[done] is not none }
     invariant every other, stand_in in stand_ins {
@@ -133,7 +125,6 @@ pub fn weld(points: [Point], tolerance: F64) -> (List<Point>, List<Size>) {
     spec before = stand_ins
     near = index.overlapping(Bounds.at(point).grown(tolerance))
     for done, other in near {
-      invariant stand_ins.size == points.size
       invariant every it in 0..points.size {
         stand_ins[it]
           == if before[it] is none

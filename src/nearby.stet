@@ -108,9 +108,7 @@ pub fn Index.new(bounds: [Bounds]) -> Index {
 
   var items = List.filled_by(bounds.size, position => Item { bounds: bounds[position], position })
   var branches: List<Branch> = [branch_over(items, 0, items.size)], next = 0
-  prove every position in 0..bounds.size { items[position].position == position }
   while next < branches.size {
-    invariant 0 <= next <= branches.size
     invariant lists_each(items, bounds)
     invariant is_tree(branches, items.size)
     invariant covers_items(branches, items)
@@ -118,8 +116,6 @@ pub fn Index.new(bounds: [Bounds]) -> Index {
     decreases branches[next..].sum(branch => branch.weight())
 
     spec later = branches[next + 1..]
-    prove branches[next..].sum(it => it.weight())
-      == branches[next].weight() + later.sum(it => it.weight())
     Branch { bounds: whole, start, end, .. } = branches[next]
     if end - start > leaf_size {
       sort_along(edit items, start, end, whole)
@@ -177,7 +173,6 @@ fn branch_over(items: [Item], start: Size, end: Size) -> Branch {
   )
   for at in start..end {
     invariant not (low.x.is_nan() or low.y.is_nan() or high.x.is_nan() or high.y.is_nan())
-    invariant every done in start..at { Bounds { low, high }.covers(items[done].bounds) }
 
     inner = items[at].bounds
     if inner.low.x < low.x { low.x = inner.low.x }

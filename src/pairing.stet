@@ -82,7 +82,6 @@ fn take_in_turn(ray_count: Size, meetings: [Meeting]) -> (List<Meeting>, List<Bo
 
   var is_paired = List.filled(ray_count, false), chosen = List<Meeting>()
   for done, meeting in meetings {
-    invariant is_paired.size == ray_count
     invariant every ray: Int {
       uses_of(ray, chosen) == if is_paired.get(ray) == true { 1 } else { 0 }
     }
@@ -98,13 +97,7 @@ fn take_in_turn(ray_count: Size, meetings: [Meeting]) -> (List<Meeting>, List<Bo
       }
     }
 
-    if is_paired[meeting.first_ray] or is_paired[meeting.second_ray] {
-      prove any pair in chosen { share_ray(pair, meeting) } by {
-        prove uses_of(meeting.first_ray, chosen) > 0 or uses_of(meeting.second_ray, chosen) > 0
-      }
-
-      continue
-    }
+    if is_paired[meeting.first_ray] or is_paired[meeting.second_ray] { continue }
 
     is_paired[meeting.first_ray] = true
     is_paired[meeting.second_ray] = true

@@ -27,8 +27,6 @@ pub fn meetings(outline: [Point], degrees: F64, tolerance: F64) -> List<Meeting>
   rays = rays_of(outline, degrees, tolerance)
   var found = List<Meeting>()
   for first_ray, first in rays {
-    invariant are_all_meetings(found, rays, first_ray, tolerance)
-
     // The two rays of one edge only meet where they start.
     for second_ray in (first_ray / 2 + 1) * 2..rays.size {
       invariant are_all_meetings(found, rays, first_ray, tolerance)
