@@ -57,3 +57,9 @@ test "a sliver keeps its corners" {
   sliver = outline_of([(0.0, 0.0), (1.0, -0.00008), (2.0, 0.0), (1.0, 0.00008)])
   expect faces_in([sliver]).map(face => face.outline.size) == [4]
 }
+
+test "a hole has no flat corners either" {
+  island = outline_of([(1.0, 1.0), (2.0, 1.00005), (3.0, 1.0), (2.0, 3.0)])
+  faces = faces_in([rectangle(0.0, 0.0, 4.0, 4.0), island])
+  expect faces.flat_map(face => face.holes).map(hole => hole.size) == [3]
+}

@@ -45,3 +45,13 @@ test "rays that follow each other along one line don't meet" {
     expect meeting_of(turned, 45.0, 0, 8) is none
   }
 }
+
+test "rounding doesn't give a meeting to rays that follow each other, with nothing in the way" {
+  for tenths in 0..3600 {
+    degrees = F64(tenths) / 10.0
+    behind = Ray { origin: at(0.0, 0.0), direction: heading(degrees), reach: 4.0 }
+    direction = heading(degrees - 45.0).rotate(heading(45.0))
+    ahead = Ray { origin: heading(degrees) * 5.0, direction, reach: 100.0 }
+    expect meet(behind, ahead, 1e-4) is none and meet(ahead, behind, 1e-4) is none
+  }
+}

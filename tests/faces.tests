@@ -169,3 +169,11 @@ test "most samples are clear-cut, and nudging makes some that aren't" {
 
   expect clear_cut >= 55 and near_misses >= 3
 }
+
+test "a bend that's flat to within the default tolerance isn't a corner of a face" {
+  // One of this sample's bends is 0.99 tolerances from the straight side that replaces it.
+  (pattern, tolerance) = pattern_at(none, sample(:irregular, 17458889181753796980))
+  borders = pattern.faces.flat_map(borders_of)
+  bends = pattern.lines.filter_map(line => line.bend)
+  expect bends.any(bend => borders.any(side => tolerance / 2.0 < side.gap_to(bend) <= tolerance))
+}
