@@ -12,15 +12,17 @@
 4. Every region that the lines enclose is returned as one face, and no two faces overlap.
 5. Every enclosed face appears in exactly one group of matching shapes.
 6. A piece that's cut to a group's shape fits every face in that group.
+7. Joining and drawing never panic and always end, whatever the input.
 
 ## Other rules that a user would notice
 - Rays only meet inside their polygon, and farther than the tolerance from its outline. A ray that grazes a corner stops there.
 - Two rays that point at each other make one straight line, with no bend.
-- Meetings whose lengths are within the tolerance are tied. A tie goes to the rays whose edges are fewest steps apart, and is then settled by the polygon's shape, so copies of a polygon get the same lines however they're turned or listed, up to the polygon's own symmetry.
-- A polygon is also unsuitable if two of its lines would run together, since the face between them couldn't be cut. That happens within a hair of 90 degrees, for example.
+- The shortest meeting ties with all that are within the tolerance of it, and then so does the shortest of the rest. A tie goes to the rays whose edges are fewest steps apart, and is then settled by the polygon's shape, so copies of a polygon get the same lines however they're turned or listed, up to the polygon's own symmetry.
+- A polygon is also unsuitable if two of its lines would run together, since the face between them couldn't be cut. That happens within a hair of 90 degrees, for example. So is one whose lines crowd each other so that the tolerance can't tell them apart.
 - Lines may cross inside a polygon, and the crossings are corners of faces. A face's corner may be up to the tolerance away from its lines.
 - A region that's open to the outside isn't a face. One that the lines enclose is, even if it covers a gap in the tiling or an unsuitable polygon.
-- A face has no corner where a line only touches its side from outside.
-- Two faces match if they have as many corners, and the best fit of one on the other leaves each corner within the tolerance. Their holes must match too.
+- A face has no corner where a line only touches its side from outside, or where a bend is straight to within the tolerance.
+- A region that's about as thin as the tolerance may vanish, and lines that miss each other by less than that may close one off.
+- Two faces match if they have as many corners, and the best fit of one on the other leaves each corner within the tolerance. Their holes must match too, in the same places.
 - A tiling keeps its polygons in the order given, but makes each run counterclockwise. A line's ray numbers refer to those corners.
 - A coordinate can be at most 1e100, and at most 1e12 tolerances from the origin. The tolerance is at least 1e-100. Beyond those, floats would give wrong answers.

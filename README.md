@@ -43,16 +43,26 @@ demo/main.stet draws a built-in tiling's pattern as SVG, with a color for each s
     tmp/demo --tiling dodecagons-hexagons-squares --angle 70 > tmp/stars.svg
 
 ## What's proved
-- Either each of a polygon's rays is in exactly one line, or the polygon is reported as unsuitable and has no lines. `draw` fails just when the angle is out of range or a polygon is reported.
-- Each line starts and ends at the midpoints of its rays' edges. Where two of a tiling's polygons have an edge with the same corners, their lines meet there at the very same point, bit for bit (proved.stet).
-- Each face that's returned is in exactly one group. A group's shape is its first face, and each of its other faces has passed the test for fitting that shape.
+**Tilings.** A tiling has as many polygons as you gave, each with at least three corners, and a finite, positive tolerance. No corner that you gave moves by more than the tolerance, and polygons that were given the same corner still share it. Any two corners that are within the tolerance of each other are the very same point.
+- Splitting an edge at a neighbor's corner, making polygons run counterclockwise and refusing overlaps are only tested. So is accepting a valid tiling.
+
+**Rays.** Either each of a polygon's rays is in exactly one line, or the polygon is reported as unsuitable and has no lines. `draw` fails just when the angle is out of range or a polygon is reported. Every two rays from different edges are tried. A meeting is only passed over if one of its rays went to another that's no longer, to within the tolerance, and a polygon is only reported for an unpaired ray if choosing that way strands one.
+- Working out whether and where two rays meet is only tested, and so are settling ties and judging that lines are crowded. A slip there could still report a polygon without cause.
+
+**Neighbors.** Each line starts and ends at the midpoints of its rays' edges. Where two of a tiling's polygons run along one edge in opposite directions, with its corners within the tolerance, their lines meet there at the very same point, bit for bit (proved.stet).
+
+**Faces.** The faces are traced from segments that follow each line without a break, from midpoint to midpoint and past its bend. Both sides of every segment are on exactly one closed circuit, which always turns as far left as it can. Each circuit that runs counterclockwise becomes one face, and nothing else does. A face only drops corners that are within the tolerance of its sides.
+- That the segments keep the midpoints is checked on every call, and a polygon that failed would be reported as crowded.
+- It's only tested that these circuits are the enclosed regions. That takes lines being cut wherever they cross, and the angles and areas being right. Finding a face's holes is only tested too.
+
+**Groups.** Each face is in exactly one group. A group's shape is its first face, and can be slid and turned onto each of its other faces so that every corner is within the tolerance. They have as many holes, and each hole of either lands on one of the other's. A shape is only turned over if you pass `can_flip`.
+- It's only tested that faces of one shape aren't split between groups.
+
+**Panics and loops.** `Tiling`, `draw` and `draw_partial` always end and never panic, on any input, unless memory runs out. `BuiltIn.tiling` has the package's only two calls of `panic`, for a bug in a built-in tiling. `stet add` still counts two guards and three loops, since it doesn't use the claims that rule them out.
+
+Distances in these claims are as floats work them out, by helpers that are only tested.
 
 ## What's only tested
-Most of these are checked on random tilings, against plain geometry that shares no code with the package.
-- Neighbors' corners and edges are joined, and overlaps are refused.
-- Lines leave at the contact angle, and stay inside their polygon.
-- The shortest meeting is taken first, and a polygon isn't reported without cause.
-- Every enclosed region is traced as one face, and faces don't overlap.
-- The test for fitting is right, and faces of one shape aren't split between groups.
+Besides what's named above, it's only tested that lines leave at the contact angle and stay inside their polygon, that faces don't overlap, and that the built-in tilings are right.
 
-Some indexes and sums are checked at run time, and would panic if the package had a bug.
+Most of this is checked on random tilings, against plain geometry in tests/ that shares no code with the package. The pairing, the faces and the groups are checked at the default tolerance as well as a fine one, on samples that have ties, straight lines, near misses and holes. test/new_project.sh proves and runs the example above in a new project.
