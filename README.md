@@ -58,7 +58,7 @@ demo/main.stet draws a built-in tiling's pattern as SVG, with a color for each s
 **Groups.** Each face is in exactly one group. A group's shape is its first face, and can be slid and turned onto each of its other faces so that every corner is within the tolerance. They have as many holes, and each hole of either lands on one of the other's. A shape is only turned over if you pass `can_flip`.
 - It's only tested that faces of one shape aren't split between groups.
 
-**Panics and loops.** `Tiling`, `draw` and `draw_partial` always end and never panic, on any input, unless memory runs out. `BuiltIn.tiling` has the package's only two calls of `panic`, for a bug in a built-in tiling. `stet add` still counts two guards and three loops, since it doesn't use the claims that rule them out.
+**Panics and loops.** `Tiling`, `draw` and `draw_partial` always end and never panic, on any input, unless memory runs out. `BuiltIn.tiling` has the package's only two calls of `panic`, for a bug in a built-in tiling. `stet add` also warns of two guards and three loops, because it doesn't prove claims. `stet prove` leaves no guard or loop in the package unproved.
 
 Distances in these claims are as floats work them out, by helpers that are only tested.
 
