@@ -102,6 +102,13 @@ test "at the default tolerance, the faces are just the enclosed regions" (
   }
 }
 
+test "the strips don't make a region of a tip that one of their cuts only just takes off" {
+  (pattern, _) = pattern_at(none, sample(:irregular, 2257664730683500971))
+  spans = legs(pattern.lines)
+  expect pattern.faces.size == 14 and region_count(pattern.lines) == 14
+  expect enclosed_regions(spans).size == 14
+}
+
 test "where lines nearly meet, no region is lost or merged with another" (
   family: Family,
   seed: u64,

@@ -10,7 +10,14 @@ import ./plain { Span, landmarks }
 pub data Region { area: F64, probe: Point }
 
 // The part of a strip that's between two spans. A side is a lower and an upper y.
-data Cell { left: (F64, F64), right: (F64, F64), area: F64, center: Point, room: F64 }
+data Cell {
+  between: (Span?, Span?),
+  left: (F64, F64),
+  right: (F64, F64),
+  area: F64,
+  center: Point,
+  room: F64,
+}
 
 // Anything smaller than this is rounding error.
 const hair = 1e-9
@@ -25,7 +32,12 @@ pub fn enclosed_regions(spans: [Span]) -> List<Region> {
     for cell in start..cells.size {
       for before in previous_start..start {
         (own, other) = (cells[cell].left, cells[before].right)
-        if min(own.1, other.1) - max(own.0, other.0) > 1e3 * hair { _ = joined.union(cell, before) }
+
+        // A cut may pass so near a region's tip that the opening is no wider than rounding error.
+        if min(own.1, other.1) - max(own.0, other.0) > 1e3 * hair
+            or cells[cell].between == cells[before].between {
+          _ = joined.union(cell, before)
+        }
       }
     }
 
@@ -48,16 +60,16 @@ pub fn enclosed_regions(spans: [Span]) -> List<Region> {
 
 fn cells_between(spans: [Span], left: F64, right: F64) -> List<Cell> {
   middle = (left + right) / 2.0
-  passing = spans.filter(span => (span.from.x < middle) != (span.to.x < middle))
+  var passing = spans.filter(span => (span.from.x < middle) != (span.to.x < middle))
+  passing.sort_by(span => height_at(span, left) + height_at(span, right))
   heights = passing.map(span => (height_at(span, left), height_at(span, right)))
-  levels = [(-F64.infinity(), -F64.infinity())]
-    + heights.sorted_by(((a, b)) => a + b)
-    + [(F64.infinity(), F64.infinity())]
+  levels = [(-F64.infinity(), -F64.infinity())] + heights + [(F64.infinity(), F64.infinity())]
 
   List.filled_by(levels.size - 1, at => {
     (low, high) = (levels[at], levels[at + 1])
     height = (high.0 - low.0 + high.1 - low.1) / 2.0
     Cell {
+      between: (passing.get(at - 1), passing.get(at)),
       left: (low.0, high.0),
       right: (low.1, high.1),
       area: height * (right - left),
