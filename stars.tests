@@ -48,6 +48,17 @@ test "a built-in tiling suits every half degree" {
   }
 }
 
+test "an angle that's just past the one for straight lines suits triangles and bowties" {
+  (kind, degrees, tolerance) = each(
+    (BuiltIn.triangles, 60.015, 1e-4),
+    (BuiltIn.triangles, 61.0, 0.005),
+    (BuiltIn.decagons_bowties, 54.0125, 1e-4),
+  )
+
+  tiling = Tiling(kind.tiling(4.0, 4.0).polygons, tolerance)
+  expect draw_partial(tiling, degrees).unsuitable.is_empty()
+}
+
 test "lines meet at the very same point on part of an edge, whose corners were given apart" {
   brick = rectangle(0.0, 1.0, 2.0, 2.0)
   above = [rectangle(1.0, 2.00001, 2.0, 3.0), rectangle(0.0, 2.0, 1.0, 3.0)]
