@@ -1,6 +1,7 @@
 // Checks the pairing against a plain search that allows for ties and straight lines.
 
-import stars { Line, Point, Tiling }
+import random
+import stars { BuiltIn, Line, Point, Tiling }
 import ./plain { Span, is_clear_cut, legs, sides }
 import ./samples { Family, Sample, lone_polygons, nudged, sample }
 
@@ -63,8 +64,11 @@ fn Option.shares_ray(self, other: Option) -> Bool {
   [@rays.0, @rays.1].any(ray => ray == other.rays.0 or ray == other.rays.1)
 }
 
+fn Option.edges(self) -> (Int, Int) { (@rays.0 / 2, @rays.1 / 2) }
+
+// A tie is a choice between edges. Between the same two, the shorter meeting always wins.
 fn Option.beats(self, other: Option, tolerance: F64) -> Bool {
-  @length < other.length - tolerance
+  @length < other.length - (if @edges() == other.edges() { 1e-11 } else { tolerance })
     or (@length.is_near(other.length, 1e-11) and @steps < other.steps)
 }
 
@@ -142,6 +146,19 @@ test "near 90 degrees, a polygon is only reported if its lines crowd each other"
   // Nearly all of a regular polygon's meetings tie here, which makes the plain search slow.
   polygons = copy sample(family, seed).polygons.first_items(if family is :built_in { 1 } else { 8 })
   expect_plain_pairing(Sample { polygons, degrees: each(89.9, 89.99, 89.999) }, none)
+}
+
+// Lines that would have met at a round angle miss each other here by up to a few tolerances.
+test "a built-in tiling suits the angles near every round one, at any tolerance" (seed: u64) {
+  var rng = random.new(seed)
+  polygons = each(BuiltIn.all).tiling(4.0, 4.0).polygons
+  tiling = Tiling(polygons, tolerance: 0.005 * 1e-4.pow(rng.float()))
+  for round in [15.0, 18.0, 22.5, 30.0, 36.0, 45.0, 54.0, 60.0, 72.0] {
+    for _ in 0..4 {
+      degrees = round + (8.0 * (rng.float() - 0.5) * tiling.tolerance).to_degrees()
+      expect stars.draw_partial(tiling, degrees).unsuitable.is_empty()
+    }
+  }
 }
 
 // A polygon's symmetry may turn its lines, but it doesn't change their lengths.
