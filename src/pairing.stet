@@ -109,8 +109,9 @@ fn take_in_turn(ray_count: Size, meetings: [Meeting]) -> (List<Meeting>, List<Bo
 
 // Sorts a polygon's meetings by length. Ties are common, and if rounding or the order of the
 // corners settled them, then two copies of one polygon could get different lines. So a tie goes to
-// the rays whose edges are fewest steps apart, and then to the first from a corner that the shape
-// decides.
+// the edges that are fewest steps apart, and then to the first from a corner that the shape
+// decides. A ray that crosses both rays of an edge has no real tie, since the way by the nearer one
+// is always shorter, so there the exact length decides.
 fn shortest_first(outline: [Point], meetings: [Meeting], tolerance: F64) -> List<Meeting> {
   proved require tolerance.is_finite() and tolerance >= 0.0
   proved require every meeting in meetings {
@@ -131,12 +132,13 @@ fn shortest_first(outline: [Point], meetings: [Meeting], tolerance: F64) -> List
     ranked.push((tied_length, meeting))
   }
 
-  start = 2 * leading_corner(outline, tolerance)
+  start = leading_corner(outline, tolerance)
   ranked.sort_by(((length, meeting)) => {
     steps = meeting.second_ray / 2 - meeting.first_ray / 2
-    first = (meeting.first_ray - start).floor_mod(2 * outline.size)
-    second = (meeting.second_ray - start).floor_mod(2 * outline.size)
-    (length, min(steps, outline.size - steps), min(first, second), max(first, second))
+    first = (meeting.first_ray / 2 - start).floor_mod(outline.size)
+    second = (meeting.second_ray / 2 - start).floor_mod(outline.size)
+    edges = (min(first, second), max(first, second))
+    (length, min(steps, outline.size - steps), edges, meeting.length)
   })
 
   prove every entry in ranked { entry.0 <= entry.1.length <= entry.0 + tolerance }
