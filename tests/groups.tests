@@ -105,3 +105,15 @@ test "the counts don't depend on the units, the position or rounded corners" {
   )
   expect counts(stars.draw(Tiling(rounded, tolerance: 0.005), kind.classic_angle)) == expected
 }
+
+fn rounded(tiling: Tiling, radians: F64, places: Int) -> List<List<Point>> {
+  turn = Point { x: radians.cos(), y: radians.sin() }
+  tiling.polygons.map(outline => outline.map(it => it.rotate(turn).map(x => x.round_to(places))))
+}
+
+test "rounded corners don't split a group whose lines are nearly straight" {
+  (kind, degrees) = each((BuiltIn.decagons_bowties, 56.0), (BuiltIn.hexagons, 29.0))
+  exact = kind.tiling(8.0, 8.0)
+  rough = Tiling(rounded(exact, 0.7, 3), tolerance: 0.005)
+  expect counts(stars.draw(rough, degrees)) == counts(stars.draw(exact, degrees))
+}
