@@ -1,5 +1,6 @@
 // Checks the rules about groups on random tilings.
 
+import random
 import stars { BuiltIn, Face, Pattern, Point, Tiling }
 import ./samples { Family, nudged, sample }
 
@@ -116,4 +117,29 @@ test "rounded corners don't split a group whose lines are nearly straight" {
   exact = kind.tiling(8.0, 8.0)
   rough = Tiling(rounded(exact, 0.7, 3), tolerance: 0.005)
   expect counts(stars.draw(rough, degrees)) == counts(stars.draw(exact, degrees))
+}
+
+// Returns how many corners each group's shape has, and how many faces it fits.
+fn cutting_list(polygons: [List<Point>], tolerance: F64, degrees: F64) -> List<(Int, Int)> {
+  groups = stars.draw(Tiling(polygons, tolerance), degrees).groups
+  groups.map(group => (group.shape.outline.size, group.count())).sorted()
+}
+
+test "with the tolerance that's advised, rounded corners don't change what there is to cut" (
+  seed: u64,
+) {
+  var rng = random.new(seed)
+  exact = each(BuiltIn.all).tiling(5.0, 5.0)
+  places = 3 + rng.below(4)
+  tolerance = 10.0 * 0.5 * 0.1.powi(places)
+  rough = rounded(exact, 7.0 * rng.float(), places)
+
+  // Nearer to 90 degrees, a star's notches are so sharp that rounding really changes their depth.
+  degrees = 5.0 + 80.0 * rng.float()
+  expected = cutting_list(exact.polygons, tolerance, degrees)
+
+  // A bend that's about a tolerance from straight may count as a corner or not.
+  if [0.5, 2.0].all(scale => cutting_list(exact.polygons, tolerance * scale, degrees) == expected) {
+    expect cutting_list(rough, tolerance, degrees) == expected
+  }
 }
