@@ -16,7 +16,7 @@
 
 ## Other rules that a user would notice
 - Rays only meet inside their polygon, and farther than the tolerance from its outline. A ray that grazes a corner stops there.
-- Two rays that point at each other make one straight line, with no bend.
+- Two rays that point at each other make one straight line, with no bend. Two that bend by less than about 18 degrees meet halfway along their line, if they're within the tolerance of each other there.
 - The shortest meeting ties with all that are within the tolerance of it, and then so does the shortest of the rest. A tie goes to the rays whose edges are fewest steps apart, and is then settled by the polygon's shape, so copies of a polygon get the same lines however they're turned or listed, up to the polygon's own symmetry. Between the same two edges there are no ties, and the shorter meeting wins.
 - A polygon is also unsuitable if two of its lines would run together, since the face between them couldn't be cut. That happens within a hair of 90 degrees, for example. So is one whose lines crowd each other so that the tolerance can't tell them apart.
 - Lines may cross inside a polygon, and the crossings are corners of faces. A face's corner may be up to the tolerance away from its lines.

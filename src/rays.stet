@@ -5,6 +5,9 @@
 
 import ./geometry { Point, Segment, distance, edges, heading, midpoint }
 
+// This is for a bend of about 18 degrees. A sharper one at most triples an error in a corner.
+const shallow_bend_cosine = 0.95
+
 // A way to pair two rays. If they point straight at each other, there's no bend. The length is how
 // far the two travel in all.
 pub data Meeting { first_ray: Size, second_ray: Size, bend: Point?, length: F64 }
@@ -129,14 +132,31 @@ fn meet(a: Ray, b: Ray, tolerance: F64) -> (Point?, F64)? {
   sine = a.direction.cross(b.direction)
   if sine == 0.0 { return none }
 
-  (a_length, b_length) = (gap.cross(b.direction) / sine, gap.cross(a.direction) / sine)
+  (a_length, b_length) =
+    evened(a, b, gap.cross(b.direction) / sine, gap.cross(a.direction) / sine, tolerance)
   if not (0.0 < a_length <= a.reach and 0.0 < b_length <= b.reach) { return none }
 
   // If the rays follow each other along one line, those lengths are nothing but rounding error.
-  (a_tip, b_tip) = (a.origin + a.direction * a_length, b.origin + b.direction * b_length)
+  (a_tip, b_tip) = (a.at(a_length), b.at(b_length))
   if distance(a_tip, b_tip) > tolerance { return none }
   (some(midpoint(a_tip, b_tip)), a_length + b_length)
 }
+
+// Where two rays nearly face each other, a tiny error in a corner slides their crossing a long way
+// along them, and copies of one face would no longer match. So if they're within the tolerance of
+// each other halfway, they meet there. Returns how far each goes.
+fn evened(a: Ray, b: Ray, a_length: F64, b_length: F64, tolerance: F64) -> (F64, F64) {
+  half = (a_length + b_length) / 2.0
+  if min(a_length, b_length) > 0.0
+      and -a.direction.dot(b.direction) > shallow_bend_cosine
+      and distance(a.at(half), b.at(half)) <= tolerance {
+    (half, half)
+  } else {
+    (a_length, b_length)
+  }
+}
+
+fn Ray.at(self, length: F64) -> Point { @origin + @direction * length }
 
 fn Ray.aims_at(self, point: Point, tolerance: F64) -> Bool {
   @direction.dot(point - @origin) > 0.0 and @direction.cross(point - @origin).abs() <= tolerance

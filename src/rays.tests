@@ -19,6 +19,14 @@ test "rays that point at each other meet without a bend, and not on the outline"
   expect all.all(m => m.bend is none and m.length.is_near(2.0.sqrt(), 1e-12))
 }
 
+test "a shallow bend is only moved halfway if the rays are within the tolerance there" {
+  // The rays climb toward each other. Halfway, one is higher by half the difference in slope.
+  (slope, x) = each((0.0101, 0.5), (0.0103, 0.0103 / 0.0203))
+  left = Ray { origin: at(0.0, 0.0), direction: heading(0.01.atan().to_degrees()), reach: 1.0 }
+  right = Ray { origin: at(1.0, 0.0), direction: -heading(-slope.atan().to_degrees()), reach: 1.0 }
+  expect meet(left, right, 1e-4) is some((some(bend), _)) and bend.x.is_near(x, 1e-6)
+}
+
 test "a notch stops a ray, even if it only grazes it" {
   // Rays 0 and 3 aim at each other along the line from (4, 0) to (8, 4).
   notched_to = each((5.9, 2.1, true), (6.0, 2.0, false), (6.5, 1.5, false))

@@ -2,7 +2,7 @@
 
 import random
 import stars { BuiltIn, Line, Point, Tiling }
-import ./plain { Span, is_clear_cut, legs, sides }
+import ./plain { Span, degrees_between, is_clear_cut, legs, sides }
 import ./samples { Family, Sample, lone_polygons, nudged, sample }
 
 // One way to pair two rays. The steps are how many edges apart they start.
@@ -23,14 +23,18 @@ fn options_in(outline: [Point], degrees: F64, tolerance: F64) -> List<Option> {
       (s, t) = if is_straight {
         (gap / 2.0, gap / 2.0)
       } else {
-        first.fractions(second) else continue
+        lengths_to_bend(first, second, tolerance) else continue
       }
 
-      paths: List<Span> = [Span { ..first, to: first.at(s) }, Span { ..second, to: second.at(t) }]
-      if s > 0.0
-          and t > 0.0
-          and keeps_clear(paths[0], outline, a / 2, tolerance)
-          and keeps_clear(paths[1], outline, b / 2, tolerance) {
+      if keeps_clear(Span { ..first, to: first.at(s) }, outline, a / 2, tolerance)
+          and keeps_clear(Span { ..second, to: second.at(t) }, outline, b / 2, tolerance) {
+        ends = if is_straight {
+          [first.at(s), second.at(t)]
+        } else {
+          [(first.at(s) + second.at(t)) / 2.0; 2]
+        }
+
+        paths: List<Span> = [Span { ..first, to: ends[0] }, Span { ..second, to: ends[1] }]
         steps = min(b / 2 - a / 2, outline.size + a / 2 - b / 2)
         options.push(Option { rays: (a, b), paths, is_straight, length: s + t, steps })
       }
@@ -38,6 +42,20 @@ fn options_in(outline: [Point], degrees: F64, tolerance: F64) -> List<Option> {
   }
 
   options
+}
+
+// A shallow bend is halfway along its line, if the rays are within the tolerance there.
+fn lengths_to_bend(first: Span, second: Span, tolerance: F64) -> (F64, F64)? {
+  (s, t) = try first.fractions(second)
+  if s <= 0.0 or t <= 0.0 { return none }
+
+  half = (s + t) / 2.0
+  is_shallow = degrees_between(first.to - first.from, second.from - second.to).abs() < 18.194872339
+  if is_shallow and (first.at(half) - second.at(half)).length() <= tolerance {
+    (half, half)
+  } else {
+    (s, t)
+  }
 }
 
 fn passes(ray: Span, point: Point, tolerance: F64) -> Bool {
