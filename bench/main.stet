@@ -1,7 +1,7 @@
 // Checks that the built package draws an awkward tiling about as fast as a plain grid with as many
 // polygons. Comparing the two keeps the check fair on a slow machine.
 
-import random { Rng }
+import random
 import stars { Point, Tiling }
 
 // Each tiling has about as many polygons as a grid with this many on a side.
@@ -31,6 +31,44 @@ fn grid(jitter: F64) -> List<List<Point>> {
   })
 }
 
+// Square gaps in a net of squares. Their faces only differ in where their one hole is.
+fn ponds() -> List<List<Point>> {
+  var rng = random.new(1), polygons = List<List<Point>>()
+  across = side * 2 / 5 * 3
+  for x in 0..=across {
+    for y in 0..=across {
+      if x % 3 == 0 or y % 3 == 0 {
+        polygons.push(square(F64(x), F64(y)))
+      } else if x % 3 == 1 and y % 3 == 1 {
+        polygons.push(square(F64(x) + 0.1 + rng.float(), F64(y) + 0.1 + rng.float(), 0.5))
+      }
+    }
+  }
+
+  polygons
+}
+
+// Two rings of squares that are full of islands. Their faces match, and have thousands of holes.
+fn lakes() -> List<List<Point>> {
+  var polygons = List<List<Point>>()
+  across = side * 3 / 2
+  for left in [0, 2 * across] {
+    for x in 0..=across {
+      for y in 0..=across {
+        is_shore = min(x, y) == 0 or max(x, y) == across
+        if is_shore or (x % 2 == 0 and y % 2 == 0) { polygons.push(square(F64(left + x), F64(y))) }
+      }
+    }
+  }
+
+  polygons
+}
+
+// Separate squares, each a little larger than the last, so that the shapes arrive in order.
+fn growing_row() -> List<List<Point>> {
+  List.filled_by(side * side, at => square(F64(at), 0.0, 0.25 + 0.5 * F64(at) / F64(side * side)))
+}
+
 fn time_to_draw(polygons: [List<Point>]) -> Duration {
   started = Clock.monotonic()
   pattern = stars.draw(Tiling(polygons), 60.0)
@@ -39,10 +77,21 @@ fn time_to_draw(polygons: [List<Point>]) -> Duration {
 }
 
 fn main() -> u8 {
-  tilings: List<(Text, List<List<Point>>)> = [("an almost regular grid", grid(0.001))]
+  tilings: List<(Text, List<List<Point>>)> = [
+    ("a grid with errors of a few tolerances", grid(0.0005)),
+    ("an almost regular grid", grid(0.001)),
+    ("a rough grid", grid(0.1)),
+    ("a row of growing squares", growing_row()),
+    ("many faces with a hole each", ponds()),
+    ("two faces with many holes", lakes()),
+  ]
+
   var status: u8 = 0
   for (name, polygons) in tilings {
-    (plain, taken) = (time_to_draw(grid(0.0)), time_to_draw(polygons))
+    // The grid is timed before and after, in case the machine gets busier.
+    (before, taken, after) =
+      (time_to_draw(grid(0.0)), time_to_draw(polygons), time_to_draw(grid(0.0)))
+    plain = max(before, after)
     is_slow = taken > plain * max_times_slower
     Console.print("{if is_slow { "TOO SLOW" } else { "ok" }}: {name} took {taken}, against {plain}")
     if is_slow { status = 1 }
