@@ -23,6 +23,6 @@
 - A region that's open to the outside isn't a face. One that the lines enclose is, even if it covers a gap in the tiling or an unsuitable polygon.
 - A face has no corner where a line only touches its side from outside, or where a bend is straight to within the tolerance.
 - A region that's about as thin as the tolerance may vanish, and lines that miss each other by less than that may close one off.
-- Two faces match if they have as many corners, and the best fit of one on the other leaves each corner within the tolerance. Their holes must match too, in the same places.
+- Two faces match if they have as many corners, and the best fit of one on the other leaves each corner within the tolerance. Their holes must match too, in the same places. A face that fits two groups goes to the earlier one.
 - A tiling keeps its polygons in the order given, but makes each run counterclockwise. A line's ray numbers refer to those corners.
 - A coordinate can be at most 1e100, and at most 1e12 tolerances from the origin. The tolerance is at least 1e-100. Beyond those, floats would give wrong answers.

@@ -23,7 +23,11 @@ test "small differences don't add up" {
   expect members([plank(2.0), plank(2.015), plank(2.03), plank(2.045)]) == [[0, 1], [2, 3]]
 }
 
-test "shelving never keeps a face from a group that it fits" (seed: u64) {
+test "a face that fits two groups goes to the earlier one" {
+  expect members([plank(2.03), plank(2.0), plank(2.015)]) == [[0, 2], [1]]
+}
+
+test "the catalog never keeps a face from a group that it fits" (seed: u64) {
   var rng = random.new(seed)
   faces = List.filled_by(40, _ => {
     corners = plank(5.0 + 0.3 * rng.float(), 360.0 * rng.float()).outline
@@ -34,19 +38,4 @@ test "shelving never keeps a face from a group that it fits" (seed: u64) {
   for position, group in groups {
     expect not groups[..position].any(earlier => fits(earlier.shape, group.shape, 0.01, false))
   }
-}
-
-test "many different shapes aren't each compared with all the others" {
-  var rng = random.new(1), shelves = Map<Shelf, List<Size>>()
-  all = List.filled_by(20_000, _ => {
-    Radii.of(Face {
-      outline: plank(1.0).outline.map(corner => corner + at(rng.float(), rng.float()) * 0.1),
-    })
-  })
-
-  for position, radii in all {
-    shelves.get_or_insert(shelf_for(radii, 0.0, 1e-4), []).push(position)
-  }
-
-  expect all.sum(radii => groups_near(shelves, radii, 1e-4).size) < 2 * all.size
 }

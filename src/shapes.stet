@@ -75,23 +75,6 @@ spec fn is_mirror_image(image: [Point], ring: [Point]) -> Bool {
   }
 }
 
-// The distances from a face's center to its corners. If one face fits another, then each of these
-// differs between them by no more than the tolerance.
-pub data Radii { least: F64, mean: F64, greatest: F64 }
-
-pub fn Radii.of(face: Face) -> Radii {
-  center = centroid(face.outline)
-  var least = F64.infinity(), total = 0.0, greatest = 0.0
-  for corner in face.outline {
-    radius = distance(center, corner)
-    least = min(least, radius)
-    total += radius
-    greatest = max(greatest, radius)
-  }
-
-  Radii { least, mean: total / F64(face.outline.size), greatest }
-}
-
 fn flipped(face: Face) -> Face {
   claim is_back_of(result, face)
 
