@@ -2,6 +2,7 @@
 
 import ./faces { Face }
 import ./geometry { Point, centroid, distance, heading }
+import ./nearby { Bounds, Index }
 
 // Says whether a piece with this shape can be slid and turned, and if allowed turned over, so that
 // each of its corners is within the tolerance of the face's. Their holes have to agree too.
@@ -37,11 +38,20 @@ spec fn is_rigid(motion: Motion) -> Bool {
 spec fn lays_face(motion: Motion, shape: Face, face: Face, tolerance: F64) -> Bool {
   lays_ring(motion, shape.outline, face.outline, tolerance)
     and shape.holes.size == face.holes.size
-    and (every own in shape.holes {
-      any hole in face.holes { lays_ring(motion, own, hole, tolerance) }
-    })
-    and every hole in face.holes {
-      any own in shape.holes { lays_ring(motion, own, hole, tolerance) }
+    and lays_holes(motion, shape.holes, face.holes, tolerance)
+}
+
+spec fn lays_holes(
+  motion: Motion,
+  holes: [List<Point>],
+  targets: [List<Point>],
+  tolerance: F64,
+) -> Bool {
+  (every hole in holes {
+    any target in targets { lays_ring(motion, hole, target, tolerance) }
+  })
+    and every target in targets {
+      any hole in holes { lays_ring(motion, hole, target, tolerance) }
     }
 }
 
@@ -89,6 +99,8 @@ fn mirrored(outline: [Point]) -> List<Point> {
 // Turns points around `from`, and then slides `from` to `to`. The turn is a cosine and a sine.
 type Motion { from: Point, turn: Point, to: Point }
 
+fn Motion.move(self, point: Point) -> Point { @to + (point - @from).rotate(@turn) }
+
 fn fits_face_up(shape: Face, face: Face, tolerance: F64) -> Bool {
   claim if result { can_be_laid_on(shape, face, tolerance) }
 
@@ -109,10 +121,7 @@ fn fits_face_up(shape: Face, face: Face, tolerance: F64) -> Bool {
     // Normalizing the total would square it, which overflows or vanishes at extreme sizes.
     motion = Motion { from, turn: heading(total.y.atan2(total.x).to_degrees()), to }
     if motion.carries(shape.outline, face.outline, shift, tolerance)
-        and shape.holes.all(own => face.holes.any(hole => motion.carries_to(own, hole, tolerance)))
-        and face.holes.all(
-          hole => shape.holes.any(own => motion.carries_to(own, hole, tolerance))
-        ) {
+        and motion.carries_holes(shape.holes, face.holes, tolerance) {
       prove is_rigid(motion) and lays_face(motion, shape, face, tolerance)
       return true
     }
@@ -127,8 +136,9 @@ fn Motion.carries(self, outline: [Point], target: [Point], shift: Size, toleranc
 
   if outline.size != target.size { return false }
   for at, corner in outline {
-    moved = @to + (corner - @from).rotate(@turn)
-    if not (distance(moved, target[(at + shift) % target.size]) <= tolerance) { return false }
+    if not (distance(@move(corner), target[(at + shift) % target.size]) <= tolerance) {
+      return false
+    }
   }
 
   true
@@ -142,4 +152,35 @@ fn Motion.carries_to(self, outline: [Point], target: [Point], tolerance: F64) ->
   }
 
   false
+}
+
+// Says whether each hole lands on a target, and each target has a hole land on it.
+fn Motion.carries_holes(
+  self,
+  holes: [List<Point>],
+  targets: [List<Point>],
+  tolerance: F64,
+) -> Bool {
+  claim if result { lays_holes(self, holes, targets, tolerance) }
+
+  if holes.is_empty() { return targets.is_empty() }
+
+  index = Index(targets.map(target => Bounds.of(target)))
+  var is_covered = List.filled(targets.size, false)
+  for done, hole in holes {
+    invariant every earlier in 0..done {
+      any target in targets { lays_ring(self, holes[earlier], target, tolerance) }
+    }
+
+    invariant every at, target in targets {
+      not is_covered[at] or any it in holes { lays_ring(self, it, target, tolerance) }
+    }
+
+    area = Bounds.of(hole.map(corner => @move(corner))).grown(tolerance)
+    under = index.overlapping(area).filter(at => @carries_to(hole, targets[at], tolerance))
+    if under.is_empty() { return false }
+    for at in under { is_covered[at] = true }
+  }
+
+  not is_covered.has(false)
 }
