@@ -78,7 +78,8 @@ TilingError is Shown {
         "polygon {polygon} has a corner that isn't finite, or is too far out for the tolerance"
       :too_few_corners(polygon) =>
         "polygon {polygon} doesn't have three corners that are farther apart than the tolerance"
-      :self_intersecting(polygon) => "polygon {polygon} crosses or touches itself"
+      :self_intersecting(polygon) =>
+        "polygon {polygon} crosses itself, or comes within the tolerance of touching itself"
       :overlapping(first, second) =>
         "polygons {first} and {second} overlap by more than the tolerance"
     }

@@ -66,6 +66,14 @@ test "a polygon can't cross or touch itself" {
   expect Tiling([square, outline_of(corners)]) fails :self_intersecting(1)
 }
 
+test "a corner can't be on both edges of a sharp tip, and the failure points to the tolerance" {
+  wedge = outline_of([(0.0, 0.0), (1.0, 0.0), (1.0, 0.05)])
+  below = rectangle(0.001, -1.0, 1.0, 0.0)
+  expect Tiling([wedge, below]) fails :self_intersecting(0)
+  expect "{TilingError.self_intersecting(0)}".contains("within the tolerance")
+  expect Tiling([wedge, below], tolerance: 1e-5).polygons[0].size == 4
+}
+
 test "polygons can't overlap, even if no edges cross" {
   other = each(
     square.reversed(),
