@@ -7,7 +7,7 @@ must only panic explicitly
 must terminate
 
 import ./src/built_in
-import ./src/crossings { keep_line }
+import ./src/crossings { are_on_lines, keep_line }
 import ./src/faces
 import ./src/geometry { Segment }
 import ./src/groups
@@ -112,6 +112,7 @@ pub fn draw_partial(tiling: Tiling, degrees: F64, can_flip: Bool = false) -> Pat
     // A report is only added where its cause has just been found.
     invariant every report in unsuitable { has_cause(tiling, degrees, report) }
     invariant every line in all_lines { keep_line(segments, line, tiling.tolerance) }
+    invariant are_on_lines(segments, all_lines, tiling.tolerance)
 
     drawn = lines_in(polygon, outline, degrees, tiling.tolerance) else {
       unsuitable.push(Unsuitable { polygon, reason: :unpaired_ray })
@@ -195,10 +196,12 @@ spec fn all_join_midpoints(tiling: Tiling, drawn: [Line]) -> Bool {
   }
 }
 
-// The faces are all those of some segments that follow every line from midpoint to midpoint.
+// The faces are all those of some segments that follow every line from midpoint to midpoint, and go
+// nowhere else.
 spec fn has_every_face(traced: [Face], drawn: [Line], tolerance: F64) -> Bool {
   any segments: List<Segment> {
     faces.are_all_traced(traced, segments, tolerance)
+      and are_on_lines(segments, drawn, tolerance)
       and every line in drawn { keep_line(segments, line, tolerance) }
   }
 }

@@ -17,6 +17,8 @@ pub fn split_lines(lines: [Line], tolerance: F64) -> List<Segment>? {
     every line in lines { keep_line(segments, line, tolerance) }
   }
 
+  claim if result is some(segments) { are_on_lines(segments, lines, tolerance) }
+
   // Welding keeps the earlier of two points. So the midpoints, which neighbors share, come first.
   var points = List.filled_by(2 * lines.size, at => if at % 2 == 0 {
     lines[at / 2].start
@@ -28,6 +30,12 @@ pub fn split_lines(lines: [Line], tolerance: F64) -> List<Segment>? {
   for at, line in lines {
     invariant points.size >= 2 * lines.size and routes.size == at
     invariant every route in routes { route.size >= 2 and route.all(it => it < points.size) }
+    invariant every done, line_done in lines {
+      identical(points[2 * done], line_done.start)
+        and identical(points[2 * done + 1], line_done.end)
+    }
+
+    invariant every done, route in routes { is_route_of(route, points, lines[done]) }
 
     if line.bend is some(bend) {
       routes.push([2 * at, points.size, 2 * at + 1])
@@ -44,8 +52,10 @@ pub fn split_lines(lines: [Line], tolerance: F64) -> List<Segment>? {
   var links = Set<Link>(), segments = List<Segment>()
   for at, line in lines {
     invariant every done in 0..at { keep_line(segments, lines[done], tolerance) }
+    invariant are_on_lines(segments, lines, tolerance)
 
-    stops = stops_along(routes[at].map(point => node_of[point]), nodes, index, tolerance)
+    route = routes[at].map(point => node_of[point])
+    stops = stops_along(route, nodes, index, tolerance)
 
     // If a midpoint had moved, the neighbor's lines would no longer meet this one.
     if not is_very_same(nodes[stops[0]], line.start)
@@ -63,8 +73,13 @@ pub fn split_lines(lines: [Line], tolerance: F64) -> List<Segment>? {
 
     pieces = segments_between(nodes, steps)
     spec path = stops.map(stop => nodes[stop])
+    spec course = route.map(node => nodes[node])
+    prove is_route_of(routes[at], points, line)
+    prove is_course_of(course, line, tolerance)
+    prove every step in 1..path.size { runs_along(path[step - 1], path[step], course, tolerance) }
+    prove every step in 1..path.size { is_along(path[step - 1], path[step], line, tolerance) }
+    prove every piece in pieces { is_along(piece.start, piece.end, line, tolerance) }
     prove leads(path, line.start, line.end, pieces)
-    prove has_bend(routes[at], points, line)
     prove line.bend is none or stops.has(node_of[routes[at][1]])
     prove visits_bend(path, line, tolerance)
     prove keep_line(pieces, line, tolerance)
@@ -79,9 +94,12 @@ pub fn split_lines(lines: [Line], tolerance: F64) -> List<Segment>? {
   if joining.find_crossing(segments) is none { segments } else { none }
 }
 
-spec fn has_bend(route: [Size], points: [Point], line: Line) -> Bool {
-  bend = line.bend else return true
-  route.size == 3 and route[1] < points.size and identical(points[route[1]], bend)
+spec fn is_route_of(route: [Size], points: [Point], line: Line) -> Bool {
+  route.size == (if line.bend is none { 2 } else { 3 })
+    and route.all(it => it < points.size)
+    and identical(points[route[0]], line.start)
+    and identical(points[route[route.size - 1]], line.end)
+    and if line.bend is some(bend) { identical(points[route[1]], bend) }
 }
 
 // Returns the route's nodes, with the others that lie on the way between them.
@@ -91,14 +109,29 @@ fn stops_along(route: [Size], nodes: [Point], index: Index, tolerance: F64) -> L
 
   claim result.size >= 2 and result.all(node => node < nodes.size)
   claim every node in route { result.has(node) }
+  claim result[0] == route[0] and result[result.size - 1] == route[route.size - 1]
+  claim keeps_to(result, route, nodes, tolerance)
 
   var stops: List<Size> = [route[0]]
   for at in 1..route.size {
+    invariant stops.size > 0 and stops[stops.size - 1] == route[at - 1]
+    invariant stops.all(node => node < nodes.size)
+    invariant keeps_to(stops, route, nodes, tolerance)
+
     stops.append(joining.points_between(nodes, index, route[at - 1], route[at], tolerance))
     stops.push(route[at])
   }
 
   stops
+}
+
+spec fn keeps_to(stops: [Size], route: [Size], nodes: [Point], tolerance: F64) -> Bool {
+  every step in 1..stops.size {
+    any leg in 1..route.size {
+      is_on_leg(nodes[stops[step - 1]], nodes[route[leg - 1]], nodes[route[leg]], tolerance)
+        and is_on_leg(nodes[stops[step]], nodes[route[leg - 1]], nodes[route[leg]], tolerance)
+    }
+  }
 }
 
 fn is_very_same(a: Point, b: Point) -> Bool {
@@ -108,13 +141,57 @@ fn is_very_same(a: Point, b: Point) -> Bool {
 }
 
 // The segments lead without a break from the very point where the line starts to the very point
-// where it ends, and pass within the tolerance of its bend.
+// where it ends. They keep to the line all the way, and pass within the tolerance of its bend.
 pub spec fn keep_line(segments: [Segment], line: Line, tolerance: F64) -> Bool {
   opaque
 
   any path: List<Point> {
-    leads(path, line.start, line.end, segments) and visits_bend(path, line, tolerance)
+    leads(path, line.start, line.end, segments)
+      and visits_bend(path, line, tolerance)
+      and every step in 1..path.size { is_along(path[step - 1], path[step], line, tolerance) }
   }
+}
+
+// There's no segment where there's no line.
+pub spec fn are_on_lines(segments: [Segment], lines: [Line], tolerance: F64) -> Bool {
+  every segment in segments {
+    any line in lines { is_along(segment.start, segment.end, line, tolerance) }
+  }
+}
+
+// Both points are within the tolerance of one leg of the line, whose bend may have moved as far.
+spec fn is_along(a: Point, b: Point, line: Line, tolerance: F64) -> Bool {
+  opaque
+
+  any course: List<Point> {
+    is_course_of(course, line, tolerance) and runs_along(a, b, course, tolerance)
+  }
+}
+
+spec fn is_course_of(course: [Point], line: Line, tolerance: F64) -> Bool {
+  course.size == (if line.bend is none { 2 } else { 3 })
+    and identical(course[0], line.start)
+    and identical(course[course.size - 1], line.end)
+    and if line.bend is some(bend) {
+      joining.is_within(course[1], bend, tolerance) or identical(course[1], bend)
+    }
+}
+
+spec fn runs_along(a: Point, b: Point, course: [Point], tolerance: F64) -> Bool {
+  any leg in 1..course.size {
+    is_on_leg(a, course[leg - 1], course[leg], tolerance)
+      and is_on_leg(b, course[leg - 1], course[leg], tolerance)
+  }
+}
+
+// Rounding can make the distance depend on the leg's direction.
+spec fn is_on_leg(point: Point, start: Point, end: Point, tolerance: F64) -> Bool {
+  opaque
+
+  identical(point, start)
+    or identical(point, end)
+    or Segment { start, end }.distance_to(point) <= tolerance
+    or Segment { start: end, end: start }.distance_to(point) <= tolerance
 }
 
 spec fn visits_bend(path: [Point], line: Line, tolerance: F64) -> Bool {
