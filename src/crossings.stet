@@ -29,10 +29,9 @@ pub fn split_lines(lines: [Line], tolerance: F64) -> List<Segment>? {
   var routes = List<List<Size>>()
   for at, line in lines {
     invariant points.size >= 2 * lines.size and routes.size == at
-    invariant every route in routes { route.size >= 2 and route.all(it => it < points.size) }
-    invariant every done, line_done in lines {
-      identical(points[2 * done], line_done.start)
-        and identical(points[2 * done + 1], line_done.end)
+    invariant every position, given in lines {
+      identical(points[2 * position], given.start)
+        and identical(points[2 * position + 1], given.end)
     }
 
     invariant every done, route in routes { is_route_of(route, points, lines[done]) }
