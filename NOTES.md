@@ -4,6 +4,9 @@
 - **Does "shortest meeting" mean shortest first, or shortest in total?** We take the shortest meeting of two free rays, again and again, as Kaplan's account of Hankin's method does. If that strands a ray, the polygon is unsuitable, even where some longer pairing would have used every ray.
 - **Does a shape match its mirror image?** Not unless the caller says so, since a piece of inlay or print can't be turned over.
 - **Where is the midpoint of an edge that a neighbor only partly shares,** as in a brick wall? We split an edge wherever another polygon's corner lies on it, and each part sends its own rays. Otherwise the neighbors' lines couldn't meet.
+- **Should a tie be tried both ways before a polygon is called unsuitable?** We settle it one way, which can differ for a mirror image. So at 75 degrees the pentagon (1, 0), (1, √3), (-2, 0), (-1, -√3), (1/2, -√3/2) is unsuitable, and its mirror image is drawn. Trying other ways would suit a few more polygons, but trying them all could take very long.
+- **Should a sharp tip be blunted to fit a neighbor?** If a neighbor's corner is within the tolerance of both edges of a tip, we refuse the tiling until the caller passes a smaller tolerance. Cutting the tip off would accept it, but would drop a corner that the caller gave.
+- **Do shapes match by their corners, or by their outlines?** By their corners. So copies of one shape can be counted apart if a bend is about a tolerance from straight, or lines miss each other by about that much, or rounding moves the tip of a very sharp notch. Matching outlines would join most of those, but a piece's corners could then be more than the tolerance from its face's.
 
 ## Rules that must always hold
 1. Each ray is paired exactly once, or its polygon is reported as unsuitable for that angle and has no lines.

@@ -23,7 +23,7 @@ fn main() {
 
 | Call | What it does |
 |-|-|
-| `Tiling(polygons, tolerance)` | Joins your polygons. They may be concave, run in either direction and leave gaps. It fails if they overlap or cross themselves. |
+| `Tiling(polygons, tolerance)` | Joins your polygons. They may be concave, run in either direction and leave gaps. It fails if they overlap, or if one crosses itself or comes within the tolerance of touching itself. |
 | `BuiltIn.NAME.tiling(width, height, edge_length)` | Returns the polygons whose centers are in a rectangle around the origin. `BuiltIn.NAME.classic_angle` is a good angle to start from. |
 | `draw(tiling, degrees, can_flip)` | Returns the pattern, or fails with the polygons that are unsuitable for that angle. The angle is measured from the edge, and is more than 0 and less than 90. Mirror images only match if you pass `can_flip: true`. |
 | `draw_partial(tiling, degrees, can_flip)` | Leaves the unsuitable polygons blank, and lists them in `pattern.unsuitable`. |
@@ -32,9 +32,12 @@ A pattern has `lines`, each with two or three `points()`; `faces`, each with an 
 
 The built-in tilings are `triangles`, `squares`, `hexagons`, `octagons_squares`, `hexagons_triangles`, `hexagons_squares_triangles`, `dodecagons_triangles`, `dodecagons_hexagons_squares` and `decagons_bowties`.
 
-The tolerance decides which points are the same and which shapes match. By default it's a ten-thousandth of the smallest polygon's longest edge. If your corners were rounded, pass about ten times the rounding error.
+The tolerance decides which points are the same and which shapes match. By default it's a ten-thousandth of the smallest polygon's longest edge. If your corners were rounded, pass about ten times the rounding error. Copies of a shape can then still be counted apart within a few degrees of 90, or where a bend is about a tolerance from straight. A larger tolerance or more exact corners will usually bring them together.
 
-A tiling of 100,000 four-sided polygons takes about three seconds. The work within a polygon grows with the square of its corners, and one with 1,000 takes about a second.
+A tiling of 100,000 four-sided polygons takes about three seconds, or about fifteen if its shapes all differ by just a few tolerances. Three things grow faster than the tiling does:
+- The work within a polygon grows with the square of its corners. One with 1,000 takes about a second.
+- Long, thin polygons that lie side by side at a slant are each compared with all the others. 10,000 take about ten seconds.
+- Finding a face's holes takes their number times its corners. 20,000 islands in one narrow channel take about half a minute.
 
 ## The demo
 demo/main.stet draws a built-in tiling's pattern as SVG, with a color for each shape, and logs how many of each to cut.
@@ -46,23 +49,23 @@ demo/main.stet draws a built-in tiling's pattern as SVG, with a color for each s
 **Tilings.** A tiling has as many polygons as you gave, each with at least three corners, and a finite, positive tolerance. No corner that you gave moves by more than the tolerance, and polygons that were given the same corner still share it. Any two corners that are within the tolerance of each other are the very same point.
 - Splitting an edge at a neighbor's corner, making polygons run counterclockwise and refusing overlaps are only tested. So is accepting a valid tiling.
 
-**Rays.** Either each of a polygon's rays is in exactly one line, or the polygon is reported as unsuitable and has no lines. `draw` fails just when the angle is out of range or a polygon is reported. Every two rays from different edges are tried. A meeting is only passed over if one of its rays went to another that's no longer, to within the tolerance, and a polygon is only reported for an unpaired ray if choosing that way strands one.
+**Rays.** Either each of a polygon's rays is in exactly one line, or the polygon is reported as unsuitable and has no lines. `draw` fails just when the angle is out of range or a polygon is reported. Every two rays from different edges are tried. A meeting is only passed over if one of its rays went to another that's no longer, to within the tolerance, and a polygon is only reported for an unpaired ray if some way of choosing like that strands one. Another way of settling its ties might not.
 - Working out whether and where two rays meet is only tested, and so are settling ties and judging that lines are crowded. A slip there could still report a polygon without cause.
 
 **Neighbors.** Each line starts and ends at the midpoints of its rays' edges. Where two of a tiling's polygons run along one edge in opposite directions, with its corners within the tolerance, their lines meet there at the very same point, bit for bit (proved.stet).
 
-**Faces.** The faces are traced from segments that follow each line without a break, from midpoint to midpoint and past its bend. Both sides of every segment are on exactly one closed circuit, which always turns as far left as it can. Each circuit that runs counterclockwise becomes one face, and nothing else does. A face only drops corners that are within the tolerance of its sides.
+**Faces.** The faces are traced from segments that follow each line without a break, from midpoint to midpoint and past its bend, and go nowhere else. Each segment is within the tolerance of a line whose bend has moved by no more than that. Both sides of every segment are on exactly one closed circuit, which always turns as far left as it can. Each circuit that runs counterclockwise becomes one face, and nothing else does. A face only drops corners that are within the tolerance of its sides.
 - That the segments keep the midpoints is checked on every call, and a polygon that failed would be reported as crowded.
-- It's only tested that these circuits are the enclosed regions. That takes lines being cut wherever they cross, and the angles and areas being right. Finding a face's holes is only tested too.
+- It's only tested that these circuits are the enclosed regions. That takes lines being cut wherever they cross, and the angles and areas being right. Finding a face's holes, and keeping its corners in order, are only tested too.
 
 **Groups.** Each face is in exactly one group. A group's shape is its first face, and can be slid and turned onto each of its other faces so that every corner is within the tolerance. They have as many holes, and each hole of either lands on one of the other's. A shape is only turned over if you pass `can_flip`.
 - It's only tested that faces of one shape aren't split between groups.
 
-**Panics and loops.** `Tiling`, `draw` and `draw_partial` always end and never panic, on any input, unless memory runs out. `BuiltIn.tiling` has the package's only two calls of `panic`, for a bug in a built-in tiling. `stet add` also warns of two guards and three loops, because it doesn't prove claims. `stet prove` leaves no guard or loop in the package unproved.
+**Panics and loops.** `Tiling`, `draw` and `draw_partial` always end and never panic, on any input, unless memory runs out. `BuiltIn.tiling` has the package's only two calls of `panic`, for a bug in a built-in tiling. `stet add` also warns of five loops, because it doesn't prove claims. `stet prove` leaves no guard or loop in the package unproved.
 
 Distances in these claims are as floats work them out, by helpers that are only tested.
 
 ## What's only tested
 Besides what's named above, it's only tested that lines leave at the contact angle and stay inside their polygon, that faces don't overlap, and that the built-in tilings are right.
 
-Most of this is checked on random tilings, against plain geometry in tests/ that shares no code with the package. The pairing, the faces and the groups are checked at the default tolerance as well as a fine one, on samples that have ties, straight lines, near misses and holes. test/new_project.sh proves and runs the example above in a new project.
+Most of this is checked on random tilings, against plain geometry in tests/ that shares no code with the package. The pairing, the faces and the groups are checked at the default tolerance as well as a fine one, on samples that have ties, straight lines, near misses and holes. test/new_project.sh proves and runs the example above in a new project, and test/scaling.sh times tilings that are hard to group against a plain grid.
