@@ -68,4 +68,4 @@ Distances in these claims are as floats work them out, by helpers that are only 
 ## What's only tested
 Besides what's named above, it's only tested that lines leave at the contact angle and stay inside their polygon, that faces don't overlap, and that the built-in tilings are right.
 
-Most of this is checked on random tilings, against plain geometry in tests/ that shares no code with the package. The pairing, the faces and the groups are checked at the default tolerance as well as a fine one, on samples that have ties, straight lines, near misses and holes. test/new_project.sh proves and runs the example above in a new project, and test/scaling.sh times tilings that are hard to group against a plain grid.
+Most of this is checked on random tilings, against plain geometry in tests/ that shares no code with the package. The pairing, the faces and the groups are checked at the default tolerance as well as a fine one, on samples that have ties, straight lines, near misses and holes. test/scaling.sh times tilings that are hard to group against a plain grid. slow/new_project.sh proves and runs the example above in a new project. `stet test --scripts` leaves that one out, so run it from this folder after a change.
