@@ -1,15 +1,10 @@
 # Notes
 
 ## Open questions about the spec
-- **Does "shortest meeting" mean shortest first, or shortest in total?** We take the shortest meeting of two free rays, again and again, as Kaplan's account of Hankin's method does. If that strands a ray, the polygon is unsuitable, even where some longer pairing would have used every ray.
-- **Does a shape match its mirror image?** Not unless the caller says so, since a piece of inlay or print can't be turned over.
-- **Where is the midpoint of an edge that a neighbor only partly shares,** as in a brick wall? We split an edge wherever another polygon's corner lies on it, and each part sends its own rays. Otherwise the neighbors' lines couldn't meet.
 - **Should a tie be tried both ways before a polygon is called unsuitable?** We settle it one way, which can differ for a mirror image. So at 75 degrees the pentagon (1, 0), (1, √3), (-2, 0), (-1, -√3), (1/2, -√3/2) is unsuitable, and its mirror image is drawn. Trying other ways would suit a few more polygons, but trying them all could take very long.
-- **Should a sharp tip be blunted to fit a neighbor?** If a neighbor's corner is within the tolerance of both edges of a tip, we refuse the tiling until the caller passes a smaller tolerance. Cutting the tip off would accept it, but would drop a corner that the caller gave.
-- **Do shapes match by their corners, or by their outlines?** By their corners. So copies of one shape can be counted apart if a bend is about a tolerance from straight, or lines miss each other by about that much, or rounding moves the tip of a very sharp notch. Matching outlines would join most of those, but a piece's corners could then be more than the tolerance from its face's.
 
 ## Rules that must always hold
-1. Each ray is paired exactly once, or its polygon is reported as unsuitable for that angle and has no lines.
+1. Each ray is paired exactly once, shortest meeting first, or its polygon is reported as unsuitable for that angle and has no lines.
 2. Lines from neighboring polygons meet at the very same point on their shared edge.
 3. No line leaves its polygon.
 4. Every region that the lines enclose is returned as one face, and no two faces overlap.
@@ -18,6 +13,9 @@
 7. Joining and drawing never panic and always end, whatever the input.
 
 ## Other rules that a user would notice
+- "Shortest meeting" means shortest first. We take the shortest meeting of two free rays, again and again. If that strands a ray, the polygon is unsuitable, even where a longer pairing would use every ray.
+- An edge that's only partly shared, as in a brick wall, is split wherever another polygon's corner lies on it, and each part sends its own rays.
+- A sharp tip is never blunted. If a neighbor's corner is within the tolerance of both its edges, the tiling is refused, and the message mentions the tolerance.
 - Rays only meet inside their polygon, and farther than the tolerance from its outline. A ray that grazes a corner stops there.
 - Two rays that point at each other make one straight line, with no bend. Two that bend by less than about 18 degrees meet halfway along their line, if they're within the tolerance of each other there.
 - The shortest meeting ties with all that are within the tolerance of it, and then so does the shortest of the rest. A tie goes to the rays whose edges are fewest steps apart, and is then settled by the polygon's shape, so copies of a polygon get the same lines however they're turned or listed, up to the polygon's own symmetry. Between the same two edges there are no ties, and the shorter meeting wins.
@@ -26,6 +24,7 @@
 - A region that's open to the outside isn't a face. One that the lines enclose is, even if it covers a gap in the tiling or an unsuitable polygon.
 - A face has no corner where a line only touches its side from outside, or where a bend is straight to within the tolerance.
 - A region that's about as thin as the tolerance may vanish, and lines that miss each other by less than that may close one off.
-- Two faces match if they have as many corners, and the best fit of one on the other leaves each corner within the tolerance. Their holes must match too, in the same places. A face that fits two groups goes to the earlier one.
+- A shape only matches its mirror image if the caller passes `can_flip`.
+- Shapes match by their corners, and not by their outlines. Two faces match if they have as many corners, and the best fit of one on the other leaves each corner within the tolerance. Their holes must match too, in the same places. A face that fits two groups goes to the earlier one.
 - A tiling keeps its polygons in the order given, but makes each run counterclockwise. A line's ray numbers refer to those corners.
 - A coordinate can be at most 1e100, and at most 1e12 tolerances from the origin. The tolerance is at least 1e-100. Beyond those, floats would give wrong answers.

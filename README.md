@@ -32,7 +32,7 @@ A pattern has `lines`, each with two or three `points()`; `faces`, each with an 
 
 The built-in tilings are `triangles`, `squares`, `hexagons`, `octagons_squares`, `hexagons_triangles`, `hexagons_squares_triangles`, `dodecagons_triangles`, `dodecagons_hexagons_squares` and `decagons_bowties`.
 
-The tolerance decides which points are the same and which shapes match. By default it's a ten-thousandth of the smallest polygon's longest edge. If your corners were rounded, pass about ten times the rounding error. Copies of a shape can then still be counted apart within a few degrees of 90, or where a bend is about a tolerance from straight. A larger tolerance or more exact corners will usually bring them together.
+The tolerance decides which points are the same and which shapes match. By default it's a ten-thousandth of the smallest polygon's longest edge. If your corners were rounded, pass about ten times the rounding error. Shapes match by their corners, so copies can then still be counted apart within a few degrees of 90, where a bend is about a tolerance from straight, where lines miss each other by about that much, or where rounding moves the tip of a very sharp notch. A larger tolerance or more exact corners will usually bring them together.
 
 A tiling of 100,000 four-sided polygons takes about three seconds, or about fifteen if its shapes all differ by just a few tolerances. Three things grow faster than the tiling does:
 - The work within a polygon grows with the square of its corners. One with 1,000 takes about a second.
