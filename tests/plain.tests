@@ -66,3 +66,45 @@ pub fn is_clear_cut(spans: [Span], tolerance: F64) -> Bool {
     gaps.all(gap => gap < 1e-9 or gap > 2.0 * tolerance)
   })
 }
+
+// Says whether one outline can be laid on the other so that their lines land on each other too.
+pub fn have_same_lines(
+  outline: [Point],
+  lines: [Line],
+  other: [Point],
+  other_lines: [Line],
+  can_flip: Bool = false,
+) -> Bool {
+  base = sides(outline)[0]
+  for side in sides(other) {
+    for flip in [1.0, -1.0].first_items(if can_flip { 2 } else { 1 }) {
+      for onto in [side, Span { from: side.to, to: side.from }] {
+        corners = laid_on(outline, base, onto, flip)
+        if corners.all(corner => other.any(it => (it - corner).length() < 1e-7))
+            and lines.size == other_lines.size
+            and lines.all(line => has_line(other_lines, laid_on(line.points(), base, onto, flip))) {
+          return true
+        }
+      }
+    }
+  }
+
+  false
+}
+
+// Moves the points so that one span starts and heads as the other does. A flip of -1 mirrors them.
+fn laid_on(points: [Point], base: Span, onto: Span, flip: F64) -> List<Point> {
+  from = (base.to - base.from).normalize_or_zero()
+  to = (onto.to - onto.from).normalize_or_zero()
+  points.map(point => {
+    offset = point - base.from
+    onto.from + to * from.dot(offset) + to.perpendicular() * (flip * from.cross(offset))
+  })
+}
+
+fn has_line(lines: [Line], points: [Point]) -> Bool {
+  lines.any(line => {
+    line.points().size == points.size
+      and points.all(point => line.points().any(it => (it - point).length() < 1e-7))
+  })
+}

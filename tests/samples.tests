@@ -69,6 +69,27 @@ pub fn lone_polygons(seed: u64) -> Sample {
   Sample { polygons, degrees: if is_square { 45.0 } else { 30.0 * F64(1 + rng.below(2)) } }
 }
 
+const s = 0.75.sqrt()
+
+// Each of these has a tie that matters, the first two at 45 degrees and the others at 75.
+pub const right_triangle = outline_of([(0.0, 0.0), (-4.0 * s, 0.0), (0.0, 2.0)])
+pub const brick = outline_of([(0.0, 0.0), (6.0, 0.0), (6.0, 3.0), (2.0, 3.0), (0.0, 3.0)])
+pub const pentagon =
+  outline_of([(1.0, 0.0), (1.0, 2.0 * s), (-2.0, 0.0), (-1.0, -2.0 * s), (0.5, -s)])
+pub const crooked_hexagon =
+  outline_of([(0.5, -3.0 * s), (2.0, -2.0 * s), (1.5, -s), (1.5, s), (0.0, 2.0 * s), (-1.0, 0.0)])
+
+pub fn outline_of(corners: [(F64, F64)]) -> List<Point> { corners.map(((x, y)) => Point { x, y }) }
+
+pub fn mirrored(points: [Point]) -> List<Point> {
+  points.map(point => Point { x: -point.x, y: point.y })
+}
+
+pub fn turned(points: [Point], degrees: F64) -> List<Point> {
+  turn = Point { x: degrees.to_radians().cos(), y: degrees.to_radians().sin() }
+  points.map(point => point.rotate(turn))
+}
+
 // Ways to divide a block of two by two cells, whose corners are numbered in rows of three.
 const divisions: List<List<List<Int>>> = [
   [[0, 1, 4, 3], [1, 2, 5, 4], [3, 4, 7, 6], [4, 5, 8, 7]],

@@ -1,0 +1,99 @@
+// Checks that a polygon's shape alone decides its lines, so that its mirror image gets them
+// mirrored.
+
+import stars { Line, Pattern, Point, Tiling }
+import ./plain { have_same_lines }
+import ./samples { brick, crooked_hexagon, mirrored, outline_of, pentagon, right_triangle, turned }
+
+fn alone(outline: [Point], degrees: F64, tolerance: F64? = none) -> Pattern {
+  stars.draw(Tiling([copy outline], tolerance), degrees)
+}
+
+fn bend_at(lines: [Line], bends: [Point]) -> Bool {
+  lines.size == bends.size and bends.all(expected => {
+    lines.any(line => line.bend is some(bend) and (bend - expected).length() < 1e-4)
+  })
+}
+
+// Returns the faces' areas to four places, from the largest down.
+fn areas(pattern: Pattern) -> Text {
+  pattern.faces.sorted_by(face => -face.area()).map(face => face.area().to_fixed(4)).join(" ")
+}
+
+test "a right triangle and its mirror image are both drawn at 45 degrees" {
+  bends = outline_of([(-1.9434, 0.2113), (-0.3660, 0.6340), (-0.3660, 1.3660)])
+  (left, right) = (alone(right_triangle, 45.0), alone(mirrored(right_triangle), 45.0))
+  expect bend_at(left.lines, bends) and bend_at(right.lines, mirrored(bends))
+  expect areas(left) == "0.5000 0.3453" and areas(right) == "0.5000 0.3453"
+}
+
+test "a hexagon that's cut into twelve right triangles gets the whole pattern" {
+  x = 4.0 * 0.75.sqrt()
+  pair = [
+    outline_of([(0.0, 0.0), (x, 0.0), (x, 2.0)]),
+    outline_of([(0.0, 0.0), (x, -2.0), (x, 0.0)]),
+  ]
+  tiling = Tiling(List.filled_by(12, at => turned(pair[at % 2], 60.0 * F64(at / 2))))
+
+  can_flip = each(false, true)
+  pattern = stars.draw(tiling, 45.0, can_flip)
+  expect pattern.lines.size == 36 and pattern.faces.size == 25
+
+  cuts = pattern.groups.map(group => "{group.count()} of {group.shape.area().to_fixed(4)}")
+  expect cuts.sorted().join(", ")
+    == if can_flip {
+      "1 of 9.1244, 12 of 0.3453, 12 of 0.5000"
+    } else {
+      "1 of 9.1244, 6 of 0.3453, 6 of 0.3453, 6 of 0.5000, 6 of 0.5000"
+    }
+
+  expect pattern.groups.any(group => group.count() == 1 and group.shape.outline.size == 24)
+}
+
+test "a brick with a split edge is drawn from 37 to 53 degrees, as its mirror image is" {
+  pattern = alone(brick, 45.0)
+  bends = outline_of([(5.25, 2.25), (0.5, 2.5), (5.75, 1.25), (1.25, 0.25), (1.25, 2.75)])
+  expect bend_at(pattern.lines, bends)
+  expect areas(pattern) == "4.0000 1.8750 0.3750 0.2500"
+
+  for outline in [brick, mirrored(brick)] {
+    for degrees in 37..=53 { expect alone(outline, F64(degrees)).lines.size == 5 }
+    for degrees in [36.5, 53.5] { expect alone(outline, degrees) fails stars.PatternError }
+  }
+}
+
+test "a pentagon gets the faces of its mirror image" {
+  pattern = alone(each(pentagon, mirrored(pentagon)), 75.0)
+  expect pattern.lines.size == 5 and areas(pattern) == "0.9765 0.1702 0.0211"
+}
+
+test "a polygon that can be drawn both ways has the same lines as its mirror image" {
+  image = mirrored(crooked_hexagon)
+  (own, other) = (alone(crooked_hexagon, 75.0), alone(image, 75.0))
+  expect areas(own) == areas(other)
+  expect areas(own) is "0.8092 0.5294 0.2887" | "1.3595 0.8092"
+  expect have_same_lines(crooked_hexagon, own.lines, image, other.lines, can_flip: true)
+}
+
+test "if one way of settling a tie crowds the lines, the other is drawn" {
+  (corners, degrees) = each(
+    ([(2.0, 0.0), (2.0, 2.0), (0.0, 3.0), (-2.0, 0.0), (0.0, -1.0), (1.0, -1.0)], 83.0),
+    ([(1.0, 0.0), (0.0, 2.0), (-2.0, 2.0), (-2.0, 0.0), (-1.0, -1.0), (0.0, -2.0)], 78.0),
+  )
+
+  for outline in [outline_of(corners), mirrored(outline_of(corners))] {
+    expect alone(outline, degrees, tolerance: 0.04).lines.size == 6
+  }
+}
+
+test "if one way crowds the lines and the other strands a ray, mirror images get the same reason" {
+  outline = outline_of([(1.0, 0.0), (0.0, 2.0), (-3.0, 0.0), (0.0, -3.0), (1.0, -1.0)])
+  tiling = Tiling([each(outline, mirrored(outline))], tolerance: 0.02)
+  expect stars.draw_partial(tiling, 78.0).unsuitable.map(it => it.reason) == [:crowded_lines]
+}
+
+test "a shorter meeting is never passed over to make a polygon suit the angle" {
+  rectangle = outline_of([(0.0, 0.0), (4.0, 0.0), (4.0, 2.0), (0.0, 2.0)])
+  pattern = stars.draw_partial(Tiling([rectangle]), 60.0)
+  expect pattern.unsuitable.map(it => it.reason) == [:unpaired_ray]
+}
