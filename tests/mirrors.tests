@@ -3,7 +3,10 @@
 
 import stars { Line, Pattern, Point, Tiling }
 import ./plain { have_same_lines }
-import ./samples { brick, crooked_hexagon, mirrored, outline_of, pentagon, right_triangle, turned }
+import ./samples {
+  Family, lone_polygons, lopsided_polygons, nudged, sample, shuffled, brick, crooked_hexagon,
+  mirrored, outline_of, pentagon, right_triangle, turned,
+}
 
 fn alone(outline: [Point], degrees: F64, tolerance: F64? = none) -> Pattern {
   stars.draw(Tiling([copy outline], tolerance), degrees)
@@ -96,4 +99,30 @@ test "a shorter meeting is never passed over to make a polygon suit the angle" {
   rectangle = outline_of([(0.0, 0.0), (4.0, 0.0), (4.0, 2.0), (0.0, 2.0)])
   pattern = stars.draw_partial(Tiling([rectangle]), 60.0)
   expect pattern.unsuitable.map(it => it.reason) == [:unpaired_ray]
+}
+
+// Each polygon has the same verdict in both tilings, and the same lines up to its symmetry.
+fn expect_same_drawing(tiling: Tiling, other: Tiling, degrees: F64, can_flip: Bool) {
+  (own, others) =
+    (stars.draw_partial(tiling, degrees), stars.draw_partial(other, degrees, can_flip))
+  expect own.unsuitable == others.unsuitable
+  for at, outline in tiling.polygons {
+    lines = own.lines.filter(line => line.polygon == at)
+    other_lines = others.lines.filter(line => line.polygon == at)
+    expect have_same_lines(outline, lines, other.polygons[at], other_lines, can_flip)
+  }
+}
+
+test "a copy of a tiling gets the same lines, and its mirror image gets them mirrored" (
+  family: Family,
+  seed: u64,
+) {
+  given =
+    each(lopsided_polygons(seed), lone_polygons(seed), sample(family, seed), nudged(family, seed))
+  tiling = Tiling(given.polygons, tolerance: each(none, 0.0217))
+  moved = shuffled(given.polygons, seed)
+  expect_same_drawing(tiling, Tiling(moved, tiling.tolerance), given.degrees, can_flip: false)
+
+  image = Tiling(moved.map(mirrored), tiling.tolerance)
+  expect_same_drawing(tiling, image, given.degrees, can_flip: true)
 }

@@ -2,8 +2,8 @@
 
 import random
 import stars { BuiltIn, Line, Point, Tiling }
-import ./plain { Span, degrees_between, is_clear_cut, legs, sides }
-import ./samples { Family, Sample, lone_polygons, nudged, sample }
+import ./plain { Span, degrees_between, have_same_lines, is_clear_cut, legs, sides }
+import ./samples { Family, Sample, lone_polygons, lopsided_polygons, mirrored, nudged, sample }
 
 // One way to pair two rays. The steps are how many edges apart they start.
 data Option { rays: (Size, Size), paths: List<Span>, is_straight: Bool, length: F64, steps: Int }
@@ -166,6 +166,68 @@ test "near 90 degrees, a polygon is only reported if its lines crowd each other"
   expect_plain_pairing(Sample { polygons, degrees: each(89.9, 89.99, 89.999) }, none)
 }
 
+// Returns the lines that a polygon on a grid gets if its ties go counterclockwise from the corner
+// whose walk is first in dictionary order, or none if that strands a ray.
+fn settled_one_way(outline: [Point], degrees: F64) -> List<Line>? {
+  walks = List.filled_by(outline.size, first => outline[first..] + outline[..first])
+  walk = walks.min_by(walk_key) else panic("a polygon has corners")
+
+  var free = options_in(walk, degrees, 1e-9), lines = List<Line>()
+  while free.min_by(option => option.length) is some(shortest) {
+    tied = free.filter(option => option.length.is_near(shortest.length, 1e-9))
+    best = tied.min_by(it => (it.steps, it.edges())) else panic("the shortest ties with itself")
+    lines.push(Line {
+      polygon: 0,
+      first_ray: best.rays.0,
+      second_ray: best.rays.1,
+      start: best.paths[0].from,
+      bend: if best.is_straight { none } else { best.paths[0].to },
+      end: best.paths[1].from,
+    })
+
+    free = free.filter(option => not option.shares_ray(best))
+  }
+
+  if lines.size == outline.size { lines } else { none }
+}
+
+// Lists how far each side goes ahead and to the left of the one before, in millionths.
+fn walk_key(outline: [Point]) -> List<Int> {
+  vectors = sides(outline).map(side => side.to - side.from)
+  var key = List<Int>()
+  for at, vector in vectors {
+    ahead = vectors[(at - 1).floor_mod(vectors.size)].normalize_or_zero()
+    for part in [ahead.dot(vector), ahead.cross(vector)] {
+      key.push((part * 1e6).round().to_int() else panic("the polygon is small"))
+    }
+  }
+
+  key
+}
+
+test "a polygon is drawn just when one of the two ways of settling its ties works" (seed: u64) {
+  given = each(lopsided_polygons(seed), lone_polygons(seed))
+  tiling = Tiling(given.polygons, tolerance: 1e-9)
+  pattern = stars.draw_partial(tiling, given.degrees)
+  for polygon, outline in tiling.polygons {
+    lines = pattern.lines.filter(line => line.polygon == polygon)
+    ways = [outline, mirrored(outline).reversed()].filter_map(shape => {
+      (shape, try settled_one_way(shape, given.degrees))
+    })
+
+    clear = ways.filter(((_, way)) => not run_together(legs(way)))
+    match pattern.unsuitable.first_where(report => report.polygon == polygon)?.reason {
+      none => {
+        expect clear.any(
+          ((shape, way)) => have_same_lines(outline, lines, shape, way, can_flip: true)
+        )
+      }
+      some(:unpaired_ray) => { expect ways.is_empty() }
+      some(:crowded_lines) => { expect clear.is_empty() and not ways.is_empty() }
+    }
+  }
+}
+
 // Lines that would have met at a round angle miss each other here by up to a few tolerances.
 test "a built-in tiling suits the angles near every round one, at any tolerance" (seed: u64) {
   var rng = random.new(seed)
@@ -221,4 +283,23 @@ test "the samples have straight lines, ties that steps settle, and ties that the
   }
 
   expect straight > 0 and settled > 0 and open > 0
+}
+
+test "the samples have polygons that only one way draws, and some that two ways draw differently" {
+  var one_way = 0, two_ways = 0
+  for seed in 0..40 {
+    given = lopsided_polygons(u64(seed))
+    for outline in given.polygons {
+      image = mirrored(outline).reversed()
+      match (settled_one_way(outline, given.degrees), settled_one_way(image, given.degrees)) {
+        (none, none) => {}
+        (some(own), some(other)) => {
+          if not have_same_lines(outline, own, image, other, can_flip: true) { two_ways += 1 }
+        }
+        else => one_way += 1
+      }
+    }
+  }
+
+  expect one_way > 0 and two_ways > 0
 }

@@ -2,6 +2,7 @@
 
 import random { Rng }
 import stars { BuiltIn, Point }
+import ./plain { sides }
 
 pub type Family = built_in | irregular | on_lattice | with_islands
 
@@ -69,13 +70,49 @@ pub fn lone_polygons(seed: u64) -> Sample {
   Sample { polygons, degrees: if is_square { 45.0 } else { 30.0 * F64(1 + rng.below(2)) } }
 }
 
+// Returns separate polygons of three to six corners on a small square or slanted grid, and a round
+// angle. Few have any symmetry, and in a few of each thousand it matters how a tie is settled.
+pub fn lopsided_polygons(seed: u64) -> Sample {
+  var rng = random.new(seed)
+  up = if rng.below(3) == 0 { Point { x: 0.0, y: 1.0 } } else { Point { x: 0.5, y: s } }
+  var polygons = List<List<Point>>()
+  while polygons.size < 100 {
+    var corners = List.filled_by(3 + rng.below(4), _ => {
+      Point { x: F64(rng.below(5) - 2), y: 0.0 } + up * F64(rng.below(5) - 2)
+    })
+
+    // An outline can't touch itself if it goes around a point by less than half a turn at a time.
+    center = Point { x: 0.013, y: 0.01 }
+    corners.sort_by(corner => (corner.y - center.y).atan2(corner.x - center.x))
+    if sides(corners).all(side => (side.from - center).cross(side.to - center) > 0.0) {
+      polygons.push(corners.map(corner => corner + Point { x: 9.0 * F64(polygons.size), y: 0.0 }))
+    }
+  }
+
+  Sample { polygons, degrees: [30.0, 45.0, 45.0, 60.0, 75.0, 75.0][rng.below(6)] }
+}
+
+// Returns the same tiling, turned and moved, with each polygon listed from some corner in either
+// direction.
+pub fn shuffled(polygons: [List<Point>], seed: u64) -> List<List<Point>> {
+  var rng = random.new(~seed)
+  (degrees, offset) = (360.0 * rng.float(), Point { x: 9.0 * rng.float(), y: 9.0 * rng.float() })
+  polygons.map(polygon => {
+    first = rng.below(polygon.size)
+    moved = turned(polygon[first..] + polygon[..first], degrees).map(corner => corner + offset)
+    if rng.below(2) == 0 { moved } else { moved.reversed() }
+  })
+}
+
 const s = 0.75.sqrt()
 
 // Each of these has a tie that matters, the first two at 45 degrees and the others at 75.
 pub const right_triangle = outline_of([(0.0, 0.0), (-4.0 * s, 0.0), (0.0, 2.0)])
 pub const brick = outline_of([(0.0, 0.0), (6.0, 0.0), (6.0, 3.0), (2.0, 3.0), (0.0, 3.0)])
+
 pub const pentagon =
   outline_of([(1.0, 0.0), (1.0, 2.0 * s), (-2.0, 0.0), (-1.0, -2.0 * s), (0.5, -s)])
+
 pub const crooked_hexagon =
   outline_of([(0.5, -3.0 * s), (2.0, -2.0 * s), (1.5, -s), (1.5, s), (0.0, 2.0 * s), (-1.0, 0.0)])
 
