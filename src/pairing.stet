@@ -25,10 +25,25 @@ spec fn share_ray(a: Meeting, b: Meeting) -> Bool {
   a.has_ray(b.first_ray) or a.has_ray(b.second_ray)
 }
 
-spec fn is_in_order(meetings: [Meeting], tolerance: F64) -> Bool {
-  every later, meeting in meetings {
-    every at in 0..=later { meetings[at].length <= meeting.length + tolerance }
-  }
+spec fn is_among(meeting: Meeting, meetings: [Meeting]) -> Bool {
+  any it in meetings { identical(meeting, it) }
+}
+
+// The ties hold just these meetings, and in order of length, to within the tolerance.
+spec fn are_ties_of(ties: [List<Meeting>], meetings: [Meeting], tolerance: F64) -> Bool {
+  (every tie in ties {
+    every meeting in tie { is_among(meeting, meetings) }
+  })
+    and (every meeting in meetings {
+      any tie in ties { is_among(meeting, tie) }
+    })
+    and every later, tie in ties {
+      every at in 0..=later {
+        every a in ties[at] {
+          every b in tie { a.length <= b.length + tolerance }
+        }
+      }
+    }
 }
 
 // Some shortest-first choice of these meetings leaves a ray without a partner.
@@ -54,105 +69,147 @@ internal fn pair_up(outline: [Point], meetings: [Meeting], tolerance: F64) -> Li
     none => strands_a_ray(2 * outline.size, meetings, tolerance)
   }
 
-  offered = shortest_first(outline, meetings, tolerance)
-  (chosen, is_paired) = take_in_turn(2 * outline.size, offered)
+  ties = ties_in(meetings, tolerance)
+  (chosen, is_paired) = settle(outline.size, ties, leading_corner(outline, tolerance))
   prove is_shortest_first(chosen, meetings, tolerance)
   if is_paired.has(false) { none } else { chosen }
 }
 
-// Takes each meeting in turn if both of its rays are still free. Returns those that were taken, and
-// whether each ray is in one of them.
-fn take_in_turn(ray_count: Size, meetings: [Meeting]) -> (List<Meeting>, List<Bool>) {
-  proved require every meeting in meetings { meeting.second_ray < ray_count }
+// Sorts meetings by length. The shortest ties with all that are within the tolerance of it, and
+// then so does the shortest of the rest.
+fn ties_in(meetings: [Meeting], tolerance: F64) -> List<List<Meeting>> {
+  proved require tolerance.is_finite() and tolerance >= 0.0
+  proved require every meeting in meetings { meeting.length >= 0.0 }
 
-  claim result.1.size == ray_count
-  claim every ray: Int {
-    uses_of(ray, result.0) == if result.1.get(ray) == true { 1 } else { 0 }
+  claim are_ties_of(result, meetings, tolerance)
+
+  by_length = meetings.sorted_by(meeting => meeting.length)
+  var ties = List<List<Meeting>>(), start = 0
+  while start < by_length.size {
+    invariant 0 <= start <= by_length.size
+    invariant are_ties_of(ties, by_length[..start], tolerance)
+
+    limit = by_length[start].length + tolerance
+    var end = start + 1
+    while end < by_length.size and by_length[end].length <= limit {
+      invariant every at in start..end { by_length[at].length <= limit }
+
+      end += 1
+    }
+
+    prove every later in start..end {
+      every at in 0..end { by_length[at].length <= by_length[later].length + tolerance }
+    } by {
+      sums_keep_order(by_length[start].length, by_length[later].length, tolerance)
+    }
+
+    ties.push(copy by_length[start..end])
+    start = end
   }
 
+  ties
+}
+
+// Settles each tie in turn. Returns the meetings that were taken, and whether each ray is in one.
+fn settle(edge_count: Size, ties: [List<Meeting>], start: Size) -> (List<Meeting>, List<Bool>) {
+  proved require every tie in ties {
+    every meeting in tie { meeting.second_ray < 2 * edge_count }
+  }
+
+  claim result.1.size == 2 * edge_count
+  claim every ray: Int { uses_of(ray, result.0) == mark_of(ray, result.1) }
   claim every pair in result.0 {
-    any meeting in meetings { identical(pair, meeting) }
+    any tie in ties { is_among(pair, tie) }
   }
 
-  claim every later, meeting in meetings {
-    any at in 0..=later {
-      share_ray(meetings[at], meeting) and any pair in result.0 { identical(pair, meetings[at]) }
-    }
+  claim every later, tie in ties {
+    every meeting in tie { is_settled(meeting, result.0, ties, later) }
   }
 
-  var is_paired = List.filled(ray_count, false), chosen = List<Meeting>()
-  for done, meeting in meetings {
-    invariant every ray: Int {
-      uses_of(ray, chosen) == if is_paired.get(ray) == true { 1 } else { 0 }
-    }
-
+  var is_paired = List.filled(2 * edge_count, false), chosen = List<Meeting>()
+  for done, tie in ties {
+    invariant every ray: Int { uses_of(ray, chosen) == mark_of(ray, is_paired) }
     invariant every pair in chosen {
-      any at in 0..done { identical(pair, meetings[at]) }
+      any at in 0..done { is_among(pair, ties[at]) }
     }
 
     invariant every later in 0..done {
-      any at in 0..=later {
-        share_ray(meetings[at], meetings[later])
-          and any pair in chosen { identical(pair, meetings[at]) }
-      }
+      every meeting in ties[later] { is_settled(meeting, chosen, ties, later) }
     }
 
-    if is_paired[meeting.first_ray] or is_paired[meeting.second_ray] { continue }
+    // Most of a large polygon's meetings have lost a ray by their turn, and needn't be sorted.
+    var open = tie.filter(meeting => are_free(meeting, is_paired))
+    open.sort_by(meeting => rank(meeting, edge_count, start))
+    prove every meeting in open { is_among(meeting, tie) }
+    prove every meeting in tie { not are_free(meeting, is_paired) or is_among(meeting, open) }
 
-    is_paired[meeting.first_ray] = true
-    is_paired[meeting.second_ray] = true
-    chosen.push(meeting)
+    chosen.append(take_in_turn(open, edit is_paired))
+    prove every meeting in tie { not are_free(meeting, is_paired) }
+    prove every meeting in tie {
+      any pair in chosen { share_ray(pair, meeting) }
+    }
   }
 
   (chosen, is_paired)
 }
 
-// Sorts a polygon's meetings by length. Ties are common, and if rounding or the order of the
-// corners settled them, then two copies of one polygon could get different lines. So a tie goes to
-// the edges that are fewest steps apart, and then to the first from a corner that the shape
-// decides. A ray that crosses both rays of an edge has no real tie, since the way by the nearer one
-// is always shorter, so there the exact length decides.
-fn shortest_first(outline: [Point], meetings: [Meeting], tolerance: F64) -> List<Meeting> {
-  proved require tolerance.is_finite() and tolerance >= 0.0
-  proved require every meeting in meetings {
-    meeting.second_ray < 2 * outline.size and meeting.length >= 0.0
+// Takes each meeting in turn if both of its rays are still free, and returns those that were taken.
+fn take_in_turn(meetings: [Meeting], edit is_paired: [Bool]) -> List<Meeting> {
+  proved require every meeting in meetings { meeting.second_ray < is_paired.size }
+
+  claim every ray: Int {
+    mark_of(ray, old is_paired) + uses_of(ray, result) == mark_of(ray, is_paired)
   }
 
-  claim is_permutation(result, meetings)
-  claim is_in_order(result, tolerance)
+  claim every pair in result { is_among(pair, meetings) }
+  claim every meeting in meetings { not are_free(meeting, is_paired) }
 
-  by_length = meetings.sorted_by(meeting => meeting.length)
-  var ranked = List<(F64, Meeting)>(), tied_length = -F64.infinity()
-  for at, meeting in by_length {
-    invariant identical(ranked.map(entry => entry.1), by_length[..at])
-    invariant every later in at..by_length.size { tied_length <= by_length[later].length }
-    invariant every entry in ranked { entry.0 <= entry.1.length <= entry.0 + tolerance }
+  var taken = List<Meeting>()
+  for done, meeting in meetings {
+    invariant every ray: Int {
+      mark_of(ray, old is_paired) + uses_of(ray, taken) == mark_of(ray, is_paired)
+    }
 
-    if meeting.length > tied_length + tolerance { tied_length = meeting.length }
-    ranked.push((tied_length, meeting))
+    invariant every pair in taken { is_among(pair, meetings) }
+    invariant every at in 0..done { not are_free(meetings[at], is_paired) }
+
+    if not are_free(meeting, is_paired) { continue }
+
+    is_paired[meeting.first_ray] = true
+    is_paired[meeting.second_ray] = true
+    taken.push(meeting)
   }
 
-  start = leading_corner(outline, tolerance)
-  ranked.sort_by(((length, meeting)) => {
-    steps = meeting.second_ray / 2 - meeting.first_ray / 2
-    first = (meeting.first_ray / 2 - start).floor_mod(outline.size)
-    second = (meeting.second_ray / 2 - start).floor_mod(outline.size)
-    edges = (min(first, second), max(first, second))
-    (length, min(steps, outline.size - steps), edges, meeting.length)
-  })
+  taken
+}
 
-  prove every entry in ranked { entry.0 <= entry.1.length <= entry.0 + tolerance }
-  prove every later, entry in ranked {
-    every at in 0..=later { ranked[at].0 <= entry.0 }
+spec fn mark_of(ray: Int, is_paired: [Bool]) -> Int {
+  if is_paired.get(ray) == true { 1 } else { 0 }
+}
+
+// One of the meeting's rays went to a meeting from the ties up to this one.
+spec fn is_settled(meeting: Meeting, chosen: [Meeting], ties: [List<Meeting>], last: Int) -> Bool {
+  any pair in chosen {
+    share_ray(pair, meeting) and any at, tie in ties { at <= last and is_among(pair, tie) }
   }
+}
 
-  prove every later, entry in ranked {
-    every at in 0..=later { ranked[at].1.length <= entry.1.length + tolerance }
-  } by {
-    sums_keep_order(ranked[at].0, entry.1.length, tolerance)
-  }
+fn are_free(meeting: Meeting, is_paired: [Bool]) -> Bool {
+  proved require meeting.second_ray < is_paired.size
 
-  ranked.map(((_, meeting)) => meeting)
+  not is_paired[meeting.first_ray] and not is_paired[meeting.second_ray]
+}
+
+// Orders meetings that tie. Ties are common, and if rounding or the order of the corners settled
+// them, then two copies of one polygon could get different lines. So a tie goes to the edges that
+// are fewest steps apart, and then to the first from a corner that the shape decides. A ray that
+// crosses both rays of an edge has no real tie, since the way by the nearer one is always shorter,
+// so there the exact length decides.
+inline fn rank(meeting: Meeting, edge_count: Size, start: Size) -> (Int, (Int, Int), F64) {
+  steps = meeting.second_ray / 2 - meeting.first_ray / 2
+  first = (meeting.first_ray / 2 - start).floor_mod(edge_count)
+  second = (meeting.second_ray / 2 - start).floor_mod(edge_count)
+  (min(steps, edge_count - steps), (min(first, second), max(first, second)), meeting.length)
 }
 
 proof fn sums_keep_order(low: F64, high: F64, extra: F64) {

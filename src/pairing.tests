@@ -8,14 +8,15 @@ fn meetings_of(pairs: [(Size, Size)]) -> List<Meeting> {
 
 test "a ray goes to the first meeting that can have it" {
   offered = meetings_of([(0, 3), (0, 2), (1, 3), (1, 2)])
-  expect take_in_turn(4, offered).0 == meetings_of([(0, 3), (1, 2)])
+  var is_paired = [false; 4]
+  expect take_in_turn(offered, edit is_paired) == meetings_of([(0, 3), (1, 2)])
 }
 
 test "nothing is paired if a ray would be left over" {
   two_edges = outline_of([(0.0, 0.0), (1.0, 0.0)])
   expect pair_up(two_edges, meetings_of([(0, 3), (0, 2)]), 1e-4) is none
   expect pair_up(two_edges, [], 1e-4) is none
-  expect take_in_turn(4, meetings_of([(0, 3), (0, 2), (1, 3)])).1 == [true, false, false, true]
+  expect settle(2, [meetings_of([(0, 3), (0, 2), (1, 3)])], 0).1 == [true, false, false, true]
 }
 
 // Returns the pairs of rays, numbered as if the list of corners hadn't been shifted.
