@@ -1,7 +1,7 @@
 # Notes
 
 ## Open questions about the spec
-- **Should a tie be tried both ways before a polygon is called unsuitable?** We settle it one way, which can differ for a mirror image. So at 75 degrees the pentagon (1, 0), (1, √3), (-2, 0), (-1, -√3), (1/2, -√3/2) is unsuitable, and its mirror image is drawn. Trying other ways would suit a few more polygons, but trying them all could take very long.
+None.
 
 ## Rules that must always hold
 1. Each ray is paired exactly once, shortest meeting first, or its polygon is reported as unsuitable for that angle and has no lines.
@@ -11,6 +11,7 @@
 5. Every enclosed face appears in exactly one group of matching shapes.
 6. A piece that's cut to a group's shape fits every face in that group.
 7. Joining and drawing never panic and always end, whatever the input.
+8. Mirroring a polygon mirrors its lines, up to its own symmetry, and never changes whether it suits the angle. Nor does turning it, or listing it from another corner.
 
 ## Other rules that a user would notice
 - "Shortest meeting" means shortest first. We take the shortest meeting of two free rays, again and again. If that strands a ray, the polygon is unsuitable, even where a longer pairing would use every ray.
@@ -18,7 +19,9 @@
 - A sharp tip is never blunted. If a neighbor's corner is within the tolerance of both its edges, the tiling is refused, and the message mentions the tolerance.
 - Rays only meet inside their polygon, and farther than the tolerance from its outline. A ray that grazes a corner stops there.
 - Two rays that point at each other make one straight line, with no bend. Two that bend by less than about 18 degrees meet halfway along their line, if they're within the tolerance of each other there.
-- The shortest meeting ties with all that are within the tolerance of it, and then so does the shortest of the rest. A tie goes to the rays whose edges are fewest steps apart, and is then settled by the polygon's shape, so copies of a polygon get the same lines however they're turned or listed, up to the polygon's own symmetry. Between the same two edges there are no ties, and the shorter meeting wins.
+- The shortest meeting ties with all that are within the tolerance of it, and then so does the shortest of the rest. A tie goes to the rays whose edges are fewest steps apart. Between the same two edges the shorter meeting wins.
+- The remaining ties are settled in just two ways, one in each direction around the polygon from a corner that its shape decides. The polygon is drawn if either way suits it. If both do, its shape alone decides which is drawn, whatever `can_flip` is.
+- If neither way suits a polygon, the reason is `crowded_lines` if either paired every ray, and otherwise `unpaired_ray`.
 - A polygon is also unsuitable if two of its lines would run together, since the face between them couldn't be cut. That happens within a hair of 90 degrees, for example. So is one whose lines crowd each other so that the tolerance can't tell them apart.
 - Lines may cross inside a polygon, and the crossings are corners of faces. A face's corner may be up to the tolerance away from its lines.
 - A region that's open to the outside isn't a face. One that the lines enclose is, even if it covers a gap in the tiling or an unsuitable polygon.

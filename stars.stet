@@ -114,13 +114,10 @@ pub fn draw_partial(tiling: Tiling, degrees: F64, can_flip: Bool = false) -> Pat
     invariant every line in all_lines { keep_line(segments, line, tiling.tolerance) }
     invariant are_on_lines(segments, all_lines, tiling.tolerance)
 
-    drawn = lines_in(polygon, outline, degrees, tiling.tolerance) else {
-      unsuitable.push(Unsuitable { polygon, reason: :unpaired_ray })
-      continue
-    }
-
-    pieces = crossings.split_lines(drawn, tiling.tolerance) else {
-      unsuitable.push(Unsuitable { polygon, reason: :crowded_lines })
+    ways = lines_in(polygon, outline, degrees, tiling.tolerance)
+    (drawn, pieces) = first_uncrowded(ways, tiling.tolerance) else {
+      reason: Reason = if ways.is_empty() { :unpaired_ray } else { :crowded_lines }
+      unsuitable.push(Unsuitable { polygon, reason })
       continue
     }
 
@@ -137,6 +134,15 @@ pub fn draw_partial(tiling: Tiling, degrees: F64, can_flip: Bool = false) -> Pat
   traced = faces.trace(segments, tiling.tolerance)
   grouped = groups.group_faces(traced, tiling.tolerance, can_flip)
   Pattern { lines: all_lines, faces: traced, groups: grouped, unsuitable }
+}
+
+// Returns the first of a polygon's sets of lines that can be cut into segments, and the segments.
+fn first_uncrowded(ways: [List<Line>], tolerance: F64) -> (List<Line>, List<Segment>)? {
+  for drawn in ways {
+    if crossings.split_lines(drawn, tolerance) is some(pieces) { return (drawn, pieces) }
+  }
+
+  none
 }
 
 // Each of the first `done` polygons is either reported and blank, or has each ray in just one line.
@@ -185,8 +191,11 @@ spec fn has_cause(tiling: Tiling, degrees: F64, report: Unsuitable) -> Bool {
       rays.meetings(outline, degrees, tiling.tolerance),
       tiling.tolerance,
     )
-    :crowded_lines => lines_in(report.polygon, outline, degrees, tiling.tolerance) is some(drawn)
-      and crossings.split_lines(drawn, tiling.tolerance) is none
+    :crowded_lines => {
+      ways = lines_in(report.polygon, outline, degrees, tiling.tolerance)
+      ways.size > 0
+        and every drawn in ways { crossings.split_lines(drawn, tiling.tolerance) is none }
+    }
   }
 }
 

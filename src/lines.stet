@@ -56,29 +56,33 @@ pub spec fn follow_shortest(
   }
 }
 
-// Returns none if a ray is left without a partner.
-pub fn lines_in(polygon: Size, outline: [Point], degrees: F64, tolerance: F64) -> List<Line>? {
+// Returns the polygon's lines for each way of settling its ties that leaves no ray without a
+// partner, with the way to prefer first.
+pub fn lines_in(polygon: Size, outline: [Point], degrees: F64, tolerance: F64) -> List<List<Line>> {
   require tolerance.is_finite() and tolerance >= 0.0
 
   spec meetings = rays.meetings(outline, degrees, tolerance)
-  claim match result {
-    some(lines) => follow_shortest(lines, polygon, meetings, tolerance)
-    none => strands_a_ray(2 * outline.size, meetings, tolerance)
-  }
-
-  claim if result is some(lines) {
+  claim result.size == 2 or strands_a_ray(2 * outline.size, meetings, tolerance)
+  claim every lines in result { follow_shortest(lines, polygon, meetings, tolerance) }
+  claim every lines in result {
     every line in lines { line.joins_midpoints(outline) }
   }
 
-  claim if result is some(lines) {
+  claim every lines in result {
     every line in lines { line.polygon == polygon }
   }
 
-  claim if result is some(lines) {
+  claim every lines in result {
     every ray in 0..2 * outline.size { lines.count(line => line.has_ray(polygon, ray)) == 1 }
   }
 
-  chosen = try pairing.pair_up(outline, rays.meetings(outline, degrees, tolerance), tolerance)
+  ways = pairing.pair_up(outline, rays.meetings(outline, degrees, tolerance), tolerance)
+  ways.map(chosen => lines_of(polygon, outline, chosen))
+}
+
+fn lines_of(polygon: Size, outline: [Point], chosen: [Meeting]) -> List<Line> {
+  proved require every meeting in chosen { meeting.second_ray < 2 * outline.size }
+
   chosen.map(meeting => Line {
     polygon,
     first_ray: meeting.first_ray,

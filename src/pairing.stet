@@ -1,7 +1,8 @@
 // Chooses which of a polygon's rays to pair.
 
-import ./geometry { Point, edge }
+import ./geometry { Point }
 import ./rays { Meeting }
+import ./walks { Walk }
 
 // The chosen meetings use no ray twice, and any other was only passed over because one of its rays
 // went to a meeting that's no longer, to within the tolerance.
@@ -56,23 +57,45 @@ pub spec fn strands_a_ray(ray_count: Int, meetings: [Meeting], tolerance: F64) -
   }
 }
 
-// Pairs all of a polygon's rays, shortest meeting first. Returns none if a ray is left over.
-internal fn pair_up(outline: [Point], meetings: [Meeting], tolerance: F64) -> List<Meeting>? {
+// Pairs all of a polygon's rays, shortest meeting first. Its ties are settled in two ways, by a
+// walk in each direction, so that its mirror image has the same choices. Returns those that leave
+// no ray over, with the one to prefer first.
+internal fn pair_up(outline: [Point], meetings: [Meeting], tolerance: F64) -> List<List<Meeting>> {
   proved require tolerance.is_finite() and tolerance >= 0.0
   proved require every meeting in meetings {
     meeting.second_ray < 2 * outline.size and meeting.length >= 0.0
   }
 
-  claim match result {
-    some(pairs) => is_shortest_first(pairs, meetings, tolerance)
+  claim every pairs in result {
+    is_shortest_first(pairs, meetings, tolerance)
       and every ray in 0..2 * outline.size { uses_of(ray, pairs) == 1 }
-    none => strands_a_ray(2 * outline.size, meetings, tolerance)
   }
 
+  claim result.size == 2 or strands_a_ray(2 * outline.size, meetings, tolerance)
+
   ties = ties_in(meetings, tolerance)
-  (chosen, is_paired) = settle(outline.size, ties, leading_corner(outline, tolerance))
-  prove is_shortest_first(chosen, meetings, tolerance)
-  if is_paired.has(false) { none } else { chosen }
+  forward = Walk(outline, is_clockwise: false, tolerance)
+  backward = Walk(outline, is_clockwise: true, tolerance)
+
+  var ways = List<List<Meeting>>()
+  for walk in [forward, backward] {
+    (chosen, is_paired) = settle(ties, walk.places)
+    prove is_shortest_first(chosen, meetings, tolerance)
+    if not is_paired.has(false) { ways.push(chosen) }
+  }
+
+  // Where the two differ, the shape has to decide, or mirror images would prefer different ones.
+  if ways is [first, second]
+      and backward.precedes(forward, tolerance)
+      and rays_in(first) != rays_in(second) {
+    ways.reverse()
+  }
+
+  ways
+}
+
+fn rays_in(pairs: [Meeting]) -> List<(Size, Size)> {
+  pairs.map(pair => (pair.first_ray, pair.second_ray)).sorted()
 }
 
 // Sorts meetings by length. The shortest ties with all that are within the tolerance of it, and
@@ -111,12 +134,12 @@ fn ties_in(meetings: [Meeting], tolerance: F64) -> List<List<Meeting>> {
 }
 
 // Settles each tie in turn. Returns the meetings that were taken, and whether each ray is in one.
-fn settle(edge_count: Size, ties: [List<Meeting>], start: Size) -> (List<Meeting>, List<Bool>) {
+fn settle(ties: [List<Meeting>], places: [Size]) -> (List<Meeting>, List<Bool>) {
   proved require every tie in ties {
-    every meeting in tie { meeting.second_ray < 2 * edge_count }
+    every meeting in tie { meeting.second_ray < places.size }
   }
 
-  claim result.1.size == 2 * edge_count
+  claim result.1.size == places.size
   claim every ray: Int { uses_of(ray, result.0) == mark_of(ray, result.1) }
   claim every pair in result.0 {
     any tie in ties { is_among(pair, tie) }
@@ -126,7 +149,7 @@ fn settle(edge_count: Size, ties: [List<Meeting>], start: Size) -> (List<Meeting
     every meeting in tie { is_settled(meeting, result.0, ties, later) }
   }
 
-  var is_paired = List.filled(2 * edge_count, false), chosen = List<Meeting>()
+  var is_paired = List.filled(places.size, false), chosen = List<Meeting>()
   for done, tie in ties {
     invariant every ray: Int { uses_of(ray, chosen) == mark_of(ray, is_paired) }
     invariant every pair in chosen {
@@ -139,7 +162,7 @@ fn settle(edge_count: Size, ties: [List<Meeting>], start: Size) -> (List<Meeting
 
     // Most of a large polygon's meetings have lost a ray by their turn, and needn't be sorted.
     var open = tie.filter(meeting => are_free(meeting, is_paired))
-    open.sort_by(meeting => rank(meeting, edge_count, start))
+    open.sort_by(meeting => rank(meeting, places))
     prove every meeting in open { is_among(meeting, tie) }
     prove every meeting in tie { not are_free(meeting, is_paired) or is_among(meeting, open) }
 
@@ -202,46 +225,18 @@ fn are_free(meeting: Meeting, is_paired: [Bool]) -> Bool {
 
 // Orders meetings that tie. Ties are common, and if rounding or the order of the corners settled
 // them, then two copies of one polygon could get different lines. So a tie goes to the edges that
-// are fewest steps apart, and then to the first from a corner that the shape decides. A ray that
-// crosses both rays of an edge has no real tie, since the way by the nearer one is always shorter,
-// so there the exact length decides.
-inline fn rank(meeting: Meeting, edge_count: Size, start: Size) -> (Int, (Int, Int), F64) {
-  steps = meeting.second_ray / 2 - meeting.first_ray / 2
-  first = (meeting.first_ray / 2 - start).floor_mod(edge_count)
-  second = (meeting.second_ray / 2 - start).floor_mod(edge_count)
-  (min(steps, edge_count - steps), (min(first, second), max(first, second)), meeting.length)
+// are fewest steps apart, and then to those that a walk comes to first. A ray that crosses both
+// rays of an edge has no real tie, since the way by the nearer one is always shorter, so there the
+// exact length decides. Only if it points straight at both does the rays' lean count.
+inline fn rank(meeting: Meeting, places: [Size]) -> (Int, (Int, Int), F64, Int) {
+  (a, b) = (places[meeting.first_ray], places[meeting.second_ray])
+  (first, second) = (min(a, b) / 2, max(a, b) / 2)
+  steps = min(second - first, places.size / 2 - (second - first))
+  (steps, (first, second), meeting.length, a % 2 + b % 2)
 }
 
 proof fn sums_keep_order(low: F64, high: F64, extra: F64) {
   require low <= high and extra.is_finite()
 
   claim low + extra <= high + extra
-}
-
-// Picks the same corner of a shape, up to its symmetry, however it's turned or listed.
-fn leading_corner(outline: [Point], tolerance: F64) -> Size {
-  // Each edge as it looks to someone who has just walked along the one before.
-  steps = List.filled_by(outline.size, at => {
-    (before, after) = (edge(outline, (at + outline.size - 1) % outline.size), edge(outline, at))
-    ahead = before.vector() / before.length()
-    Point { x: ahead.dot(after.vector()), y: ahead.cross(after.vector()) }
-  })
-
-  var leader = 0
-  for corner in 1..steps.size {
-    if walk_precedes(steps, corner, leader, tolerance) { leader = corner }
-  }
-
-  leader
-}
-
-// Compares the walks around a polygon from two of its corners, in dictionary order.
-fn walk_precedes(steps: [Point], a: Size, b: Size, tolerance: F64) -> Bool {
-  for offset in 0..steps.size {
-    difference = steps[(a + offset) % steps.size] - steps[(b + offset) % steps.size]
-    if difference.x.abs() > tolerance { return difference.x < 0.0 }
-    if difference.y.abs() > tolerance { return difference.y < 0.0 }
-  }
-
-  false
 }

@@ -14,15 +14,18 @@ test "a ray goes to the first meeting that can have it" {
 
 test "nothing is paired if a ray would be left over" {
   two_edges = outline_of([(0.0, 0.0), (1.0, 0.0)])
-  expect pair_up(two_edges, meetings_of([(0, 3), (0, 2)]), 1e-4) is none
-  expect pair_up(two_edges, [], 1e-4) is none
-  expect settle(2, [meetings_of([(0, 3), (0, 2), (1, 3)])], 0).1 == [true, false, false, true]
+  expect pair_up(two_edges, meetings_of([(0, 3), (0, 2)]), 1e-4).is_empty()
+  expect pair_up(two_edges, [], 1e-4).is_empty()
+
+  in_turn: List<List<Meeting>> = meetings_of([(0, 3), (0, 2), (1, 3)]).map(meeting => [meeting])
+  expect settle(in_turn, [0, 1, 2, 3]).1 == [true, false, false, true]
 }
 
 // Returns the pairs of rays, numbered as if the list of corners hadn't been shifted.
 fn pairs_in(given: [Point], shift: Size, turn: F64, degrees: F64) -> List<(Int, Int)>? {
   outline = (given[shift..] + given[..shift]).map(corner => corner.rotate(heading(turn)))
-  chosen = try pair_up(outline, rays.meetings(outline, degrees, 1e-4), 1e-4)
+  ways = pair_up(outline, rays.meetings(outline, degrees, 1e-4), 1e-4)
+  chosen = try ways.first()
   pairs = chosen.map(meeting => {
     first = (meeting.first_ray + 2 * shift) % (2 * outline.size)
     second = (meeting.second_ray + 2 * shift) % (2 * outline.size)
@@ -66,9 +69,4 @@ test "a polygon gets the same pairs however it's turned or listed" {
       expect turned == pairs_in(outline, 0, 0.0, degrees)
     }
   }
-}
-
-test "a left turn and a right turn by the same angle aren't tied for the leading corner" {
-  steps = outline_of([(0.0, 1.0), (0.0, -1.0)])
-  expect walk_precedes(steps, 1, 0, 1e-4) and not walk_precedes(steps, 0, 1, 1e-4)
 }

@@ -95,6 +95,19 @@ test "if one way crowds the lines and the other strands a ray, mirror images get
   expect stars.draw_partial(tiling, 78.0).unsuitable.map(it => it.reason) == [:crowded_lines]
 }
 
+test "mirror images get the same reason when a ray points straight at both rays of an edge" {
+  outline = outline_of([
+    (1.0, 0.0),
+    (0.99, 0.99),
+    (0.01, 0.99),
+    (-0.99, -0.01),
+    (-1.01, -1.0),
+    (-0.01, -0.99),
+  ])
+  (own, image) = (Tiling([outline], 0.02), Tiling([mirrored(outline)], 0.02))
+  expect_same_drawing(own, image, 89.7, can_flip: true)
+}
+
 test "a shorter meeting is never passed over to make a polygon suit the angle" {
   rectangle = outline_of([(0.0, 0.0), (4.0, 0.0), (4.0, 2.0), (0.0, 2.0)])
   pattern = stars.draw_partial(Tiling([rectangle]), 60.0)
