@@ -139,3 +139,14 @@ test "a copy of a tiling gets the same lines, and its mirror image gets them mir
   image = Tiling(moved.map(mirrored), tiling.tolerance)
   expect_same_drawing(tiling, image, given.degrees, can_flip: true)
 }
+
+// Several of this polygon's corners begin with the same step, so if rounding were allowed to pick
+// the leading corner or the direction, some copies would get other lines.
+test "a polygon gets the same lines at every whole degree that it's turned" {
+  outline = each(crooked_hexagon, mirrored(crooked_hexagon))
+  lines = alone(outline, 75.0).lines
+  for degrees in 0..360 {
+    other = turned(outline, F64(degrees))
+    expect have_same_lines(outline, lines, other, alone(other, 75.0).lines)
+  }
+}
