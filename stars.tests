@@ -118,3 +118,13 @@ test "mirror images are only counted together if a piece can be turned over" {
   expect cutting_list(draw(pair, 20.0)) == [(6, 1), (6, 1)]
   expect cutting_list(draw(pair, 20.0, can_flip: true)) == [(6, 2)]
 }
+
+test "a polygon in which no tie matters lists its lines as the counterclockwise way does" {
+  // A parallelogram's lines tie in pairs, and one of these two prefers the clockwise way.
+  orders = [1.0, -1.0].map(slant => {
+    outline = outline_of([(0.0, 0.0), (4.0, 0.0), (4.0 + slant, 3.0), (slant, 3.0)])
+    draw(Tiling([outline]), 30.0).lines.map(line => (line.first_ray, line.second_ray))
+  })
+
+  expect orders == [[(1, 6), (2, 5), (0, 3), (4, 7)], [(0, 3), (4, 7), (2, 5), (1, 6)]]
+}
