@@ -150,3 +150,17 @@ test "a polygon gets the same lines at every whole degree that it's turned" {
     expect have_same_lines(outline, lines, other, alone(other, 75.0).lines)
   }
 }
+
+test "a polygon whose edges differ by about the tolerance gets the same lines from any corner" {
+  outline = outline_of([
+    (0.50007, -2.59814),
+    (2.00009, -1.73199),
+    (1.5, -0.86595),
+    (1.50005, 0.86595),
+    (-0.00007, 1.7321),
+    (-1.00003, -0.00004),
+  ])
+  first = each(1..6)
+  relisted = outline[first..] + outline[..first]
+  expect_same_drawing(Tiling([outline], 1e-4), Tiling([relisted], 1e-4), 75.0, can_flip: false)
+}
