@@ -1,6 +1,7 @@
 // Checks that a polygon's shape alone decides its lines, so that its mirror image gets them
 // mirrored.
 
+import random
 import stars { Line, Pattern, Point, Tiling }
 import ./plain { have_same_lines }
 import ./samples {
@@ -126,18 +127,24 @@ fn expect_same_drawing(tiling: Tiling, other: Tiling, degrees: F64, can_flip: Bo
   }
 }
 
+fn expect_copies_agree(tiling: Tiling, degrees: F64, seed: u64) {
+  moved = shuffled(tiling.polygons, seed)
+  expect_same_drawing(tiling, Tiling(moved, tiling.tolerance), degrees, can_flip: false)
+  expect_same_drawing(
+    tiling,
+    Tiling(moved.map(mirrored), tiling.tolerance),
+    degrees,
+    can_flip: true,
+  )
+}
+
 test "a copy of a tiling gets the same lines, and its mirror image gets them mirrored" (
   family: Family,
   seed: u64,
 ) {
   given =
     each(lopsided_polygons(seed), lone_polygons(seed), sample(family, seed), nudged(family, seed))
-  tiling = Tiling(given.polygons, tolerance: each(none, 0.0217))
-  moved = shuffled(given.polygons, seed)
-  expect_same_drawing(tiling, Tiling(moved, tiling.tolerance), given.degrees, can_flip: false)
-
-  image = Tiling(moved.map(mirrored), tiling.tolerance)
-  expect_same_drawing(tiling, image, given.degrees, can_flip: true)
+  expect_copies_agree(Tiling(given.polygons, each(none, 0.0217)), given.degrees, seed)
 }
 
 // Several of this polygon's corners begin with the same step, so if rounding were allowed to pick
@@ -163,4 +170,17 @@ test "a polygon whose edges differ by about the tolerance gets the same lines fr
   first = each(1..6)
   relisted = outline[first..] + outline[..first]
   expect_same_drawing(Tiling([outline], 1e-4), Tiling([relisted], 1e-4), 75.0, can_flip: false)
+}
+
+test "noise of about the tolerance doesn't let a polygon's listing settle its ties" (seed: u64) {
+  (outline, degrees) =
+    each((right_triangle, 45.0), (brick, 45.0), (pentagon, 75.0), (crooked_hexagon, 75.0))
+
+  var rng = random.new(seed)
+  polygons = List.filled_by(30, at => {
+    place = Point { x: 9.0 * F64(at), y: 0.0 }
+    outline.map(corner => corner + place + Point { x: rng.float(), y: rng.float() } * 2e-4)
+  })
+
+  expect_copies_agree(Tiling(polygons, 1e-4), degrees, seed)
 }
