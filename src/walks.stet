@@ -53,23 +53,24 @@ fn steps_around(outline: [Point]) -> List<Point> {
   })
 }
 
-// Picks the same corner of a shape, up to its symmetry, however it's turned or listed.
+// Picks the same corner of a shape, up to its symmetry, however it's turned or listed: the one
+// whose steps are first in dictionary order. A step can be within the tolerance of two that aren't
+// of each other, so each is compared with the least, and not with whichever was listed before it.
 fn leading_corner(steps: [Point], tolerance: F64) -> Size {
-  var leader = 0
-  for corner in 1..steps.size {
-    if walk_precedes(steps, corner, leader, tolerance) { leader = corner }
-  }
-
-  leader
-}
-
-// Compares the walks around a polygon from two of its corners, in dictionary order.
-fn walk_precedes(steps: [Point], a: Size, b: Size, tolerance: F64) -> Bool {
+  var leaders = List<Size>.filled_by(steps.size, corner => corner)
   for offset in 0..steps.size {
-    difference = steps[(a + offset) % steps.size] - steps[(b + offset) % steps.size]
-    if difference.x.abs() > tolerance { return difference.x < 0.0 }
-    if difference.y.abs() > tolerance { return difference.y < 0.0 }
+    for axis in 0..2 {
+      var least = F64.infinity()
+      for corner in leaders {
+        least = min(least, steps[(corner + offset) % steps.size].component(axis))
+      }
+
+      leaders.retain(
+        corner => steps[(corner + offset) % steps.size].component(axis) - least <= tolerance
+      )
+    }
   }
 
-  false
+  // Several are left if the shape is symmetric, and none only if it has no corners.
+  leaders.first() else 0
 }

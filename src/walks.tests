@@ -2,7 +2,10 @@ import ./helpers { outline_of }
 
 test "a left turn and a right turn by the same angle aren't tied for the leading corner" {
   steps = outline_of([(0.0, 1.0), (0.0, -1.0)])
-  expect walk_precedes(steps, 1, 0, 1e-4) and not walk_precedes(steps, 0, 1, 1e-4)
+  expect leading_corner(steps, 1e-4) == 1 and leading_corner(steps.reversed(), 1e-4) == 0
+
+  (left, right) = (Walk { places: [], steps }, Walk { places: [], steps: steps.reversed() })
+  expect right.precedes(left, 1e-4) and not left.precedes(right, 1e-4)
 }
 
 test "a walk takes the same steps from whichever corner they're listed, to within the tolerance" (
