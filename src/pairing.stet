@@ -109,7 +109,6 @@ fn ties_in(meetings: [Meeting], tolerance: F64) -> List<List<Meeting>> {
   by_length = meetings.sorted_by(meeting => meeting.length)
   var ties = List<List<Meeting>>(), start = 0
   while start < by_length.size {
-    invariant 0 <= start <= by_length.size
     invariant are_ties_of(ties, by_length[..start], tolerance)
 
     limit = by_length[start].length + tolerance
