@@ -159,12 +159,7 @@ fn settle(ties: [List<Meeting>], places: [Size]) -> (List<Meeting>, List<Bool>) 
       every meeting in ties[later] { is_settled(meeting, chosen, ties, later) }
     }
 
-    // Most of a large polygon's meetings have lost a ray by their turn, and needn't be sorted.
-    var open = tie.filter(meeting => are_free(meeting, is_paired))
-    open.sort_by(meeting => rank(meeting, places))
-    prove every meeting in open { is_among(meeting, tie) }
-    prove every meeting in tie { not are_free(meeting, is_paired) or is_among(meeting, open) }
-
+    open = still_open(tie, is_paired, places)
     chosen.append(take_in_turn(open, edit is_paired))
     prove every meeting in tie { not are_free(meeting, is_paired) }
     prove every meeting in tie {
@@ -173,6 +168,23 @@ fn settle(ties: [List<Meeting>], places: [Size]) -> (List<Meeting>, List<Bool>) 
   }
 
   (chosen, is_paired)
+}
+
+// Returns a tie's meetings whose rays are both free, in the order to try them. Most of a large
+// polygon's meetings have lost a ray by their turn, so it's much faster not to sort those.
+fn still_open(tie: [Meeting], is_paired: [Bool], places: [Size]) -> List<Meeting> {
+  proved require is_paired.size == places.size
+  proved require every meeting in tie { meeting.second_ray < places.size }
+
+  claim every meeting in result { is_among(meeting, tie) }
+  claim every meeting in tie {
+    not are_free(meeting, is_paired) or is_among(meeting, result)
+  }
+
+  var open = tie.filter(meeting => are_free(meeting, is_paired))
+  prove every meeting in tie { not are_free(meeting, is_paired) or is_among(meeting, open) }
+  open.sort_by(meeting => rank(meeting, places))
+  open
 }
 
 // Takes each meeting in turn if both of its rays are still free, and returns those that were taken.
