@@ -1,7 +1,7 @@
 # Notes
 
 ## Open questions about the spec
-None.
+- **Should an error that's smaller than the tolerance ever settle a tie?** It doesn't, so a polygon that's symmetric to within the tolerance is walked from the first of its matching corners. If it isn't exactly symmetric, and a tie or a near miss is right at the tolerance, listing it from another corner can then change its lines or its verdict, against rule 8. With a tolerance of 0.02, at 54.7366 degrees, that's so for (0.9998, -0.0008), (0.9934, 0.9987), (-0.001, 1.9937), (-1.0051, 0.0031), (-0.9993, -0.9941), (0.0048, -2.0013). Letting the error decide would close that gap, but rounded copies of a symmetric polygon could then have their lines turned or mirrored at random.
 
 ## Rules that must always hold
 1. Each ray is paired exactly once, shortest meeting first, or its polygon is reported as unsuitable for that angle and has no lines.

@@ -30,12 +30,16 @@ fn main() {
 
 A pattern has `lines`, each with two or three `points()`; `faces`, each with an `outline`, any `holes` and an `area()`; and `groups`, each with a `shape`, a `count()` and the positions of its `faces`.
 
+A polygon's shape alone decides its lines, however it's moved, turned or listed. Its mirror image suits the same angles and gets the mirrored lines, up to the polygon's own symmetry. Two limits come from meetings that tie for shortest:
+- Ties are settled in just two ways, one in each direction around the polygon. If neither suits the angle, the polygon is unsuitable, even where some third way would have worked.
+- A polygon that's symmetric to within the tolerance is taken to be symmetric. If it isn't quite, and a tie or a near miss is right at the tolerance, then its lines, or whether it suits the angle, can depend on how it's listed. That's mostly within a hair of 90 degrees.
+
 The built-in tilings are `triangles`, `squares`, `hexagons`, `octagons_squares`, `hexagons_triangles`, `hexagons_squares_triangles`, `dodecagons_triangles`, `dodecagons_hexagons_squares` and `decagons_bowties`.
 
 The tolerance decides which points are the same and which shapes match. By default it's a ten-thousandth of the smallest polygon's longest edge. If your corners were rounded, pass about ten times the rounding error. Shapes match by their corners, so copies can then still be counted apart within a few degrees of 90, where a bend is about a tolerance from straight, where lines miss each other by about that much, or where rounding moves the tip of a very sharp notch. A larger tolerance or more exact corners will usually bring them together.
 
 A tiling of 100,000 four-sided polygons takes about three seconds, or about fifteen if its shapes all differ by just a few tolerances. Three things grow faster than the tiling does:
-- The work within a polygon grows with the square of its corners. One with 1,000 takes about a second.
+- The work within a polygon grows with the square of its corners. One with 1,000 takes about half a second.
 - Long, thin polygons that lie side by side at a slant are each compared with all the others. 10,000 take about ten seconds.
 - Finding a face's holes takes their number times its corners. 20,000 islands in one narrow channel take about half a minute.
 
@@ -51,6 +55,7 @@ demo/main.stet draws a built-in tiling's pattern as SVG, with a color for each s
 
 **Rays.** Either each of a polygon's rays is in exactly one line, or the polygon is reported as unsuitable and has no lines. `draw` fails just when the angle is out of range or a polygon is reported. Every two rays from different edges are tried. A meeting is only passed over if one of its rays went to another that's no longer, to within the tolerance, and a polygon is only reported for an unpaired ray if some way of choosing like that strands one. Another way of settling its ties might not.
 - Working out whether and where two rays meet is only tested, and so are settling ties and judging that lines are crowded. A slip there could still report a polygon without cause.
+- It's only tested that copies of a polygon get the same lines, and that its mirror image gets them mirrored.
 
 **Neighbors.** Each line starts and ends at the midpoints of its rays' edges. Where two of a tiling's polygons run along one edge in opposite directions, with its corners within the tolerance, their lines meet there at the very same point, bit for bit (proved.stet).
 
@@ -68,4 +73,4 @@ Distances in these claims are as floats work them out, by helpers that are only 
 ## What's only tested
 Besides what's named above, it's only tested that lines leave at the contact angle and stay inside their polygon, that faces don't overlap, and that the built-in tilings are right.
 
-Most of this is checked on random tilings, against plain geometry in tests/ that shares no code with the package. The pairing, the faces and the groups are checked at the default tolerance as well as a fine one, on samples that have ties, straight lines, near misses and holes. test/scaling.sh times tilings that are hard to group against a plain grid. slow/new_project.sh proves and runs the example above in a new project. `stet test --scripts` leaves that one out, so run it from this folder after a change.
+Most of this is checked on random tilings, against plain geometry in tests/ that shares no code with the package. The pairing, the faces and the groups are checked at the default tolerance as well as a fine one, on samples that have ties, straight lines, near misses and holes. Random polygons are also moved, turned, relisted and mirrored, and compared with a plain search that settles ties both ways. test/scaling.sh times tilings that are hard to group against a plain grid. slow/new_project.sh proves and runs the example above in a new project. `stet test --scripts` leaves that one out, so run it from this folder after a change.

@@ -85,6 +85,7 @@ internal fn pair_up(outline: [Point], meetings: [Meeting], tolerance: F64) -> Li
   }
 
   // Where the two differ, the shape has to decide, or mirror images would prefer different ones.
+  // Where they don't, swapping them would only change the order of the lines.
   if ways is [first, second]
       and backward.precedes(forward, tolerance)
       and rays_in(first) != rays_in(second) {
