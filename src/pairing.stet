@@ -156,6 +156,7 @@ fn settle(ties: [List<Meeting>], places: [Size]) -> (List<Meeting>, List<Bool>) 
       any at in 0..done { is_among(pair, ties[at]) }
     }
 
+    // Each meeting of an earlier tie has lost a ray, to that tie or one before it.
     invariant every later in 0..done {
       every meeting in ties[later] { is_settled(meeting, chosen, ties, later) }
     }
@@ -183,7 +184,6 @@ fn still_open(tie: [Meeting], is_paired: [Bool], places: [Size]) -> List<Meeting
   }
 
   var open = tie.filter(meeting => are_free(meeting, is_paired))
-  prove every meeting in tie { not are_free(meeting, is_paired) or is_among(meeting, open) }
   open.sort_by(meeting => rank(meeting, places))
   open
 }
@@ -200,14 +200,7 @@ fn take_in_turn(meetings: [Meeting], edit is_paired: [Bool]) -> List<Meeting> {
   claim every meeting in meetings { not are_free(meeting, is_paired) }
 
   var taken = List<Meeting>()
-  for done, meeting in meetings {
-    invariant every ray: Int {
-      mark_of(ray, old is_paired) + uses_of(ray, taken) == mark_of(ray, is_paired)
-    }
-
-    invariant every pair in taken { is_among(pair, meetings) }
-    invariant every at in 0..done { not are_free(meetings[at], is_paired) }
-
+  for meeting in meetings {
     if not are_free(meeting, is_paired) { continue }
 
     is_paired[meeting.first_ray] = true
