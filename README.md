@@ -32,7 +32,7 @@ A pattern has `lines`, each with two or three `points()`; `faces`, each with an 
 
 A polygon's shape alone decides its lines, however it's moved, turned or listed. Its mirror image suits the same angles and gets the mirrored lines, up to the polygon's own symmetry. Two limits come from meetings that tie for shortest:
 - Ties are settled in just two ways, one in each direction around the polygon. If neither suits the angle, the polygon is unsuitable, even where some third way would have worked.
-- A polygon that's symmetric to within the tolerance is taken to be symmetric. If it isn't quite, and a tie or a near miss is right at the tolerance, then its lines, or whether it suits the angle, can depend on how it's listed. That's mostly within a hair of 90 degrees.
+- An error that's smaller than the tolerance never settles a tie, so a polygon that's symmetric to within the tolerance is taken to be symmetric. That makes the one exception to the mirror rule. If it isn't quite symmetric, and a tie or a near miss is right at the tolerance, then its lines, or whether it suits the angle, can depend on how it's listed. That's mostly within a hair of 90 degrees.
 
 The built-in tilings are `triangles`, `squares`, `hexagons`, `octagons_squares`, `hexagons_triangles`, `hexagons_squares_triangles`, `dodecagons_triangles`, `dodecagons_hexagons_squares` and `decagons_bowties`.
 
