@@ -9,6 +9,7 @@ must terminate
 import ./src/built_in
 import ./src/crossings { are_on_lines, keep_line }
 import ./src/faces
+import ./src/frame
 import ./src/geometry { Segment }
 import ./src/groups
 import ./src/lines { follow_shortest, lines_in }
@@ -21,6 +22,9 @@ pub type Tiling = tiling.Tiling
 pub type TilingError = tiling.TilingError
 pub type BuiltIn = built_in.BuiltIn
 pub type BadSize = built_in.BadSize
+pub type Frame = frame.Frame
+pub type FramePart = frame.FramePart
+pub type FrameError = frame.FrameError
 pub type Line = lines.Line
 pub type Face = faces.Face
 pub type Group = groups.Group

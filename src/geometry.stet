@@ -31,6 +31,12 @@ pub fn Segment.distance_to(self, point: Point) -> F64 {
   distance(@start + @vector() * @fraction_at(point).clamp(0.0, 1.0), point)
 }
 
+// Says whether an end of either segment is within the tolerance of the other segment.
+pub fn Segment.touches(self, other: Segment, tolerance: F64) -> Bool {
+  [other.start, other.end].any(end => @distance_to(end) <= tolerance)
+    or [@start, @end].any(end => other.distance_to(end) <= tolerance)
+}
+
 // This is positive for a point on the segment's left, and negative for one on its right.
 fn Segment.side_of(self, point: Point) -> F64 { @vector().cross(point - @start) }
 

@@ -93,12 +93,13 @@ pub fn Tiling.new(polygons: [List<Point>], tolerance: F64? = none) -> Tiling fai
   claim if succeeds { result.polygons.size == polygons.size }
   claim if succeeds and tolerance is some(given) { result.tolerance == given }
   claim if succeeds { keeps_corners(polygons, result.polygons, result.tolerance) }
+  claim if tolerance is some(given) and is_tolerance(given) { never fails :bad_tolerance }
   claim never panics
   claim terminates
 
   check_range(polygons, max_coordinate)
   chosen = tolerance else default_tolerance(polygons)
-  if not (chosen.is_finite() and chosen >= min_tolerance) { fail :bad_tolerance }
+  if not is_tolerance(chosen) { fail :bad_tolerance }
   check_range(polygons, chosen * max_tolerances_from_origin)
 
   mesh = joining.join(polygons, chosen)
@@ -151,6 +152,8 @@ pub fn Tiling.new(polygons: [List<Point>], tolerance: F64? = none) -> Tiling fai
   check_nesting(rings, outlines)
   Tiling { polygons: outlines, tolerance: chosen }
 }
+
+internal fn is_tolerance(length: F64) -> Bool { length.is_finite() and length >= min_tolerance }
 
 fn check_range(polygons: [List<Point>], limit: F64) fails TilingError {
   claim succeeds == every corners in polygons {

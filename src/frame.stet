@@ -1,0 +1,122 @@
+// The edge of a screen, a door or an inlay, which a pattern is fitted to.
+
+import ./geometry { Point, Segment, edges, encloses }
+import ./nearby { Bounds, Index }
+import ./tiling { Tiling, is_tolerance }
+
+// A polygon, less its openings. Each may be concave, and run in either direction. A frame uses its
+// tiling's tolerance, so it's only checked when it's used.
+pub data Frame { outline: List<Point>, openings: List<List<Point>> = [] }
+
+// Returns a rectangle around the origin.
+pub fn Frame.rectangle(width: F64, height: F64) -> Frame {
+  (x, y) = (width / 2.0, height / 2.0)
+  Frame {
+    outline: [Point { x: -x, y: -y }, Point { x, y: -y }, Point { x, y }, Point { x: -x, y }],
+  }
+}
+
+// An opening is named by its position in the frame's list.
+pub type FramePart = outline | opening(Size)
+
+FramePart is Shown {
+  fn text(self) -> Text {
+    match self {
+      :outline => "the frame's outline"
+      :opening(opening) => "the frame's opening {opening}"
+    }
+  }
+}
+
+pub type FrameError =
+  | out_of_range(part: FramePart)
+  | too_few_corners(part: FramePart)
+  | self_intersecting(part: FramePart)
+  | touching(first: FramePart, second: FramePart)
+  | outside(opening: Size)
+  | nested(inner: Size, outer: Size)
+
+FrameError is Shown {
+  fn text(self) -> Text {
+    match self {
+      :out_of_range(part) =>
+        "{part} has a corner that isn't finite, or is too far out for the tolerance"
+      :too_few_corners(part) =>
+        "{part} doesn't have three corners that are farther apart than the tolerance"
+      :self_intersecting(part) =>
+        "{part} crosses itself, or comes within the tolerance of touching itself"
+      :touching(first, second) =>
+        "{first} and {second} cross, or come within the tolerance of each other"
+      :outside(opening) => "the frame's opening {opening} isn't inside its outline"
+      :nested(inner, outer) => "the frame's opening {inner} is inside opening {outer}"
+    }
+  }
+}
+
+// Checks the frame, and returns its outline and then its openings. Each of these rings runs so that
+// the inside of the frame is on its left.
+internal fn rings_of(frame: Frame, tolerance: F64) -> List<List<Point>> fails FrameError {
+  require is_tolerance(tolerance)
+
+  var rings: List<List<Point>> = [counterclockwise(frame.outline, :outline, tolerance)]
+  for at, opening in frame.openings {
+    rings.push(counterclockwise(opening, :opening(at), tolerance).reversed())
+  }
+
+  check_gaps(frame, tolerance)
+  check_nesting(frame)
+  rings
+}
+
+fn counterclockwise(corners: [Point], part: FramePart, tolerance: F64) -> List<Point>
+    fails FrameError {
+  require is_tolerance(tolerance)
+
+  alone = Tiling([copy corners], tolerance) catch e {
+    match e {
+      :out_of_range(_) => fail :out_of_range(part)
+      :too_few_corners(_) => fail :too_few_corners(part)
+      :self_intersecting(_) | :overlapping(_, _) => fail :self_intersecting(part)
+      :bad_tolerance => never
+    }
+  }
+
+  alone.polygons[0]
+}
+
+fn check_gaps(frame: Frame, tolerance: F64) fails FrameError {
+  var sides: List<(FramePart, Segment)> =
+    edges(frame.outline).map(side => (FramePart.outline, side))
+  for at, opening in frame.openings {
+    for side in edges(opening) { sides.push((:opening(at), side)) }
+  }
+
+  index = Index(sides.map(((_, side)) => Bounds.of([side.start, side.end])))
+  for (part, side) in sides {
+    for at in index.overlapping(Bounds.of([side.start, side.end]).grown(tolerance)) {
+      (other_part, other) = sides[at]
+      if other_part != part
+          and (side.touches(other, tolerance) or side.crossing(other) is not none) {
+        fail :touching(part, other_part)
+      }
+    }
+  }
+}
+
+// The parts don't meet, so any one corner of an opening shows where all of it is.
+fn check_nesting(frame: Frame) fails FrameError {
+  proved require every opening in frame.openings { opening.size > 0 }
+
+  for at, opening in frame.openings {
+    if not encloses(frame.outline, opening[0]) { fail :outside(at) }
+  }
+
+  index = Index(frame.openings.map(opening => Bounds.of(opening)))
+  for inner, opening in frame.openings {
+    for outer in index.overlapping(Bounds.at(opening[0])) {
+      if outer != inner and encloses(frame.openings[outer], opening[0]) {
+        fail :nested(inner, outer)
+      }
+    }
+  }
+}

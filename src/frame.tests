@@ -1,0 +1,70 @@
+import ./geometry { signed_area }
+import ./helpers { outline_of, rectangle }
+
+const outline = rectangle(-1.0, -1.0, 5.0, 5.0)
+const bowtie = outline_of([(0.0, 0.0), (4.0, 4.0), (4.0, 0.0), (0.0, 4.0)])
+
+fn lock(shift: F64 = 0.0) -> List<Point> { rectangle(1.5 + shift, 1.5, 2.5 + shift, 2.5) }
+
+fn refusal(frame: Frame) -> FrameError? {
+  _ = rings_of(frame, 4e-4) catch e { return e }
+  none
+}
+
+fn refusal_of(take openings: List<List<Point>>) -> FrameError? {
+  refusal(Frame { outline, openings })
+}
+
+expect Frame.rectangle(4.0, 6.0) == Frame { outline: rectangle(-2.0, -3.0, 2.0, 3.0) }
+
+test "the inside is on the left of each ring, whichever way it was given" {
+  frame = Frame {
+    outline: each(outline, outline.reversed()),
+    openings: [each(lock(), lock().reversed())],
+  }
+
+  expect rings_of(frame, 4e-4).map(ring => signed_area(ring)) == [36.0, -1.0]
+}
+
+test "an outline or an opening is refused as a tiling's polygon would be" {
+  expect refusal(Frame { outline: bowtie }) == :self_intersecting(:outline)
+  expect refusal(Frame.rectangle(0.0, 1.0)) == :too_few_corners(:outline)
+  expect refusal(Frame.rectangle(each(F64.nan(), F64.infinity(), 1e9), 1.0))
+    == :out_of_range(:outline)
+  expect refusal_of([lock(), bowtie]) == :self_intersecting(:opening(1))
+  expect refusal_of([[]]) == :too_few_corners(:opening(0))
+}
+
+test "an opening must keep more than the tolerance from the outline" {
+  expect refusal_of([lock(each(2.4997, 2.5, 3.0, 3.5003))]) == :touching(:outline, :opening(0))
+  expect refusal_of([lock(2.4995)]) is none
+}
+
+test "openings must keep more than the tolerance from each other" {
+  across = rectangle(1.0, 1.8, 3.0, 2.2)
+  expect refusal_of([lock(), each(lock(), lock(1.0003), across)])
+    == :touching(:opening(0), :opening(1))
+  expect refusal_of([lock(), lock(1.0005)]) is none
+}
+
+test "an opening must be inside the outline, and not inside another" {
+  expect refusal_of([lock(), each(lock(10.0), rectangle(-9.0, -9.0, 9.0, 9.0))]) == :outside(1)
+
+  around = rectangle(0.0, 0.0, 4.0, 4.0)
+  expect refusal_of([lock(), around]) == :nested(0, 1)
+  expect refusal_of([around, lock()]) == :nested(1, 0)
+}
+
+test "an opening in the bay of a concave outline is outside it" {
+  bent = outline_of([(0.0, 0.0), (4.0, 0.0), (4.0, 1.0), (1.0, 1.0), (1.0, 4.0), (0.0, 4.0)])
+  expect refusal(Frame { outline: bent, openings: [lock()] }) == :outside(0)
+}
+
+test "a refusal says which part and why" {
+  refusals = [refusal(Frame { outline: bowtie }), refusal_of([lock(2.5)]), refusal_of([lock(10.0)])]
+  expect refusals.filter_map(it => it).map(e => "{e}") == [
+    "the frame's outline crosses itself, or comes within the tolerance of touching itself",
+    "the frame's outline and the frame's opening 0 cross, or come within the tolerance of each other",
+    "the frame's opening 0 isn't inside its outline",
+  ]
+}
