@@ -1,7 +1,9 @@
 // The tilings that come with the package. Each is one cell of polygons, repeated in rows.
 
-import ./geometry { Point, centroid, heading }
-import ./tiling { Tiling }
+import ./frame { Frame, FrameError, rings_of }
+import ./geometry { Point, centroid, distance, heading }
+import ./nearby { Bounds }
+import ./tiling { Tiling, default_precision, is_tolerance }
 
 // Each has a contact angle, in degrees, that gives a well-known pattern.
 pub table BuiltIn             | classic_angle: F64 {
@@ -37,8 +39,29 @@ pub fn BuiltIn.tiling(self, width: F64, height: F64, edge_length: F64 = 1.0) -> 
     fail BadSize {}
   }
 
-  polygons =
-    cell_of(self).fill(across, up).map(outline => outline.map(corner => corner * edge_length))
+  // The slack keeps rounding from taking a polygon on one border and leaving its twin on the other.
+  limit = Point { x: across, y: up } / 2.0 + 1e-6
+  cell_of(self).patch(Bounds { low: -limit, high: limit }, edge_length)
+}
+
+// Returns a part of the same tiling that covers the frame, wherever that lies. It goes far enough
+// that no region in the frame is open to the outside.
+pub fn BuiltIn.covering(self, frame: Frame, edge_length: F64 = 1.0) -> Tiling
+    fails BadSize | FrameError {
+  tolerance = edge_length * default_precision
+  if not is_tolerance(tolerance) { fail BadSize {} }
+  _ = rings_of(frame, tolerance)
+
+  // A face can stretch from one side of a polygon, past its farthest corner, to the center of the
+  // next polygon.
+  cell = cell_of(self)
+  area = Bounds.of(frame.outline.map(corner => corner / edge_length))
+  cell.patch(area.grown(3.0 * cell.radius()), edge_length)
+}
+
+// Returns the polygons whose centers are in an area, which is measured in edges.
+fn Cell.patch(self, area: Bounds, edge_length: F64) -> Tiling fails BadSize {
+  polygons = @fill(area).map(outline => outline.map(corner => corner * edge_length))
   Tiling(polygons) catch e {
     match e {
       :bad_tolerance | :out_of_range(_) | :too_few_corners(_) => fail BadSize {}
@@ -52,19 +75,29 @@ pub fn BuiltIn.tiling(self, width: F64, height: F64, edge_length: F64 = 1.0) -> 
 type Cell { width: F64, height: F64, is_staggered: Bool, polygons: List<List<Point>> }
   claim every outline in @polygons { outline.size > 0 }
 
-fn Cell.fill(self, width: F64, height: F64) -> List<List<Point>> {
-  // The slack keeps rounding from taking a polygon on one border and leaving its twin on the other.
-  limit = Point { x: width, y: height } / 2.0 + 1e-6
-  (columns, rows) = (cells_to_reach(limit.x, @width), cells_to_reach(limit.y, @height))
+// Returns the greatest distance from a polygon's center to one of its corners.
+fn Cell.radius(self) -> F64 {
+  var greatest = 0.0
+  for outline in @polygons {
+    for corner in outline {
+      greatest = max(greatest, distance(centroid(outline), corner))
+    }
+  }
+
+  greatest
+}
+
+fn Cell.fill(self, area: Bounds) -> List<List<Point>> {
+  (left, right) = (-cells_to_reach(-area.low.x, @width), cells_to_reach(area.high.x, @width))
+  (bottom, top) = (-cells_to_reach(-area.low.y, @height), cells_to_reach(area.high.y, @height))
 
   var polygons = List<List<Point>>()
-  for row in -rows..=rows {
+  for row in bottom..=top {
     shift = if @is_staggered and row % 2 != 0 { 0.5 } else { 0.0 }
-    for column in -columns..=columns {
+    for column in left..=right {
       origin = Point { x: (F64(column) + shift) * @width, y: F64(row) * @height }
       for outline in @polygons {
-        center = (origin + centroid(outline)).abs()
-        if center.x <= limit.x and center.y <= limit.y {
+        if area.overlaps(Bounds.at(origin + centroid(outline))) {
           polygons.push(outline.map(corner => origin + corner))
         }
       }
@@ -75,8 +108,9 @@ fn Cell.fill(self, width: F64, height: F64) -> List<List<Point>> {
 }
 
 // The extra cells allow for a row's shift, and for polygons that aren't at their cell's origin.
-fn cells_to_reach(length: F64, cell_size: F64) -> Size {
-  ((length / cell_size).ceil() + 1.0).to_int(0, 1 << 32) else panic("the patch's size was checked")
+fn cells_to_reach(position: F64, cell_size: F64) -> Int {
+  ((position / cell_size).ceil() + 1.0).to_int(-(1 << 32), 1 << 32)
+    else panic("the patch's size was checked")
 }
 
 fn cell_of(kind: BuiltIn) -> Cell {

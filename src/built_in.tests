@@ -1,4 +1,5 @@
-import ./geometry { edges, midpoint, signed_area }
+import ./geometry { edges, encloses, midpoint, signed_area }
+import ./helpers { rectangle }
 
 table corner_counts(kind: BuiltIn) -> List<Int> {
   :triangles                   => [3]
@@ -44,4 +45,31 @@ test "a size must be a positive number" {
   expect BuiltIn.squares.tiling(1.0, bad) fails BadSize {}
   expect BuiltIn.squares.tiling(1.0, 1.0, bad) fails BadSize {}
   expect BuiltIn.squares.tiling(bad, bad, bad) fails BadSize {}
+}
+
+test "a tiling that covers a frame keeps its place around the origin" {
+  kind = each(BuiltIn.all)
+  around_origin = kind.tiling(120.0, 120.0, edge_length: 2.0).polygons
+  covering = kind.covering(Frame { outline: rectangle(-43.0, 31.0, -38.0, 34.0) }, 2.0).polygons
+  expect covering.size < around_origin.size / 8
+  expect covering.all(outline => around_origin.any(other => {
+    other.size == outline.size and distance(other[0], outline[0]) < 1e-9
+  }))
+}
+
+test "a frame is covered, however far out it is" {
+  x = each(0.0, -1234.5, 9e7)
+  outline = rectangle(x + 0.01, -x + 0.02, x + 3.03, -x + 2.04)
+  polygons = each(BuiltIn.all).covering(Frame { outline }).polygons
+  expect outline.all(corner => polygons.count(polygon => encloses(polygon, corner)) == 1)
+}
+
+test "covering needs a sound frame and a positive edge length" {
+  expect BuiltIn.squares.covering(Frame.rectangle(0.0, 1.0)) fails :too_few_corners(:outline)
+  expect BuiltIn.squares.covering(Frame.rectangle(each(F64.nan(), 1e9), 1.0)) fails :out_of_range(
+    :outline
+  )
+
+  bad = each(0.0, -1.0, F64.nan(), F64.infinity())
+  expect BuiltIn.squares.covering(Frame.rectangle(1.0, 1.0), bad) fails BadSize {}
 }

@@ -5,7 +5,7 @@ import ./joining
 import ./nearby { Bounds, Index }
 
 // The default tolerance, as a fraction of the smallest polygon's longest edge.
-const default_precision = 1e-4
+internal const default_precision = 1e-4
 
 // An F64 has about 16 digits. Beyond this many tolerances from the origin, rounding alone would
 // come close to moving a point by the tolerance.
