@@ -135,7 +135,7 @@ pub fn draw_partial(tiling: Tiling, degrees: F64, can_flip: Bool = false) -> Pat
     segments.append(pieces)
   }
 
-  traced = faces.trace(segments, tiling.tolerance)
+  traced = faces.trace(segments, tiling.tolerance).faces
   grouped = groups.group_faces(traced, tiling.tolerance, can_flip)
   Pattern { lines: all_lines, faces: traced, groups: grouped, unsuitable }
 }

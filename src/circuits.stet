@@ -4,7 +4,7 @@ import ./geometry { Point, Segment, signed_area }
 
 // A closed route along segments. Walk 2i goes forward along segment i, and walk 2i + 1 goes back.
 // Each walk begins at the corner that has the same position.
-pub data Circuit { corners: List<Point>, walks: ProofOnly<List<Size>> }
+pub data Circuit { corners: List<Point>, walks: List<Size> }
 
 // A circuit runs clockwise if it goes around the outside of some connected lines.
 pub fn Circuit.is_around_face(self) -> Bool { signed_area(@corners) > 0.0 }
@@ -97,7 +97,7 @@ fn circuit_from(first: Size, starts: [Point], next: [Size], edit is_walked: [Boo
 
   claim are_newly_walked(result.walks, old is_walked, is_walked)
 
-  var corners = List<Point>(), walks: ProofOnly<List<Size>> = proof_only([]), walk = first
+  var corners = List<Point>(), walks = List<Size>(), walk = first
   while not is_walked[walk] {
     // No two walks lead to the same one, so the only walked one that this can reach is the first.
     invariant first == (walks.first() else walk) and (walk == first or not is_walked[walk])
@@ -117,7 +117,7 @@ fn circuit_from(first: Size, starts: [Point], next: [Size], edit is_walked: [Boo
 
     is_walked[walk] = true
     corners.push(starts[walk])
-    walks = proof_only(walks + [walk])
+    walks.push(walk)
     walk = next[walk]
   }
 
@@ -243,7 +243,7 @@ fn walks_by_place(exits: [Exit]) -> Map<(u64, u64), List<Size>> {
   leaving
 }
 
-fn opposite(walk: Size) -> Int {
+pub fn opposite(walk: Size) -> Int {
   claim result != walk and result >= 0 and result / 2 == walk / 2
 
   if walk % 2 == 0 { walk + 1 } else { walk - 1 }

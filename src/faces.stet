@@ -28,11 +28,24 @@ spec fn keep_shapes(faces: [Face], borders: [Circuit], tolerance: F64) -> Bool {
     and every at, face in faces { keeps_shape(face.outline, borders[at].corners, tolerance) }
 }
 
-// The segments must meet only at their ends, and share the very same point there.
-pub fn trace(segments: [Segment], tolerance: F64) -> List<Face> {
-  claim are_all_traced(result, segments, tolerance)
+// Each walk along a segment has a face on its left, unless that side is open to the outside. Walks
+// are numbered as in a Circuit.
+pub data Traced { faces: List<Face>, on_left: List<Size?> }
 
-  var faces = List<Face>(), rims = List<List<Point>>()
+// Each walk is either on the outside, or has one of the first `count` faces.
+pub spec fn are_below(faces: [Size?], count: Int) -> Bool {
+  every face in faces {
+    if face is some(at) { at < count }
+  }
+}
+
+// The segments must meet only at their ends, and share the very same point there.
+pub fn trace(segments: [Segment], tolerance: F64) -> Traced {
+  claim are_all_traced(result.faces, segments, tolerance)
+  claim result.on_left.size == 2 * segments.size and are_below(result.on_left, result.faces.size)
+
+  var faces = List<Face>(), rims = List<Circuit>()
+  var on_left = List<Size?>.filled(2 * segments.size, none)
   var found = circuits(segments)
   spec all = found
   spec borders = all.filter(it => it.is_around_face())
@@ -41,12 +54,17 @@ pub fn trace(segments: [Segment], tolerance: F64) -> List<Face> {
       faces.map(face => face.outline),
       all[..done].filter(it => it.is_around_face()).map(it => it.corners),
     )
-    invariant every rim in rims { rim.size > 0 }
+    invariant every rim in rims {
+      rim.corners.size > 0 and rim.walks.all(walk => walk < on_left.size)
+    }
+
+    invariant on_left.size == 2 * segments.size and are_below(on_left, faces.size)
 
     if circuit.is_around_face() {
+      for walk in circuit.walks { on_left[walk] = faces.size }
       faces.push(Face { outline: circuit.corners })
     } else {
-      rims.push(circuit.corners)
+      rims.push(circuit)
     }
   }
 
@@ -56,19 +74,22 @@ pub fn trace(segments: [Segment], tolerance: F64) -> List<Face> {
   for rim in rims {
     invariant faces.size == borders.size
       and every at, face in faces { identical(face.outline, borders[at].corners) }
+    invariant on_left.size == 2 * segments.size and are_below(on_left, faces.size)
 
     // A face that shares a corner with the rim is inside it.
-    around = index.overlapping(Bounds.at(rim[0])).filter(at => {
-      not faces[at].outline.has(rim[0]) and encloses(faces[at].outline, rim[0])
+    corner = rim.corners[0]
+    around = index.overlapping(Bounds.at(corner)).filter(at => {
+      not faces[at].outline.has(corner) and encloses(faces[at].outline, corner)
     })
 
     innermost = around.min_by(at => signed_area(faces[at].outline)) else continue
-    faces[innermost].holes.push(without_flat_corners(rim, tolerance))
+    faces[innermost].holes.push(without_flat_corners(rim.corners, tolerance))
+    for walk in rim.walks { on_left[walk] = innermost }
   }
 
   for edit face in faces { face.outline = without_flat_corners(face.outline, tolerance) }
   prove keep_shapes(faces, borders, tolerance)
-  faces
+  Traced { faces, on_left }
 }
 
 // Each corner of the outline is one of the circuit's, and each that was dropped is within the

@@ -1,7 +1,7 @@
 import ./geometry { edges }
 import ./helpers { at, outline_of, rectangle }
 
-fn faces_in(outlines: [List<Point>]) -> List<Face> { trace(outlines.flat_map(edges), 1e-4) }
+fn faces_in(outlines: [List<Point>]) -> List<Face> { trace(outlines.flat_map(edges), 1e-4).faces }
 
 // Returns each face's area, and how many corners and holes it has.
 fn summary(outlines: [List<Point>]) -> List<(F64, Int, Int)> {
@@ -33,7 +33,7 @@ test "a point with a negative zero is the same point" {
     Segment { start: at(0.0, 2.0), end: at(-0.0, -0.0) },
   ]
 
-  expect trace(halves, 1e-4).map(face => face.area()) == [1.0]
+  expect trace(halves, 1e-4).faces.map(face => face.area()) == [1.0]
 }
 
 test "an island is a hole in the nearest face around it" {
@@ -62,4 +62,11 @@ test "a hole has no flat corners either" {
   island = outline_of([(1.0, 1.0), (2.0, 1.00005), (3.0, 1.0), (2.0, 3.0)])
   faces = faces_in([rectangle(0.0, 0.0, 4.0, 4.0), island])
   expect faces.flat_map(face => face.holes).map(hole => hole.size) == [3]
+}
+
+test "each side of a segment has the face that it borders, as an outline or as a hole" {
+  nested = [5.0, 1.0].map(half => rectangle(-half, -half, half, half))
+  traced = trace(nested.flat_map(edges), 1e-4)
+  areas = traced.on_left.map(face => face.map(it => traced.faces[it].area()) else 0.0)
+  expect areas == List.filled_by(16, walk => [96.0, 0.0, 4.0, 96.0][walk / 8 * 2 + walk % 2])
 }
