@@ -26,10 +26,14 @@ pub fn Segment.fraction_at(self, point: Point) -> F64 {
   (point - @start).dot(@vector()) / @vector().length_squared()
 }
 
-pub fn Segment.distance_to(self, point: Point) -> F64 {
-  if @vector().length_squared() == 0.0 { return distance(@start, point) }
-  distance(@start + @vector() * @fraction_at(point).clamp(0.0, 1.0), point)
+pub fn Segment.at(self, fraction: F64) -> Point { @start + @vector() * fraction }
+
+// Returns the point of the segment that's nearest to another.
+pub fn Segment.nearest(self, point: Point) -> Point {
+  if @vector().length_squared() == 0.0 { @start } else { @at(@fraction_at(point).clamp(0.0, 1.0)) }
 }
+
+pub fn Segment.distance_to(self, point: Point) -> F64 { distance(@nearest(point), point) }
 
 // Says whether an end of either segment is within the tolerance of the other segment.
 pub fn Segment.touches(self, other: Segment, tolerance: F64) -> Bool {

@@ -1,0 +1,119 @@
+// Bends a frame's edge onto the segments and their ends that are within the tolerance of it, so
+// that no sliver is left between them. It's always the frame that gives way.
+
+import ./geometry { Point, Segment, distance, edges }
+import ./nearby { Bounds, Index }
+
+// The rings are closed, but they may touch or even cross where the frame was very thin. They keep
+// clear of all the segments that aren't listed as near.
+pub data Snapped { rings: List<List<Point>>, near: List<Size> }
+
+// The segments must meet only at their ends.
+pub fn snap(rings: [List<Point>], segments: [Segment], tolerance: F64) -> Snapped {
+  claim every at in result.near { at < segments.size }
+
+  sides = rings.flat_map(edges)
+  var near = List<Size>(), near_side = List.filled(sides.size, List<Segment>())
+
+  // An edge moves by up to the tolerance, and the rest of the reach keeps it well clear.
+  stubs = stubs_of(sides, segments)
+  index = Index(stubs.map(stub => stub.bounds.grown(2.0 * tolerance)))
+  for at, segment in segments {
+    var found = index.overlapping(Bounds.of([segment.start, segment.end])).map(it => stubs[it].side)
+    found.dedup()
+    for side in found { near_side[side].push(segment) }
+    if not found.is_empty() { near.push(at) }
+  }
+
+  var snapped = List<List<Point>>(), first = 0
+  for ring in rings {
+    var course = List<Point>()
+    for at, side in edges(ring) {
+      course.append(course_of(side, near_side[first + at], tolerance))
+    }
+
+    snapped.push(without_spurs(course))
+    first += ring.size
+  }
+
+  Snapped { rings: snapped, near }
+}
+
+// A short stretch of one of the frame's sides.
+type Stub { side: Size, bounds: Bounds }
+
+// The bounds of a long, slanted side would take in much of the pattern. So sides are chopped into
+// stubs about as long as two segments, or longer where there would be more stubs than segments.
+fn stubs_of(sides: [Segment], segments: [Segment]) -> List<Stub> {
+  claim every stub in result { stub.side < sides.size }
+
+  total = max(2.0 * segments.sum(it => it.length()), sides.sum(it => it.length()))
+  var stubs = List<Stub>()
+  for at, side in sides {
+    count = (side.length() / total * F64(segments.size)).ceil().to_int_clamped(0, segments.size)
+    for step in 0..count {
+      ends = [step, step + 1].map(end => side.at(F64(end) / F64(count)))
+      stubs.push(Stub { side: at, bounds: Bounds.of(ends) })
+    }
+  }
+
+  stubs
+}
+
+// Returns the points that one side of the frame passes through, from its start to its end.
+fn course_of(side: Segment, near: [Segment], tolerance: F64) -> List<Point> {
+  var stops = List<Point>()
+  for segment in near {
+    if segment.touches(side, tolerance) {
+      stops.append([segment.start, segment.end].filter(end => side.distance_to(end) <= tolerance))
+    } else if segment.crossing(side) is some(point) {
+      // This holds the side in its true place, so that a bend in it doesn't change faces farther
+      // on.
+      stops.push(point)
+    }
+  }
+
+  first = landing(side.start, side.end, near, tolerance)
+  last = landing(side.end, side.start, near, tolerance)
+  stops.retain(stop => stop != first and stop != last)
+  stops.sort_by(stop => (side.fraction_at(stop), stop.x, stop.y))
+  [first] + stops + [last]
+}
+
+// Returns where one end of a side goes. That's a segment's end if one is within the tolerance, or
+// else a point on a segment.
+fn landing(corner: Point, far_corner: Point, near: [Segment], tolerance: F64) -> Point {
+  close = near.filter(segment => segment.distance_to(corner) <= tolerance)
+  ends = close.flat_map(segment => [segment.start, segment.end])
+  if ends.min_by(end => distance(corner, end)) is some(end) and distance(corner, end) <= tolerance {
+    return end
+  }
+
+  // In a sharp notch there are two segments to choose from, and each side keeps to its own.
+  side = Segment { start: corner, end: far_corner }
+  best = close.min_by(segment => {
+    runs_along = segment.distance_to(far_corner) <= tolerance
+      or [segment.start, segment.end].any(end => side.distance_to(end) <= tolerance)
+    (not runs_along, segment.distance_to(corner))
+  })
+
+  best.map(segment => segment.nearest(corner)) else corner
+}
+
+// If both sides of a corner pass through one point, the ring goes out from there and straight back.
+// That would leave a slit of no width in a face.
+fn without_spurs(take course: List<Point>) -> List<Point> {
+  ring = without_repeats(course)
+  var kept = List<Point>()
+  for at, point in ring {
+    if ring[(at + ring.size - 1) % ring.size] != ring[(at + 1) % ring.size] { kept.push(point) }
+  }
+
+  without_repeats(kept)
+}
+
+fn without_repeats(take ring: List<Point>) -> List<Point> {
+  ring.dedup()
+  if ring.first() == ring.last() { _ = ring.pop() }
+  ring
+}
