@@ -1,0 +1,140 @@
+// Lays a frame's edge over some segments, and cuts both wherever they meet.
+
+import ./geometry { Point, Segment, edges }
+import ./joining
+import ./nearby { Bounds, Index }
+import ./snapping
+
+// Points that are this close, for the size of their coordinates, only differ by rounding. That's at
+// most a hundredth of the tolerance.
+const rounding = 1e-14
+
+// Snapping has found nearly all the crossings, and a second round makes the rest. More are only
+// needed if rounding one crossing makes another.
+const max_rounds = 8
+
+// A route is a list of walks along links, which are numbered as in a Circuit.
+pub data Overlay {
+  // These meet only at their ends, and share the very same point there.
+  links: List<Segment>,
+  // Each segment's route, from its start to its end.
+  routes: List<List<Size>>,
+  // The walks that the frame's edge takes. It can take one twice, or both ways.
+  border: List<Size>,
+}
+
+pub spec fn Overlay.is_whole(self) -> Bool {
+  are_walks(@border, @links) and every route in @routes { are_walks(route, @links) }
+}
+
+pub spec fn are_walks(route: [Size], links: [Segment]) -> Bool {
+  every walk in route { walk < 2 * links.size }
+}
+
+// The segments must meet only at their ends. They aren't moved, beyond rounding.
+pub fn lay_over(segments: [Segment], rings: [List<Point>], tolerance: F64) -> Overlay {
+  claim result.is_whole() and result.routes.size == segments.size
+
+  snapped = snapping.snap(rings, segments, tolerance)
+  (nodes, paths) = cut(snapped.near.map(at => segments[at]) + snapped.rings.flat_map(edges))
+
+  var path_of = List<Size?>.filled(segments.size, none)
+  for path, at in snapped.near { path_of[at] = path }
+
+  var links = Links {}, routes = List<List<Size>>(), border = List<Size>()
+  for at, segment in segments {
+    if path_of[at] is some(path) {
+      routes.push(links.route_through(paths[path], nodes))
+    } else {
+      routes.push([2 * links.all.size])
+      links.all.push(segment)
+    }
+  }
+
+  for path in paths[snapped.near.size..] { border.append(links.route_through(path, nodes)) }
+  Overlay { links: links.all, routes, border }
+}
+
+// The Map has the walk from one node to another.
+type Links { all: List<Segment> = [], walks: Map<(Size, Size), Size> = Map() }
+
+// Adds whichever of the path's links are new.
+fn Links.route_through(edit self, path: [Size], nodes: [Point]) -> List<Size> {
+  var route = List<Size>()
+  for step in 1..path.size {
+    (from, to) = (path[step - 1], path[step])
+    if @walks.get((from, to)) is some(walk) {
+      route.push(walk)
+    } else {
+      route.push(2 * @all.size)
+      @walks[(from, to)] = 2 * @all.size
+      @walks[(to, from)] = 2 * @all.size + 1
+      @all.push(Segment { start: nodes[from], end: nodes[to] })
+    }
+  }
+
+  route
+}
+
+// Returns the points where the segments end or meet, and each segment's path through them.
+fn cut(segments: [Segment]) -> (List<Point>, List<List<Size>>) {
+  claim result.1.size == segments.size
+
+  var nodes = segments.flat_map(segment => [segment.start, segment.end])
+  var paths = List<List<Size>>.filled_by(segments.size, at => [2 * at, 2 * at + 1])
+  hair = rounding * (nodes.map(node => node.max_abs_component()).max_by(it => it) else 0.0)
+  for _ in 0..max_rounds {
+    // Welding keeps the earlier of two points, so the segments' own ends stay where they are.
+    (welded, node_of) = joining.weld(nodes, hair)
+    index = joining.index_of(welded)
+    paths = paths.map(path => with_stops(path.map(node => node_of[node]), welded, index, hair))
+    nodes = welded
+
+    crossings = crossings_of(paths, nodes)
+    if crossings.is_empty() { break }
+    nodes.append(crossings)
+  }
+
+  (nodes, paths)
+}
+
+// Adds the nodes that lie on the way, and drops any that repeat.
+fn with_stops(path: [Size], nodes: [Point], index: Index, hair: F64) -> List<Size> {
+  proved require path.all(node => node < nodes.size) and joining.is_index_of(index, nodes)
+
+  claim result.all(node => node < nodes.size)
+
+  var stops = List<Size>()
+  for node in path {
+    if stops.last() is some(last) {
+      if last == node { continue }
+      stops.append(joining.points_between(nodes, index, last, node, hair))
+    }
+
+    stops.push(node)
+  }
+
+  stops
+}
+
+fn crossings_of(paths: [List<Size>], nodes: [Point]) -> List<Point> {
+  proved require every path in paths { path.all(node => node < nodes.size) }
+
+  var steps = List<Segment>()
+  for path in paths {
+    for at in 1..path.size {
+      steps.push(Segment { start: nodes[path[at - 1]], end: nodes[path[at]] })
+    }
+  }
+
+  bounds = steps.map(step => Bounds.of([step.start, step.end]))
+  index = Index(bounds)
+  var crossings = List<Point>()
+  for at, step in steps {
+    for other in index.overlapping(bounds[at]) {
+      if other > at and step.crossing(steps[other]) is some(point) { crossings.push(point) }
+    }
+  }
+
+  crossings
+}
