@@ -8,8 +8,9 @@ must terminate
 
 import ./src/built_in
 import ./src/crossings { are_on_lines, keep_line }
-import ./src/faces
-import ./src/frame
+import ./src/cutout
+import ./src/faces { Traced }
+import ./src/frame { rings_of }
 import ./src/geometry { Segment }
 import ./src/groups
 import ./src/lines { follow_shortest, lines_in }
@@ -28,6 +29,7 @@ pub type FrameError = frame.FrameError
 pub type Line = lines.Line
 pub type Face = faces.Face
 pub type Group = groups.Group
+pub type Piece = cutout.Piece
 
 pub data Pattern {
   // These are in the order of their polygons.
@@ -38,6 +40,16 @@ pub data Pattern {
   groups: List<Group>,
   // The polygons that have no lines. Only `draw_partial` returns any.
   unsuitable: List<Unsuitable>,
+}
+
+// What there is to cut for a frame.
+pub data Fitted {
+  // The whole pattern, as `draw_partial` returns it. It lists all the unsuitable polygons.
+  unframed: Pattern,
+  // Every region inside the frame.
+  pieces: List<Piece>,
+  // Each piece is in exactly one of these, whose `faces` are positions in `pieces`.
+  groups: List<Group>,
 }
 
 pub data Unsuitable { polygon: Size, reason: Reason }
@@ -103,6 +115,41 @@ pub fn draw_partial(tiling: Tiling, degrees: F64, can_flip: Bool = false) -> Pat
   claim terminates
 
   if not (0.0 < degrees < 90.0) { fail :bad_angle }
+  drawing_of(tiling, degrees, can_flip).pattern
+}
+
+// Like `draw_partial`, but returns just the pieces that fill a frame.
+pub fn fit_partial(tiling: Tiling, frame: Frame, degrees: F64, can_flip: Bool = false) -> Fitted
+    fails PatternError | FrameError {
+  claim if succeeds {
+    identical(result.unframed, draw_partial(tiling, degrees, can_flip))
+  }
+
+  claim if succeeds { groups_each_piece(result, tiling.tolerance, can_flip) }
+  claim never panics
+  claim terminates
+
+  if not (0.0 < degrees < 90.0) { fail :bad_angle }
+  rings = rings_of(frame, tiling.tolerance)
+
+  Drawing { pattern, segments, on_left } = drawing_of(tiling, degrees, can_flip)
+  cut = cutout.cut_out(segments, pattern.faces, on_left, rings, tiling.tolerance)
+  grouped = groups.group_faces(cut.pieces.map(piece => piece.face), tiling.tolerance, can_flip)
+  Fitted { unframed: pattern, pieces: cut.pieces, groups: grouped }
+}
+
+// A pattern, the segments that its faces were traced from, and the face on each side of those.
+type Drawing { pattern: Pattern, segments: List<Segment>, on_left: List<Size?> }
+
+fn drawing_of(tiling: Tiling, degrees: F64, can_flip: Bool) -> Drawing {
+  spec drawn_lines = result.pattern.lines
+  spec reports = result.pattern.unsuitable
+  claim pairs_each_ray_once(tiling, drawn_lines, reports, tiling.polygons.size)
+  claim pairs_shortest_first(tiling, degrees, drawn_lines, reports, tiling.polygons.size)
+  claim every report in reports { has_cause(tiling, degrees, report) }
+  claim all_join_midpoints(tiling, drawn_lines)
+  claim has_every_face(result.pattern.faces, drawn_lines, tiling.tolerance)
+  claim groups_each_face(result.pattern, tiling.tolerance, can_flip)
 
   var all_lines = List<Line>(), segments = List<Segment>(), unsuitable = List<Unsuitable>()
   for polygon, outline in tiling.polygons {
@@ -135,9 +182,10 @@ pub fn draw_partial(tiling: Tiling, degrees: F64, can_flip: Bool = false) -> Pat
     segments.append(pieces)
   }
 
-  traced = faces.trace(segments, tiling.tolerance).faces
+  Traced { faces: traced, on_left } = faces.trace(segments, tiling.tolerance)
   grouped = groups.group_faces(traced, tiling.tolerance, can_flip)
-  Pattern { lines: all_lines, faces: traced, groups: grouped, unsuitable }
+  pattern = Pattern { lines: all_lines, faces: traced, groups: grouped, unsuitable }
+  Drawing { pattern, segments, on_left }
 }
 
 // Returns the first of a polygon's sets of lines that can be cut into segments, and the segments.
@@ -222,4 +270,14 @@ spec fn has_every_face(traced: [Face], drawn: [Line], tolerance: F64) -> Bool {
 spec fn groups_each_face(pattern: Pattern, tolerance: F64, can_flip: Bool) -> Bool {
   groups.holds_each_once(pattern.groups, pattern.faces.size)
     and groups.shapes_fit(pattern.groups, pattern.faces, tolerance, can_flip)
+}
+
+spec fn groups_each_piece(fitted: Fitted, tolerance: F64, can_flip: Bool) -> Bool {
+  groups.holds_each_once(fitted.groups, fitted.pieces.size)
+    and groups.shapes_fit(
+      fitted.groups,
+      fitted.pieces.map(piece => piece.face),
+      tolerance,
+      can_flip,
+    )
 }

@@ -53,14 +53,13 @@ FrameError is Shown {
   }
 }
 
-// Checks the frame, and returns its outline and then its openings. Each of these rings runs so that
-// the inside of the frame is on its left.
-internal fn rings_of(frame: Frame, tolerance: F64) -> List<List<Point>> fails FrameError {
+// Checks the frame, and returns its outline and then its openings, all counterclockwise.
+pub fn rings_of(frame: Frame, tolerance: F64) -> List<List<Point>> fails FrameError {
   require is_tolerance(tolerance)
 
   var rings: List<List<Point>> = [counterclockwise(frame.outline, :outline, tolerance)]
   for at, opening in frame.openings {
-    rings.push(counterclockwise(opening, :opening(at), tolerance).reversed())
+    rings.push(counterclockwise(opening, :opening(at), tolerance))
   }
 
   check_gaps(frame, tolerance)

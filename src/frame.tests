@@ -17,13 +17,13 @@ fn refusal_of(take openings: List<List<Point>>) -> FrameError? {
 
 expect Frame.rectangle(4.0, 6.0) == Frame { outline: rectangle(-2.0, -3.0, 2.0, 3.0) }
 
-test "the inside is on the left of each ring, whichever way it was given" {
+test "each ring runs counterclockwise, whichever way it was given" {
   frame = Frame {
     outline: each(outline, outline.reversed()),
     openings: [each(lock(), lock().reversed())],
   }
 
-  expect rings_of(frame, 4e-4).map(ring => signed_area(ring)) == [36.0, -1.0]
+  expect rings_of(frame, 4e-4).map(ring => signed_area(ring)) == [36.0, 1.0]
 }
 
 test "an outline or an opening is refused as a tiling's polygon would be" {

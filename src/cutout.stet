@@ -1,0 +1,105 @@
+// Cuts traced faces to a frame. The frame and the segments are traced together, and each region
+// learns from a neighbor whether it's inside the frame and which face it lies in. Testing a point
+// of each region instead would go wrong in slivers.
+
+import ./circuits { opposite }
+import ./faces { Face }
+import ./geometry { Point, Segment }
+import ./overlay { Overlay, lay_over }
+
+// A face in a frame. Its source is the position of the unframed pattern's face that it lies in, and
+// is none for a region that was open to the outside.
+pub data Piece { face: Face, source: Size?, is_whole: Bool }
+
+pub data Cutout { pieces: List<Piece> }
+
+// The sources are the faces that the segments enclose, and `on_left` is as in Traced.
+pub fn cut_out(
+  segments: [Segment],
+  sources: [Face],
+  on_left: [Size?],
+  rings: [List<Point>],
+  tolerance: F64,
+) -> Cutout {
+  overlay = lay_over(segments, rings, tolerance)
+  walls = walls_of(overlay, on_left)
+  traced = faces.trace(overlay.links, tolerance)
+
+  // The outside comes after the faces.
+  region_of: List<Size> = traced.on_left.map(face => face else traced.faces.size)
+  places = places_of(region_of, traced.faces.size, walls)
+
+  var is_cut = List.filled(sources.size, false)
+  for walk in overlay.border {
+    if walls[walk].beyond is :same_source and places[region_of[walk]]?.source is some(source) {
+      is_cut[source] = true
+    }
+  }
+
+  var pieces = List<Piece>()
+  for at, face in take traced.faces {
+    some(Place { is_inside: true, source }) = places[at] else continue
+    if source is some(whole) and not is_cut[whole] {
+      pieces.push(Piece { face: sources[whole], source, is_whole: true })
+    } else {
+      pieces.push(Piece { face, source, is_whole: false })
+    }
+  }
+
+  Cutout { pieces }
+}
+
+type Place { is_inside: Bool, source: Size? }
+
+// What changes on stepping over a walk, from its left to its right.
+type Wall { changes_side: Bool = false, beyond: Beyond = :same_source }
+
+// The source is unknown if rounding has merged two segments there, near a very sharp tip.
+type Beyond = same_source | source(Size?) | unknown
+
+// Returns a wall for each walk along the links.
+fn walls_of(overlay: Overlay, on_left: [Size?]) -> List<Wall> {
+  var walls = List.filled(2 * overlay.links.size, Wall {})
+  for at, route in overlay.routes {
+    for walk in route {
+      is_new = walls[walk].beyond is :same_source
+      walls[walk].beyond = if is_new { :source(on_left[2 * at + 1]) } else { :unknown }
+      walls[opposite(walk)].beyond = if is_new { :source(on_left[2 * at]) } else { :unknown }
+    }
+  }
+
+  for walk in overlay.border {
+    for side in [walk, opposite(walk)] { walls[side].changes_side = not walls[side].changes_side }
+  }
+
+  walls
+}
+
+// Spreads from the outside over the walls, and returns each region's place.
+fn places_of(region_of: [Size], outside: Size, walls: [Wall]) -> List<Place?> {
+  var walks_around = List.filled(outside + 1, List<Size>())
+  for walk, region in region_of { walks_around[region].push(walk) }
+
+  var places = List<Place?>.filled(outside + 1, none)
+  var waiting: List<(Size, Place)> = [(outside, Place { is_inside: false, source: none })]
+  places[outside] = waiting[0].1
+  while waiting.pop() is some((region, place)) {
+    decreases waiting.size + places.count(it => it is none)
+
+    for walk in walks_around[region] {
+      neighbor = region_of[opposite(walk)]
+      if places[neighbor] is not none { continue }
+      source = match walls[walk].beyond {
+        :same_source => place.source
+        :source(other) => other
+        :unknown => continue
+      }
+
+      next = Place { is_inside: place.is_inside != walls[walk].changes_side, source }
+      places[neighbor] = next
+      waiting.push((neighbor, next))
+    }
+  }
+
+  places
+}

@@ -1,0 +1,169 @@
+// Checks patterns in frames, on cases whose answers are known.
+
+import stars { BuiltIn, Fitted, Frame, FrameError, Piece, Point, Tiling, fit_partial }
+import ./samples { outline_of }
+
+fn rectangle(left: F64, bottom: F64, right: F64, top: F64) -> List<Point> {
+  outline_of([(left, bottom), (right, bottom), (right, top), (left, top)])
+}
+
+const square = rectangle(0.0, 0.0, 4.0, 4.0)
+const diamond = outline_of([(2.0, 0.0), (4.0, 2.0), (2.0, 4.0), (0.0, 2.0)])
+
+const slotted = outline_of([
+  (0.0, 0.0),
+  (4.0, 0.0),
+  (4.0, 4.0),
+  (3.5, 4.0),
+  (3.5, 0.5),
+  (2.5, 0.5),
+  (2.5, 4.0),
+  (0.0, 4.0),
+])
+
+// The square's lines enclose the diamond.
+fn diamond_in(take outline: List<Point>, take openings: List<List<Point>> = []) -> Fitted {
+  fit_partial(Tiling([square]), Frame { outline, openings }, 45.0)
+}
+
+fn area_of(piece: Piece) -> F64 { piece.face.area().round_to(4) }
+
+// Returns each piece's area, whether it has a source and whether it's whole, smallest first.
+fn summary(fitted: Fitted) -> List<(F64, Bool, Bool)> {
+  fitted.pieces
+    .map(piece => (area_of(piece), piece.source is not none, piece.is_whole))
+    .sorted_by(it => it)
+}
+
+// Returns each group's area, corners and count, smallest first.
+fn cutting_list(fitted: Fitted) -> List<(F64, Int, Int)> {
+  fitted.groups
+    .map(group => (group.shape.area().round_to(4), group.shape.outline.size, group.count()))
+    .sorted_by(it => it)
+}
+
+fn source_corners(fitted: Fitted, piece: Piece) -> Int? {
+  piece.source.map(source => fitted.unframed.faces[source].outline.size)
+}
+
+test "a square as its own frame has the diamond, and four triangles with no source" {
+  fitted = diamond_in(square)
+  expect summary(fitted) == List.filled(4, (2.0, false, false)) + [(8.0, true, true)]
+  expect cutting_list(fitted) == [(2.0, 3, 4), (8.0, 4, 1)]
+}
+
+test "a frame along a face's sides has just that face, even if it's out by nearly the tolerance" {
+  (center, scale) = (Point { x: 2.0, y: 2.0 }, each(1.0, 0.9999, 1.0001, 1.00027))
+  fitted = diamond_in(diamond.map(corner => center + (corner - center) * scale))
+  expect fitted.pieces == [Piece { face: fitted.unframed.faces[0], source: 0, is_whole: true }]
+}
+
+test "a frame beyond the tiling, or with no tiling, is one face with no source" {
+  outline = rectangle(9.0, 9.0, 11.0, 11.0)
+  fitted = each(diamond_in(outline), fit_partial(Tiling([]), Frame { outline }, 45.0))
+  expect summary(fitted) == [(4.0, false, false)]
+}
+
+test "a frame within a face is part of that face" {
+  expect summary(diamond_in(rectangle(1.5, 1.5, 2.5, 2.5))) == [(1.0, true, false)]
+}
+
+test "a slot cuts a face in two" {
+  fitted = diamond_in(slotted)
+  expect summary(fitted) == [
+    (0.125, false, false),
+    (0.25, true, false),
+    (0.875, false, false),
+    (1.5, false, false),
+    (2.0, false, false),
+    (2.0, false, false),
+    (5.75, true, false),
+  ]
+
+  expect fitted.groups.size == 6
+  expect diamond_in(slotted.reversed()) == fitted
+}
+
+test "an opening within a face is a hole" {
+  fitted = diamond_in(rectangle(-1.0, -1.0, 5.0, 5.0), [rectangle(1.5, 1.5, 2.5, 2.5)])
+  expect summary(fitted) == [(7.0, true, false), (28.0, false, false)]
+  expect fitted.pieces.all(piece => piece.face.holes.size == 1)
+}
+
+test "an opening that's just a face leaves that face out" {
+  expect summary(diamond_in(rectangle(-1.0, -1.0, 5.0, 5.0), [diamond])) == [(28.0, false, false)]
+}
+
+test "a frame that isn't sound is refused, and so is a bad angle" {
+  outline = rectangle(-1.0, -1.0, 5.0, 5.0)
+  lock = rectangle(1.5, 1.5, 2.5, 2.5)
+  expect diamond_in(outline, [rectangle(4.0, 1.5, 5.0, 2.5)]) fails :touching(:outline, :opening(0))
+  expect diamond_in(outline, [rectangle(11.5, 1.5, 12.5, 2.5)]) fails :outside(0)
+  expect diamond_in(outline, [lock, lock]) fails :touching(:opening(0), :opening(1))
+
+  bowtie = outline_of([(0.0, 0.0), (4.0, 4.0), (4.0, 0.0), (0.0, 4.0)])
+  expect diamond_in(bowtie) fails FrameError.self_intersecting(:outline)
+  expect diamond_in(Frame.rectangle(0.0, 1.0).outline) fails FrameError.too_few_corners(:outline)
+  expect diamond_in(Frame.rectangle(F64.nan(), 1.0).outline) fails FrameError.out_of_range(:outline)
+  expect fit_partial(Tiling([square]), Frame { outline }, 90.0) fails :bad_angle
+}
+
+test "a frame uses the tiling's tolerance" {
+  thin = Frame.rectangle(4.0, 0.01)
+  expect fit_partial(Tiling([square]), thin, 45.0) succeeds
+  expect fit_partial(Tiling([square], 0.02), thin, 45.0) fails FrameError.too_few_corners(:outline)
+}
+
+fn on_squares(side: F64, shift: F64 = 0.0) -> Fitted {
+  half = side / 2.0
+  frame = Frame { outline: rectangle(shift - half, -half, shift + half, half) }
+  fit_partial(BuiltIn.squares.covering(frame), frame, 67.5)
+}
+
+test "a frame along lines of symmetry has half and quarter stars, and no slivers" {
+  fitted = on_squares(each(4.0, 4.0001, 3.9999), each(0.0, 100.0))
+  expect cutting_list(fitted).map(((_, corners, count)) => (corners, count))
+    == [(4, 4), (5, 12), (8, 9), (8, 16)]
+  for piece in fitted.pieces {
+    expect piece.is_whole == (piece.face.outline.size == 8)
+    expect piece.source is some(source)
+      and fitted.unframed.faces[source].area().round_to(4)
+        == if area_of(piece) == 0.7071 { 0.7071 } else { 0.2929 }
+  }
+
+  expect cutting_list(on_squares(4.0)).map(group => group.0) == [0.0732, 0.1464, 0.2929, 0.7071]
+}
+
+test "slivers that are larger than the tolerance are kept" {
+  fitted = on_squares(4.002)
+  tiny = fitted.pieces.filter(piece => piece.face.area() < 1e-5)
+  expect fitted.pieces.size == 57 and tiny.size == 16
+  for piece in tiny {
+    expect piece.face.outline.size == 3
+    expect piece.source is some(source)
+      and fitted.unframed.faces[source].area().round_to(4) == 0.7071
+  }
+}
+
+fn screen(can_flip: Bool = false) -> Fitted {
+  frame = Frame.rectangle(600.0, 900.0)
+  fit_partial(BuiltIn.octagons_squares.covering(frame, edge_length: 40.0), frame, 67.5, can_flip)
+}
+
+test "the screen is filled by 421 pieces" {
+  fitted = screen()
+  expect fitted.pieces.size == 421 and fitted.pieces.all(piece => piece.source is not none)
+  expect fitted.pieces.sum(piece => piece.face.area()).is_near(540000.0, 1e-6)
+
+  whole = fitted.pieces.filter(piece => piece.is_whole).map(piece => piece.face.outline.size)
+  expect whole.sorted() == List.filled(204, 6) + List.filled(60, 8) + List.filled(45, 16)
+  for piece in fitted.pieces.sorted_by(piece => piece.face.area())[..24] {
+    expect area_of(piece) == 1.6885 and source_corners(fitted, piece) == 16
+  }
+}
+
+test "the screen's mirror images only match if a piece can be turned over" {
+  (face_up, either_way) = (cutting_list(screen()), cutting_list(screen(can_flip: true)))
+  expect face_up.size == 13 and face_up[..2] == [(1.6885, 3, 12), (1.6885, 3, 12)]
+  expect either_way.size == 10 and either_way[0] == (1.6885, 3, 24)
+}
