@@ -7,7 +7,7 @@ must only panic explicitly
 must terminate
 
 import ./src/built_in
-import ./src/crossings { are_on_lines, keep_line }
+import ./src/crossings { Split, are_on_lines, keep_line }
 import ./src/cutout
 import ./src/faces { Traced }
 import ./src/frame { rings_of }
@@ -15,6 +15,7 @@ import ./src/geometry { Segment }
 import ./src/groups
 import ./src/lines { follow_shortest, lines_in }
 import ./src/pairing { strands_a_ray }
+import ./src/parts
 import ./src/rays
 import ./src/tiling
 
@@ -27,6 +28,7 @@ pub type Frame = frame.Frame
 pub type FramePart = frame.FramePart
 pub type FrameError = frame.FrameError
 pub type Line = lines.Line
+pub type LinePart = parts.LinePart
 pub type Face = faces.Face
 pub type Group = groups.Group
 pub type Piece = cutout.Piece
@@ -46,6 +48,8 @@ pub data Pattern {
 pub data Fitted {
   // The whole pattern, as `draw_partial` returns it. It lists all the unsuitable polygons.
   unframed: Pattern,
+  // The parts of its lines that are inside the frame, in the order of those lines.
+  parts: List<LinePart>,
   // Every region inside the frame.
   pieces: List<Piece>,
   // Each piece is in exactly one of these, whose `faces` are positions in `pieces`.
@@ -132,14 +136,15 @@ pub fn fit_partial(tiling: Tiling, frame: Frame, degrees: F64, can_flip: Bool = 
   if not (0.0 < degrees < 90.0) { fail :bad_angle }
   rings = rings_of(frame, tiling.tolerance)
 
-  Drawing { pattern, segments, on_left } = drawing_of(tiling, degrees, can_flip)
-  cut = cutout.cut_out(segments, pattern.faces, on_left, rings, tiling.tolerance)
+  Drawing { pattern, split, on_left } = drawing_of(tiling, degrees, can_flip)
+  cut = cutout.cut_out(split.segments, pattern.faces, on_left, rings, tiling.tolerance)
   grouped = groups.group_faces(cut.pieces.map(piece => piece.face), tiling.tolerance, can_flip)
-  Fitted { unframed: pattern, pieces: cut.pieces, groups: grouped }
+  inside = parts.parts_of(pattern.lines, split, cut.stretches)
+  Fitted { unframed: pattern, parts: inside, pieces: cut.pieces, groups: grouped }
 }
 
 // A pattern, the segments that its faces were traced from, and the face on each side of those.
-type Drawing { pattern: Pattern, segments: List<Segment>, on_left: List<Size?> }
+type Drawing { pattern: Pattern, split: Split, on_left: List<Size?> }
 
 fn drawing_of(tiling: Tiling, degrees: F64, can_flip: Bool) -> Drawing {
   spec drawn_lines = result.pattern.lines
@@ -150,8 +155,11 @@ fn drawing_of(tiling: Tiling, degrees: F64, can_flip: Bool) -> Drawing {
   claim all_join_midpoints(tiling, drawn_lines)
   claim has_every_face(result.pattern.faces, drawn_lines, tiling.tolerance)
   claim groups_each_face(result.pattern, tiling.tolerance, can_flip)
+  claim result.split.is_of(drawn_lines) and result.on_left.size == 2 * result.split.segments.size
+  claim faces.are_below(result.on_left, result.pattern.faces.size)
 
-  var all_lines = List<Line>(), segments = List<Segment>(), unsuitable = List<Unsuitable>()
+  var all_lines = List<Line>(), unsuitable = List<Unsuitable>()
+  var segments = List<Segment>(), counts = List<Size>()
   for polygon, outline in tiling.polygons {
     invariant every line in all_lines { line.polygon < polygon }
     invariant every report in unsuitable { report.polygon < polygon }
@@ -164,34 +172,36 @@ fn drawing_of(tiling: Tiling, degrees: F64, can_flip: Bool) -> Drawing {
     invariant every report in unsuitable { has_cause(tiling, degrees, report) }
     invariant every line in all_lines { keep_line(segments, line, tiling.tolerance) }
     invariant are_on_lines(segments, all_lines, tiling.tolerance)
+    invariant counts.size == all_lines.size and counts.sum() == segments.size
 
     ways = lines_in(polygon, outline, degrees, tiling.tolerance)
-    (drawn, pieces) = first_uncrowded(ways, tiling.tolerance) else {
+    (drawn, split) = first_uncrowded(ways, tiling.tolerance) else {
       reason: Reason = if ways.is_empty() { :unpaired_ray } else { :crowded_lines }
       unsuitable.push(Unsuitable { polygon, reason })
       continue
     }
 
     prove every line in all_lines + drawn {
-      keep_line(segments + pieces, line, tiling.tolerance)
+      keep_line(segments + split.segments, line, tiling.tolerance)
     } by {
-      crossings.more_segments_keep_line(segments, pieces, line, tiling.tolerance)
+      crossings.more_segments_keep_line(segments, split.segments, line, tiling.tolerance)
     }
 
     all_lines.append(drawn)
-    segments.append(pieces)
+    segments.append(split.segments)
+    counts.append(split.counts)
   }
 
   Traced { faces: traced, on_left } = faces.trace(segments, tiling.tolerance)
   grouped = groups.group_faces(traced, tiling.tolerance, can_flip)
   pattern = Pattern { lines: all_lines, faces: traced, groups: grouped, unsuitable }
-  Drawing { pattern, segments, on_left }
+  Drawing { pattern, split: Split { segments, counts }, on_left }
 }
 
 // Returns the first of a polygon's sets of lines that can be cut into segments, and the segments.
-fn first_uncrowded(ways: [List<Line>], tolerance: F64) -> (List<Line>, List<Segment>)? {
+fn first_uncrowded(ways: [List<Line>], tolerance: F64) -> (List<Line>, Split)? {
   for drawn in ways {
-    if crossings.split_lines(drawn, tolerance) is some(pieces) { return (drawn, pieces) }
+    if crossings.split_lines(drawn, tolerance) is some(split) { return (drawn, split) }
   }
 
   none

@@ -9,15 +9,23 @@ import ./nearby { Index }
 // Two positions in a list of points.
 type Link = (Size, Size)
 
+// The segments are in the order of their lines, and there's a count of them for each line.
+pub data Split { segments: List<Segment> = [], counts: List<Size> = [] }
+
+pub spec fn Split.is_of(self, lines: [Line]) -> Bool {
+  @counts.size == lines.size and @counts.sum() == @segments.size
+}
+
 // Returns segments that meet only at their ends, where they share the very same point. Returns none
 // if two lines run together, or crowd each other so that the tolerance can't tell them apart, since
 // the faces between them couldn't be cut out.
-pub fn split_lines(lines: [Line], tolerance: F64) -> List<Segment>? {
-  claim if result is some(segments) {
-    every line in lines { keep_line(segments, line, tolerance) }
+pub fn split_lines(lines: [Line], tolerance: F64) -> Split? {
+  claim if result is some(split) {
+    every line in lines { keep_line(split.segments, line, tolerance) }
   }
 
-  claim if result is some(segments) { are_on_lines(segments, lines, tolerance) }
+  claim if result is some(split) { are_on_lines(split.segments, lines, tolerance) }
+  claim if result is some(split) { split.is_of(lines) }
 
   // Welding keeps the earlier of two points. So the midpoints, which neighbors share, come first.
   var points = List.filled_by(2 * lines.size, at => if at % 2 == 0 {
@@ -48,8 +56,9 @@ pub fn split_lines(lines: [Line], tolerance: F64) -> List<Segment>? {
   (nodes, node_of) = joining.weld(points, tolerance)
   index = joining.index_of(nodes)
 
-  var links = Set<Link>(), segments = List<Segment>()
+  var links = Set<Link>(), segments = List<Segment>(), counts = List<Size>()
   for at, line in lines {
+    invariant counts.size == at and counts.sum() == segments.size
     invariant every done in 0..at { keep_line(segments, lines[done], tolerance) }
     invariant are_on_lines(segments, lines, tolerance)
 
@@ -86,11 +95,12 @@ pub fn split_lines(lines: [Line], tolerance: F64) -> List<Segment>? {
       more_segments_keep_line(segments, pieces, lines[done], tolerance)
     }
 
+    counts.push(pieces.size)
     segments.append(pieces)
   }
 
   // Moving a line onto a node may have pushed it across another.
-  if joining.find_crossing(segments) is none { segments } else { none }
+  if joining.find_crossing(segments) is none { Split { segments, counts } } else { none }
 }
 
 spec fn is_route_of(route: [Size], points: [Point], line: Line) -> Bool {
@@ -229,7 +239,7 @@ fn segments_between(points: [Point], links: [Link]) -> List<Segment> {
   links.map(((from, to)) => Segment { start: points[from], end: points[to] })
 }
 
-fn legs_of(line: Line) -> List<Segment> {
+pub fn legs_of(line: Line) -> List<Segment> {
   bend = line.bend else return [Segment { start: line.start, end: line.end }]
   [Segment { start: line.start, end: bend }, Segment { start: bend, end: line.end }]
 }

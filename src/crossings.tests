@@ -10,7 +10,7 @@ const level = line(at(-1.0, 0.0), none, at(1.0, 0.0))
 
 // Returns how many segments there are, and how many of them end at the origin.
 fn counts(lines: [Line]) -> (Int, Int)? {
-  segments = try split_lines(lines, 1e-4)
+  segments = (try split_lines(lines, 1e-4)).segments
   (segments.size, segments.count(each => each.start == at(0.0, 0.0) or each.end == at(0.0, 0.0)))
 }
 
@@ -43,7 +43,7 @@ test "crowded lines are either refused, or cut so that they meet only at their e
   for _ in 0..100 {
     points = List.filled_by(9, _ => at(rng.float(), rng.float()))
     lines = List.filled_by(3, it => line(points[3 * it], points[3 * it + 1], points[3 * it + 2]))
-    segments = split_lines(lines, 0.03) else continue
+    segments = split_lines(lines, 0.03)?.segments else continue
     ends = segments.flat_map(segment => [segment.start, segment.end])
     expect ends.all(a => ends.all(b => a == b or distance(a, b) > 0.03))
     expect segments.all(a => a.start != a.end and segments.all(b => a.crossing(b) is none))

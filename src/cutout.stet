@@ -11,7 +11,11 @@ import ./overlay { Overlay, lay_over }
 // is none for a region that was open to the outside.
 pub data Piece { face: Face, source: Size?, is_whole: Bool }
 
-pub data Cutout { pieces: List<Piece> }
+// Part of a segment. One that runs along the frame's edge isn't inside it.
+pub data Stretch { start: Point, end: Point, is_inside: Bool }
+
+// Each segment has a list of stretches, from its start to its end.
+pub data Cutout { pieces: List<Piece>, stretches: List<List<Stretch>> }
 
 // The sources are the faces that the segments enclose, and `on_left` is as in Traced.
 pub fn cut_out(
@@ -46,13 +50,23 @@ pub fn cut_out(
     }
   }
 
-  Cutout { pieces }
+  stretches = overlay.routes.map(route => route.map(walk => {
+    Segment { start, end } = overlay.links[walk / 2]
+    is_inside = not walls[walk].is_border and places[region_of[walk]]?.is_inside == true
+    if walk % 2 == 0 {
+      Stretch { start, end, is_inside }
+    } else {
+      Stretch { start: end, end: start, is_inside }
+    }
+  }))
+
+  Cutout { pieces, stretches }
 }
 
 type Place { is_inside: Bool, source: Size? }
 
 // What changes on stepping over a walk, from its left to its right.
-type Wall { changes_side: Bool = false, beyond: Beyond = :same_source }
+type Wall { is_border: Bool = false, changes_side: Bool = false, beyond: Beyond = :same_source }
 
 // The source is unknown if rounding has merged two segments there, near a very sharp tip.
 type Beyond = same_source | source(Size?) | unknown
@@ -69,7 +83,10 @@ fn walls_of(overlay: Overlay, on_left: [Size?]) -> List<Wall> {
   }
 
   for walk in overlay.border {
-    for side in [walk, opposite(walk)] { walls[side].changes_side = not walls[side].changes_side }
+    for side in [walk, opposite(walk)] {
+      walls[side].is_border = true
+      walls[side].changes_side = not walls[side].changes_side
+    }
   }
 
   walls

@@ -1,0 +1,66 @@
+// Finds the parts of lines that are inside a frame, from the same cuts that made its faces.
+
+import ./crossings { Split, legs_of }
+import ./cutout { Stretch }
+import ./geometry { Point, distance }
+import ./lines { Line }
+
+// A part of the line that has this position in the unframed pattern. It has two or three points,
+// and runs the same way as its line.
+pub data LinePart { line: Size, points: List<Point> }
+
+// The lines were split into the segments, and each of those was cut into stretches.
+pub fn parts_of(lines: [Line], split: Split, stretches: [List<Stretch>]) -> List<LinePart> {
+  require split.counts.size == lines.size and stretches.size == split.segments.size
+
+  claim every part in result { part.line < lines.size }
+
+  var parts = List<LinePart>(), first = 0
+  for position, line in lines {
+    // The segments lead from the line's start to its end, but each may point either way.
+    var course = List<Stretch>(), reached = line.start
+    for at in first..first + split.counts[position] {
+      if split.segments[at].start == reached {
+        course.extend(stretches[at])
+        reached = split.segments[at].end
+      } else {
+        for it in reverse stretches[at] {
+          course.push(Stretch { ..it, start: it.end, end: it.start })
+        }
+
+        reached = split.segments[at].start
+      }
+    }
+
+    for points in runs_inside(line, course) { parts.push(LinePart { line: position, points }) }
+    first += split.counts[position]
+  }
+
+  parts
+}
+
+fn runs_inside(line: Line, course: [Stretch]) -> List<List<Point>> {
+  // The segments may stray from the line by the tolerance, so each point is put back on its leg.
+  legs = legs_of(line)
+  (first_leg, last_leg) = (legs[0], legs[legs.size - 1])
+  turn = course.find_min_by(stretch => distance(stretch.end, first_leg.end)) else return []
+
+  var runs = List<List<Point>>(), run = List<Point>()
+  for at, stretch in course {
+    if not stretch.is_inside { continue }
+    leg = if at <= turn { first_leg } else { last_leg }
+    if run.is_empty() {
+      run.push(if at == 0 or at == turn + 1 { leg.start } else { leg.nearest(stretch.start) })
+    }
+
+    ends_leg = at == turn or at == course.size - 1
+    ends_run = at == course.size - 1 or not course[at + 1].is_inside
+    if ends_leg or ends_run {
+      run.push(if ends_leg { leg.end } else { leg.nearest(stretch.end) })
+    }
+
+    if ends_run { runs.push(replace(edit run, [])) }
+  }
+
+  runs
+}
