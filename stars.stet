@@ -17,6 +17,7 @@ import ./src/lines { follow_shortest, lines_in }
 import ./src/pairing { strands_a_ray }
 import ./src/parts
 import ./src/rays
+import ./src/reach
 import ./src/tiling
 
 pub type Point = geometry.Point
@@ -122,7 +123,27 @@ pub fn draw_partial(tiling: Tiling, degrees: F64, can_flip: Bool = false) -> Pat
   drawing_of(tiling, degrees, can_flip).pattern
 }
 
-// Like `draw_partial`, but returns just the pieces that fill a frame.
+// Like `draw`, but returns just the pieces that fill a frame. It only fails for the unsuitable
+// polygons that reach into the frame by more than the tolerance, and then lists those.
+pub fn fit(tiling: Tiling, frame: Frame, degrees: F64, can_flip: Bool = false) -> Fitted
+    fails PatternError | FrameError {
+  claim never panics
+  claim terminates
+  claim if succeeds {
+    identical(result, fit_partial(tiling, frame, degrees, can_flip))
+  }
+
+  fitted = fit_partial(tiling, frame, degrees, can_flip)
+  reports = fitted.unframed.unsuitable
+  if reports.is_empty() { return fitted }
+
+  blank = reports.map(report => Face { outline: tiling.polygons[report.polygon] })
+  inside = reach.reaching_in(blank, rings_of(frame, tiling.tolerance), tiling.tolerance)
+  if not inside.is_empty() { fail :unsuitable(inside.map(at => reports[at])) }
+  fitted
+}
+
+// Like `fit`, but leaves all the unsuitable polygons blank.
 pub fn fit_partial(tiling: Tiling, frame: Frame, degrees: F64, can_flip: Bool = false) -> Fitted
     fails PatternError | FrameError {
   claim if succeeds {

@@ -1,6 +1,8 @@
 // Checks patterns in frames, on cases whose answers are known.
 
-import stars { BuiltIn, Fitted, Frame, FrameError, Piece, Point, Tiling, fit_partial }
+import stars {
+  BuiltIn, Fitted, Frame, FrameError, Piece, Point, Tiling, Unsuitable, fit, fit_partial,
+}
 import ./samples { outline_of }
 
 fn rectangle(left: F64, bottom: F64, right: F64, top: F64) -> List<Point> {
@@ -23,7 +25,7 @@ const slotted = outline_of([
 
 // The square's lines enclose the diamond.
 fn diamond_in(take outline: List<Point>, take openings: List<List<Point>> = []) -> Fitted {
-  fit_partial(Tiling([square]), Frame { outline, openings }, 45.0)
+  fit(Tiling([square]), Frame { outline, openings }, 45.0)
 }
 
 fn area_of(piece: Piece) -> F64 { piece.face.area().round_to(4) }
@@ -60,7 +62,7 @@ test "a frame along a face's sides has just that face, even if it's out by nearl
 
 test "a frame beyond the tiling, or with no tiling, is one face with no source" {
   outline = rectangle(9.0, 9.0, 11.0, 11.0)
-  fitted = each(diamond_in(outline), fit_partial(Tiling([]), Frame { outline }, 45.0))
+  fitted = each(diamond_in(outline), fit(Tiling([]), Frame { outline }, 45.0))
   expect summary(fitted) == [(4.0, false, false)]
 }
 
@@ -105,19 +107,19 @@ test "a frame that isn't sound is refused, and so is a bad angle" {
   expect diamond_in(bowtie) fails FrameError.self_intersecting(:outline)
   expect diamond_in(Frame.rectangle(0.0, 1.0).outline) fails FrameError.too_few_corners(:outline)
   expect diamond_in(Frame.rectangle(F64.nan(), 1.0).outline) fails FrameError.out_of_range(:outline)
-  expect fit_partial(Tiling([square]), Frame { outline }, 90.0) fails :bad_angle
+  expect fit(Tiling([square]), Frame { outline }, 90.0) fails :bad_angle
 }
 
 test "a frame uses the tiling's tolerance" {
   thin = Frame.rectangle(4.0, 0.01)
-  expect fit_partial(Tiling([square]), thin, 45.0) succeeds
-  expect fit_partial(Tiling([square], 0.02), thin, 45.0) fails FrameError.too_few_corners(:outline)
+  expect fit(Tiling([square]), thin, 45.0) succeeds
+  expect fit(Tiling([square], 0.02), thin, 45.0) fails FrameError.too_few_corners(:outline)
 }
 
 fn on_squares(side: F64, shift: F64 = 0.0) -> Fitted {
   half = side / 2.0
   frame = Frame { outline: rectangle(shift - half, -half, shift + half, half) }
-  fit_partial(BuiltIn.squares.covering(frame), frame, 67.5)
+  fit(BuiltIn.squares.covering(frame), frame, 67.5)
 }
 
 test "a frame along lines of symmetry has half and quarter stars, and no slivers" {
@@ -147,7 +149,7 @@ test "slivers that are larger than the tolerance are kept" {
 
 fn screen(can_flip: Bool = false) -> Fitted {
   frame = Frame.rectangle(600.0, 900.0)
-  fit_partial(BuiltIn.octagons_squares.covering(frame, edge_length: 40.0), frame, 67.5, can_flip)
+  fit(BuiltIn.octagons_squares.covering(frame, edge_length: 40.0), frame, 67.5, can_flip)
 }
 
 test "the screen is filled by 421 pieces" {
@@ -207,7 +209,7 @@ test "a line stays in one part if its bend is within the tolerance of the frame'
   for (depth, count) in [(-0.0003, 1), (0.0, 1), (0.0003, 1), (0.0005, 2)] {
     reach = bend.x + bend.y + depth * 2.0.sqrt()
     outline = outline_of([(reach + 9.0, -9.0), (9.0, 9.0), (-9.0, reach + 9.0)])
-    fitted = fit_partial(Tiling([square]), Frame { outline }, 30.0)
+    fitted = fit(Tiling([square]), Frame { outline }, 30.0)
     expect parts_of_line(fitted, at).size == count
   }
 }
@@ -219,4 +221,54 @@ test "a frame along lines of symmetry has 64 parts of lines" {
 test "the screen has 784 parts of 760 lines" {
   parts = screen().parts
   expect parts.size == 784 and Set.of(parts.map(part => part.line)).size == 760
+}
+
+// At 60 degrees, the square is suitable and the rectangles aren't.
+const small_square = rectangle(0.0, 0.0, 2.0, 2.0)
+const long_rectangle = rectangle(2.0, 0.0, 6.0, 2.0)
+
+fn named(reports: [Unsuitable]) -> List<Size> { reports.map(report => report.polygon) }
+
+test "an unsuitable polygon outside the frame is reported, and drawing succeeds" {
+  fitted = fit(Tiling([small_square, long_rectangle]), Frame { outline: small_square }, 60.0)
+  expect named(fitted.unframed.unsuitable) == [1]
+  expect summary(fitted) == List.filled(4, (0.634, false, false)) + [(1.4641, true, true)]
+  expect fitted.groups.map(group => group.count()).sorted() == [1, 4]
+}
+
+test "drawing fails for an unsuitable polygon in the frame, unless it's left blank" {
+  tiling = Tiling([small_square, long_rectangle])
+  frame = Frame { outline: rectangle(0.0, 0.0, 3.0, 2.0) }
+  expect fit(tiling, frame, 60.0) fails :unsuitable(reports) and named(reports) == [1]
+
+  fitted = fit_partial(tiling, frame, 60.0)
+  expect named(fitted.unframed.unsuitable) == [1]
+  expect summary(fitted).map(it => it.0) == [0.634, 0.634, 1.4641, 3.2679]
+}
+
+// Returns the polygons that drawing fails for, among a square and three rectangles.
+fn in_the_way(take outline: List<Point>, take openings: List<List<Point>> = []) -> List<Size> {
+  above = [rectangle(2.0, 2.0, 6.0, 4.0), rectangle(2.0, 4.0, 6.0, 6.0)]
+  tiling = Tiling([long_rectangle, small_square] + above, tolerance: 0.01)
+  frame = Frame { outline, openings }
+  expect named(fit_partial(tiling, frame, 60.0).unframed.unsuitable) == [0, 2, 3]
+  _ = fit(tiling, frame, 60.0) catch :unsuitable(reports) { return named(reports) }
+  []
+}
+
+test "a polygon must reach into the frame by more than the tolerance" {
+  expect in_the_way(rectangle(0.0, each(-1.0, 0.0, 0.5), 2.009, each(1.5, 2.009, 7.0))) == []
+  expect in_the_way(rectangle(0.0, each(-1.0, 0.0, 0.5), 2.011, each(1.5, 2.009))) == [0]
+  expect in_the_way(outline_of([(0.0, 0.0), (2.009, 1.0), (0.0, 2.0)])) == []
+  expect in_the_way(outline_of([(0.0, 0.0), (2.011, 1.0), (0.0, 2.0)])) == [0]
+}
+
+test "a polygon reaches into a frame that's within it, around it or just the same" {
+  expect in_the_way(rectangle(3.0, 2.5, 4.0, 3.5)) == [2]
+  expect in_the_way(rectangle(2.0, 2.0, 6.0, 4.0)) == [2]
+  expect in_the_way(rectangle(-9.0, -9.0, 9.0, 9.0)) == [0, 2, 3]
+}
+
+test "a polygon in an opening doesn't reach into the frame" {
+  expect in_the_way(rectangle(-9.0, -9.0, 9.0, 9.0), [rectangle(2.0, 0.0, 6.0, 4.0)]) == [3]
 }
