@@ -89,15 +89,23 @@ fn landing(corner: Point, far_corner: Point, near: [Segment], tolerance: F64) ->
     return end
   }
 
-  // In a sharp notch there are two segments to choose from, and each side keeps to its own.
+  // In a sharp notch there are two to choose from, and each side keeps to the one that it runs
+  // along.
   side = Segment { start: corner, end: far_corner }
-  best = close.min_by(segment => {
-    runs_along = segment.distance_to(far_corner) <= tolerance
-      or [segment.start, segment.end].any(end => side.distance_to(end) <= tolerance)
-    (not runs_along, segment.distance_to(corner))
-  })
-
+  best = close.min_by(segment => (-contact(side, segment, tolerance), segment.distance_to(corner)))
   best.map(segment => segment.nearest(corner)) else corner
+}
+
+// Returns how far along the side it last meets the segment, as a fraction.
+fn contact(side: Segment, segment: Segment, tolerance: F64) -> F64 {
+  if segment.distance_to(side.end) <= tolerance { return 1.0 }
+
+  var farthest = 0.0
+  for point in [segment.start, segment.end, segment.crossing(side) else side.start] {
+    if side.distance_to(point) <= tolerance { farthest = max(farthest, side.fraction_at(point)) }
+  }
+
+  farthest
 }
 
 // If both sides of a corner pass through one point, the ring goes out from there and straight back.

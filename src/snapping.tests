@@ -44,3 +44,9 @@ test "a long, slanted side isn't near all that's in its bounds" {
   near = snap([outline_of([(-50.0, -100.0), (150.0, 100.0), (-50.0, 100.0)])], row, 0.01).near
   expect near.has(50) and near.size < 20
 }
+
+test "a corner lands on the segment that its side crosses at a slant, and not on a nearer one" {
+  wedge = outline_of([(-0.014, -0.009), (5.0, 0.04), (5.0, 3.0)])
+  ring = snapped(outline_of([(0.0, 0.0), (2.0, 0.0), (0.0, -2.0)]), wedge)
+  expect edges(wedge)[0].distance_to(ring[0]) < 1e-8
+}
