@@ -1,0 +1,247 @@
+// Checks the rules about frames, on random tilings and on frames that are made to fit them badly.
+
+import random { Rng }
+import stars { BuiltIn, Face, Fitted, Frame, FrameError, Point, Tiling }
+import ./plain { Span, covers, is_clear_cut, legs, sides }
+import ./regions { enclosed_regions }
+import ./samples { Family, nudged, sample }
+
+// How a frame's corners are placed. Most are put on the pattern's bends, crossings and lines, or
+// are then shaken by about the tolerance.
+type Placing = anywhere | exact | shaken
+
+type Case { fitted: Fitted, frame: Face, tolerance: F64, tiling: Tiling, degrees: F64 }
+
+fn random_case(family: Family, placing: Placing, seed: u64, tolerance: F64? = none) -> Case {
+  given = if placing is :shaken and seed % 2 == 0 {
+    nudged(family, seed)
+  } else {
+    sample(family, seed)
+  }
+
+  tiling = Tiling(given.polygons, tolerance)
+  pattern = stars.draw_partial(tiling, given.degrees)
+  spans = legs(pattern.lines) + sides(tiling.polygons.first() else unit_triangle)
+  var rng = random.new(seed +% 1)
+  loop {
+    rings = List.filled_by(1 + rng.below(3), at => {
+      ring = if at == 0 or rng.below(2) == 0 or pattern.faces.is_empty() {
+        ring_among(edit rng, spans, placing, if at == 0 { 9.0 } else { 1.0 })
+      } else {
+        copy pattern.faces[rng.below(pattern.faces.size)].outline
+      }
+
+      noise = if placing is :shaken { 3.0 * tiling.tolerance } else { 0.0 }
+      ring.map(corner => corner + offset(edit rng) * noise)
+    })
+
+    // Many of these frames aren't sound.
+    frame = Frame { outline: rings[0], openings: copy rings[1..] }
+    fitted = stars.fit_partial(tiling, frame, given.degrees) catch FrameError(_) { continue }
+    expect fitted.unframed == pattern
+    merged = rings.map(ring => without_close_corners(ring, tiling.tolerance))
+    return Case {
+      fitted,
+      frame: Face { outline: merged[0], holes: copy merged[1..] },
+      tolerance: tiling.tolerance,
+      tiling,
+      degrees: given.degrees,
+    }
+  }
+}
+
+// As in a tiling, a corner that's within the tolerance of an earlier one is the same corner.
+fn without_close_corners(ring: [Point], tolerance: F64) -> List<Point> {
+  var kept = List<Point>()
+  for corner in ring {
+    if kept.all(other => (corner - other).length() > tolerance) { kept.push(corner) }
+  }
+
+  kept
+}
+
+const unit_triangle = samples.outline_of([(0.0, 0.0), (1.0, 0.0), (0.0, 1.0)])
+
+fn offset(edit rng: Rng) -> Point { Point { x: rng.float() - 0.5, y: rng.float() - 0.5 } }
+
+// Returns a ring around some point, which is usually concave. Some of its sides follow the spans.
+fn ring_among(edit rng: Rng, spans: [Span], placing: Placing, reach: F64) -> List<Point> {
+  center = spans[rng.below(spans.size)].from + offset(edit rng)
+  near = spans.filter(span => span.gap_to(center) < reach)
+  var corners = List<Point>()
+  for _ in 0..3 + rng.below(6) {
+    if placing is :anywhere or rng.below(5) == 0 {
+      corners.push(center + offset(edit rng) * reach)
+    } else {
+      span = near[rng.below(near.size)]
+      for _ in 0..1 + rng.below(2) {
+        corners.push(span.at([0.0, 1.0, 0.5, 2.0, -1.0][rng.below(5)]))
+      }
+    }
+  }
+
+  corners.sort_by(corner => (corner.y - center.y).atan2(corner.x - center.x))
+  if rng.below(2) == 0 { corners } else { corners.reversed() }
+}
+
+fn borders_of(face: Face) -> List<Span> { sides(face.outline) + face.holes.flat_map(sides) }
+
+fn gap(spans: [Span], point: Point) -> F64 {
+  var least = F64.infinity()
+  for span in spans { least = min(least, span.gap_to(point)) }
+  least
+}
+
+fn length_of(spans: [Span]) -> F64 { spans.sum(span => (span.to - span.from).length()) }
+
+fn area_of(frame: Face) -> F64 {
+  areas = ([frame.outline] + frame.holes).map(ring => {
+    sides(ring).sum(side => side.from.cross(side.to)).abs() / 2.0
+  })
+
+  areas[0] - areas[1..].sum()
+}
+
+test "the pieces are just the regions that the lines and the frame enclose" (
+  family: Family,
+  seed: u64,
+) {
+  // With a finer tolerance, there would be slivers and gaps that the strips take for rounding.
+  Case { fitted, frame, tolerance, .. } = random_case(family, each(:anywhere, :exact), seed, 1e-5)
+  spans = legs(fitted.unframed.lines) + borders_of(frame)
+  if not is_clear_cut(spans, tolerance) { return }
+
+  regions = enclosed_regions(spans).filter(region => covers(frame, region.probe))
+  expect fitted.pieces.size == regions.size
+  for region in regions {
+    [piece] = fitted.pieces.filter(it => covers(it.face, region.probe))
+      else panic("one piece should cover each region")
+    expect piece.face.area()
+      .is_near(region.area, tolerance * length_of(borders_of(piece.face)) / 2.0)
+    expect piece.source == fitted.unframed.faces.find_where(face => covers(face, region.probe))
+
+    whole_area = piece.source.map(source => fitted.unframed.faces[source].area())
+    expect piece.is_whole == (whole_area is some(area) and area.is_near(piece.face.area(), 1e-12))
+  }
+}
+
+test "the pieces fill the frame, however near its edge is to the lines" (
+  family: Family,
+  placing: Placing,
+  seed: u64,
+) {
+  Case { fitted, frame, tolerance, .. } = random_case(family, placing, seed, each(none, 0.02))
+  (edge, lines) = (borders_of(frame), legs(fitted.unframed.lines))
+  both = edge + lines
+  faces = fitted.pieces.map(piece => piece.face)
+  expect faces.all(face => face.area() > 0.0)
+  expect faces.sum(face => face.area()).is_near(area_of(frame), tolerance * length_of(both))
+
+  // No corner sticks out, and each is on a line or on the frame's edge.
+  for side in faces.flat_map(borders_of) {
+    expect covers(frame, side.from) or gap(edge, side.from) <= 1.01 * tolerance
+    expect gap(both, side.from) <= 2.0 * tolerance
+  }
+
+  // Snapping can move a side by the tolerance, and so can dropping a flat corner.
+  var rng = random.new(seed)
+  for _ in 0..60 {
+    spans = if lines.is_empty() or rng.below(2) == 0 { edge } else { lines }
+    point = spans[rng.below(spans.size)].at(rng.float()) + offset(edit rng) * (20.0 * tolerance)
+    if gap(both, point) <= 2.0 * tolerance { continue }
+
+    sources = fitted.pieces.filter(piece => covers(piece.face, point)).map(piece => piece.source)
+    source = fitted.unframed.faces.find_where(face => covers(face, point))
+    expect sources == if covers(frame, point) { [source] } else { [] }
+  }
+
+  grouped = fitted.groups.flat_map(group => group.faces).sorted()
+  expect grouped == List<Size>.filled_by(faces.size, at => at)
+}
+
+test "the parts are just what's inside the frame of each line" (
+  family: Family,
+  placing: Placing,
+  seed: u64,
+) {
+  Case { fitted, frame, tolerance, .. } = random_case(family, placing, seed, each(none, 0.02))
+  edge = borders_of(frame)
+  for at, line in fitted.unframed.lines {
+    own = legs([line])
+    var kept = List<Span>()
+    for part in fitted.parts.filter(it => it.line == at) {
+      expect 2 <= part.points.size <= line.points().size
+      kept.extend(sides(part.points)[..part.points.size - 1])
+    }
+
+    for point in kept.flat_map(span => [span.from, span.at(0.37), span.to]) {
+      expect gap(own, point) < 1e-12
+      expect covers(frame, point) or gap(edge, point) <= 2.0 * tolerance
+    }
+
+    for point in own.flat_map(leg => [0.003, 0.21, 0.58, 0.997].map(it => leg.at(it))) {
+      if gap(edge, point) > 2.0 * tolerance and covers(frame, point) {
+        expect kept.count(span => span.gap_to(point) < 1e-12) == 1
+      }
+    }
+  }
+}
+
+test "shaking a frame by less than the tolerance makes no slivers and no more parts" (
+  family: Family,
+  seed: u64,
+) {
+  Case { fitted, frame, tolerance, tiling, degrees } = random_case(family, :exact, seed)
+  if not is_clear_cut(legs(fitted.unframed.lines) + borders_of(frame), 2.0 * tolerance) { return }
+
+  var rng = random.new(seed)
+  rings = ([frame.outline] + frame.holes).map(ring => {
+    ring.map(corner => corner + offset(edit rng) * (1.4 * tolerance))
+  })
+
+  shaken =
+    stars.fit_partial(tiling, Frame { outline: rings[0], openings: copy rings[1..] }, degrees)
+  expect shaken.parts.map(part => part.line) == fitted.parts.map(part => part.line)
+  expect origins(shaken) == origins(fitted)
+}
+
+fn origins(fitted: Fitted) -> List<(Int, Bool)> {
+  fitted.pieces.map(piece => (piece.source else -1, piece.is_whole)).sorted()
+}
+
+test "a frame that's parallel to a face's sides, and within the tolerance, has no parts" {
+  kind = each(BuiltIn.all)
+  tiling = kind.tiling(5.0, 5.0)
+  margin = each(-0.9, -0.3, 0.3, 0.9) * tiling.tolerance
+  for group in stars.draw(tiling, kind.classic_angle).groups {
+    fitted =
+      stars.fit(tiling, Frame { outline: grown(group.shape.outline, margin) }, kind.classic_angle)
+
+    // At a sharp corner, the frame can end more than the tolerance from the face's.
+    expect fitted.parts.all(part => length_of(sides(part.points)) < 20.0 * tiling.tolerance)
+    large = fitted.pieces.filter(it => length_of(sides(it.face.outline)) > 20.0 * tiling.tolerance)
+    expect large.map(piece => piece.source) == [some(group.faces[0])]
+  }
+}
+
+fn grown(outline: [Point], margin: F64) -> List<Point> {
+  moved = sides(outline).map(side => {
+    outward = (side.from - side.to).perpendicular().normalize_or_zero() * margin
+    Span { from: side.from + outward, to: side.to + outward }
+  })
+
+  List.filled_by(moved.size, at => {
+    (fraction, _) =
+      moved[at].fractions(moved[(at + 1) % moved.size]) else panic("no corner is flat")
+    moved[at].at(fraction)
+  })
+}
+
+test "a built-in tiling gives every piece a source, at any angle" (kind: BuiltIn, seed: u64) {
+  var rng = random.new(seed)
+  corner = offset(edit rng) * 100.0
+  frame = Frame { outline: unit_triangle.map(it => corner + it * (0.1 + 4.0 * rng.float())) }
+  degrees = each(0.5, 89.5, 18.0 * F64(1 + rng.below(4)), 1.0 + 88.0 * rng.float())
+  fitted = stars.fit(kind.covering(frame, 2.0), frame, degrees)
+  expect fitted.pieces.all(piece => piece.source is not none)
+}
