@@ -94,10 +94,7 @@ fn check_gaps(frame: Frame, tolerance: F64) fails FrameError {
   for (part, side) in sides {
     for at in index.overlapping(Bounds.of([side.start, side.end]).grown(tolerance)) {
       (other_part, other) = sides[at]
-      if other_part != part
-          and (side.touches(other, tolerance) or side.crossing(other) is not none) {
-        fail :touching(part, other_part)
-      }
+      if other_part != part and side.is_near(other, tolerance) { fail :touching(part, other_part) }
     }
   }
 }

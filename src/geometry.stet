@@ -41,6 +41,10 @@ pub fn Segment.touches(self, other: Segment, tolerance: F64) -> Bool {
     or [@start, @end].any(end => other.distance_to(end) <= tolerance)
 }
 
+pub fn Segment.is_near(self, other: Segment, tolerance: F64) -> Bool {
+  @crossing(other) is not none or @touches(other, tolerance)
+}
+
 // This is positive for a point on the segment's left, and negative for one on its right.
 fn Segment.side_of(self, point: Point) -> F64 { @vector().cross(point - @start) }
 

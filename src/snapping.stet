@@ -16,11 +16,13 @@ pub fn snap(rings: [List<Point>], segments: [Segment], tolerance: F64) -> Snappe
   var near = List<Size>(), near_side = List.filled(sides.size, List<Segment>())
 
   // An edge moves by up to the tolerance, and the rest of the reach keeps it well clear.
+  reach = 2.0 * tolerance
   stubs = stubs_of(sides, segments)
-  index = Index(stubs.map(stub => stub.bounds.grown(2.0 * tolerance)))
+  index = Index(stubs.map(stub => stub.bounds.grown(reach)))
   for at, segment in segments {
     var found = index.overlapping(Bounds.of([segment.start, segment.end])).map(it => stubs[it].side)
     found.dedup()
+    found.retain(side => segment.is_near(sides[side], reach))
     for side in found { near_side[side].push(segment) }
     if not found.is_empty() { near.push(at) }
   }
