@@ -1,8 +1,8 @@
 // Input at the edges of what's allowed, and beyond them.
 
 import random
-import stars { BuiltIn, Point, Tiling }
-import ./samples { Family, sample }
+import stars { BuiltIn, Fitted, Frame, FrameError, Point, Tiling }
+import ./samples { Family, sample, turned }
 
 test "the counts are the same at the smallest and largest sizes" {
   edge = each(1e-95, 1e99)
@@ -59,4 +59,69 @@ test "a built-in tiling is refused or whole, whatever its edge length" (kind: Bu
   }
 
   expect tiling.polygons.size == kind.tiling(4.1, 3.3).polygons.size
+}
+
+fn area_of(fitted: Fitted) -> F64 { fitted.pieces.sum(piece => piece.face.area()) }
+
+test "any frame is either refused or filled" (frame: Frame) {
+  fitted = stars.fit(BuiltIn.squares.tiling(3.0, 3.0), frame, 67.5) catch FrameError(_) { return }
+  expect fitted.pieces.all(piece => piece.face.area() > 0.0)
+}
+
+test "a frame has the same pieces at the smallest and largest sizes, and far from the origin" {
+  (edge, shift) = each((1e-95, 0.0), (1e99, 0.0), (1.0, 9e7))
+  frame = Frame {
+    outline: Frame.rectangle(4.0 * edge, 4.0 * edge).outline
+      .map(it => it + Point { x: shift, y: shift }),
+  }
+
+  fitted = stars.fit(BuiltIn.squares.covering(frame, edge), frame, 67.5)
+  expect fitted.parts.size == 64
+  expect fitted.groups.map(group => group.count()).sorted() == [4, 9, 12, 16]
+}
+
+test "a frame that's right at the tolerance from a row of crossings is still filled" (
+  hairs: i8,
+  degrees: u8,
+) {
+  // Rounding decides which of the crossings count as on the edge.
+  side = 4.0 + each(2e-4, -2e-4) + 2e-16 * F64(hairs)
+  turn = F64(degrees)
+  tiling = Tiling(BuiltIn.squares.tiling(6.0, 6.0).polygons.map(it => turned(it, turn)))
+  frame = Frame { outline: turned(Frame.rectangle(side, side).outline, turn) }
+  fitted = stars.fit(tiling, frame, each(45.0, 67.5, 89.9))
+  expect area_of(fitted).is_near(side * side, 4.0 * side * 1.01e-4)
+  expect fitted.pieces.all(piece => piece.source is not none and piece.face.area() > 0.0)
+  expect fitted.pieces.count(piece => piece.is_whole) >= 9 + 4
+}
+
+test "a frame that cuts tips too sharp for floats is still filled" (depth: u8) {
+  // The lines that leave a midpoint are within rounding of each other for many tolerances.
+  tiling = Tiling(BuiltIn.squares.tiling(6.0, 6.0).polygons.map(it => turned(it, 20.0)), 1e-11)
+  side = 3.0 + 2e-11 * F64(depth) * each(1.0, -1.0)
+  frame = Frame { outline: turned(Frame.rectangle(side, side).outline, 20.0) }
+  fitted = stars.fit(tiling, frame, 89.999)
+  expect area_of(fitted).is_near(side * side, 1e-9)
+  for piece in fitted.pieces {
+    expect piece.source is some(source)
+      and (piece.face.area() > 0.2) == (fitted.unframed.faces[source].area() > 0.5)
+  }
+}
+
+test "a frame that's far larger than the tiling, or hardly larger than the tolerance, is filled" {
+  tiling = BuiltIn.squares.tiling(3.0, 3.0)
+  wedge = samples.outline_of([(-9e7, -3e7), (9e7, 3e7), (-3e7, 9e7)])
+  vast = stars.fit(tiling, Frame { outline: wedge }, 67.5)
+  expect area_of(vast).is_near(9e15, 100.0)
+  expect vast.pieces.count(piece => piece.source is none) == 1
+
+  tiny = stars.fit(tiling, Frame.rectangle(1.5e-4, 1.5e-4), 67.5)
+  expect tiny.pieces.size == 1 and tiny.pieces[0].source is not none
+}
+
+test "a slot that's hardly wider than the tolerance still cuts the faces apart" {
+  // It runs along a line of symmetry, and both its sides pass through the same crossings.
+  frame = Frame { ..Frame.rectangle(4.0, 4.0), openings: [Frame.rectangle(3.5, 1.5e-4).outline] }
+  fitted = stars.fit(BuiltIn.squares.covering(frame), frame, 67.5)
+  expect fitted.pieces.size == 41 + 3 and fitted.parts.size == 64
 }
