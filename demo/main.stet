@@ -1,9 +1,9 @@
-// A program that uses the package. It prints a pattern as an SVG picture, with a color for each
-// shape, and logs how many of each to cut.
+// A program that uses the package. It fits a pattern to an SVG picture, colors each piece by the
+// shape that it's cut from, and logs how many of each to cut.
 
 import cli
 import markup
-import stars { BuiltIn, Face, Pattern, Point }
+import stars { BuiltIn, Face, Fitted, Frame, Point }
 
 // Draws a star pattern as SVG.
 data Options {
@@ -25,14 +25,29 @@ fn path_around(face: Face) -> Text {
   ([face.outline] + face.holes).map(outline => path_through(outline) + "Z").join("")
 }
 
-fn picture(pattern: Pattern, size: F64) -> Html {
+// Returns a path for each shape of the unframed pattern, around the pieces that are cut from it.
+fn paths_by_source(fitted: Fitted) -> List<Text> {
+  var group_of = List<Size>.filled(fitted.unframed.faces.size, 0)
+  for at, group in fitted.unframed.groups {
+    for face in group.faces { group_of[face] = at }
+  }
+
+  var paths = List<Text>.filled(fitted.unframed.groups.size, "")
+  for piece in fitted.pieces {
+    source = piece.source else panic("the tiling covers the frame")
+    paths[group_of[source]].add(path_around(piece.face))
+  }
+
+  paths.filter(path => not path.is_empty())
+}
+
+fn picture(fitted: Fitted, size: F64) -> Html {
   var fills = List<Html>()
-  for at, group in pattern.groups {
-    path = group.faces.map(face => path_around(pattern.faces[face])).join("")
+  for at, path in paths_by_source(fitted) {
     fills.push("<path fill='{colors[at % colors.size]}' d='{path}'/>")
   }
 
-  strokes = pattern.lines.map(line => path_through(line.points())).join("")
+  strokes = fitted.parts.map(part => path_through(part.points)).join("")
   """
     <svg xmlns="http://www.w3.org/2000/svg" width="800" height="800" viewBox="{-size / 2.0} {-size / 2.0} {size} {size}">
     {fills}
@@ -44,16 +59,16 @@ fn picture(pattern: Pattern, size: F64) -> Html {
 fn main() -> u8 {
   options = cli.read<Options>("stars") catch e { return cli.report(e) }
 
-  // The patch runs past the picture, to hide its ragged border.
-  tiling = options.tiling.tiling(options.size + 5.0, options.size + 5.0)
-  pattern = stars.draw(tiling, options.angle else options.tiling.classic_angle)
-  for group in pattern.groups {
+  frame = Frame.rectangle(options.size, options.size)
+  degrees = options.angle else options.tiling.classic_angle
+  fitted = stars.fit(options.tiling.covering(frame), frame, degrees)
+  for group in fitted.groups {
     shape = group.shape
     Log.line(
       "cut {group.count()} with {shape.outline.size} corners and area {shape.area().round_to(3)}"
     )
   }
 
-  Console.print(picture(pattern, options.size).text())
+  Console.print(picture(fitted, options.size).text())
   0
 }

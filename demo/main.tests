@@ -1,5 +1,10 @@
-test "the picture has a path for each shape, and one for the lines" {
-  svg = picture(stars.draw(BuiltIn.octagons_squares.tiling(6.0, 6.0), 67.5), 6.0).into_text()
+fn fitted_to(kind: BuiltIn, size: F64) -> Fitted {
+  frame = Frame.rectangle(size, size)
+  stars.fit(kind.covering(frame), frame, 67.5)
+}
+
+test "the picture has a path for each whole shape, and one for the lines" {
+  svg = picture(fitted_to(:octagons_squares, 6.0), 6.0).into_text()
   expect svg.starts_with("<svg") and svg.contains(`viewBox="-3 -3 6 6"`)
   expect svg.count("<path") == 3 + 1
 }
@@ -11,4 +16,10 @@ test "a face is one closed path, the right way up" {
     Point { x: 1.0, y: 2.5 },
   ]
   expect path_around(Face { outline: corners }) == "M1.0000 -1.0000L2.0000 -1.0000L1.0000 -2.5000Z"
+}
+
+test "half and quarter stars get the color of the whole ones" {
+  svg = picture(fitted_to(:squares, 4.0), 4.0).into_text()
+  paths = svg.split_text("<path").list()[1..].map(path => (path.count("M"), path.count("Z")))
+  expect paths == [(9 + 12 + 4, 9 + 12 + 4), (16, 16), (64, 0)]
 }
