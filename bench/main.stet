@@ -1,14 +1,19 @@
 // Checks that the built package draws an awkward tiling about as fast as a plain grid with as many
-// polygons. Comparing the two keeps the check fair on a slow machine.
+// polygons, and fits a pattern to a frame about as fast as it draws it. Comparing two times keeps
+// the check fair on a slow machine.
 
+import math { tau }
 import random
-import stars { Point, Tiling }
+import stars { BuiltIn, Frame, Point, Tiling }
 
 // Each tiling has about as many polygons as a grid with this many on a side.
 const side = 200
 
 // Work that grew with the square of the polygons would take several times longer than this.
 const max_times_slower = 15
+
+// Fitting draws the whole pattern, and then takes about as long again.
+const max_times_slower_to_fit = 5
 
 fn square(x: F64, y: F64, size: F64 = 1.0) -> List<Point> {
   [(x, y), (x + size, y), (x + size, y + size), (x, y + size)].map(((across, up)) => Point {
@@ -76,6 +81,37 @@ fn time_to_draw(polygons: [List<Point>]) -> Duration {
   Clock.monotonic() - started
 }
 
+// A frame with 1,000 corners. Every other one is 150 from the origin, and the rest are at the root.
+fn gear(root: F64) -> Frame {
+  outline = List.filled_by(1000, at => {
+    radians = tau * F64(at) / 1000.0
+    Point { x: radians.cos(), y: radians.sin() } * if at % 2 == 0 { 150.0 } else { root }
+  })
+
+  Frame { outline }
+}
+
+fn time_to_draw_over(tiling: Tiling) -> Duration {
+  started = Clock.monotonic()
+  if stars.draw(tiling, 67.5).faces.is_empty() { panic("each polygon has a star") }
+  Clock.monotonic() - started
+}
+
+fn time_to_fit(tiling: Tiling, frame: Frame, area: F64) -> Duration {
+  started = Clock.monotonic()
+  pieces = stars.fit(tiling, frame, 67.5).pieces
+  if pieces.any(piece => piece.source is none) { panic("each piece has a source") }
+  if pieces.sum(piece => piece.face.area()).round() != area { panic("the pieces fill the frame") }
+  Clock.monotonic() - started
+}
+
+// Prints how the times compare, and says whether that's fast enough.
+fn report(name: Str, taken: Duration, plain: Duration, max_times: Int) -> Bool {
+  is_slow = taken > plain * max_times
+  Console.print("{if is_slow { "TOO SLOW" } else { "ok" }}: {name} took {taken}, against {plain}")
+  not is_slow
+}
+
 fn main() -> u8 {
   tilings: List<(Text, List<List<Point>>)> = [
     ("a grid with errors of a few tolerances", grid(0.0005)),
@@ -91,10 +127,18 @@ fn main() -> u8 {
     // The grid is timed before and after, in case the machine gets busier.
     (before, taken, after) =
       (time_to_draw(grid(0.0)), time_to_draw(polygons), time_to_draw(grid(0.0)))
-    plain = max(before, after)
-    is_slow = taken > plain * max_times_slower
-    Console.print("{if is_slow { "TOO SLOW" } else { "ok" }}: {name} took {taken}, against {plain}")
-    if is_slow { status = 1 }
+    if not report(name, taken, max(before, after), max_times_slower) { status = 1 }
+  }
+
+  for (name, root, area) in [
+    ("a round frame", 150.0, 70685.0),
+    ("a toothed frame", 130.0, 61261.0),
+  ] {
+    frame = gear(root)
+    tiling = BuiltIn.squares.covering(frame)
+    (before, taken, after) =
+      (time_to_draw_over(tiling), time_to_fit(tiling, frame, area), time_to_draw_over(tiling))
+    if not report(name, taken, max(before, after), max_times_slower_to_fit) { status = 1 }
   }
 
   status
