@@ -133,6 +133,11 @@ pub fn fit(tiling: Tiling, frame: Frame, degrees: F64, can_flip: Bool = false) -
     identical(result, fit_partial(tiling, frame, degrees, can_flip))
   }
 
+  claim if fit_partial(tiling, frame, degrees, can_flip) succeeds
+      and draw(tiling, degrees, can_flip) succeeds {
+    succeeds
+  }
+
   fitted = fit_partial(tiling, frame, degrees, can_flip)
   reports = fitted.unframed.unsuitable
   if reports.is_empty() { return fitted }
@@ -151,6 +156,15 @@ pub fn fit_partial(tiling: Tiling, frame: Frame, degrees: F64, can_flip: Bool = 
   }
 
   claim if succeeds { groups_each_piece(result, tiling.tolerance, can_flip) }
+  claim if succeeds {
+    every part in result.parts { part.is_on(result.unframed.lines) }
+  }
+
+  claim if succeeds {
+    every piece in result.pieces { piece.is_from(result.unframed.faces) }
+  }
+
+  claim fails == (not (0.0 < degrees < 90.0) or rings_of(frame, tiling.tolerance) fails)
   claim never panics
   claim terminates
 

@@ -3,13 +3,19 @@
 // of each region instead would go wrong in slivers.
 
 import ./circuits { opposite }
-import ./faces { Face }
+import ./faces { Face, are_below }
 import ./geometry { Point, Segment }
 import ./overlay { Overlay, lay_over }
 
 // A face in a frame. Its source is the position of the unframed pattern's face that it lies in, and
 // is none for a region that was open to the outside.
 pub data Piece { face: Face, source: Size?, is_whole: Bool }
+
+// A piece's source is one of these faces, and a whole piece is that very face.
+pub spec fn Piece.is_from(self, sources: [Face]) -> Bool {
+  source = @source else return not @is_whole
+  source < sources.size and (not @is_whole or identical(@face, sources[source]))
+}
 
 // Part of a segment. One that runs along the frame's edge isn't inside it.
 pub data Stretch { start: Point, end: Point, is_inside: Bool }
@@ -25,13 +31,18 @@ pub fn cut_out(
   rings: [List<Point>],
   tolerance: F64,
 ) -> Cutout {
+  proved require on_left.size == 2 * segments.size and are_below(on_left, sources.size)
+
+  claim every piece in result.pieces { piece.is_from(sources) }
+  claim result.stretches.size == segments.size
+
   overlay = lay_over(segments, rings, tolerance)
-  walls = walls_of(overlay, on_left)
+  walls = walls_of(overlay, on_left, proof_only(sources.size))
   traced = faces.trace(overlay.links, tolerance)
 
   // The outside comes after the faces.
   region_of: List<Size> = traced.on_left.map(face => face else traced.faces.size)
-  places = places_of(region_of, traced.faces.size, walls)
+  places = places_of(region_of, traced.faces.size, walls, proof_only(sources.size))
 
   var is_cut = List.filled(sources.size, false)
   for walk in overlay.border {
@@ -42,6 +53,8 @@ pub fn cut_out(
 
   var pieces = List<Piece>()
   for at, face in take traced.faces {
+    invariant every piece in pieces { piece.is_from(sources) }
+
     some(Place { is_inside: true, source }) = places[at] else continue
     if source is some(whole) and not is_cut[whole] {
       pieces.push(Piece { face: sources[whole], source, is_whole: true })
@@ -71,8 +84,23 @@ type Wall { is_border: Bool = false, changes_side: Bool = false, beyond: Beyond 
 // The source is unknown if rounding has merged two segments there, near a very sharp tip.
 type Beyond = same_source | source(Size?) | unknown
 
+spec fn lead_to_sources(walls: [Wall], count: Int) -> Bool {
+  every wall in walls {
+    if wall.beyond is :source(some(source)) { source < count }
+  }
+}
+
+spec fn Place.is_among(self, count: Int) -> Bool {
+  if @source is some(source) { source < count }
+}
+
 // Returns a wall for each walk along the links.
-fn walls_of(overlay: Overlay, on_left: [Size?]) -> List<Wall> {
+fn walls_of(overlay: Overlay, on_left: [Size?], sources: ProofOnly<Size>) -> List<Wall> {
+  proved require overlay.is_whole()
+  proved require on_left.size == 2 * overlay.routes.size and are_below(on_left, sources)
+
+  claim result.size == 2 * overlay.links.size and lead_to_sources(result, sources)
+
   var walls = List.filled(2 * overlay.links.size, Wall {})
   for at, route in overlay.routes {
     for walk in route {
@@ -93,14 +121,38 @@ fn walls_of(overlay: Overlay, on_left: [Size?]) -> List<Wall> {
 }
 
 // Spreads from the outside over the walls, and returns each region's place.
-fn places_of(region_of: [Size], outside: Size, walls: [Wall]) -> List<Place?> {
+fn places_of(
+  region_of: [Size],
+  outside: Size,
+  walls: [Wall],
+  sources: ProofOnly<Size>,
+) -> List<Place?> {
+  proved require region_of.size % 2 == 0 and region_of.all(region => region <= outside)
+  proved require walls.size == region_of.size and lead_to_sources(walls, sources)
+
+  claim result.size == outside + 1
+  claim every place in result {
+    if place is some(it) { it.is_among(sources) }
+  }
+
   var walks_around = List.filled(outside + 1, List<Size>())
-  for walk, region in region_of { walks_around[region].push(walk) }
+  for walk, region in region_of {
+    invariant walks_around.size == outside + 1
+    invariant every walks in walks_around { walks.all(it => it < walls.size) }
+
+    walks_around[region].push(walk)
+  }
 
   var places = List<Place?>.filled(outside + 1, none)
   var waiting: List<(Size, Place)> = [(outside, Place { is_inside: false, source: none })]
   places[outside] = waiting[0].1
   while waiting.pop() is some((region, place)) {
+    invariant places.size == outside + 1
+    invariant every (at, it) in waiting { at <= outside and it.is_among(sources) }
+    invariant every known in places {
+      if known is some(it) { it.is_among(sources) }
+    }
+
     decreases waiting.size + places.count(it => it is none)
 
     for walk in walks_around[region] {

@@ -32,10 +32,9 @@ spec fn keep_shapes(faces: [Face], borders: [Circuit], tolerance: F64) -> Bool {
 // are numbered as in a Circuit.
 pub data Traced { faces: List<Face>, on_left: List<Size?> }
 
-// Each walk is either on the outside, or has one of the first `count` faces.
-pub spec fn are_below(faces: [Size?], count: Int) -> Bool {
-  every face in faces {
-    if face is some(at) { at < count }
+pub spec fn are_below(positions: [Size?], count: Int) -> Bool {
+  every position in positions {
+    if position is some(at) { at < count }
   }
 }
 

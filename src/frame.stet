@@ -59,6 +59,8 @@ pub fn rings_of(frame: Frame, tolerance: F64) -> List<List<Point>> fails FrameEr
 
   var rings: List<List<Point>> = [counterclockwise(frame.outline, :outline, tolerance)]
   for at, opening in frame.openings {
+    invariant every done in 0..at { frame.openings[done].size > 0 }
+
     rings.push(counterclockwise(opening, :opening(at), tolerance))
   }
 
@@ -70,6 +72,8 @@ pub fn rings_of(frame: Frame, tolerance: F64) -> List<List<Point>> fails FrameEr
 fn counterclockwise(corners: [Point], part: FramePart, tolerance: F64) -> List<Point>
     fails FrameError {
   require is_tolerance(tolerance)
+
+  claim if succeeds { corners.size > 0 }
 
   alone = Tiling([copy corners], tolerance) catch e {
     match e {

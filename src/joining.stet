@@ -31,6 +31,7 @@ pub spec fn are_apart(points: [Point], tolerance: F64) -> Bool {
 pub fn join(polygons: [List<Point>], tolerance: F64) -> Mesh {
   claim result.rings.size == polygons.size and result.is_whole()
   claim are_apart(result.corners, tolerance)
+  claim every at, polygon in polygons { polygon.size > 0 or result.rings[at].is_empty() }
   claim every at, polygon in polygons {
     result.rings[at].is_empty() or every point in polygon {
       result.rings[at].any(corner => is_stand_in(result.corners, corner, point, tolerance))
@@ -44,6 +45,7 @@ pub fn join(polygons: [List<Point>], tolerance: F64) -> Mesh {
   var rings = List<List<Size>>(), start = 0
   for at, polygon in polygons {
     invariant rings.size == at and 0 <= start <= points.size
+    invariant every done, ring in rings { polygons[done].size > 0 or ring.is_empty() }
     invariant identical(points[start..], polygons[at..].flat_map(it => it))
 
     invariant every done, ring in rings {
@@ -67,6 +69,7 @@ fn ring_through(given: [Size], corners: [Point], index: Index, tolerance: F64) -
   proved require is_index_of(index, corners)
 
   claim result.all(corner => corner < corners.size)
+  claim given.size > 0 or result.is_empty()
   claim result.is_empty() or given.all(corner => result.has(corner))
 
   var ring = List<Size>()

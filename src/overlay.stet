@@ -1,5 +1,6 @@
 // Lays a frame's edge over some segments, and cuts both wherever they meet.
 
+import ./faces { are_below }
 import ./geometry { Point, Segment, edges }
 import ./joining
 import ./nearby { Bounds, Index }
@@ -39,10 +40,16 @@ pub fn lay_over(segments: [Segment], rings: [List<Point>], tolerance: F64) -> Ov
   (nodes, paths) = cut(snapped.near.map(at => segments[at]) + snapped.rings.flat_map(edges))
 
   var path_of = List<Size?>.filled(segments.size, none)
-  for path, at in snapped.near { path_of[at] = path }
+  for path, at in snapped.near {
+    invariant path_of.size == segments.size and are_below(path_of, snapped.near.size)
+
+    path_of[at] = path
+  }
 
   var links = Links {}, routes = List<List<Size>>(), border = List<Size>()
   for at, segment in segments {
+    invariant routes.size == at and every route in routes { are_walks(route, links.all) }
+
     if path_of[at] is some(path) {
       routes.push(links.route_through(paths[path], nodes))
     } else {
@@ -51,17 +58,30 @@ pub fn lay_over(segments: [Segment], rings: [List<Point>], tolerance: F64) -> Ov
     }
   }
 
-  for path in paths[snapped.near.size..] { border.append(links.route_through(path, nodes)) }
+  for path in paths[snapped.near.size..] {
+    invariant are_walks(border, links.all) and every route in routes { are_walks(route, links.all) }
+
+    border.append(links.route_through(path, nodes))
+  }
+
   Overlay { links: links.all, routes, border }
 }
 
 // The Map has the walk from one node to another.
 type Links { all: List<Segment> = [], walks: Map<(Size, Size), Size> = Map() }
+  claim every _, walk in @walks { walk < 2 * @all.size }
 
 // Adds whichever of the path's links are new.
 fn Links.route_through(edit self, path: [Size], nodes: [Point]) -> List<Size> {
+  proved require path.all(node => node < nodes.size)
+
+  claim @all.size >= old @all.size and are_walks(result, @all)
+
   var route = List<Size>()
   for step in 1..path.size {
+    invariant @all.size >= old @all.size and are_walks(route, @all)
+    invariant every _, walk in @walks { walk < 2 * @all.size }
+
     (from, to) = (path[step - 1], path[step])
     if @walks.get((from, to)) is some(walk) {
       route.push(walk)
@@ -79,11 +99,20 @@ fn Links.route_through(edit self, path: [Size], nodes: [Point]) -> List<Size> {
 // Returns the points where the segments end or meet, and each segment's path through them.
 fn cut(segments: [Segment]) -> (List<Point>, List<List<Size>>) {
   claim result.1.size == segments.size
+  claim every path in result.1 { path.all(node => node < result.0.size) }
 
-  var nodes = segments.flat_map(segment => [segment.start, segment.end])
+  var nodes = List.filled_by(2 * segments.size, at => if at % 2 == 0 {
+    segments[at / 2].start
+  } else {
+    segments[at / 2].end
+  })
+
   var paths = List<List<Size>>.filled_by(segments.size, at => [2 * at, 2 * at + 1])
   hair = rounding * (nodes.map(node => node.max_abs_component()).max_by(it => it) else 0.0)
   for _ in 0..max_rounds {
+    invariant paths.size == segments.size
+    invariant every path in paths { path.all(node => node < nodes.size) }
+
     // Welding keeps the earlier of two points, so the segments' own ends stay where they are.
     (welded, node_of) = joining.weld(nodes, hair)
     index = joining.index_of(welded)

@@ -2,21 +2,42 @@
 
 import ./crossings { Split, legs_of }
 import ./cutout { Stretch }
-import ./geometry { Point, distance }
+import ./geometry { Point, Segment, distance }
 import ./lines { Line }
 
 // A part of the line that has this position in the unframed pattern. It has two or three points,
 // and runs the same way as its line.
 pub data LinePart { line: Size, points: List<Point> }
 
+pub spec fn LinePart.is_on(self, lines: [Line]) -> Bool {
+  @line < lines.size and are_on(@points, lines[@line])
+}
+
+// Each point is an end of one of the line's legs, or a point of that leg.
+spec fn are_on(points: [Point], line: Line) -> Bool {
+  every point in points {
+    is_on(point, Segment { start: line.start, end: line.bend else line.end })
+      or is_on(point, Segment { start: line.bend else line.start, end: line.end })
+  }
+}
+
+spec fn is_on(point: Point, leg: Segment) -> Bool {
+  identical(point, leg.start)
+    or identical(point, leg.end)
+    or any other: Point { identical(point, leg.nearest(other)) }
+}
+
 // The lines were split into the segments, and each of those was cut into stretches.
 pub fn parts_of(lines: [Line], split: Split, stretches: [List<Stretch>]) -> List<LinePart> {
-  require split.counts.size == lines.size and stretches.size == split.segments.size
+  proved require split.is_of(lines) and stretches.size == split.segments.size
 
-  claim every part in result { part.line < lines.size }
+  claim every part in result { part.is_on(lines) }
 
   var parts = List<LinePart>(), first = 0
   for position, line in lines {
+    invariant 0 <= first and first + split.counts[position..].sum() == stretches.size
+    invariant every part in parts { part.is_on(lines) }
+
     // The segments lead from the line's start to its end, but each may point either way.
     var course = List<Stretch>(), reached = line.start
     for at in first..first + split.counts[position] {
@@ -40,6 +61,8 @@ pub fn parts_of(lines: [Line], split: Split, stretches: [List<Stretch>]) -> List
 }
 
 fn runs_inside(line: Line, course: [Stretch]) -> List<List<Point>> {
+  claim every run in result { are_on(run, line) }
+
   // The segments may stray from the line by the tolerance, so each point is put back on its leg.
   legs = legs_of(line)
   (first_leg, last_leg) = (legs[0], legs[legs.size - 1])
@@ -47,6 +70,8 @@ fn runs_inside(line: Line, course: [Stretch]) -> List<List<Point>> {
 
   var runs = List<List<Point>>(), run = List<Point>()
   for at, stretch in course {
+    invariant are_on(run, line) and every done in runs { are_on(done, line) }
+
     if not stretch.is_inside { continue }
     leg = if at <= turn { first_leg } else { last_leg }
     if run.is_empty() {

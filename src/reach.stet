@@ -2,7 +2,7 @@
 // be, so an overlap that's within the tolerance leaves no piece.
 
 import ./cutout { cut_out }
-import ./faces { Face }
+import ./faces { Face, are_below }
 import ./geometry { Point, Segment, edges }
 
 // Returns the positions of the polygons that reach in by more than the tolerance. They must all be
@@ -12,7 +12,13 @@ pub fn reaching_in(polygons: [Face], rings: [List<Point>], tolerance: F64) -> Li
 
   var segments = List<Segment>(), on_left = List<Size?>(), backs = Map<(Place, Place), Size>()
   for position, polygon in polygons {
+    invariant on_left.size == 2 * segments.size and are_below(on_left, polygons.size)
+    invariant every _, walk in backs { walk < on_left.size }
+
     for side in edges(polygon.outline) {
+      invariant on_left.size == 2 * segments.size and are_below(on_left, polygons.size)
+      invariant every _, walk in backs { walk < on_left.size }
+
       (start, end) = (place_of(side.start), place_of(side.end))
       if backs.get((start, end)) is some(walk) {
         on_left[walk] = position

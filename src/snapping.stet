@@ -28,7 +28,9 @@ pub fn snap(rings: [List<Point>], segments: [Segment], tolerance: F64) -> Snappe
   }
 
   var snapped = List<List<Point>>(), first = 0
-  for ring in rings {
+  for done, ring in rings {
+    invariant 0 <= first and first + rings[done..].flat_map(edges).size == sides.size
+
     var course = List<Point>()
     for at, side in edges(ring) {
       course.append(course_of(side, near_side[first + at], tolerance))

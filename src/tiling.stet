@@ -94,6 +94,10 @@ pub fn Tiling.new(polygons: [List<Point>], tolerance: F64? = none) -> Tiling fai
   claim if succeeds and tolerance is some(given) { result.tolerance == given }
   claim if succeeds { keeps_corners(polygons, result.polygons, result.tolerance) }
   claim if tolerance is some(given) and is_tolerance(given) { never fails :bad_tolerance }
+  claim if succeeds {
+    every corners in polygons { corners.size > 0 }
+  }
+
   claim never panics
   claim terminates
 
