@@ -146,15 +146,16 @@ fn places_of(
   var places = List<Place?>.filled(outside + 1, none)
   var waiting: List<(Size, Place)> = [(outside, Place { is_inside: false, source: none })]
   places[outside] = waiting[0].1
-  while waiting.pop() is some((region, place)) {
+
+  // Each region waits just once.
+  for _ in 0..=outside {
     invariant places.size == outside + 1
     invariant every (at, it) in waiting { at <= outside and it.is_among(sources) }
     invariant every known in places {
       if known is some(it) { it.is_among(sources) }
     }
 
-    decreases waiting.size + places.count(it => it is none)
-
+    (region, place) = waiting.pop() else break
     for walk in walks_around[region] {
       neighbor = region_of[opposite(walk)]
       if places[neighbor] is not none { continue }
