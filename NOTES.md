@@ -1,7 +1,7 @@
 # Notes
 
 ## Open questions about the spec
-None.
+- **Should covering a frame have a limit on its size?** It has none, as `BuiltIn.tiling` has none. A frame that's a million edges on each side runs out of memory, which rule 7 doesn't cover. A long, thin frame at a slant also gets the whole rectangle around it.
 
 ## Rules that must always hold
 1. Each ray is paired exactly once, shortest meeting first, or its polygon is reported as unsuitable for that angle and has no lines.
@@ -41,3 +41,6 @@ None.
 - A frame's groups count just the faces in it, by shape alone, whatever their sources.
 - With a frame, drawing only fails for the unsuitable polygons that reach into it by more than the tolerance, and the failure lists just those. A result lists them all.
 - A built-in tiling that covers a frame keeps its place around the origin, and goes far enough that every face has a source.
+- Where a frame or a gap in it is thinner than two tolerances, and both sides pass the same bend or crossing, it may close up there.
+- A frame's corners that are within the tolerance of each other are one corner, as in a tiling. That, giving way to a line, and dropping a face's flat corner can each move the frame's edge by up to the tolerance.
+- A rectangle with a negative width or height is the same frame as with a positive one.

@@ -19,8 +19,15 @@ stet add "$package" art/stars
 stet prove --thorough
 stet run src/main.stet > printed.txt
 diff - printed.txt <<END
-cut 60 with 8 corners
-cut 204 with 6 corners
-cut 63 with 16 corners
+cut 24 with 3 corners and area 1.7
+cut 24 with 7 corners and area 1141.5
+cut 14 with 3 corners and area 98.8
+cut 12 with 5 corners and area 120.3
+cut 4 with 5 corners and area 237.4
+cut 60 with 8 corners and area 468.6
+cut 204 with 6 corners and area 1248.5
+cut 18 with 13 corners and area 2669.9
+cut 16 with 5 corners and area 255.6
+cut 45 with 16 corners and area 3862.7
 8 lines enclose 2 stars
 END
