@@ -23,8 +23,11 @@ fn random_case(family: Family, placing: Placing, seed: u64, tolerance: F64? = no
   pattern = stars.draw_partial(tiling, given.degrees)
   spans = legs(pattern.lines) + sides(tiling.polygons.first() else triangle)
   var rng = random.new(seed +% 1)
+  var openings = rng.below(3)
   loop {
-    rings = List.filled_by(1 + rng.below(3), at => {
+    // Openings are seldom sound, so they get many tries.
+    if openings > 0 and rng.below(60) == 0 { openings -= 1 }
+    rings = List.filled_by(1 + openings, at => {
       ring = if at == 0 or rng.below(2) == 0 or pattern.faces.is_empty() {
         ring_among(edit rng, spans, placing, if at == 0 { 9.0 } else { 1.0 })
       } else {
@@ -245,4 +248,21 @@ test "a built-in tiling gives every piece a source, at any angle" (kind: BuiltIn
   degrees = each(0.5, 89.5, 18.0 * F64(1 + rng.below(4)), 1.0 + 88.0 * rng.float())
   fitted = stars.fit(kind.covering(frame, 2.0), frame, degrees)
   expect fitted.pieces.all(piece => piece.source is not none)
+}
+
+test "the random frames have openings, split lines and run along them" {
+  cases = List.filled_by(100, seed => random_case(Family.all[seed % 4], :exact, u64(seed)))
+  expect cases.count(it => not it.frame.holes.is_empty()) >= 20
+  expect cases.count(it => it.fitted.pieces.any(piece => piece.is_whole)) >= 20
+  expect cases.count(
+    it => Set.of(it.fitted.parts.map(part => part.line)).size < it.fitted.parts.size
+  ) >= 10
+  expect cases.count(it => {
+    spans = legs(it.fitted.unframed.lines)
+    borders_of(it.frame).any(side => gap(spans, side.at(0.37)) < 1e-9)
+  }) >= 10
+
+  expect cases.count(it => {
+    is_clear_cut(legs(it.fitted.unframed.lines) + borders_of(it.frame), 2.0 * it.tolerance)
+  }) >= 80
 }
