@@ -207,7 +207,6 @@ fn drawing_of(tiling: Tiling, degrees: F64, can_flip: Bool) -> Drawing {
     invariant every report in unsuitable { has_cause(tiling, degrees, report) }
     invariant every line in all_lines { keep_line(segments, line, tiling.tolerance) }
     invariant are_on_lines(segments, all_lines, tiling.tolerance)
-    invariant counts.size == all_lines.size and counts.sum() == segments.size
 
     ways = lines_in(polygon, outline, degrees, tiling.tolerance)
     (drawn, split) = first_uncrowded(ways, tiling.tolerance) else {
@@ -218,8 +217,6 @@ fn drawing_of(tiling: Tiling, degrees: F64, can_flip: Bool) -> Drawing {
 
     prove every line in all_lines + drawn {
       keep_line(segments + split.segments, line, tiling.tolerance)
-    } by {
-      crossings.more_segments_keep_line(segments, split.segments, line, tiling.tolerance)
     }
 
     all_lines.append(drawn)

@@ -137,7 +137,6 @@ fn places_of(
 
   var walks_around = List.filled(outside + 1, List<Size>())
   for walk, region in region_of {
-    invariant walks_around.size == outside + 1
     invariant every walks in walks_around { walks.all(it => it < walls.size) }
 
     walks_around[region].push(walk)
@@ -149,11 +148,7 @@ fn places_of(
 
   // Each region waits just once.
   for _ in 0..=outside {
-    invariant places.size == outside + 1
     invariant every (at, it) in waiting { at <= outside and it.is_among(sources) }
-    invariant every known in places {
-      if known is some(it) { it.is_among(sources) }
-    }
 
     (region, place) = waiting.pop() else break
     for walk in walks_around[region] {

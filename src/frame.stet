@@ -59,8 +59,6 @@ pub fn rings_of(frame: Frame, tolerance: F64) -> List<List<Point>> fails FrameEr
 
   var rings: List<List<Point>> = [counterclockwise(frame.outline, :outline, tolerance)]
   for at, opening in frame.openings {
-    invariant every done in 0..at { frame.openings[done].size > 0 }
-
     rings.push(counterclockwise(opening, :opening(at), tolerance))
   }
 

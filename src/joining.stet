@@ -45,7 +45,6 @@ pub fn join(polygons: [List<Point>], tolerance: F64) -> Mesh {
   var rings = List<List<Size>>(), start = 0
   for at, polygon in polygons {
     invariant rings.size == at and 0 <= start <= points.size
-    invariant every done, ring in rings { polygons[done].size > 0 or ring.is_empty() }
     invariant identical(points[start..], polygons[at..].flat_map(it => it))
 
     invariant every done, ring in rings {

@@ -58,11 +58,7 @@ pub fn lay_over(segments: [Segment], rings: [List<Point>], tolerance: F64) -> Ov
     }
   }
 
-  for path in paths[snapped.near.size..] {
-    invariant are_walks(border, links.all) and every route in routes { are_walks(route, links.all) }
-
-    border.append(links.route_through(path, nodes))
-  }
+  for path in paths[snapped.near.size..] { border.append(links.route_through(path, nodes)) }
 
   Overlay { links: links.all, routes, border }
 }
@@ -110,7 +106,6 @@ fn cut(segments: [Segment]) -> (List<Point>, List<List<Size>>) {
   var paths = List<List<Size>>.filled_by(segments.size, at => [2 * at, 2 * at + 1])
   hair = rounding * (nodes.map(node => node.max_abs_component()).max_by(it => it) else 0.0)
   for _ in 0..max_rounds {
-    invariant paths.size == segments.size
     invariant every path in paths { path.all(node => node < nodes.size) }
 
     // Welding keeps the earlier of two points, so the segments' own ends stay where they are.

@@ -16,7 +16,6 @@ pub fn reaching_in(polygons: [Face], rings: [List<Point>], tolerance: F64) -> Li
     invariant every _, walk in backs { walk < on_left.size }
 
     for side in edges(polygon.outline) {
-      invariant on_left.size == 2 * segments.size and are_below(on_left, polygons.size)
       invariant every _, walk in backs { walk < on_left.size }
 
       (start, end) = (place_of(side.start), place_of(side.end))
