@@ -87,6 +87,13 @@ pub fn split_lines(lines: [Line], tolerance: F64) -> Split? {
     prove every step in 1..path.size { runs_along(path[step - 1], path[step], course, tolerance) }
     prove every step in 1..path.size { is_along(path[step - 1], path[step], line, tolerance) }
     prove every piece in pieces { is_along(piece.start, piece.end, line, tolerance) }
+
+    // Each step of the path is one piece, which may point either way.
+    prove every step in 1..path.size {
+      identical(pieces[step - 1], Segment { start: path[step - 1], end: path[step] })
+        or identical(pieces[step - 1], Segment { start: path[step], end: path[step - 1] })
+    }
+
     prove leads(path, line.start, line.end, pieces)
     prove line.bend is none or stops.has(node_of[routes[at][1]])
     prove visits_bend(path, line, tolerance)
