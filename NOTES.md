@@ -1,7 +1,7 @@
 # Notes
 
 ## Open questions about the spec
-- **Should covering a frame have a limit on its size?** It has none, as `BuiltIn.tiling` has none. A frame that's a million edges on each side runs out of memory, which rule 7 doesn't cover. A long, thin frame at a slant also gets the whole rectangle around it.
+- **What should become of a scrap that has no neighbor but other scraps, or none at all?** The ticket takes every scrap off the list, but gives this one nowhere to go, and dropping it would leave the frame bare (rule 9). So it stays in the pieces and the groups, just as it was. It could instead follow a neighboring scrap to the piece that takes that one, but the ticket judges neighbors before any joining.
 
 ## Rules that must always hold
 1. Each ray is paired exactly once, shortest meeting first, or its polygon is reported as unsuitable for that angle and has no lines.
@@ -14,6 +14,7 @@
 8. Mirroring a polygon mirrors its lines, up to its own symmetry, and never changes whether it suits the angle. Nor does turning it, or listing it from another corner. The one exception is a polygon that's symmetric to within the tolerance but not exactly, with a tie or a near miss right at the tolerance.
 9. The faces in a frame fill it, to within the tolerance. None overlap, none stick out, and nothing is left bare. Rules 5 and 6 hold for them too.
 10. A frame never moves a line or pairs rays differently. Inside it, the lines are those of the unframed pattern.
+11. A least area only changes a frame's pieces and groups, and one of 0 changes nothing. A piece that isn't a scrap, and takes none, is just as it was.
 
 ## Other rules that a user would notice
 - "Shortest meeting" means shortest first. We take the shortest meeting of two free rays, again and again. If that strands a ray, the polygon is unsuitable, even where a longer pairing would use every ray.
@@ -36,7 +37,7 @@
 - A coordinate can be at most 1e100, and at most 1e12 tolerances from the origin. The tolerance is at least 1e-100. Beyond those, floats would give wrong answers.
 - A frame uses the tiling's tolerance. It's refused if its outline or an opening would be refused as a polygon of a tiling, if an opening isn't wholly inside the outline or is inside another, or if any two of them cross or come within the tolerance.
 - A line that leaves the frame and comes back gives several parts, and one that only touches its edge stays in one. A stretch that runs along the edge is left out.
-- Every region inside a frame is a face. Its source is the face of the unframed pattern that it lies in. One that was open to the outside has no source, and isn't whole.
+- Before scraps are joined, every region inside a frame is a face. Its source is the face of the unframed pattern that it lies in. One that was open to the outside has no source, and isn't whole.
 - A bend or crossing within the tolerance of the frame's edge counts as on it, and so does a corner of the frame that's as near to a line. It's the frame that gives way, and never the line. Larger slivers are kept.
 - A frame's groups count just the faces in it, by shape alone, whatever their sources.
 - With a frame, drawing only fails for the unsuitable polygons that reach into it by more than the tolerance, and the failure lists just those. A result lists them all.
@@ -44,3 +45,7 @@
 - Where a frame or a gap in it is thinner than two tolerances, and both sides pass the same bend or crossing, it may close up there.
 - A frame's corners that are within the tolerance of each other are one corner, as in a tiling. That, giving way to a line, and dropping a face's flat corner can each move the frame's edge by up to the tolerance.
 - A rectangle with a negative width or height is the same frame as with a positive one.
+- A scrap is a piece that isn't whole, and whose `area()` is less than the least area. No tolerance applies, so rounding decides for a piece that's right at the least area. A least area that's negative or isn't finite is refused.
+- A scrap goes to the neighbor, other than a scrap, with which it shares the most outline. All their shared stretches add up, around holes too. Any stretch counts, however short, and so does one where a gap in the frame has closed up. A point doesn't.
+- Scraps and neighbors are judged once, before any joining. So a small whole piece that takes a scrap stays, even if the two together are under the least area.
+- A piece that takes scraps is one face, with the usual rules for corners and holes. It keeps its source and its turn in the list, isn't whole, and is grouped by its new shape.
