@@ -28,7 +28,7 @@ fn main() {
 |-|-|
 | `Tiling(polygons, tolerance)` | Joins your polygons. They may be concave, run in either direction and leave gaps. It fails if they overlap, or if one crosses itself or comes within the tolerance of touching itself. |
 | `BuiltIn.NAME.tiling(width, height, edge_length)` | Returns the polygons whose centers are in a rectangle around the origin. `BuiltIn.NAME.classic_angle` is a good angle to start from. |
-| `BuiltIn.NAME.covering(frame, edge_length)` | Returns enough of the same tiling that every piece in the frame has a source. It fills the rectangle around the frame, wherever that lies. |
+| `BuiltIn.NAME.covering(frame, edge_length)` | Returns enough of the same tiling that every piece in the frame has a source. It fills the rectangle around the frame, wherever that lies. There's no limit on its size, and the time and memory grow with that rectangle, even for a thin frame at a slant. |
 | `draw(tiling, degrees, can_flip)` | Returns the pattern, or fails with the polygons that are unsuitable for that angle. The angle is measured from the edge, and is more than 0 and less than 90. Mirror images only match if you pass `can_flip: true`. |
 | `draw_partial(tiling, degrees, can_flip)` | Leaves the unsuitable polygons blank, and lists them in `pattern.unsuitable`. |
 | `Frame { outline, openings }` | A polygon, less any openings. They may be concave and run in either direction. `Frame.rectangle(width, height)` is a rectangle around the origin. |
