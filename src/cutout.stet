@@ -20,8 +20,15 @@ pub spec fn Piece.is_from(self, sources: [Face]) -> Bool {
 // Part of a segment. One that runs along the frame's edge isn't inside it.
 pub data Stretch { start: Point, end: Point, is_inside: Bool }
 
-// Each segment has a list of stretches, from its start to its end.
-pub data Cutout { pieces: List<Piece>, stretches: List<List<Stretch>> }
+pub data Cutout {
+  pieces: List<Piece>,
+  // Each segment has a list of stretches, from its start to its end.
+  stretches: List<List<Stretch>>,
+  // What the pieces were traced from.
+  links: List<Segment>,
+  // The piece on the left of each walk along the links, unless that side is outside the frame.
+  on_left: List<Size?>,
+}
 
 // The sources are the faces that the segments enclose, and `on_left` is as in Traced.
 pub fn cut_out(
@@ -35,6 +42,8 @@ pub fn cut_out(
 
   claim every piece in result.pieces { piece.is_from(sources) }
   claim result.stretches.size == segments.size
+  claim result.on_left.size == 2 * result.links.size
+    and are_below(result.on_left, result.pieces.size)
 
   overlay = lay_over(segments, rings, tolerance)
   walls = walls_of(overlay, on_left, proof_only(sources.size))
@@ -51,11 +60,12 @@ pub fn cut_out(
     }
   }
 
-  var pieces = List<Piece>()
+  var pieces = List<Piece>(), piece_of = List<Size?>.filled(places.size, none)
   for at, face in take traced.faces {
     invariant every piece in pieces { piece.is_from(sources) }
 
     some(Place { is_inside: true, source }) = places[at] else continue
+    piece_of[at] = pieces.size
     if source is some(whole) and not is_cut[whole] {
       pieces.push(Piece { face: sources[whole], source, is_whole: true })
     } else {
@@ -73,7 +83,7 @@ pub fn cut_out(
     }
   }))
 
-  Cutout { pieces, stretches }
+  Cutout { pieces, stretches, links: overlay.links, on_left: region_of.map(at => piece_of[at]) }
 }
 
 type Place { is_inside: Bool, source: Size? }
