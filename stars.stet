@@ -18,6 +18,7 @@ import ./src/pairing { strands_a_ray }
 import ./src/parts
 import ./src/rays
 import ./src/reach
+import ./src/scraps
 import ./src/tiling
 
 pub type Point = geometry.Point
@@ -51,7 +52,7 @@ pub data Fitted {
   unframed: Pattern,
   // The parts of its lines that are inside the frame, in the order of those lines.
   parts: List<LinePart>,
-  // Every region inside the frame.
+  // Every region inside the frame, with the scraps joined to their neighbors.
   pieces: List<Piece>,
   // Each piece is in exactly one of these, whose `faces` are positions in `pieces`.
   groups: List<Group>,
@@ -64,12 +65,13 @@ pub table Reason | description: Str {
   crowded_lines  | "two lines run together, or too close to tell apart"
 }
 
-pub type PatternError = bad_angle | unsuitable(List<Unsuitable>)
+pub type PatternError = bad_angle | bad_least_area | unsuitable(List<Unsuitable>)
 
 PatternError is Shown {
   fn text(self) -> Text {
     match self {
       :bad_angle => "the contact angle must be more than 0 degrees and less than 90"
+      :bad_least_area => "the least area must be a finite number, and can't be negative"
       :unsuitable(reports) => {
         count = reports.size.with_noun("polygon", "polygons")
         first = reports.first() else return "the angle doesn't suit the tiling"
@@ -124,21 +126,28 @@ pub fn draw_partial(tiling: Tiling, degrees: F64, can_flip: Bool = false) -> Pat
 }
 
 // Like `draw`, but returns just the pieces that fill a frame. It only fails for the unsuitable
-// polygons that reach into the frame by more than the tolerance, and then lists those.
-pub fn fit(tiling: Tiling, frame: Frame, degrees: F64, can_flip: Bool = false) -> Fitted
-    fails PatternError | FrameError {
+// polygons that reach into the frame by more than the tolerance, and then lists those. A piece that
+// isn't whole and is under the least area is a scrap. It's joined to a neighbor that isn't one, and
+// stays as it is if it has no such neighbor.
+pub fn fit(
+  tiling: Tiling,
+  frame: Frame,
+  degrees: F64,
+  can_flip: Bool = false,
+  least_area: F64 = 0.0,
+) -> Fitted fails PatternError | FrameError {
   claim never panics
   claim terminates
   claim if succeeds {
-    identical(result, fit_partial(tiling, frame, degrees, can_flip))
+    identical(result, fit_partial(tiling, frame, degrees, can_flip, least_area))
   }
 
-  claim if fit_partial(tiling, frame, degrees, can_flip) succeeds
+  claim if fit_partial(tiling, frame, degrees, can_flip, least_area) succeeds
       and draw(tiling, degrees, can_flip) succeeds {
     succeeds
   }
 
-  fitted = fit_partial(tiling, frame, degrees, can_flip)
+  fitted = fit_partial(tiling, frame, degrees, can_flip, least_area)
   reports = fitted.unframed.unsuitable
   if reports.is_empty() { return fitted }
 
@@ -149,8 +158,13 @@ pub fn fit(tiling: Tiling, frame: Frame, degrees: F64, can_flip: Bool = false) -
 }
 
 // Like `fit`, but leaves all the unsuitable polygons blank.
-pub fn fit_partial(tiling: Tiling, frame: Frame, degrees: F64, can_flip: Bool = false) -> Fitted
-    fails PatternError | FrameError {
+pub fn fit_partial(
+  tiling: Tiling,
+  frame: Frame,
+  degrees: F64,
+  can_flip: Bool = false,
+  least_area: F64 = 0.0,
+) -> Fitted fails PatternError | FrameError {
   claim if succeeds {
     identical(result.unframed, draw_partial(tiling, degrees, can_flip))
   }
@@ -164,18 +178,23 @@ pub fn fit_partial(tiling: Tiling, frame: Frame, degrees: F64, can_flip: Bool = 
     every piece in result.pieces { piece.is_from(result.unframed.faces) }
   }
 
-  claim fails == (not (0.0 < degrees < 90.0) or rings_of(frame, tiling.tolerance) fails)
+  claim fails
+    == (not (0.0 < degrees < 90.0)
+      or not (0.0 <= least_area < F64.infinity())
+      or rings_of(frame, tiling.tolerance) fails)
   claim never panics
   claim terminates
 
   if not (0.0 < degrees < 90.0) { fail :bad_angle }
+  if least_area < 0.0 or not least_area.is_finite() { fail :bad_least_area }
   rings = rings_of(frame, tiling.tolerance)
 
   Drawing { pattern, split, on_left } = drawing_of(tiling, degrees, can_flip)
   cut = cutout.cut_out(split.segments, pattern.faces, on_left, rings, tiling.tolerance)
-  grouped = groups.group_faces(cut.pieces.map(piece => piece.face), tiling.tolerance, can_flip)
+  pieces = scraps.join(cut.pieces, cut.links, cut.on_left, least_area, tiling.tolerance)
+  grouped = groups.group_faces(pieces.map(piece => piece.face), tiling.tolerance, can_flip)
   inside = parts.parts_of(pattern.lines, split, cut.stretches)
-  Fitted { unframed: pattern, parts: inside, pieces: cut.pieces, groups: grouped }
+  Fitted { unframed: pattern, parts: inside, pieces, groups: grouped }
 }
 
 // A pattern, the segments that its faces were traced from, and the face on each side of those.

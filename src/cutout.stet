@@ -8,7 +8,7 @@ import ./geometry { Point, Segment }
 import ./overlay { Overlay, lay_over }
 
 // A face in a frame. Its source is the position of the unframed pattern's face that it lies in, and
-// is none for a region that was open to the outside.
+// is none for a region that was open to the outside. Taking scraps doesn't change it.
 pub data Piece { face: Face, source: Size?, is_whole: Bool }
 
 // A piece's source is one of these faces, and a whole piece is that very face.

@@ -1,7 +1,8 @@
 // Checks patterns in frames, on cases whose answers are known.
 
 import stars {
-  BuiltIn, Fitted, Frame, FrameError, Piece, Point, Tiling, Unsuitable, fit, fit_partial,
+  BuiltIn, Fitted, Frame, FrameError, PatternError, Piece, Point, Tiling, Unsuitable, fit,
+  fit_partial,
 }
 import ./samples { outline_of }
 
@@ -24,8 +25,12 @@ const slotted = outline_of([
 ])
 
 // The square's lines enclose the diamond.
-fn diamond_in(take outline: List<Point>, take openings: List<List<Point>> = []) -> Fitted {
-  fit(Tiling([square]), Frame { outline, openings }, 45.0)
+fn diamond_in(
+  take outline: List<Point>,
+  take openings: List<List<Point>> = [],
+  least_area: F64 = 0.0,
+) -> Fitted {
+  fit(Tiling([square]), Frame { outline, openings }, 45.0, least_area: least_area)
 }
 
 fn area_of(piece: Piece) -> F64 { piece.face.area().round_to(4) }
@@ -116,10 +121,10 @@ test "a frame uses the tiling's tolerance" {
   expect fit(Tiling([square], 0.02), thin, 45.0) fails FrameError.too_few_corners(:outline)
 }
 
-fn on_squares(side: F64, shift: F64 = 0.0) -> Fitted {
+fn on_squares(side: F64, shift: F64 = 0.0, least_area: F64 = 0.0) -> Fitted {
   half = side / 2.0
   frame = Frame { outline: rectangle(shift - half, -half, shift + half, half) }
-  fit(BuiltIn.squares.covering(frame), frame, 67.5)
+  fit(BuiltIn.squares.covering(frame), frame, 67.5, least_area: least_area)
 }
 
 test "a frame along lines of symmetry has half and quarter stars, and no slivers" {
@@ -147,9 +152,15 @@ test "slivers that are larger than the tolerance are kept" {
   }
 }
 
-fn screen(can_flip: Bool = false) -> Fitted {
+fn screen(can_flip: Bool = false, least_area: F64 = 0.0) -> Fitted {
   frame = Frame.rectangle(600.0, 900.0)
-  fit(BuiltIn.octagons_squares.covering(frame, edge_length: 40.0), frame, 67.5, can_flip)
+  fit(
+    BuiltIn.octagons_squares.covering(frame, edge_length: 40.0),
+    frame,
+    67.5,
+    can_flip,
+    least_area,
+  )
 }
 
 test "the screen is filled by 421 pieces" {
@@ -271,4 +282,106 @@ test "a polygon reaches into a frame that's within it, around it or just the sam
 
 test "a polygon in an opening doesn't reach into the frame" {
   expect in_the_way(rectangle(-9.0, -9.0, 9.0, 9.0), [rectangle(2.0, 0.0, 6.0, 4.0)]) == [3]
+}
+
+// Says whether the piece has just these corners, in this order from any one of them.
+fn has_outline(piece: Piece, corners: [Point]) -> Bool {
+  outline = piece.face.outline.map(corner => corner.map(x => x.round_to(4)))
+  first = outline.find(corners[0]) else return false
+  outline[first..] + outline[..first] == corners
+}
+
+test "a piece with just the least area isn't a scrap" {
+  expect diamond_in(square, least_area: each(2.0, 0.0, -0.0)) == diamond_in(square)
+}
+
+test "a whole piece takes all the scraps around it, even if it's under the least area" {
+  (before, after) = (diamond_in(square), diamond_in(square, least_area: each(3.0, 100.0)))
+  expect summary(after) == [(16.0, true, false)] and has_outline(after.pieces[0], square)
+  expect cutting_list(after) == [(16.0, 4, 1)]
+  expect after.parts.size == 4 and after.parts == before.parts and after.unframed == before.unframed
+}
+
+test "a least area that's negative or isn't finite is refused" {
+  least_area = each(-1.0, -1e-300, F64.infinity(), -F64.infinity(), F64.nan())
+  expect diamond_in(square, least_area: least_area) fails :bad_least_area
+  expect fit_partial(
+    Tiling([square]),
+    Frame { outline: square },
+    45.0,
+    least_area: least_area,
+  ) fails :bad_least_area
+}
+
+expect "{PatternError.bad_least_area}"
+  == "the least area must be a finite number, and can't be negative"
+
+test "a scrap goes to the neighbor that it shares most with, and not to the larger" {
+  outline = outline_of([(3.0, 0.0), (4.0, 0.0), (4.0, 8.0), (3.5, 8.0), (3.5, 2.5), (3.0, 1.0)])
+  (before, after) = (diamond_in(outline), diamond_in(outline, least_area: 1.0))
+  expect summary(before) == [(0.5, true, false), (1.5, false, false), (2.875, false, false)]
+  expect summary(after) == [(2.0, false, false), (2.875, false, false)]
+
+  joined = outline_of([(3.0, 0.0), (4.0, 0.0), (4.0, 2.0), (3.5, 2.5), (3.0, 1.0)])
+  expect after.pieces.any(piece => has_outline(piece, joined))
+  expect after.pieces.max_by(area_of) == before.pieces.max_by(area_of)
+}
+
+test "a piece that takes a scrap keeps its source, and loses its flat corners" {
+  fitted = diamond_in(slotted, least_area: 0.2)
+  expect fitted.pieces.size == 6 and fitted.groups.size == 5
+
+  joined = outline_of([(2.0, 0.0), (2.5, 0.5), (2.5, 4.0), (2.0, 4.0), (0.0, 2.0)])
+  [piece] = fitted.pieces.filter(it => has_outline(it, joined)) else panic("there should be one")
+  expect area_of(piece) == 5.875 and piece.source == 0
+}
+
+test "a scrap with a tie goes to one of the two neighbors" {
+  fitted = diamond_in(slotted, least_area: 0.3)
+  expect fitted.groups.size == 4
+  expect [[0.875, 1.75, 2.0, 2.0, 5.875], [1.125, 1.5, 2.0, 2.0, 5.875]].any(
+    areas => areas == summary(fitted).map(it => it.0)
+  )
+}
+
+test "a scrap that fills a hole leaves just its own hole" {
+  lock = rectangle(1.5, 1.5, 2.5, 2.5)
+  fitted = diamond_in(rectangle(-1.0, -1.0, 5.0, 5.0), [lock], least_area: 10.0)
+  expect summary(fitted) == [(35.0, false, false)]
+  [hole] = fitted.pieces[0].face.holes else panic("there should be one hole")
+  expect hole.size == 4 and lock.all(corner => hole.has(corner))
+}
+
+test "the screen's 24 triangles go to the pieces beside them" {
+  (before, after) = (screen(), screen(least_area: 25.0))
+  expect after.pieces.size == 397 and after.groups.size == 11
+  expect after.pieces.count(piece => piece.is_whole) == 309
+  expect after.parts.size == 784 and after.parts == before.parts
+  expect summary(after)[0].0 == 98.7658
+
+  gone = before.pieces.filter(piece => not after.pieces.has(piece))
+  expect gone.map(piece => (area_of(piece), piece.face.outline.size)).sorted_by(it => it)
+    == List.filled(24, (1.6885, 3)) + List.filled(24, (1141.4721, 7))
+
+  either_way = cutting_list(screen(can_flip: true, least_area: 25.0))
+  expect either_way.size == 9 and either_way.has((1143.1606, 6, 24))
+}
+
+test "the slivers around a frame of squares go to pieces that weren't whole" {
+  fitted = on_squares(4.1, least_area: 0.01)
+  expect on_squares(4.1).pieces.size == 57 and fitted.pieces.size == 41
+  expect fitted.pieces.count(piece => piece.is_whole) == 25
+}
+
+test "scraps are joined where an unsuitable polygon is left blank" {
+  tiling = Tiling([small_square, long_rectangle])
+  frame = Frame { outline: rectangle(0.0, 0.0, 3.0, 2.0) }
+  expect fit(tiling, frame, 60.0, least_area: 1.0) fails :unsuitable(_)
+  expect summary(fit_partial(tiling, frame, 60.0, least_area: 1.0))
+    == [(2.7321, true, false), (3.2679, false, false)]
+}
+
+test "a scrap stays if it has no neighbor, or none but scraps" {
+  outline = each(rectangle(1.5, 1.5, 2.5, 2.5), slotted)
+  expect diamond_in(outline, least_area: 6.0) == diamond_in(outline)
 }
