@@ -8,11 +8,19 @@ import ./samples { Family, nudged, sample }
 
 // How a frame's corners are placed. Most are put on the pattern's bends, crossings and lines, or
 // are then shaken by about the tolerance.
-type Placing = anywhere | exact | shaken
+pub type Placing = anywhere | exact | shaken
 
-type Case { fitted: Fitted, frame: Face, tolerance: F64, tiling: Tiling, degrees: F64 }
+// The frame is the given one as a face, with its close corners merged.
+pub data Case {
+  fitted: Fitted,
+  given: Frame,
+  frame: Face,
+  tolerance: F64,
+  tiling: Tiling,
+  degrees: F64,
+}
 
-fn random_case(family: Family, placing: Placing, seed: u64, tolerance: F64? = none) -> Case {
+pub fn random_case(family: Family, placing: Placing, seed: u64, tolerance: F64? = none) -> Case {
   given = if placing is :shaken and seed % 2 == 0 {
     nudged(family, seed)
   } else {
@@ -45,6 +53,7 @@ fn random_case(family: Family, placing: Placing, seed: u64, tolerance: F64? = no
     merged = rings.map(ring => without_close_corners(ring, tiling.tolerance))
     return Case {
       fitted,
+      given: frame,
       frame: Face { outline: merged[0], holes: copy merged[1..] },
       tolerance: tiling.tolerance,
       tiling,
@@ -66,7 +75,7 @@ fn without_close_corners(ring: [Point], tolerance: F64) -> List<Point> {
 // The strips can't see an upright side, so this has none.
 const triangle = samples.outline_of([(0.0, 0.0), (1.0, 0.1), (0.3, 1.0)])
 
-fn offset(edit rng: Rng) -> Point { Point { x: rng.float() - 0.5, y: rng.float() - 0.5 } }
+pub fn offset(edit rng: Rng) -> Point { Point { x: rng.float() - 0.5, y: rng.float() - 0.5 } }
 
 // Returns a ring around some point, which is usually concave. Some of its sides follow the spans.
 fn ring_among(edit rng: Rng, spans: [Span], placing: Placing, reach: F64) -> List<Point> {
@@ -88,15 +97,15 @@ fn ring_among(edit rng: Rng, spans: [Span], placing: Placing, reach: F64) -> Lis
   if rng.below(2) == 0 { corners } else { corners.reversed() }
 }
 
-fn borders_of(face: Face) -> List<Span> { sides(face.outline) + face.holes.flat_map(sides) }
+pub fn borders_of(face: Face) -> List<Span> { sides(face.outline) + face.holes.flat_map(sides) }
 
-fn gap(spans: [Span], point: Point) -> F64 {
+pub fn gap(spans: [Span], point: Point) -> F64 {
   var least = F64.infinity()
   for span in spans { least = min(least, span.gap_to(point)) }
   least
 }
 
-fn length_of(spans: [Span]) -> F64 { spans.sum(span => (span.to - span.from).length()) }
+pub fn length_of(spans: [Span]) -> F64 { spans.sum(span => (span.to - span.from).length()) }
 
 fn area_of(frame: Face) -> F64 {
   areas = ([frame.outline] + frame.holes).map(ring => {
@@ -195,7 +204,7 @@ test "shaking a frame by less than the tolerance makes no slivers and no more pa
   family: Family,
   seed: u64,
 ) {
-  Case { fitted, frame, tolerance, tiling, degrees } = random_case(family, :exact, seed)
+  Case { fitted, frame, tolerance, tiling, degrees, .. } = random_case(family, :exact, seed)
   if not is_clear_cut(legs(fitted.unframed.lines) + borders_of(frame), 2.0 * tolerance) { return }
 
   var rng = random.new(seed)
