@@ -45,3 +45,21 @@ test "a scrap never goes to another scrap, nor through it" {
   cut = cut_along(bands, [rectangle(0.0, 0.0, 9.0, 1.0)])
   expect moves(cut, 3.0) == [(1.0, 1.0), (2.0, 6.0), (6.0, 6.0)]
 }
+
+test "a slot that has closed up along a line leaves no slit in the joined piece" {
+  island = outline_of([(1.0, 1.0), (4.0, 1.0), (6.0, 1.0), (9.0, 1.0), (9.0, 3.0), (1.0, 3.0)])
+  slot = rectangle(2.0, 0.99993, 8.0, 1.00007)
+  cut = cut_along([island], [rectangle(0.5, 0.5, 9.5, 3.5), slot])
+  [piece] = join(cut.pieces, cut.links, cut.on_left, 12.0, 1e-4) else panic("there should be one")
+  expect piece.face.area() == 27.0 and piece.face.outline.size == 4 and piece.face.holes.is_empty()
+}
+
+test "an opening that a joined piece's outline touches is part of that outline, and not a hole" {
+  // Both the frame's edge and the opening give way to the peak's tip, and so they touch there.
+  peak = outline_of([(5.0, 0.0), (7.0, 4.0), (3.0, 4.0)])
+  opening = outline_of([(5.0, 0.00009), (5.5, 2.0), (4.5, 2.0)])
+  cut = cut_along([peak], [rectangle(0.0, -0.00009, 10.0, 10.0), opening])
+  [piece] = join(cut.pieces, cut.links, cut.on_left, 8.0, 1e-4) else panic("there should be one")
+  expect piece.face.area().is_near(99.0, 1e-3) and piece.face.holes.is_empty()
+  expect piece.face.outline.count(corner => corner == peak[0]) == 2
+}

@@ -385,3 +385,19 @@ test "a scrap stays if it has no neighbor, or none but scraps" {
   outline = each(rectangle(1.5, 1.5, 2.5, 2.5), slotted)
   expect diamond_in(outline, least_area: 6.0) == diamond_in(outline)
 }
+
+test "a scrap stays if it only touches a piece at a point" {
+  // The tips of two diamonds meet, and the scraps above and below them go to the larger.
+  tiling = Tiling([square, rectangle(4.0, 0.0, 8.0, 4.0)])
+  fitted = fit(tiling, Frame { outline: rectangle(2.0, 1.5, 4.5, 2.5) }, 45.0, least_area: 1.0)
+  expect summary(fitted) == [(0.25, true, false), (2.25, true, false)]
+}
+
+test "a scrap can close a piece around an opening, which becomes a hole" {
+  // The opening crosses the diamond's side, so it was a notch in both pieces.
+  frame = rectangle(1.0, -1.0, 3.9, 2.0)
+  fitted = diamond_in(frame, [rectangle(2.8, 0.8, 3.2, 1.2)], least_area: 3.5)
+  expect diamond_in(frame, [rectangle(2.8, 0.8, 3.2, 1.2)]).pieces.all(it => it.face.holes == [])
+  expect summary(fitted) == [(8.54, false, false)]
+  expect fitted.pieces[0].face.holes.map(hole => hole.size) == [4]
+}

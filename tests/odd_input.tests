@@ -125,3 +125,33 @@ test "a slot that's hardly wider than the tolerance still cuts the faces apart" 
   fitted = stars.fit(BuiltIn.squares.covering(frame), frame, 67.5)
   expect fitted.pieces.size == 41 + 3 and fitted.parts.size == 64
 }
+
+test "any least area is either refused or leaves the frame filled" (least_area: F64) {
+  (tiling, frame) = (BuiltIn.squares.tiling(3.0, 3.0), Frame.rectangle(2.3, 3.1))
+  if least_area >= 0.0 and least_area <= F64.max_value() {
+    expect area_of(stars.fit(tiling, frame, 67.5, false, least_area)).is_near(2.3 * 3.1, 1e-9)
+  } else {
+    expect stars.fit(tiling, frame, 67.5, false, least_area) fails :bad_least_area
+  }
+}
+
+test "scraps are joined at the smallest and largest sizes, and far from the origin" {
+  (edge, shift) = each((1e-95, 0.0), (1e99, 0.0), (1.0, 9e7))
+  frame = Frame {
+    outline: Frame.rectangle(4.1 * edge, 4.1 * edge).outline
+      .map(it => it + Point { x: shift, y: shift }),
+  }
+
+  tiling = BuiltIn.squares.covering(frame, edge)
+  fitted = stars.fit(tiling, frame, 67.5, least_area: 0.01 * edge * edge)
+  expect fitted.pieces.size == 41 and fitted.pieces.count(piece => piece.is_whole) == 25
+}
+
+test "scraps at tips too sharp for floats are joined, and the frame is still filled" (depth: u8) {
+  tiling = Tiling(BuiltIn.squares.tiling(6.0, 6.0).polygons.map(it => turned(it, 20.0)), 1e-11)
+  side = 3.0 + 2e-11 * F64(depth) * each(1.0, -1.0)
+  frame = Frame { outline: turned(Frame.rectangle(side, side).outline, 20.0) }
+  fitted = stars.fit(tiling, frame, 89.999, least_area: 0.1)
+  expect area_of(fitted).is_near(side * side, 1e-9)
+  expect fitted.pieces.all(piece => piece.is_whole or piece.face.area() >= 0.1)
+}
