@@ -15,6 +15,9 @@ const max_times_slower = 15
 // Fitting draws the whole pattern, and then takes about as long again.
 const max_times_slower_to_fit = 5
 
+// Joining scraps adds little to fitting.
+const max_times_slower_to_join = 3
+
 fn square(x: F64, y: F64, size: F64 = 1.0) -> List<Point> {
   [(x, y), (x + size, y), (x + size, y + size), (x, y + size)].map(((across, up)) => Point {
     x: across,
@@ -105,6 +108,14 @@ fn time_to_fit(tiling: Tiling, frame: Frame, area: F64) -> Duration {
   Clock.monotonic() - started
 }
 
+// A rectangle of 300.1 by 300.1 has 181,801 pieces, and 1,200 of them are slivers along its edge.
+fn time_to_join(tiling: Tiling, frame: Frame, least_area: F64, count: Int) -> Duration {
+  started = Clock.monotonic()
+  pieces = stars.fit(tiling, frame, 67.5, least_area: least_area).pieces
+  if pieces.size != count { panic("just the scraps come off") }
+  Clock.monotonic() - started
+}
+
 // Prints how the times compare, and says whether that's fast enough.
 fn report(name: Str, taken: Duration, plain: Duration, max_times: Int) -> Bool {
   is_slow = taken > plain * max_times
@@ -139,6 +150,17 @@ fn main() -> u8 {
     (before, taken, after) =
       (time_to_draw_over(tiling), time_to_fit(tiling, frame, area), time_to_draw_over(tiling))
     if not report(name, taken, max(before, after), max_times_slower_to_fit) { status = 1 }
+  }
+
+  frame = Frame.rectangle(300.1, 300.1)
+  tiling = BuiltIn.squares.covering(frame)
+  (before, taken, after) = (
+    time_to_join(tiling, frame, 0.0, 181_801),
+    time_to_join(tiling, frame, 0.01, 180_601),
+    time_to_join(tiling, frame, 0.0, 181_801),
+  )
+  if not report("joining scraps", taken, max(before, after), max_times_slower_to_join) {
+    status = 1
   }
 
   status
