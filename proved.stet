@@ -1,8 +1,9 @@
-// This file is only here for its proof. It has no "pub module" line, so the package's users can't
+// This file is only here for its proofs. It has no "pub module" line, so the package's users can't
 // import it.
 
+import ./src/scraps { are_joined }
 import ./src/tiling { is_same_corner }
-import ./stars { Line, Point, Tiling, draw_partial }
+import ./stars { Frame, Line, Point, Tiling, draw_partial, fit_partial }
 
 // If two rays leave one edge from its two sides, their lines end at the very same point. Two edges
 // count as one if their corners are within the tolerance.
@@ -48,4 +49,21 @@ spec fn share_edge(tiling: Tiling, a: Line, a_ray: Int, b: Line, b_ray: Int) -> 
   (own, other) = (tiling.polygons[a.polygon], tiling.polygons[b.polygon])
   is_same_corner(own[a_ray / 2], other[(b_ray / 2 + 1) % other.size], tiling.tolerance)
     and is_same_corner(other[b_ray / 2], own[(a_ray / 2 + 1) % own.size], tiling.tolerance)
+}
+
+// A least area never changes the lines, and only takes scraps off the list.
+pub proof fn only_scraps_come_off(
+  tiling: Tiling,
+  frame: Frame,
+  degrees: F64,
+  can_flip: Bool,
+  least_area: F64,
+) {
+  spec before = fit_partial(tiling, frame, degrees, can_flip)
+  spec after = fit_partial(tiling, frame, degrees, can_flip, least_area)
+  claim if fit_partial(tiling, frame, degrees, can_flip, least_area) succeeds {
+    identical(after.unframed, before.unframed)
+      and identical(after.parts, before.parts)
+      and are_joined(after.pieces, before.pieces, least_area)
+  }
 }
