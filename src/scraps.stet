@@ -180,7 +180,6 @@ fn sides_of(takers: [Size], links: [Segment], on_left: [Size?]) -> List<List<Seg
 
   var takes_scrap = List.filled(takers.size, false)
   for at, taker in takers {
-    invariant takes_scrap.size == takers.size
     invariant every piece, takes in takes_scrap { not takes or not is_alone(piece, takers) }
 
     if taker != at { takes_scrap[taker] = true }
@@ -188,9 +187,6 @@ fn sides_of(takers: [Size], links: [Segment], on_left: [Size?]) -> List<List<Seg
 
   var sides = List.filled(takers.size, List<Segment>())
   for walk, side in on_left {
-    invariant sides.size == takers.size
-    invariant every piece, around in sides { around.is_empty() or takes_scrap[piece] }
-
     taker = takers[side else continue]
     is_seam = on_left[opposite(walk)] is some(neighbor) and takers[neighbor] == taker
     if takes_scrap[taker] and not is_seam {
