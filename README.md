@@ -10,7 +10,9 @@ fn main() {
   // A screen of 600 by 900 mm, over a hidden tiling whose edges are 40 mm long.
   frame = Frame.rectangle(600.0, 900.0)
   tiling = BuiltIn.octagons_squares.covering(frame, edge_length: 40.0)
-  screen = stars.fit(tiling, frame, 67.5, can_flip: true)
+
+  // A scrap of less than 25 square mm is left on the piece beside it.
+  screen = stars.fit(tiling, frame, 67.5, can_flip: true, least_area: 25.0)
   for group in screen.groups {
     area = group.shape.area().to_fixed(1)
     Console.print("cut {group.count()} with {group.shape.outline.size} corners and area {area}")
@@ -32,16 +34,22 @@ fn main() {
 | `draw(tiling, degrees, can_flip)` | Returns the pattern, or fails with the polygons that are unsuitable for that angle. The angle is measured from the edge, and is more than 0 and less than 90. Mirror images only match if you pass `can_flip: true`. |
 | `draw_partial(tiling, degrees, can_flip)` | Leaves the unsuitable polygons blank, and lists them in `pattern.unsuitable`. |
 | `Frame { outline, openings }` | A polygon, less any openings. They may be concave and run in either direction. `Frame.rectangle(width, height)` is a rectangle around the origin. |
-| `fit(tiling, frame, degrees, can_flip)` | Returns what fills the frame. It only fails with the unsuitable polygons that reach into the frame by more than the tolerance. |
-| `fit_partial(tiling, frame, degrees, can_flip)` | Leaves those blank too. |
+| `fit(tiling, frame, degrees, can_flip, least_area)` | Returns what fills the frame, with any scraps joined to their neighbors. It only fails with the unsuitable polygons that reach into the frame by more than the tolerance. |
+| `fit_partial(tiling, frame, degrees, can_flip, least_area)` | Leaves those blank too. |
 
 A pattern has `lines`, each with two or three `points()`; `faces`, each with an `outline`, any `holes` and an `area()`; and `groups`, each with a `shape`, a `count()` and the positions of its `faces`.
 
 A fitted pattern has:
 - `unframed`, the whole pattern, which lists all the `unsuitable` polygons.
 - `parts` of lines, each with its `points` and the position of its `line` in `unframed.lines`. A stretch along the frame's edge is left out.
-- `pieces`, one for every region in the frame. Each has a `face`, a `source` and `is_whole`. The source is the position in `unframed.faces` of the face that it lies in, or none if the region was open to the outside.
+- `pieces`, one for every region in the frame, less the scraps that were joined. Each has a `face`, a `source` and `is_whole`. The source is the position in `unframed.faces` of the face that it lies in, or none if the region was open to the outside.
 - `groups` of those pieces, by shape alone.
+
+A *scrap* is a piece that isn't whole, and whose area is less than `least_area`. That's 0 by default, and one that's negative or isn't finite fails with `bad_least_area`.
+- Each scrap comes off the pieces and the groups, and goes to the neighbor that isn't a scrap and shares the most outline with it. Touching at a point doesn't count. If lengths tie, to within the tolerance, it may go to either neighbor, so copies of one scrap may go different ways.
+- That's all judged before any joining. **A scrap that has no such neighbor stays on the list as it is,** since the frame would be bare without it.
+- A piece that takes scraps is one face with no seam. It keeps its own source, or lack of one. It isn't whole, and it's grouped by its new shape.
+- The `parts` and `unframed` don't change, so a line can be scored across a joined piece.
 
 A frame uses the tiling's tolerance, so it's checked by `covering`, `fit` and `fit_partial`. They fail with a `FrameError` that says which part and why, if the outline or an opening would be refused as a polygon, if an opening is outside the outline or inside another, or if any two cross or come within the tolerance. A bend or crossing within the tolerance of the frame's edge counts as on it. The edge gives way there, and the lines never move.
 
@@ -58,7 +66,7 @@ A tiling of 100,000 four-sided polygons takes about three seconds, or about fift
 - Long, thin polygons that lie side by side at a slant are each compared with all the others. 10,000 take about ten seconds.
 - Finding a face's holes takes their number times its corners. 20,000 islands in one narrow channel take about half a minute.
 
-Fitting draws the whole pattern, and then takes about as long again. A round frame with 1,000 corners over 90,000 squares takes 1.6 seconds in all, where `draw` takes 0.9. Each place where the frame crosses a line adds to that, so 500 spikes that reach almost to the center take six seconds.
+Fitting draws the whole pattern, and then takes about as long again. A round frame with 1,000 corners over 90,000 squares takes 1.6 seconds in all, where `draw` takes 0.9. Each place where the frame crosses a line adds to that, so 500 spikes that reach almost to the center take six seconds. Joining scraps adds too little to measure, unless one piece takes thousands along one straight side. That grows with their square, and 40,000 take four seconds.
 
 ## The demo
 demo/main.stet fits a built-in tiling's pattern to an SVG picture, colors each piece as its source, and logs how many of each shape to cut for what's shown.
@@ -83,8 +91,11 @@ demo/main.stet fits a built-in tiling's pattern to an SVG picture, colors each p
 **Groups.** Each face is in exactly one group. A group's shape is its first face, and can be slid and turned onto each of its other faces so that every corner is within the tolerance. They have as many holes, and each hole of either lands on one of the other's. A shape is only turned over if you pass `can_flip`.
 - It's only tested that faces of one shape aren't split between groups.
 
-**Frames.** The unframed pattern in a fitted one is exactly what `draw_partial` returns. Each part names one of its lines, and has all its points on that line. A piece's source is one of its faces, and a whole piece is that very face. What's proved of groups holds for the pieces too. `fit_partial` fails just when the angle is out of range or the check of the frame fails, and `fit` succeeds whenever both that and `draw` do.
+**Frames.** The unframed pattern in a fitted one is exactly what `draw_partial` returns. Each part names one of its lines, and has all its points on that line. A piece's source is one of its faces, and a whole piece is that very face. What's proved of groups holds for the pieces too. `fit_partial` fails just when the angle or the least area is out of range or the check of the frame fails, and `fit` succeeds whenever both that and `draw` do.
 - It's only tested that the pieces fill the frame, that each has the right source and is called whole when it is, and that the parts are just what's inside the frame. So are the check of the frame, and which unsuitable polygons reach into it.
+
+**Scraps.** A least area never changes the unframed pattern or the parts of lines, and with one of 0 the pieces are left as they were cut. Only scraps come off the list. Every other piece is still there with its source, and is either just as it was or no longer whole. A piece is only sent to a neighbor if it's a scrap and that neighbor isn't. Each scrap that was found to have such neighbors is sent to one with which it shares the most. A piece that's sent nowhere, and is sent nothing, is just as it was.
+- Finding which pieces are neighbors is only tested. So is the joining itself: that a scrap which is sent to a piece comes off the list, and that the new face is just that piece and its scraps, with no seam.
 
 **Panics and loops.** `Tiling`, `draw`, `draw_partial`, `fit` and `fit_partial` always end and never panic, on any input, unless memory runs out. `BuiltIn.tiling` and `BuiltIn.covering` share the package's only two calls of `panic`, for a bug in a built-in tiling. `stet add` also warns of five loops, because it doesn't prove claims. `stet prove` leaves no guard or loop in the package unproved.
 
@@ -93,4 +104,4 @@ Distances in these claims are as floats work them out, by helpers that are only 
 ## What's only tested
 Besides what's named above, it's only tested that lines leave at the contact angle and stay inside their polygon, that faces don't overlap, and that the built-in tilings are right and cover their frames.
 
-Most of this is checked on random tilings, against plain geometry in tests/ that shares no code with the package. The pairing, the faces and the groups are checked at the default tolerance as well as a fine one, on samples that have ties, straight lines, near misses and holes. Random polygons are also moved, turned, relisted and mirrored, and compared with a plain search that settles ties both ways. Random frames are put right on the lines, or within a few tolerances of them, and their pieces and parts are compared with the same plain geometry. test/scaling.sh times tilings that are hard to group against a plain grid, and fitting against drawing. slow/new_project.sh proves and runs the example above in a new project. `stet test --scripts` leaves that one out, so run it from this folder after a change.
+Most of this is checked on random tilings, against plain geometry in tests/ that shares no code with the package. The pairing, the faces and the groups are checked at the default tolerance as well as a fine one, on samples that have ties, straight lines, near misses and holes. Random polygons are also moved, turned, relisted and mirrored, and compared with a plain search that settles ties both ways. Random frames are put right on the lines, or within a few tolerances of them, and their pieces and parts are compared with the same plain geometry, before and after their scraps are joined. test/scaling.sh times tilings that are hard to group against a plain grid, fitting against drawing, and joining scraps against leaving them. slow/new_project.sh proves and runs the example above in a new project. `stet test --scripts` leaves that one out, so run it from this folder after a change.

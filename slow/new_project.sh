@@ -19,8 +19,7 @@ stet add "$package" art/stars
 stet prove --thorough
 stet run src/main.stet > printed.txt
 diff - printed.txt <<END
-cut 24 with 3 corners and area 1.7
-cut 24 with 7 corners and area 1141.5
+cut 24 with 6 corners and area 1143.2
 cut 14 with 3 corners and area 98.8
 cut 12 with 5 corners and area 120.3
 cut 4 with 5 corners and area 237.4

@@ -93,6 +93,7 @@ fn takers_of(are_scraps: [Bool], links: [Segment], on_left: [Size?]) -> List<Siz
         or any walk in 0..on_left.size { leads_off(walk, at, taker, are_scraps, on_left) })
   }
 
+  // A scrap that some neighbor could take goes somewhere, and no such neighbor shares more with it.
   claim every at, taker in result {
     every other in 0..are_scraps.size {
       every walk in 0..on_left.size {
