@@ -190,10 +190,15 @@ pub fn fit_partial(
   rings = rings_of(frame, tiling.tolerance)
 
   Drawing { pattern, split, on_left } = drawing_of(tiling, degrees, can_flip)
-  cut = cutout.cut_out(split.segments, pattern.faces, on_left, rings, tiling.tolerance)
-  pieces = scraps.join(cut.pieces, cut.links, cut.on_left, least_area, tiling.tolerance)
+
+  // The block frees the cutout's links before grouping, which is when the most memory is in use.
+  (pieces, stretches) = {
+    cut = cutout.cut_out(split.segments, pattern.faces, on_left, rings, tiling.tolerance)
+    (scraps.join(cut.pieces, cut.links, cut.on_left, least_area, tiling.tolerance), cut.stretches)
+  }
+
   grouped = groups.group_faces(pieces.map(piece => piece.face), tiling.tolerance, can_flip)
-  inside = parts.parts_of(pattern.lines, split, cut.stretches)
+  inside = parts.parts_of(pattern.lines, split, stretches)
   Fitted { unframed: pattern, parts: inside, pieces, groups: grouped }
 }
 
