@@ -75,31 +75,32 @@ demo/main.stet fits a built-in tiling's pattern to an SVG picture, colors each p
     tmp/demo --tiling dodecagons-hexagons-squares --angle 70 > tmp/stars.svg
 
 ## What's proved
-**Tilings.** A tiling has as many polygons as you gave, each with at least three corners, and a finite, positive tolerance. No corner that you gave moves by more than the tolerance, and polygons that were given the same corner still share it. Any two corners that are within the tolerance of each other are the very same point.
-- Splitting an edge at a neighbor's corner, making polygons run counterclockwise and refusing overlaps are only tested. So is accepting a valid tiling.
+The proofs take distances and areas as floats work them out, by helpers that are only tested.
 
-**Rays.** Either each of a polygon's rays is in exactly one line, or the polygon is reported as unsuitable and has no lines. `draw` fails just when the angle is out of range or a polygon is reported. Every two rays from different edges are tried. A meeting is only passed over if one of its rays went to another that's no longer, to within the tolerance, and a polygon is only reported for an unpaired ray if some way of choosing like that strands one. Another way of settling its ties might not.
+**Tilings.** A tiling has as many polygons as you gave, each with at least three corners, and a finite, positive tolerance. No corner that you gave moves by more than the tolerance, and polygons that were given the same corner still share it. Any two corners that are within the tolerance of each other are the very same point.
+- Splitting an edge at a neighbor's corner, keeping the corners in counterclockwise order and refusing overlaps are only tested. So is accepting a valid tiling.
+
+**Rays.** Either each of a polygon's rays is in exactly one line, or the polygon is reported as unsuitable and has no lines. `draw` fails just when the angle is out of range or a polygon is reported. Rays are paired shortest meeting first: every two from different edges are tried, and a meeting is only passed over if one of its rays went to another that's no longer, to within the tolerance. A polygon is only reported for an unpaired ray if some way of pairing like that leaves one over, though another way of settling its ties might not.
 - Working out whether and where two rays meet is only tested, and so are settling ties and judging that lines are crowded. A slip there could still report a polygon without cause.
 - It's only tested that copies of a polygon get the same lines, and that its mirror image gets them mirrored.
 
-**Neighbors.** Each line starts and ends at the midpoints of its rays' edges. Where two of a tiling's polygons run along one edge in opposite directions, with its corners within the tolerance, their lines meet there at the very same point, bit for bit (proved.stet).
+**Neighbors.** Each line starts and ends at the midpoints of its rays' edges. Where two of a tiling's polygons run along one edge in opposite directions, as neighbors do, their lines meet there at the very same point, bit for bit (proved.stet).
 
-**Faces.** The faces are traced from segments that follow each line without a break, from midpoint to midpoint and past its bend, and go nowhere else. Each segment is within the tolerance of a line whose bend has moved by no more than that. Both sides of every segment are on exactly one closed circuit, which always turns as far left as it can. Each circuit that runs counterclockwise becomes one face, and nothing else does. A face only drops corners that are within the tolerance of its sides.
-- That the segments keep the midpoints is checked on every call, and a polygon that failed would be reported as crowded.
-- It's only tested that these circuits are the enclosed regions. That takes lines being cut wherever they cross, and the angles and areas being right. Finding a face's holes, and keeping its corners in order, are only tested too.
+**Faces.** To find the faces, the lines are cut into segments. Those follow each line from end to end without a break, and go nowhere else. They keep within the tolerance of the line, once its bend has moved by no more than that. Both sides of every segment are then walked exactly once, in closed loops that always turn as far left as they can. Each counterclockwise loop becomes one face, and nothing else does. A face's outline only drops corners that are within the tolerance of its sides.
+- That the segments end just where their line does is checked on every call. A polygon that failed the check would be reported as crowded.
+- It's only tested that these loops are the enclosed regions. That takes lines being cut wherever they cross, and the angles and areas being right. Finding a face's holes, and keeping its corners in order, are only tested too.
 
 **Groups.** Each face is in exactly one group. A group's shape is its first face, and can be slid and turned onto each of its other faces so that every corner is within the tolerance. They have as many holes, and each hole of either lands on one of the other's. A shape is only turned over if you pass `can_flip`.
-- It's only tested that faces of one shape aren't split between groups.
+- It's only tested that faces of one shape aren't split between groups. Where a frame's outline or opening is a curve with very many corners, copies of a piece can be split (REVIEWS.md).
 
-**Frames.** The unframed pattern in a fitted one is exactly what `draw_partial` returns. Each part names one of its lines, and has all its points on that line. A piece's source is one of its faces, and a whole piece is that very face. What's proved of groups holds for the pieces too. `fit_partial` fails just when the angle or the least area is out of range or the check of the frame fails, and `fit` succeeds whenever both that and `draw` do.
-- It's only tested that the pieces fill the frame, that each has the right source and is called whole when it is, and that the parts are just what's inside the frame. So are the check of the frame, and which unsuitable polygons reach into it.
+**Frames.** A fitted pattern's `unframed` is exactly what `draw_partial` returns. Each part has all its points on the line that it names. If a piece has a source, that's one of the unframed faces, and a whole piece is that very face. What's proved of groups holds for the pieces too. `fit_partial` fails just when the angle or the least area is out of range, or the frame is refused. `fit` succeeds whenever both `fit_partial` and `draw` do.
+- It's only tested that the pieces fill the frame, that each has the right source and is called whole when it is, and that the parts are just what's inside the frame. So are deciding which frames to refuse, and finding which unsuitable polygons reach into one.
 
-**Scraps.** A least area never changes the unframed pattern or the parts of lines, and with one of 0 the pieces are left as they were cut. Only scraps come off the list. Every other piece is still there with its source, and is either just as it was or no longer whole. A piece is only sent to a neighbor if it's a scrap and that neighbor isn't. Each scrap that was found to have such neighbors is sent to one with which it shares the most. A piece that's sent nowhere, and is sent nothing, is just as it was.
-- Finding which pieces are neighbors is only tested. So is the joining itself: that a scrap which is sent to a piece comes off the list, and that the new face is just that piece and its scraps, with no seam.
+**Scraps.** A least area never changes the unframed pattern or the parts of lines, and one of 0 leaves the pieces as they were cut. A piece that isn't a scrap, and takes none, is still there just as it was. Only a scrap is given to a neighbor. If it was found to have neighbors that aren't scraps, it's given to the one of those that shares the most outline with it.
+- Finding all the scraps and their neighbors is only tested.
+- So is the joining itself: that a scrap comes off the list, and that the piece which takes it stays on the list and keeps its source, as one face with no seam.
 
 **Panics and loops.** `Tiling`, `draw`, `draw_partial`, `fit` and `fit_partial` always end and never panic, on any input, unless memory runs out. `BuiltIn.tiling` and `BuiltIn.covering` share the package's only two calls of `panic`, for a bug in a built-in tiling. `stet add` also warns of five loops, because it doesn't prove claims. `stet prove` leaves no guard or loop in the package unproved.
-
-Distances in these claims are as floats work them out, by helpers that are only tested.
 
 ## What's only tested
 Besides what's named above, it's only tested that lines leave at the contact angle and stay inside their polygon, that faces don't overlap, and that the built-in tilings are right and cover their frames.
