@@ -1,7 +1,9 @@
 // Checks that pieces which are exact copies share a group.
 
-import stars { BuiltIn, Fitted, Frame, Point }
-import ./samples { outline_of, turned }
+import random { Rng }
+import stars { BuiltIn, Fitted, Frame, Point, Tiling }
+import ./frames { offset }
+import ./samples { mirrored, outline_of, turned }
 
 fn circle(center: Point, radius: F64, corners: Size) -> List<Point> {
   List.filled_by(corners, at => {
@@ -45,4 +47,68 @@ test "a rectangle that only just takes a tip off some pieces has them in pairs" 
 
   either_way = stars.fit(kind.covering(frame, 70.0), frame, degrees, can_flip: true)
   expect either_way.groups.size == 9 and counts_near(either_way, area) == [4]
+}
+
+// Each of these tilings is the same after a half turn around the origin, and in either axis.
+const symmetric_tilings: List<BuiltIn> = BuiltIn.all.filter(kind => kind != :triangles)
+
+// A rectangle's edge or corner, or a circle, just misses one of the pattern's corners.
+type Design = near_edge | near_corner | round | holed
+
+// Returns a frame with the tilings' symmetry. Its copies of a curve start from unrelated corners.
+fn symmetric_frame(design: Design, landmark: Point, tolerance: F64, edit rng: Rng) -> Frame {
+  near = landmark + offset(edit rng) * (8.0 * tolerance)
+  corners = 2 * (10 + rng.below(300))
+  match design {
+    :near_edge => Frame.rectangle(2.0 * near.x, 100.0 + 100.0 * rng.float())
+    :near_corner => Frame.rectangle(2.0 * near.x, 2.0 * near.y)
+    :round => Frame { outline: circle(Point.zero(), near.length(), 2 * corners) }
+    :holed => {
+      hole = circle(landmark + offset(edit rng) * 20.0, 2.0 + 5.0 * rng.float(), corners)
+      images = [hole, mirrored(hole), turned(hole, 180.0), mirrored(turned(hole, 180.0))]
+      openings = images.map(image => {
+        first = rng.below(corners)
+        image[first..] + image[..first]
+      })
+
+      Frame { ..Frame.rectangle(240.0, 240.0), openings }
+    }
+  }
+}
+
+// Returns the lower left and upper right corners of the upright rectangle around some points.
+fn extent(points: [Point]) -> (Point, Point) {
+  var (low, high) = (points[0], points[0])
+  for point in points { (low, high) = (low.min(point), high.max(point)) }
+  (low, high)
+}
+
+// Each piece is in one group with the piece that lies where its image does.
+fn expect_images_grouped(fitted: Fitted, image_of: fn([Point]) -> List<Point>) {
+  extents = fitted.pieces.map(piece => extent(piece.face.outline))
+  for group in fitted.groups {
+    for piece in group.faces {
+      (low, high) = extent(image_of(fitted.pieces[piece].face.outline))
+      image = extents.find_min_by(it => (it.0 - low).length() + (it.1 - high).length())
+      expect image is some(at) and group.faces.has(at)
+    }
+  }
+}
+
+fn expect_copies_grouped(design: Design, seed: u64, tolerance: F64) {
+  var rng = random.new(seed)
+  kind = symmetric_tilings[rng.below(symmetric_tilings.size)]
+  degrees = if rng.below(2) == 0 { kind.classic_angle } else { 20.0 + 55.0 * rng.float() }
+  tiling = Tiling(kind.tiling(400.0, 400.0, 40.0).polygons, tolerance)
+  landmarks = stars.draw(tiling, degrees).lines.flat_map(line => line.points())
+  landmark = rng.choice(landmarks.filter(it => 20.0 < it.x < 100.0 and 20.0 < it.y < 100.0))
+    else panic("the tiling has lines there")
+
+  frame = symmetric_frame(design, landmark, tolerance, edit rng)
+  expect_images_grouped(stars.fit(tiling, frame, degrees), points => turned(points, 180.0))
+  expect_images_grouped(stars.fit(tiling, frame, degrees, can_flip: true), mirrored)
+}
+
+test "on a symmetric screen, each piece is in one group with its images" (seed: u64) {
+  expect_copies_grouped(each(Design.all), seed, each(0.004, 0.05, 0.5))
 }
