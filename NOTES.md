@@ -15,6 +15,7 @@
 9. The faces in a frame fill it, to within the tolerance. None overlap, none stick out, and nothing is left bare. Rules 5 and 6 hold for them too.
 10. A frame never moves a line or pairs rays differently. Inside it, the lines are those of the unframed pattern.
 11. A least area only changes a frame's pieces and groups, and one of 0 changes nothing. A piece that isn't a scrap, and takes none, is just as it was.
+12. Pieces that are exact copies share a group, wherever they lie and however they're turned. With `can_flip`, so do mirror images. README.md gives the limit, where rounding alone decides.
 
 ## Other rules that a user would notice
 - "Shortest meeting" means shortest first. We take the shortest meeting of two free rays, again and again. If that strands a ray, the polygon is unsuitable, even where a longer pairing would use every ray.
@@ -29,7 +30,7 @@
 - A polygon is also unsuitable if two of its lines would run together, since the face between them couldn't be cut. That happens within a hair of 90 degrees, for example. So is one whose lines crowd each other so that the tolerance can't tell them apart.
 - Lines may cross inside a polygon, and the crossings are corners of faces. A face's corner may be up to the tolerance away from its lines.
 - Without a frame, a region that's open to the outside isn't a face. One that the lines enclose is, even if it covers a gap in the tiling or an unsuitable polygon.
-- A face has no corner where a line only touches its side from outside, or where a bend is straight to within the tolerance.
+- A face has no corner where a line only touches its side from outside, or where a bend is straight to within the tolerance. But where several slight bends in a row aren't straight together, it keeps the sharpest, and all that are about half as sharp or more. So it keeps every corner of a fine circle, and both corners of a tip that's only just cut off.
 - A region that's about as thin as the tolerance may vanish, and lines that miss each other by less than that may close one off.
 - A shape only matches its mirror image if the caller passes `can_flip`.
 - Shapes match by their corners, and not by their outlines. Two faces match if they have as many corners, and the best fit of one on the other leaves each corner within the tolerance. Their holes must match too, in the same places. A face that fits two groups goes to the earlier one.

@@ -59,7 +59,9 @@ A polygon's shape alone decides its lines, however it's moved, turned or listed.
 
 The built-in tilings are `triangles`, `squares`, `hexagons`, `octagons_squares`, `hexagons_triangles`, `hexagons_squares_triangles`, `dodecagons_triangles`, `dodecagons_hexagons_squares` and `decagons_bowties`.
 
-The tolerance decides which points are the same and which shapes match. By default it's a ten-thousandth of the smallest polygon's longest edge. If your corners were rounded, pass about ten times the rounding error. Shapes match by their corners, so copies can then still be counted apart within a few degrees of 90, where a bend is about a tolerance from straight, where lines miss each other by about that much, or where rounding moves the tip of a very sharp notch. A larger tolerance or more exact corners will usually bring them together.
+The tolerance decides which points are the same and which shapes match. By default it's a ten-thousandth of the smallest polygon's longest edge. If your corners were rounded, pass about ten times the rounding error. Shapes match by their corners, so copies can then still be counted apart within a few degrees of 90, where a bend is about a tolerance from straight, where lines miss each other by about that much, along a fine curve, or where rounding moves the tip of a very sharp notch. A larger tolerance or more exact corners will usually bring them together.
+
+Exact copies share a group wherever they lie, however they're turned, and with `can_flip` if they're mirrored. So that they can, a face keeps all the corners along an even curve, even if fewer would do. **The limit is where rounding alone decides.** If something misses by exactly the tolerance, as a frame that's 0.5 from a bend does with a tolerance of 0.5, then one copy may count as touching and another not. They come back as different shapes, and a slightly different tolerance brings them together. The same goes for any other exact tie in how a piece is cut. Such ties are likelier very far from the origin, where rounding is coarser.
 
 A tiling of 100,000 four-sided polygons takes about three seconds, or about fifteen if its shapes all differ by just a few tolerances. Three things grow faster than the tiling does:
 - The work within a polygon grows with the square of its corners. One with 1,000 takes about half a second.
@@ -91,7 +93,7 @@ The proofs take distances and areas as floats work them out, by helpers that are
 - It's only tested that these loops are the enclosed regions. That takes lines being cut wherever they cross, and the angles and areas being right. Finding a face's holes, and keeping its corners in order, are only tested too.
 
 **Groups.** Each face is in exactly one group. A group's shape is its first face, and can be slid and turned onto each of its other faces so that every corner is within the tolerance. They have as many holes, and each hole of either lands on one of the other's. A shape is only turned over if you pass `can_flip`.
-- It's only tested that faces of one shape aren't split between groups. Where a frame's outline or opening is a curve with very many corners, copies of a piece can be split (REVIEWS.md).
+- It's only tested that faces of one shape aren't split between groups.
 
 **Frames.** A fitted pattern's `unframed` is exactly what `draw_partial` returns. Each part has all its points on the line that it names. If a piece has a source, that's one of the unframed faces, and a whole piece is that very face. What's proved of groups holds for the pieces too. `fit_partial` fails just when the angle or the least area is out of range, or the frame is refused. `fit` succeeds whenever both `fit_partial` and `draw` do.
 - It's only tested that the pieces fill the frame, that each has the right source and is called whole when it is, and that the parts are just what's inside the frame. So are deciding which frames to refuse, and finding which unsuitable polygons reach into one.

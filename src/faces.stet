@@ -1,7 +1,8 @@
 // Traces the regions that a pattern's lines enclose.
 
 import ./circuits { Circuit, circuits, walk_each_side_once }
-import ./geometry { Point, Segment, distance, encloses, signed_area }
+import ./corners { keeps_shape, without_flat_corners }
+import ./geometry { Point, Segment, encloses, signed_area }
 import ./nearby { Bounds, Index }
 
 // A region that no line passes through. Its outline runs counterclockwise. A hole runs clockwise,
@@ -89,70 +90,4 @@ pub fn trace(segments: [Segment], tolerance: F64) -> Traced {
   for edit face in faces { face.outline = without_flat_corners(face.outline, tolerance) }
   prove keep_shapes(faces, borders, tolerance)
   Traced { faces, on_left }
-}
-
-// Each corner of the outline is one of the circuit's, and each that was dropped is within the
-// tolerance of a side.
-spec fn keeps_shape(outline: [Point], circuit: [Point], tolerance: F64) -> Bool {
-  opaque
-
-  (every corner in outline {
-    any it in circuit { identical(it, corner) }
-  })
-    and every corner in circuit {
-      any at, start in outline {
-        is_beside(corner, start, outline[(at + 1) % outline.size], tolerance)
-      }
-    }
-}
-
-spec fn is_beside(corner: Point, start: Point, end: Point, tolerance: F64) -> Bool {
-  identical(corner, start) or not (Segment { start, end }.distance_to(corner) > tolerance)
-}
-
-// Where a line touches a face's side from outside, the circuit has a corner that the face's shape
-// doesn't. Left in, it would keep the face from matching others of the same shape.
-fn without_flat_corners(circuit: [Point], tolerance: F64) -> List<Point> {
-  claim keeps_shape(result, circuit, tolerance)
-  claim result.size >= min(circuit.size, 3)
-
-  // The corner that's farthest from any other can't be in the middle of a side.
-  first = circuit.find_max_by(corner => distance(circuit[0], corner)) else return []
-  path = circuit[first..] + circuit[..first + 1]
-
-  var kept: List<Point> = [path[0]], last_kept = 0
-  for at in 1..path.size - 1 {
-    invariant 0 <= last_kept < at and kept.size > 0
-    invariant identical(kept[0], path[0]) and identical(kept[kept.size - 1], path[last_kept])
-    invariant every corner in kept {
-      any it in path { identical(it, corner) }
-    }
-
-    invariant every done in 0..last_kept {
-      any side in 0..kept.size - 1 { is_beside(path[done], kept[side], kept[side + 1], tolerance) }
-    }
-
-    invariant every done in last_kept..at {
-      is_beside(path[done], path[last_kept], path[at], tolerance)
-    }
-
-    shortcut = Segment { start: path[last_kept], end: path[at + 1] }
-    if path[last_kept + 1..at + 1].any(corner => shortcut.distance_to(corner) > tolerance) {
-      kept.push(path[at])
-      last_kept = at
-    }
-  }
-
-  prove every done in 0..path.size - 1 {
-    any at, start in kept {
-      is_beside(path[done], start, kept[(at + 1) % kept.size], tolerance)
-    }
-  }
-
-  prove every at, corner in circuit {
-    identical(corner, path[if at < first { at + circuit.size - first } else { at - first }])
-  }
-
-  // A sliver about as thin as the tolerance needs its corners to have any area.
-  if kept.size < 3 { copy circuit } else { kept }
 }
