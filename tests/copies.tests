@@ -28,6 +28,16 @@ test "four petals with the same screw hole are in one group" {
   expect fitted.groups.filter(it => it.shape.holes.size == 1).map(it => it.count()) == [4]
 }
 
+test "so are they if the holes' corners are closer together than the tolerance" {
+  frame = with_screw_holes(each(100, 360, 1000))
+  tiling = Tiling(BuiltIn.octagons_squares.covering(frame, 40.0).polygons, each(0.05, 0.2, 0.5))
+
+  // A drawing program may end a curve with its first corner again, give or take rounding.
+  closed = frame.openings.map(ring => ring + [ring[0] + Point { x: 0.0, y: 1e-13 }])
+  fitted = stars.fit(tiling, each(frame, Frame { ..frame, openings: closed }), 67.5)
+  expect fitted.groups.filter(it => it.shape.holes.size == 1).map(it => it.count()) == [4]
+}
+
 test "a round screen with 1,000 corners has 11 groups" {
   frame = Frame { outline: circle(Point.zero(), 165.0, 1000) }
   fitted = stars.fit(BuiltIn.octagons_squares.covering(frame, 40.0), frame, 67.5, can_flip: true)
