@@ -44,7 +44,7 @@
 - With a frame, drawing only fails for the unsuitable polygons that reach into it by more than the tolerance, and the failure lists just those. A result lists them all.
 - A built-in tiling that covers a frame keeps its place around the origin, and goes far enough that every face has a source.
 - Where a frame or a gap in it is thinner than two tolerances, and both sides pass the same bend or crossing, it may close up there.
-- A frame's corners that are within the tolerance of each other are one corner, as in a tiling. That, giving way to a line, and dropping a face's flat corner can each move the frame's edge by up to the tolerance.
+- A run of a frame's corners that fits within the tolerance is one corner, halfway between its ends. A longer run of close corners is a curve, and is kept. If such a curve crosses or touches itself, its outline or opening is thinned as a tiling's polygon would be, from the first corner listed. Merging corners, giving way to a line, and dropping a face's flat corner can each move the frame's edge by up to the tolerance.
 - A rectangle with a negative width or height is the same frame as with a positive one.
 - A scrap is a piece that isn't whole, and whose `area()` is less than the least area. No tolerance applies, so rounding decides for a piece that's right at the least area. A least area that's negative or isn't finite is refused.
 - A scrap goes to the neighbor, other than a scrap, with which it shares the most outline. All their shared stretches add up, around holes too. Any stretch counts, however short, and so does one where a gap in the frame has closed up. A point doesn't.

@@ -61,7 +61,7 @@ The built-in tilings are `triangles`, `squares`, `hexagons`, `octagons_squares`,
 
 The tolerance decides which points are the same and which shapes match. By default it's a ten-thousandth of the smallest polygon's longest edge. If your corners were rounded, pass about ten times the rounding error. Shapes match by their corners, so copies can then still be counted apart within a few degrees of 90, where a bend is about a tolerance from straight, where lines miss each other by about that much, along a fine curve, or where rounding moves the tip of a very sharp notch. A larger tolerance or more exact corners will usually bring them together.
 
-Exact copies share a group wherever they lie, however they're turned, and with `can_flip` if they're mirrored. So that they can, a face keeps all the corners along an even curve, even if fewer would do. **The limit is where rounding alone decides.** If something misses by exactly the tolerance, as a frame that's 0.5 from a bend does with a tolerance of 0.5, then one copy may count as touching and another not. They come back as different shapes, and a slightly different tolerance brings them together. The same goes for any other exact tie in how a piece is cut. Such ties are likelier very far from the origin, where rounding is coarser.
+Exact copies share a group wherever they lie, however they're turned, and with `can_flip` if they're mirrored. So that they can, a face keeps all the corners along an even curve, even if fewer would do. **The limit is where rounding alone decides.** If something misses by exactly the tolerance, as a frame that's 0.5 from a bend does with a tolerance of 0.5, then one copy may count as touching and another not. They come back as different shapes, and a slightly different tolerance brings them together. The same goes for any other exact tie in how a piece is cut. Such ties are likelier very far from the origin, where rounding is coarser. And if a frame's curve is tangled on a scale below the tolerance, it's thinned from its first corner, so list its copies from matching corners.
 
 A tiling of 100,000 four-sided polygons takes about three seconds, or about fifteen if its shapes all differ by just a few tolerances. Three things grow faster than the tiling does:
 - The work within a polygon grows with the square of its corners. One with 1,000 takes about half a second.

@@ -4,8 +4,8 @@
 
 import ./geometry { Point, Segment }
 
-// A corner that's this fraction of the tolerance from a side is only off it by rounding.
-const rounding = 1e-3
+// A distance that's this fraction of the tolerance, or less, is put down to rounding.
+pub const rounding = 1e-3
 
 // Corners tie if one sticks out by this fraction of what the other does. It's wide so that a curve
 // keeps all its corners, and it isn't round so that no regular design lands right on it.

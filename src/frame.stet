@@ -1,6 +1,7 @@
 // The edge of a screen, a door or an inlay, which a pattern is fitted to.
 
-import ./geometry { Point, Segment, edges, encloses }
+import ./corners { rounding }
+import ./geometry { Point, Segment, distance, edges, encloses, midpoint }
 import ./nearby { Bounds, Index }
 import ./tiling { Tiling, is_tolerance }
 
@@ -82,7 +83,39 @@ fn counterclockwise(corners: [Point], part: FramePart, tolerance: F64) -> List<P
     }
   }
 
-  alone.polygons[0]
+  thinned = alone.polygons[0]
+  if thinned.size == corners.size { return thinned }
+
+  // A tiling keeps whichever of some close corners is listed first, so copies of one curve would be
+  // cut differently. That's only needed for a curve that's tangled within the tolerance.
+  whole = Tiling([with_clusters_merged(corners, tolerance)], rounding * tolerance) catch _ {
+    return thinned
+  }
+
+  whole.polygons[0]
+}
+
+// Makes one corner of each run that fits within the tolerance. A longer run of close corners is a
+// curve, and keeps them all.
+fn with_clusters_merged(ring: [Point], tolerance: F64) -> List<Point> {
+  gap = edges(ring).find_where(side => side.length() > tolerance) else return copy ring
+  path = ring[gap + 1..] + ring[..gap + 1]
+
+  var merged = List<Point>(), start = 0
+  for at, corner in path {
+    if path.get(at + 1) is some(next) and distance(corner, next) <= tolerance { continue }
+
+    (run, middle) = (path[start..at + 1], midpoint(path[start], corner))
+    if run.all(it => distance(middle, it) <= tolerance / 2.0) {
+      merged.push(middle)
+    } else {
+      merged.extend(run)
+    }
+
+    start = at + 1
+  }
+
+  merged
 }
 
 fn check_gaps(frame: Frame, tolerance: F64) fails FrameError {

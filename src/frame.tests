@@ -26,6 +26,24 @@ test "each ring runs counterclockwise, whichever way it was given" {
   expect rings_of(frame, 4e-4).map(ring => signed_area(ring)) == [36.0, 1.0]
 }
 
+test "corners that are within the tolerance are one, halfway between, whichever is listed first" {
+  blunted = outline_of([(0.25, 0.0), (4.0, 0.0), (4.0, 4.0), (0.0, 0.25)])
+  first = each(0..4)
+  listed = blunted[first..] + blunted[..first]
+  [ring] = rings_of(Frame { outline: each(listed, listed.reversed()) }, 0.5)
+    else panic("there should be one ring")
+  expect ring.sorted_by(corner => (corner.x, corner.y))
+    == outline_of([(0.125, 0.125), (4.0, 0.0), (4.0, 4.0)])
+}
+
+test "a longer run of close corners is kept, unless it's tangled" {
+  far = outline_of([(9.0, 0.0), (9.0, 9.0), (-9.0, 1.0)])
+  curve = outline_of([(0.0, 0.0), (0.4, 0.1), (0.5, 0.2), (0.6, 0.2), (0.8, 0.1), (1.2, 0.0)])
+  tangle = outline_of([(0.0, 0.0), (0.4, 0.1), (0.7, 0.2), (0.5, 0.3), (0.6, 0.0), (1.0, 0.0)])
+  expect rings_of(Frame { outline: curve + far }, 0.5)[0].size == 9
+  expect rings_of(Frame { outline: tangle + far }, 0.5) == [[tangle[0], tangle[2]] + far]
+}
+
 test "an outline or an opening is refused as a tiling's polygon would be" {
   expect refusal(Frame { outline: bowtie }) == :self_intersecting(:outline)
   expect refusal(Frame.rectangle(0.0, 1.0)) == :too_few_corners(:outline)

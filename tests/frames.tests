@@ -62,8 +62,29 @@ pub fn random_case(family: Family, placing: Placing, seed: u64, tolerance: F64? 
   }
 }
 
-// As in a tiling, a corner that's within the tolerance of an earlier one is the same corner.
+// A run of close corners that fits within the tolerance is one corner, halfway between its ends.
 fn without_close_corners(ring: [Point], tolerance: F64) -> List<Point> {
+  var runs = List<List<Point>>()
+  for side in sides(ring) {
+    if runs.is_empty() or length_of([side]) > tolerance { runs.push([]) }
+    runs[runs.size - 1].push(side.to)
+  }
+
+  if (ring[1] - ring[0]).length() <= tolerance and runs.pop() is some(last) {
+    runs[0] = last + runs[0]
+  }
+
+  merged = runs.flat_map(run => {
+    middle = (run[0] + run[run.size - 1]) / 2.0
+    if run.all(it => (it - middle).length() <= tolerance / 2.0) { [middle] } else { copy run }
+  })
+
+  is_tangled = sides(merged).any(a => sides(merged).any(b => a.crossing(b) is not none))
+  if is_tangled { thinned(ring, tolerance) } else { thinned(merged, 1e-3 * tolerance) }
+}
+
+// As in a tiling, a corner that's within the tolerance of an earlier one is the same corner.
+fn thinned(ring: [Point], tolerance: F64) -> List<Point> {
   var kept = List<Point>()
   for corner in ring {
     if kept.all(other => (corner - other).length() > tolerance) { kept.push(corner) }
@@ -143,7 +164,33 @@ test "the pieces fill the frame, however near its edge is to the lines" (
   placing: Placing,
   seed: u64,
 ) {
-  Case { fitted, frame, tolerance, .. } = random_case(family, placing, seed, each(none, 0.02))
+  expect_filled(random_case(family, placing, seed, each(none, 0.02)), seed)
+}
+
+test "a frame's edge passes halfway between two corners that are within the tolerance" {
+  seed: u64 = 9065912935487501233
+  expect_filled(random_case(:built_in, :shaken, seed, 0.02), seed)
+}
+
+test "the pieces fill a frame whose corners are closer together than the tolerance" (
+  family: Family,
+  placing: Placing,
+  seed: u64,
+) {
+  case = random_case(family, placing, seed, 0.02)
+  rings = ([case.frame.outline] + case.frame.holes).map(ring => sides(ring).flat_map(side => {
+    count = (length_of([side]) / 0.013).ceil().to_int() else panic("the frame is small")
+    List.filled_by(count, at => side.at(F64(at) / F64(count)))
+  }))
+
+  // With so many corners, a sharp tip comes within the tolerance of touching itself.
+  fine = Frame { outline: rings[0], openings: copy rings[1..] }
+  fitted = stars.fit_partial(case.tiling, fine, case.degrees) catch FrameError(_) { return }
+  expect_filled(Case { ..case, fitted }, seed)
+}
+
+fn expect_filled(case: Case, seed: u64) {
+  Case { fitted, frame, tolerance, .. } = case
   (edge, lines) = (borders_of(frame), legs(fitted.unframed.lines))
   both = edge + lines
   faces = fitted.pieces.map(piece => piece.face)
