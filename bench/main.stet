@@ -113,7 +113,16 @@ fn time_to_join(tiling: Tiling, frame: Frame, least_area: F64, count: Int) -> Du
   started = Clock.monotonic()
   pieces = stars.fit(tiling, frame, 67.5, least_area: least_area).pieces
   if pieces.size != count { panic("just the scraps come off") }
+  if pieces.any(piece => piece.face.area() < least_area) { panic("no scrap is left") }
   Clock.monotonic() - started
+}
+
+// A square with a long, thin arm. All but 37 of its 10,037 pieces are scraps, and those in the arm
+// go one round at a time.
+fn square_with_arm() -> Frame {
+  body = square(-2.0, -2.0, 4.0)
+  arm = [(2.0, 0.1), (5000.0, 0.1), (5000.0, 0.2), (2.0, 0.2)].map(((x, y)) => Point { x, y })
+  Frame { outline: body[..2] + arm + body[2..] }
 }
 
 // Prints how the times compare, and says whether that's fast enough.
@@ -152,15 +161,17 @@ fn main() -> u8 {
     if not report(name, taken, max(before, after), max_times_slower_to_fit) { status = 1 }
   }
 
-  frame = Frame.rectangle(300.1, 300.1)
-  tiling = BuiltIn.squares.covering(frame)
-  (before, taken, after) = (
-    time_to_join(tiling, frame, 0.0, 181_801),
-    time_to_join(tiling, frame, 0.01, 180_601),
-    time_to_join(tiling, frame, 0.0, 181_801),
-  )
-  if not report("joining scraps", taken, max(before, after), max_times_slower_to_join) {
-    status = 1
+  for (name, frame, least_area, cut, left) in [
+    ("joining scraps", Frame.rectangle(300.1, 300.1), 0.01, 181_801, 180_601),
+    ("joining a chain of scraps", square_with_arm(), 0.1, 10_037, 37),
+  ] {
+    tiling = BuiltIn.squares.covering(frame)
+    (before, taken, after) = (
+      time_to_join(tiling, frame, 0.0, cut),
+      time_to_join(tiling, frame, least_area, left),
+      time_to_join(tiling, frame, 0.0, cut),
+    )
+    if not report(name, taken, max(before, after), max_times_slower_to_join) { status = 1 }
   }
 
   status

@@ -381,6 +381,31 @@ test "scraps are joined where an unsuitable polygon is left blank" {
     == [(2.7321, true, false), (3.2679, false, false)]
 }
 
+test "a scrap with only scraps beside it goes to the piece that takes one of those" {
+  outline = outline_of([(3.0, 0.0), (4.0, 0.0), (4.0, 8.0), (3.5, 8.0), (3.5, 2.5), (3.0, 1.0)])
+  fitted = diamond_in(outline, least_area: 2.0)
+  expect summary(fitted) == [(4.875, false, false)] and has_outline(fitted.pieces[0], outline)
+  expect diamond_in(outline, least_area: 3.0) == diamond_in(outline)
+}
+
+test "a wider screen has no scrap left in its corners" {
+  frame = Frame.rectangle(650.0, 900.0)
+  tiling = BuiltIn.octagons_squares.covering(frame, edge_length: 40.0)
+  fitted = fit(tiling, frame, 67.5, least_area: 25.0)
+  expect fitted.pieces.size == 433 and fitted.groups.size == 13
+  expect fit(tiling, frame, 67.5, can_flip: true, least_area: 25.0).groups.size == 10
+  expect summary(fitted)[0].0 == 98.7658
+
+  corner = outline_of([
+    (325.0, 450.0),
+    (296.1017, 450.0),
+    (289.7056, 434.5584),
+    (299.7056, 410.4163),
+    (325.0, 420.8936),
+  ])
+  expect fitted.pieces.any(piece => has_outline(piece, corner) and area_of(piece) == 1094.4801)
+}
+
 test "a scrap stays if it has no neighbor, or none but scraps" {
   outline = each(rectangle(1.5, 1.5, 2.5, 2.5), slotted)
   expect diamond_in(outline, least_area: 6.0) == diamond_in(outline)
