@@ -106,6 +106,15 @@ fn takers_of(are_scraps: [Bool], links: [Segment], on_left: [Size?]) -> List<Siz
     }
   }
 
+  // No scrap is left beside a piece that isn't one, or beside what such a piece has taken.
+  claim every at, taker in result {
+    every other, others_taker in result {
+      every walk in 0..on_left.size {
+        if is_between(walk, at, other, on_left) and are_scraps[taker] { are_scraps[others_taker] }
+      }
+    }
+  }
+
   // Each piece has the length that it shares with each neighbor that could take it.
   var shared = List.filled(are_scraps.size, Map<Size, F64>())
   for walk, side in on_left {

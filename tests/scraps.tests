@@ -81,29 +81,43 @@ test "a scrap is joined at a corner that its neighbor had dropped as flat" {
   expect_joined(random_case(:irregular, :anywhere, seed, 1e-5), seed)
 }
 
+// Plays the rounds again. Each scrap that's beside a piece must have gone to the one that it shared
+// most with as the round began, and any that never is must have stayed alone.
+fn expect_rounds(made_of: [List<Piece>], least_area: F64, tolerance: F64) {
+  var grown = made_of.map(pieces => pieces.filter(it => not is_scrap(it, least_area)))
+  loop {
+    before = copy grown
+    for at, pieces in made_of {
+      for scrap in pieces.filter(it => not before[at].has(it)) {
+        shared = before.map(parts => parts.sum(it => shared_length(scrap.face, it.face, tolerance)))
+        if shared.all(length => length == 0.0) { continue }
+
+        expect shared[at] > 0.0 and shared.all(length => length <= shared[at] + tolerance)
+        grown[at].push(scrap)
+      }
+    }
+
+    if grown == before { break }
+  }
+
+  for at, pieces in made_of { expect pieces.size == max(grown[at].size, 1) }
+}
+
 fn expect_joined(case: Case, seed: u64) {
   if not is_clear(case) { return }
 
   (least_area, tolerance) = (least_area_for(case, seed), case.tolerance)
   after = refitted(case, least_area).pieces
-  keepers = case.fitted.pieces.filter(piece => not is_scrap(piece, least_area))
-  for at, made_of in makings(case, after) {
+  all_made_of = makings(case, after)
+  expect_rounds(all_made_of, least_area, tolerance)
+  for at, made_of in all_made_of {
     piece = after[at]
-    scraps = made_of.filter(it => is_scrap(it, least_area))
     if made_of.size == 1 {
       expect piece == made_of[0]
-      expect scraps.is_empty()
-        or keepers.all(it => shared_length(piece.face, it.face, tolerance) == 0.0)
       continue
     }
 
     [taker] = made_of.filter(it => not is_scrap(it, least_area)) else panic("one should take them")
-    for scrap in scraps {
-      shared = shared_length(scrap.face, taker.face, tolerance)
-      expect shared > 0.0
-      expect keepers.all(it => shared_length(scrap.face, it.face, tolerance) <= shared + tolerance)
-    }
-
     expect piece.source == taker.source and not piece.is_whole
     expect_tidy(piece.face, tolerance)
 
@@ -149,8 +163,8 @@ test "joined pieces still fill the frame, however near its edge is to the lines"
   expect grouped == List<Size>.filled_by(faces.size, at => at)
 }
 
-test "the random scraps share takers, have none, and go to pieces with holes" {
-  var (shared, stranded, holed) = (0, 0, 0)
+test "the random scraps share takers, have none, wait, and go to pieces with holes" {
+  var (shared, stranded, waited, holed) = (0, 0, 0, 0)
   for seed in 0..100 {
     case = random_case(Family.all[seed % 4], :exact, u64(seed), 1e-5)
     if not is_clear(case) { continue }
@@ -160,9 +174,15 @@ test "the random scraps share takers, have none, and go to pieces with holes" {
     for at, made_of in makings(case, after) {
       if made_of.size > 2 { shared += 1 }
       if made_of.all(it => is_scrap(it, least_area)) { stranded += 1 }
+      if made_of.first_where(it => not is_scrap(it, least_area)) is some(taker) {
+        waited += made_of.count(
+          it => it != taker and shared_length(it.face, taker.face, 1e-5) == 0.0
+        )
+      }
+
       if made_of.size > 1 and not after[at].face.holes.is_empty() { holed += 1 }
     }
   }
 
-  expect shared >= 20 and stranded >= 20 and holed >= 5
+  expect shared >= 20 and stranded >= 20 and waited >= 20 and holed >= 5
 }
