@@ -1,7 +1,7 @@
 # Notes
 
 ## Open questions about the spec
-- **What should become of a scrap that has no neighbor but other scraps, or none at all?** The ticket takes every scrap off the list, but gives this one nowhere to go, and dropping it would leave the frame bare (rule 9). So it stays in the pieces and the groups, just as it was. It could instead follow a neighboring scrap to the piece that takes that one, but the ticket judges neighbors before any joining.
+None.
 
 ## Rules that must always hold
 1. Each ray is paired exactly once, shortest meeting first, or its polygon is reported as unsuitable for that angle and has no lines.
@@ -16,6 +16,7 @@
 10. A frame never moves a line or pairs rays differently. Inside it, the lines are those of the unframed pattern.
 11. A least area only changes a frame's pieces and groups, and one of 0 changes nothing. A piece that isn't a scrap, and takes none, is just as it was.
 12. Pieces that are exact copies share a group, wherever they lie and however they're turned. With `can_flip`, so do mirror images. README.md gives the limit, where rounding alone decides.
+13. No scrap is left sharing outline with a piece that isn't one.
 
 ## Other rules that a user would notice
 - "Shortest meeting" means shortest first. We take the shortest meeting of two free rays, again and again. If that strands a ray, the polygon is unsuitable, even where a longer pairing would use every ray.
@@ -48,5 +49,6 @@
 - A rectangle with a negative width or height is the same frame as with a positive one.
 - A scrap is a piece that isn't whole, and whose `area()` is less than the least area. No tolerance applies, so rounding decides for a piece that's right at the least area. A least area that's negative or isn't finite is refused.
 - A scrap goes to the neighbor, other than a scrap, with which it shares the most outline. All their shared stretches add up, around holes too. Any stretch counts, however short, and so does one where a gap in the frame has closed up. A point doesn't.
-- Scraps and neighbors are judged once, before any joining. So a small whole piece that takes a scrap stays, even if the two together are under the least area.
+- Joining goes in rounds. A scrap goes in the first round that it has such a neighbor, and measures against the pieces as they stood when that round began. One that never has any stays as it is. A tie may go either way.
+- What's a scrap is judged once, before any joining. So a small whole piece that takes a scrap stays, even if the two together are under the least area.
 - A piece that takes scraps is one face, with the usual rules for corners and holes. It keeps its source and its turn in the list, isn't whole, and is grouped by its new shape.

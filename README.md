@@ -47,7 +47,8 @@ A fitted pattern has:
 
 A *scrap* is a piece that isn't whole, and whose area is less than `least_area`. That's 0 by default, and one that's negative or isn't finite fails with `bad_least_area`.
 - Each scrap comes off the pieces and the groups, and goes to the neighbor that isn't a scrap and shares the most outline with it. Touching at a point doesn't count. If lengths tie, to within the tolerance, it may go to either neighbor, so copies of one scrap may go different ways.
-- That's all judged before any joining. **A scrap that has no such neighbor stays on the list as it is,** since the frame would be bare without it.
+- A scrap with only scraps beside it waits for the next round, and then chooses among the pieces as they stood when that round began. Rounds go on until no scrap can go. What's a scrap is judged once, before any joining.
+- **A scrap that never gets such a neighbor stays on the list as it is,** since the frame would be bare without it. Scraps aren't joined just to each other.
 - A piece that takes scraps is one face with no seam. It keeps its own source, or lack of one. It isn't whole, and it's grouped by its new shape.
 - The `parts` and `unframed` don't change, so a line can be scored across a joined piece.
 
@@ -98,7 +99,7 @@ The proofs take distances and areas as floats work them out, by helpers that are
 **Frames.** A fitted pattern's `unframed` is exactly what `draw_partial` returns. Each part has all its points on the line that it names. If a piece has a source, that's one of the unframed faces, and a whole piece is that very face. What's proved of groups holds for the pieces too. `fit_partial` fails just when the angle or the least area is out of range, or the frame is refused. `fit` succeeds whenever both `fit_partial` and `draw` do.
 - It's only tested that the pieces fill the frame, that each has the right source and is called whole when it is, and that the parts are just what's inside the frame. So are deciding which frames to refuse, and finding which unsuitable polygons reach into one.
 
-**Scraps.** A least area never changes the unframed pattern or the parts of lines, and one of 0 leaves the pieces as they were cut. A piece that isn't a scrap, and takes none, is still there just as it was. Only a scrap is given to a neighbor. If it was found to have neighbors that aren't scraps, it's given to the one of those that shares the most outline with it.
+**Scraps.** A least area never changes the unframed pattern or the parts of lines, and one of 0 leaves the pieces as they were cut. A piece that isn't a scrap, and takes none, is still there just as it was. Only a scrap is given to a neighbor, and never to another scrap. In each round, every scrap that was found to have neighbors that aren't scraps is given to the one that shared the most outline with it as the round began. In the end, no scrap that's given to none was found beside a piece that isn't a scrap, or beside a scrap that was given to one.
 - Finding all the scraps and their neighbors is only tested.
 - So is the joining itself: that a scrap comes off the list, and that the piece which takes it stays on the list and keeps its source, as one face with no seam.
 

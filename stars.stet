@@ -127,8 +127,8 @@ pub fn draw_partial(tiling: Tiling, degrees: F64, can_flip: Bool = false) -> Pat
 
 // Like `draw`, but returns just the pieces that fill a frame. It only fails for the unsuitable
 // polygons that reach into the frame by more than the tolerance, and then lists those. A piece that
-// isn't whole and is under the least area is a scrap. It's joined to a neighbor that isn't one, and
-// stays as it is if it has no such neighbor.
+// isn't whole and is under the least area is a scrap. It's joined to a neighbor that isn't one, in
+// as many rounds as that takes, and stays as it is if it never gets such a neighbor.
 pub fn fit(
   tiling: Tiling,
   frame: Frame,

@@ -4,9 +4,10 @@ import ./circuits { opposite }
 import ./cutout { Piece }
 import ./faces { Face, are_below }
 import ./geometry { Segment }
+import ./takers { takers_of }
 
-// The links and `on_left` are as in a Cutout. A scrap that no neighbor can take stays as it is, or
-// the frame would be bare there.
+// The links and `on_left` are as in a Cutout. A scrap that no neighbor can ever take stays as it
+// is, or the frame would be bare there.
 pub fn join(
   take pieces: List<Piece>,
   links: [Segment],
@@ -79,104 +80,6 @@ spec fn is_alone(piece: Int, takers: [Size]) -> Bool {
 // A whole piece is part of the design, however small it is.
 fn is_scrap(piece: Piece, least_area: F64) -> Bool {
   not piece.is_whole and piece.face.area() < least_area
-}
-
-// Returns the position of the piece that each piece goes to. That's its own, unless it's a scrap
-// with a neighbor that isn't one.
-fn takers_of(are_scraps: [Bool], links: [Segment], on_left: [Size?]) -> List<Size> {
-  proved require on_left.size == 2 * links.size and are_below(on_left, are_scraps.size)
-
-  claim result.size == are_scraps.size
-  claim every at, taker in result {
-    taker < are_scraps.size
-      and (taker == at
-        or any walk in 0..on_left.size { leads_off(walk, at, taker, are_scraps, on_left) })
-  }
-
-  // A scrap that some neighbor could take goes somewhere, and no such neighbor shares more with it.
-  claim every at, taker in result {
-    every other in 0..are_scraps.size {
-      every walk in 0..on_left.size {
-        if leads_off(walk, at, other, are_scraps, on_left) {
-          taker != at
-            and not (shared_length(at, other, links, on_left, on_left.size)
-              > shared_length(at, taker, links, on_left, on_left.size))
-        }
-      }
-    }
-  }
-
-  // No scrap is left beside a piece that isn't one, or beside what such a piece has taken.
-  claim every at, taker in result {
-    every other, others_taker in result {
-      every walk in 0..on_left.size {
-        if is_between(walk, at, other, on_left) and are_scraps[taker] { are_scraps[others_taker] }
-      }
-    }
-  }
-
-  // Each piece has the length that it shares with each neighbor that could take it.
-  var shared = List.filled(are_scraps.size, Map<Size, F64>())
-  for walk, side in on_left {
-    invariant shared.size == are_scraps.size
-    invariant every at, lengths in shared {
-      every other: Size {
-        lengths.has(other)
-          == any done in 0..walk { leads_off(done, at, other, are_scraps, on_left) }
-      }
-    }
-
-    invariant every at, lengths in shared {
-      every other in 0..are_scraps.size {
-        if are_scraps[at] and not are_scraps[other] {
-          identical(lengths.get(other) else 0.0, shared_length(at, other, links, on_left, walk))
-        }
-      }
-    }
-
-    piece = side else continue
-    neighbor = on_left[opposite(walk)] else continue
-    if are_scraps[piece] and not are_scraps[neighbor] {
-      shared[piece].get_or_insert(neighbor, 0.0) += links[walk / 2].length()
-    }
-  }
-
-  List.filled_by(shared.size, at => shared[at].entry_list().max_by(it => it.value)?.key else at)
-}
-
-// The walk has the scrap on its left, and on its right a neighbor that isn't a scrap.
-spec fn leads_off(
-  walk: Int,
-  scrap: Int,
-  neighbor: Int,
-  are_scraps: [Bool],
-  on_left: [Size?],
-) -> Bool {
-  is_between(walk, scrap, neighbor, on_left)
-    and are_scraps.get(scrap) == true
-    and are_scraps.get(neighbor) == false
-}
-
-spec fn is_between(walk: Int, left: Int, right: Int, on_left: [Size?]) -> Bool {
-  back = if walk % 2 == 0 { walk + 1 } else { walk - 1 }
-  on_left.get(walk) is some(some(own))
-    and own == left
-    and on_left.get(back) is some(some(other))
-    and other == right
-}
-
-// Adds up those of the first `count` walks that are between two pieces.
-spec fn shared_length(
-  left: Int,
-  right: Int,
-  links: [Segment],
-  on_left: [Size?],
-  count: Int,
-) -> F64 {
-  if count <= 0 { return 0.0 }
-  earlier = shared_length(left, right, links, on_left, count - 1)
-  link = links.get((count - 1) / 2) else return earlier
-  if is_between(count - 1, left, right, on_left) { earlier + link.length() } else { earlier }
 }
 
 // For each piece that takes a scrap, returns the links around it and its scraps, turned so that

@@ -411,11 +411,17 @@ test "a scrap stays if it has no neighbor, or none but scraps" {
   expect diamond_in(outline, least_area: 6.0) == diamond_in(outline)
 }
 
-test "a scrap stays if it only touches a piece at a point" {
+test "a scrap that only touches a piece at a point waits for a stretch of outline" {
   // The tips of two diamonds meet, and the scraps above and below them go to the larger.
   tiling = Tiling([square, rectangle(4.0, 0.0, 8.0, 4.0)])
   fitted = fit(tiling, Frame { outline: rectangle(2.0, 1.5, 4.5, 2.5) }, 45.0, least_area: 1.0)
-  expect summary(fitted) == [(0.25, true, false), (2.25, true, false)]
+  expect summary(fitted) == [(2.5, true, false)]
+
+  // This frame narrows to nothing where the tips meet, so the small one never gets any.
+  top = outline_of([(4.5, 2.5), (4.0, 2.0003), (3.5, 2.5), (2.0, 2.5)])
+  bottom = top.reversed().map(corner => Point { ..corner, y: 4.0 - corner.y })
+  pinched = fit(tiling, Frame { outline: top + bottom }, 45.0, least_area: 1.0)
+  expect summary(pinched) == [(0.25, true, false), (1.75, true, false)]
 }
 
 test "a scrap can close a piece around an opening, which becomes a hole" {

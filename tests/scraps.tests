@@ -184,5 +184,5 @@ test "the random scraps share takers, have none, wait, and go to pieces with hol
     }
   }
 
-  expect shared >= 20 and stranded >= 20 and waited >= 20 and holed >= 5
+  expect shared >= 20 and stranded >= 10 and waited >= 20 and holed >= 5
 }
