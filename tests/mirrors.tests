@@ -3,7 +3,7 @@
 
 import random
 import stars { Line, Pattern, Point, Tiling }
-import ./plain { have_same_lines }
+import ./plain { are_moved, have_same_lines }
 import ./samples {
   Family, lone_polygons, lopsided_polygons, nudged, sample, shuffled, brick, crooked_hexagon,
   mirrored, outline_of, pentagon, right_triangle, turned,
@@ -183,4 +183,38 @@ test "noise of about the tolerance doesn't let a polygon's listing settle its ti
   })
 
   expect_copies_agree(Tiling(polygons, 1e-4), degrees, seed)
+}
+
+// A quarter turn takes it onto itself, but not its lines at 30 degrees.
+const pinwheel = List.filled_by(16, at => {
+  var corner = outline_of([(-2.0, -1.0), (-1.0, -1.0), (0.0, -1.0), (0.0, -2.0)])[at % 4]
+  for _ in 0..at / 4 { corner = corner.perpendicular() }
+  corner + Point { x: 2.0, y: 2.0 }
+})
+
+// Returns the outline from each of its corners, in each direction.
+fn listings(outline: [Point]) -> List<List<Point>> {
+  forward = List.filled_by(outline.size, first => outline[first..] + outline[..first])
+  forward + forward.map(listed => listed.reversed())
+}
+
+fn lines_of(pattern: Pattern, polygon: Size) -> List<Line> {
+  pattern.lines.filter(line => line.polygon == polygon)
+}
+
+test "two pinwheels give the same pattern, whichever corner each is listed from" {
+  shift = Point { x: 2.0, y: 2.0 }
+  moved = pinwheel.map(corner => corner + shift)
+  expected = stars.draw(Tiling([pinwheel, moved]), 30.0)
+  counts = (expected.faces.size, expected.groups.size)
+  expect counts == (9, 3) or counts == (11, 4)
+
+  for first in listings(pinwheel) {
+    for second in listings(moved) {
+      pattern = stars.draw(Tiling([first, second]), 30.0)
+      expect (pattern.faces.size, pattern.groups.size) == counts
+      expect are_moved(lines_of(expected, 0), lines_of(pattern, 0), Point.zero())
+      expect are_moved(lines_of(expected, 0), lines_of(pattern, 1), shift)
+    }
+  }
 }

@@ -92,6 +92,12 @@ pub fn have_same_lines(
   false
 }
 
+// Says whether the other lines are just these, moved without being turned.
+pub fn are_moved(lines: [Line], others: [Line], shift: Point) -> Bool {
+  lines.size == others.size
+    and lines.all(line => has_line(others, line.points().map(point => point + shift)))
+}
+
 // Moves the points so that one span starts and heads as the other does. A flip of -1 mirrors them.
 fn laid_on(points: [Point], base: Span, onto: Span, flip: F64) -> List<Point> {
   from = (base.to - base.from).normalize_or_zero()
