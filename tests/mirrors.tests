@@ -6,7 +6,7 @@ import stars { Line, Pattern, Point, Tiling }
 import ./plain { are_moved, have_same_lines }
 import ./samples {
   Family, lone_polygons, lopsided_polygons, nudged, sample, shuffled, brick, crooked_hexagon,
-  mirrored, outline_of, pentagon, right_triangle, turned,
+  mirrored, outline_of, pentagon, right_triangle, symmetric_polygons, turned,
 }
 
 fn alone(outline: [Point], degrees: F64, tolerance: F64? = none) -> Pattern {
@@ -217,4 +217,44 @@ test "two pinwheels give the same pattern, whichever corner each is listed from"
       expect are_moved(lines_of(expected, 0), lines_of(pattern, 1), shift)
     }
   }
+}
+
+test "a polygon that's only moved and listed another way gets the same lines, moved" (
+  family: Family,
+  seed: u64,
+) {
+  given = each(symmetric_polygons(seed), lone_polygons(seed), sample(family, seed))
+  var rng = random.new(~seed)
+
+  // At the round turns, matching corners are often level, or one above the other.
+  degrees = if rng.below(2) == 0 { 15.0 * F64(rng.below(24)) } else { 360.0 * rng.float() }
+  polygons = given.polygons.map(outline => turned(outline, degrees))
+  shift = Point { x: rng.float(), y: rng.float() } * 100.0
+  moved = polygons.map(outline => {
+    listings(outline)[rng.below(2 * outline.size)].map(corner => corner + shift)
+  })
+
+  own = stars.draw_partial(Tiling(polygons), given.degrees)
+  other = stars.draw_partial(Tiling(moved), given.degrees)
+  expect own.unsuitable == other.unsuitable
+  for at in 0..polygons.size {
+    expect are_moved(lines_of(own, at), lines_of(other, at), shift)
+  }
+}
+
+test "some of the symmetric samples get lines with less symmetry" {
+  var lopsided = 0
+  for seed in 0..60 {
+    given = symmetric_polygons(u64(seed))
+    pattern = stars.draw_partial(Tiling(given.polygons), given.degrees)
+    for at in 0..given.polygons.size {
+      // Lines with any of the polygon's turns have their bends balanced around its center.
+      center = Point { x: 12.0 * F64(at), y: 0.0 }
+      var total = Point { x: 0.0, y: 0.0 }
+      for bend in lines_of(pattern, at).filter_map(line => line.bend) { total += bend - center }
+      if total.length() > 1e-6 { lopsided += 1 }
+    }
+  }
+
+  expect lopsided >= 15
 }

@@ -1,7 +1,7 @@
 // Random tilings and angles, for the tests of the rules.
 
 import random { Rng }
-import stars { BuiltIn, Point }
+import stars { BuiltIn, Point, Tiling }
 import ./plain { sides }
 
 pub type Family = built_in | irregular | on_lattice | with_islands
@@ -90,6 +90,27 @@ pub fn lopsided_polygons(seed: u64) -> Sample {
   }
 
   Sample { polygons, degrees: [30.0, 45.0, 45.0, 60.0, 75.0, 75.0][rng.below(6)] }
+}
+
+// Returns separate polygons on a square or a slanted grid, and a round angle. Each is made of equal
+// arms around its center, and a few get lines with less symmetry than that.
+pub fn symmetric_polygons(seed: u64) -> Sample {
+  var rng = random.new(seed)
+  arms = [2, 3, 4, 6][rng.below(4)]
+  up = if arms % 3 == 0 { Point { x: 0.5, y: s } } else { Point { x: 0.0, y: 1.0 } }
+  var polygons = List<List<Point>>()
+  while polygons.size < 30 {
+    arm = List.filled_by(2 + rng.below(2), _ => {
+      Point { x: F64(rng.below(7) - 3), y: 0.0 } + up * F64(rng.below(7) - 3)
+    })
+
+    corners = List.filled_by(arms, at => turned(arm, 360.0 * F64(at) / F64(arms))).flatten()
+    place = Point { x: 12.0 * F64(polygons.size), y: 0.0 }
+    _ = Tiling([corners]) catch _ { continue }
+    polygons.push(corners.map(corner => corner + place))
+  }
+
+  Sample { polygons, degrees: 15.0 * F64(1 + rng.below(5)) }
 }
 
 // Returns the same tiling, turned and moved, with each polygon listed from some corner in either
