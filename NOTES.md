@@ -11,7 +11,7 @@ None.
 5. Every enclosed face appears in exactly one group of matching shapes.
 6. A piece that's cut to a group's shape fits every face in that group.
 7. Joining, drawing and fitting never panic and always end, whatever the input.
-8. Mirroring a polygon mirrors its lines, up to its own symmetry, and never changes whether it suits the angle. Nor does turning it, or listing it from another corner. The one exception is a polygon that's symmetric to within the tolerance but not exactly, with a tie or a near miss right at the tolerance.
+8. Mirroring a polygon mirrors its lines, up to its own symmetry, and never changes whether it suits the angle. Nor does turning it, which turns its lines, up to its own symmetry. Moving it just moves them, and listing it another way changes nothing. The one exception is a polygon that's symmetric to within the tolerance but not exactly, with a tie or a near miss right at the tolerance.
 9. The faces in a frame fill it, to within the tolerance. None overlap, none stick out, and nothing is left bare. Rules 5 and 6 hold for them too.
 10. A frame never moves a line or pairs rays differently. Inside it, the lines are those of the unframed pattern.
 11. A least area only changes a frame's pieces and groups, and one of 0 changes nothing. A piece that isn't a scrap, and takes none, is just as it was.
@@ -26,7 +26,7 @@ None.
 - Two rays that point at each other make one straight line, with no bend. Two that bend by less than about 18 degrees meet halfway along their line, if they're within the tolerance of each other there.
 - The shortest meeting ties with all that are within the tolerance of it, and then so does the shortest of the rest. A tie goes to the rays whose edges are fewest steps apart. Between the same two edges the shorter meeting wins.
 - The remaining ties are settled in just two ways, one in each direction around the polygon from a corner that its shape decides. The polygon is drawn if either way suits it. If both do, its shape alone decides which is drawn, whatever `can_flip` is.
-- An error that's smaller than the tolerance never settles a tie, so a polygon that's symmetric to within the tolerance is walked from the first of its matching corners. That's the cause of rule 8's exception. An example is (0.9998, -0.0008), (0.9934, 0.9987), (-0.001, 1.9937), (-1.0051, 0.0031), (-0.9993, -0.9941), (0.0048, -2.0013), with a tolerance of 0.02, at 54.7366 degrees.
+- An error that's smaller than the tolerance never settles a tie, so a polygon that's symmetric to within the tolerance is walked from the leftmost of its matching corners, as README.md says. That's the cause of rule 8's exception. An example is (0.9998, -0.0008), (0.9934, 0.9987), (-0.001, 1.9937), (-1.0051, 0.0031), (-0.9993, -0.9941), (0.0048, -2.0013), with a tolerance of 0.02, at 54.7366 degrees.
 - If neither way suits a polygon, the reason is `crowded_lines` if either paired every ray, and otherwise `unpaired_ray`.
 - A polygon is also unsuitable if two of its lines would run together, since the face between them couldn't be cut. That happens within a hair of 90 degrees, for example. So is one whose lines crowd each other so that the tolerance can't tell them apart.
 - Lines may cross inside a polygon, and the crossings are corners of faces. A face's corner may be up to the tolerance away from its lines.

@@ -54,9 +54,10 @@ A *scrap* is a piece that isn't whole, and whose area is less than `least_area`.
 
 A frame uses the tiling's tolerance, so it's checked by `covering`, `fit` and `fit_partial`. They fail with a `FrameError` that says which part and why, if the outline or an opening would be refused as a polygon, if an opening is outside the outline or inside another, or if any two cross or come within the tolerance. A bend or crossing within the tolerance of the frame's edge counts as on it. The edge gives way there, and the lines never move.
 
-A polygon's shape alone decides its lines, however it's moved, turned or listed. Its mirror image suits the same angles and gets the mirrored lines, up to the polygon's own symmetry. Two limits come from meetings that tie for shortest:
+A polygon gets the same lines from whichever corner it's listed, in either direction, and a copy that's only moved gets the same lines, moved. A turned or mirrored copy suits the same angles, and gets the lines turned or mirrored, but only up to the polygon's own symmetry. Three limits come from meetings that tie for shortest:
+- Where a polygon's lines have less symmetry than it has, as a pinwheel's may, its shape can't say which way they face. So **ties are settled from the leftmost of its matching corners,** or the lowest of those that are leftmost to within the tolerance. If it's its own mirror image, counterclockwise is tried first. A pinwheel that's given a quarter turn lies just as it did, so its lines don't turn with it.
 - Ties are settled in just two ways, one in each direction around the polygon. If neither suits the angle, the polygon is unsuitable, even where some third way would have worked.
-- An error that's smaller than the tolerance never settles a tie, so a polygon that's symmetric to within the tolerance is taken to be symmetric. That makes the one exception to the mirror rule. If it isn't quite symmetric, and a tie or a near miss is right at the tolerance, then its lines, or whether it suits the angle, can depend on how it's listed. That's mostly within a hair of 90 degrees.
+- An error that's smaller than the tolerance never settles a tie, so a polygon that's symmetric to within the tolerance is taken to be symmetric. That makes the one exception to the mirror rule. If it isn't quite symmetric, and a tie or a near miss is right at the tolerance, then its lines, or whether it suits the angle, can depend on which way it's turned or mirrored. That's mostly within a hair of 90 degrees.
 
 The built-in tilings are `triangles`, `squares`, `hexagons`, `octagons_squares`, `hexagons_triangles`, `hexagons_squares_triangles`, `dodecagons_triangles`, `dodecagons_hexagons_squares` and `decagons_bowties`.
 
@@ -108,4 +109,4 @@ The proofs take distances and areas as floats work them out, by helpers that are
 ## What's only tested
 Besides what's named above, it's only tested that lines leave at the contact angle and stay inside their polygon, that faces don't overlap, and that the built-in tilings are right and cover their frames.
 
-Most of this is checked on random tilings, against plain geometry in tests/ that shares no code with the package. The pairing, the faces and the groups are checked at the default tolerance as well as a fine one, on samples that have ties, straight lines, near misses and holes. Random polygons are also moved, turned, relisted and mirrored, and compared with a plain search that settles ties both ways. Random frames are put right on the lines, or within a few tolerances of them, and their pieces and parts are compared with the same plain geometry, before and after their scraps are joined. test/scaling.sh times tilings that are hard to group against a plain grid, fitting against drawing, and joining scraps against leaving them. slow/new_project.sh proves and runs the example above in a new project. `stet test --scripts` leaves that one out, so run it from this folder after a change.
+Most of this is checked on random tilings, against plain geometry in tests/ that shares no code with the package. The pairing, the faces and the groups are checked at the default tolerance as well as a fine one, on samples that have ties, straight lines, near misses and holes. Random polygons, many of them symmetric, are also moved, turned, relisted and mirrored, and compared with a plain search that settles ties both ways. Random frames are put right on the lines, or within a few tolerances of them, and their pieces and parts are compared with the same plain geometry, before and after their scraps are joined. test/scaling.sh times tilings that are hard to group against a plain grid, fitting against drawing, and joining scraps against leaving them. slow/new_project.sh proves and runs the example above in a new project. `stet test --scripts` leaves that one out, so run it from this folder after a change.

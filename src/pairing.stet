@@ -79,7 +79,7 @@ internal fn pair_up(outline: [Point], meetings: [Meeting], tolerance: F64) -> Li
 
   var ways = List<List<Meeting>>()
   for walk in [forward, backward] {
-    (chosen, is_paired) = settle(ties, walk.places)
+    (chosen, is_paired) = settle(ties, walk.places, walk.listed_places)
     prove is_shortest_first(chosen, meetings, tolerance)
     if not is_paired.has(false) { ways.push(chosen) }
   }
@@ -134,7 +134,12 @@ fn ties_in(meetings: [Meeting], tolerance: F64) -> List<List<Meeting>> {
 }
 
 // Settles each tie in turn. Returns the meetings that were taken, and whether each ray is in one.
-fn settle(ties: [List<Meeting>], places: [Size]) -> (List<Meeting>, List<Bool>) {
+fn settle(
+  ties: [List<Meeting>],
+  places: [Size],
+  listed_places: [Size],
+) -> (List<Meeting>, List<Bool>) {
+  proved require listed_places.size == places.size
   proved require every tie in ties {
     every meeting in tie { meeting.second_ray < places.size }
   }
@@ -162,7 +167,9 @@ fn settle(ties: [List<Meeting>], places: [Size]) -> (List<Meeting>, List<Bool>) 
     }
 
     open = still_open(tie, is_paired, places)
-    chosen.append(take_in_turn(open, edit is_paired))
+    var taken = take_in_turn(open, edit is_paired)
+    taken.sort_by(meeting => rank(meeting, listed_places))
+    chosen.append(taken)
     prove every meeting in tie { not are_free(meeting, is_paired) }
     prove every meeting in tie {
       any pair in chosen { share_ray(pair, meeting) }

@@ -1,4 +1,5 @@
-// Walks around a polygon from a corner that its shape decides, however it's turned or listed.
+// Walks around a polygon from a corner that its shape decides, however it's turned or listed. If
+// the shape is symmetric, the way that it lies decides among the corners that match.
 
 import ./geometry { Point, edge }
 
@@ -6,21 +7,31 @@ import ./geometry { Point, edge }
 pub type Walk {
   // The number that each ray would have, if the polygon were listed as it's walked.
   pub readonly places: List<Size>,
+  // The same, from the matching corner that's listed first. It only decides the order of the lines.
+  pub readonly listed_places: List<Size>,
   // Each edge as it looks to someone who has just walked along the one before.
   steps: List<Point>,
 }
 
 pub fn Walk.new(outline: [Point], is_clockwise: Bool, tolerance: F64) -> Walk {
-  claim result.places.size == 2 * outline.size
+  claim result.places.size == 2 * outline.size and result.listed_places.size == 2 * outline.size
 
   steps = if is_clockwise { steps_around(mirrored(outline)) } else { steps_around(outline) }
-  start = leading_corner(steps, tolerance)
-  ray_count = 2 * outline.size
-  places = List<Size>.filled_by(ray_count, ray => {
+  leaders = leading_corners(steps, tolerance)
+  start = leftmost(leaders, if is_clockwise { backward(outline) } else { copy outline }, tolerance)
+  Walk {
+    places: places_from(start, 2 * outline.size, is_clockwise),
+    listed_places: places_from(leaders.first() else start, 2 * outline.size, is_clockwise),
+    steps: List.filled_by(steps.size, at => steps[(start + at) % steps.size]),
+  }
+}
+
+fn places_from(start: Size, ray_count: Size, is_clockwise: Bool) -> List<Size> {
+  claim result.size == ray_count
+
+  List<Size>.filled_by(ray_count, ray => {
     ((if is_clockwise { ray_count - 1 - ray } else { ray }) - 2 * start).floor_mod(ray_count)
   })
-
-  Walk { places, steps: List.filled_by(steps.size, at => steps[(start + at) % steps.size]) }
 }
 
 // Compares a polygon's two walks in dictionary order. Neither is first if the polygon is its own
@@ -39,10 +50,11 @@ pub fn Walk.precedes(self, other: Walk, tolerance: F64) -> Bool {
 
 // The image runs counterclockwise from the same corner, so its edges and rays are in reverse order.
 fn mirrored(outline: [Point]) -> List<Point> {
-  List.filled_by(outline.size, at => {
-    corner = outline[(outline.size - at) % outline.size]
-    Point { x: -corner.x, y: corner.y }
-  })
+  backward(outline).map(corner => Point { x: -corner.x, y: corner.y })
+}
+
+fn backward(outline: [Point]) -> List<Point> {
+  List.filled_by(outline.size, at => outline[(outline.size - at) % outline.size])
 }
 
 fn steps_around(outline: [Point]) -> List<Point> {
@@ -53,10 +65,13 @@ fn steps_around(outline: [Point]) -> List<Point> {
   })
 }
 
-// Picks the same corner of a shape, up to its symmetry, however it's turned or listed: the one
-// whose steps are first in dictionary order. A step can be within the tolerance of two that aren't
-// of each other, so each is compared with the least, and not with whichever was listed before it.
-fn leading_corner(steps: [Point], tolerance: F64) -> Size {
+// Picks the same corners of a shape, however it's turned or listed: those whose steps are first in
+// dictionary order. There are several if it's symmetric. A step can be within the tolerance of two
+// that aren't of each other, so each is compared with the least, and not with whichever was listed
+// before it.
+fn leading_corners(steps: [Point], tolerance: F64) -> List<Size> {
+  claim result.all(corner => corner < steps.size)
+
   var leaders = List<Size>.filled_by(steps.size, corner => corner)
   for offset in 0..steps.size {
     for axis in 0..2 {
@@ -71,6 +86,15 @@ fn leading_corner(steps: [Point], tolerance: F64) -> Size {
     }
   }
 
-  // Several are left if the shape is symmetric, and none only if it has no corners.
-  leaders.first() else 0
+  leaders
+}
+
+// Returns the leftmost of the leaders, or the lowest of those that are within the tolerance of it.
+fn leftmost(leaders: [Size], corners: [Point], tolerance: F64) -> Size {
+  proved require leaders.all(at => at < corners.size)
+
+  // There are only none if the polygon has no corners.
+  first = leaders.min_by(at => corners[at].x) else return 0
+  level = leaders.filter(at => corners[at].x - corners[first].x <= tolerance)
+  level.min_by(at => corners[at].y) else first
 }

@@ -2,9 +2,12 @@ import ./helpers { outline_of }
 
 test "a left turn and a right turn by the same angle aren't tied for the leading corner" {
   steps = outline_of([(0.0, 1.0), (0.0, -1.0)])
-  expect leading_corner(steps, 1e-4) == 1 and leading_corner(steps.reversed(), 1e-4) == 0
+  expect leading_corners(steps, 1e-4) == [1] and leading_corners(steps.reversed(), 1e-4) == [0]
 
-  (left, right) = (Walk { places: [], steps }, Walk { places: [], steps: steps.reversed() })
+  (left, right) = (
+    Walk { places: [], listed_places: [], steps },
+    Walk { places: [], listed_places: [], steps: steps.reversed() },
+  )
   expect right.precedes(left, 1e-4) and not left.precedes(right, 1e-4)
 }
 
@@ -15,9 +18,26 @@ test "a walk takes the same steps from whichever corner they're listed, to withi
   // With a tolerance of 1, a step can tie with two others that don't tie with each other.
   steps = outline_of(sizes.map(((x, y)) => (0.7 * F64(x % 4), 0.7 * F64(y % 4))))
   relisted = List.filled_by(steps.size, at => steps[(at + Int(shift)) % steps.size])
-  (start, other_start) = (leading_corner(steps, 1.0), leading_corner(relisted, 1.0))
+  (starts, other_starts) = (leading_corners(steps, 1.0), leading_corners(relisted, 1.0))
   for at in 0..steps.size {
-    difference = steps[(start + at) % steps.size] - relisted[(other_start + at) % steps.size]
-    expect difference.max_abs_component() <= 1.0
+    expect not starts.is_empty() and starts.size == other_starts.size
+    for start in starts {
+      difference = steps[(start + at) % steps.size] - relisted[(other_starts[0] + at) % steps.size]
+      expect difference.max_abs_component() <= 1.0
+    }
   }
+}
+
+test "a symmetric polygon is walked from its leftmost matching corner, or the lowest of those" {
+  // The square's first corner is the one, even where the corner above it is a hair farther left.
+  corners = each(
+    [(0.0, 0.0), (1.0, 0.0), (1.0, 1.0), (0.0, 1.0)],
+    [(0.0, 0.0), (1.0, 0.00005), (0.99995, 1.00005), (-0.00005, 1.0)],
+    [(0.0, 1.0), (1.0, 0.0), (2.0, 1.0), (1.0, 2.0)],
+  )
+
+  (outline, shift) = (outline_of(corners), each(0..4))
+  listed = outline[4 - shift..] + outline[..4 - shift]
+  expect Walk(listed, is_clockwise: false, 1e-4).places[2 * shift] == 0
+  expect Walk(listed, is_clockwise: true, 1e-4).places[(2 * shift + 7) % 8] == 0
 }
