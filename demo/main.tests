@@ -23,3 +23,11 @@ test "half and quarter stars get the color of the whole ones" {
   paths = svg.split_text("<path").list()[1..].map(path => (path.count("M"), path.count("Z")))
   expect paths == [(9 + 12 + 4, 9 + 12 + 4), (16, 16), (64, 0)]
 }
+
+test "pieces with no source are drawn too" {
+  // This angle doesn't suit the triangles, but the frame is within a hexagon.
+  frame = Frame.rectangle(1.0, 1.0)
+  fitted = stars.fit(BuiltIn.hexagons_triangles.covering(frame), frame, 89.995)
+  expect fitted.pieces.size == 7 and fitted.pieces.count(piece => piece.source is none) == 6
+  expect picture(fitted, 1.0).into_text().count("Z") == 7
+}
