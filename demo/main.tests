@@ -1,3 +1,5 @@
+import random
+
 fn fitted_to(kind: BuiltIn, size: F64) -> Fitted {
   frame = Frame.rectangle(size, size)
   stars.fit(kind.covering(frame), frame, 67.5)
@@ -30,4 +32,19 @@ test "pieces with no source are drawn too" {
   fitted = stars.fit(BuiltIn.hexagons_triangles.covering(frame), frame, 89.995)
   expect fitted.pieces.size == 7 and fitted.pieces.count(piece => piece.source is none) == 6
   expect picture(fitted, 1.0).into_text().count("Z") == 7
+}
+
+test "each piece that the package returns is drawn once, whatever is left blank" (
+  kind: BuiltIn,
+  seed: u64,
+) {
+  var rng = random.new(seed)
+  degrees = each(0.5 + 89.0 * rng.float(), 90.0 - 1e-4.pow(rng.float()), 1e-4.pow(rng.float()))
+  size = 0.2 + 4.0 * rng.float()
+  frame = Frame.rectangle(size, size)
+  fitted = stars.fit_partial(kind.covering(frame), frame, degrees)
+
+  svg = picture(fitted, size).into_text()
+  expect svg.count("Z") == fitted.pieces.sum(piece => 1 + piece.face.holes.size)
+  expect fitted.pieces.all(piece => svg.contains(path_around(piece.face)))
 }
