@@ -43,7 +43,7 @@ None.
 - A bend or crossing within the tolerance of the frame's edge counts as on it, and so does a corner of the frame that's as near to a line. It's the frame that gives way, and never the line. Larger slivers are kept.
 - A frame's groups count just the faces in it, by shape alone, whatever their sources.
 - With a frame, drawing only fails for the unsuitable polygons that reach into it by more than the tolerance, and the failure lists just those. A result lists them all.
-- A built-in tiling that covers a frame keeps its place around the origin, and goes far enough that every face has a source.
+- A built-in tiling that covers a frame keeps its place around the origin, and goes far enough that every piece has a source, if the angle suits all of its polygons.
 - Where a frame or a gap in it is thinner than two tolerances, and both sides pass the same bend or crossing, it may close up there.
 - A run of a frame's corners that fits within the tolerance is one corner, halfway between its ends. A longer run of close corners is a curve, and is kept. If such a curve crosses or touches itself, its outline or opening is thinned as a tiling's polygon would be, from the first corner listed. Merging corners, giving way to a line, and dropping a face's flat corner can each move the frame's edge by up to the tolerance.
 - A rectangle with a negative width or height is the same frame as with a positive one.

@@ -30,7 +30,7 @@ fn main() {
 |-|-|
 | `Tiling(polygons, tolerance)` | Joins your polygons. They may be concave, run in either direction and leave gaps. It fails if they overlap, or if one crosses itself or comes within the tolerance of touching itself. |
 | `BuiltIn.NAME.tiling(width, height, edge_length)` | Returns the polygons whose centers are in a rectangle around the origin. `BuiltIn.NAME.classic_angle` is a good angle to start from. |
-| `BuiltIn.NAME.covering(frame, edge_length)` | Returns enough of the same tiling that every piece in the frame has a source. It fills the rectangle around the frame, wherever that lies. There's no limit on its size, and the time and memory grow with that rectangle, even for a thin frame at a slant. |
+| `BuiltIn.NAME.covering(frame, edge_length)` | Returns enough of the same tiling that every piece in the frame has a source, so long as the angle suits all of that tiling's polygons. An unsuitable one can leave pieces without a source, even from outside the frame. It fills the rectangle around the frame, wherever that lies. There's no limit on its size, and the time and memory grow with that rectangle, even for a thin frame at a slant. |
 | `draw(tiling, degrees, can_flip)` | Returns the pattern, or fails with the polygons that are unsuitable for that angle. The angle is measured from the edge, and is more than 0 and less than 90. Mirror images only match if you pass `can_flip: true`. |
 | `draw_partial(tiling, degrees, can_flip)` | Leaves the unsuitable polygons blank, and lists them in `pattern.unsuitable`. |
 | `Frame { outline, openings }` | A polygon, less any openings. They may be concave and run in either direction. `Frame.rectangle(width, height)` is a rectangle around the origin. |
@@ -73,7 +73,7 @@ A tiling of 100,000 four-sided polygons takes about three seconds, or about fift
 Fitting draws the whole pattern, and then takes about as long again. A round frame with 1,000 corners over 90,000 squares takes 1.6 seconds in all, where `draw` takes 0.9. Each place where the frame crosses a line adds to that, so 500 spikes that reach almost to the center take six seconds. Joining scraps adds too little to measure, unless one piece takes thousands along one straight side. That grows with their square, and 40,000 take four seconds.
 
 ## The demo
-demo/main.stet fits a built-in tiling's pattern to an SVG picture, colors each piece as its source, and logs how many of each shape to cut for what's shown.
+demo/main.stet fits a built-in tiling's pattern to an SVG picture, colors each piece as its source, or plain gray if it has none, and logs how many of each shape to cut for what's shown.
 
     stet build demo/main.stet -o tmp/demo
     tmp/demo --tiling dodecagons-hexagons-squares --angle 70 > tmp/stars.svg

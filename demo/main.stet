@@ -16,6 +16,9 @@ Options is cli.Cli { tiling as "--tiling" }
 
 const colors: List<Text> = ["#1d4e89", "#e0a93b", "#2a9d9b", "#b5483a", "#152a42", "#7fae6b"]
 
+// For a piece with no source, which can lie beside a polygon that the angle doesn't suit.
+const plain_color = "#b8b2a7"
+
 fn path_through(points: [Point]) -> Text {
   // SVG's y axis points down.
   "M" + points.map(point => "{point.x.to_fixed(4)} {(-point.y).to_fixed(4)}").join("L")
@@ -34,8 +37,7 @@ fn paths_by_source(fitted: Fitted) -> List<Text> {
 
   var paths = List<Text>.filled(fitted.unframed.groups.size, "")
   for piece in fitted.pieces {
-    source = piece.source else panic("the tiling covers the frame")
-    paths[group_of[source]].add(path_around(piece.face))
+    if piece.source is some(source) { paths[group_of[source]].add(path_around(piece.face)) }
   }
 
   paths.filter(path => not path.is_empty())
@@ -46,6 +48,9 @@ fn picture(fitted: Fitted, size: F64) -> Html {
   for at, path in paths_by_source(fitted) {
     fills.push("<path fill='{colors[at % colors.size]}' d='{path}'/>")
   }
+
+  plain = fitted.pieces.filter(it => it.source is none).map(it => path_around(it.face)).join("")
+  if not plain.is_empty() { fills.push("<path fill='{plain_color}' d='{plain}'/>") }
 
   strokes = fitted.parts.map(part => path_through(part.points)).join("")
   """

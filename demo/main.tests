@@ -31,7 +31,10 @@ test "pieces with no source are drawn too" {
   frame = Frame.rectangle(1.0, 1.0)
   fitted = stars.fit(BuiltIn.hexagons_triangles.covering(frame), frame, 89.995)
   expect fitted.pieces.size == 7 and fitted.pieces.count(piece => piece.source is none) == 6
-  expect picture(fitted, 1.0).into_text().count("Z") == 7
+
+  paths = picture(fitted, 1.0).into_text().split_text("<path").list()[1..]
+  expect paths.map(path => (path.count("Z"), path.contains(plain_color)))
+    == [(1, false), (6, true), (0, false)]
 }
 
 test "each piece that the package returns is drawn once, whatever is left blank" (

@@ -45,7 +45,7 @@ pub fn BuiltIn.tiling(self, width: F64, height: F64, edge_length: F64 = 1.0) -> 
 }
 
 // Returns a part of the same tiling that covers the frame, wherever that lies. It goes far enough
-// that no region in the frame is open to the outside.
+// that no region in the frame is open to the outside, at an angle that suits all its polygons.
 pub fn BuiltIn.covering(self, frame: Frame, edge_length: F64 = 1.0) -> Tiling
     fails BadSize | FrameError {
   tolerance = edge_length * default_precision

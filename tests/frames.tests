@@ -306,6 +306,20 @@ test "a built-in tiling gives every piece a source, at any angle" (kind: BuiltIn
   expect fitted.pieces.all(piece => piece.source is not none)
 }
 
+test "within a hair of 0 or 90 degrees, so does one whose polygons all suit the angle" (
+  kind: BuiltIn,
+  seed: u64,
+) {
+  var rng = random.new(seed)
+  corner = offset(edit rng) * 100.0
+  frame = Frame { outline: triangle.map(it => corner + it * (0.1 + 4.0 * rng.float())) }
+  hair = 1e-4.pow(rng.float())
+  fitted = stars.fit_partial(kind.covering(frame, 2.0), frame, each(hair, 90.0 - hair))
+  if fitted.unframed.unsuitable.is_empty() {
+    expect fitted.pieces.all(piece => piece.source is not none)
+  }
+}
+
 test "the random frames have openings, split lines and run along them" {
   cases = List.filled_by(100, seed => random_case(Family.all[seed % 4], :exact, u64(seed)))
   expect cases.count(it => not it.frame.holes.is_empty()) >= 20
