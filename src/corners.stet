@@ -70,31 +70,95 @@ fn corners_needed(circuit: [Point], heights: [F64], tolerance: F64) -> List<Size
   proved require heights.size == circuit.size
 
   claim result.all(at => at < circuit.size)
+  claim every corner in circuit {
+    any side, start in result {
+      is_beside(corner, circuit[start], circuit[result[(side + 1) % result.size]], tolerance)
+    }
+  }
 
   first = heights.find_max_by(height => height) else return []
   path = circuit[first..] + circuit[..first + 1]
-  path_heights = heights[first..] + heights[..first]
+  stops = stops_along(path, heights[first..] + heights[..first], tolerance)
+  kept: List<Size> = stops[..stops.size - 1].map(at => if at < circuit.size - first {
+    at + first
+  } else {
+    at + first - circuit.size
+  })
 
-  var kept = List<Size>(), start = 0, ends: List<Size> = [circuit.size]
-  while ends.last() is some(end) {
-    side = Segment { start: path[start], end: path[end] }
-    if path[start + 1..end].any(corner => side.distance_to(corner) > tolerance) {
-      ends.append(highest(path_heights, start + 1, end, tolerance).reversed())
-    } else {
-      kept.push((first + start) % circuit.size)
-      start = end
-      _ = ends.pop()
-    }
+  prove every side, start in kept {
+    identical(circuit[start], path[stops[side]])
+      and identical(circuit[kept[(side + 1) % kept.size]], path[stops[side + 1]])
+  }
+
+  prove every at, corner in circuit {
+    identical(corner, path[if at < first { at + circuit.size - first } else { at - first }])
   }
 
   kept
 }
 
-// Returns the positions in a range that tie for the greatest height, or are over the tolerance.
+// The same for a path, whose first and last corners are always among the stops.
+fn stops_along(path: [Point], heights: [F64], tolerance: F64) -> List<Size> {
+  proved require path.size == heights.size + 1 and heights.size > 0
+
+  claim result.size >= 2 and result[0] == 0 and result[result.size - 1] == heights.size
+  claim every at in 0..result.size - 1 { result[at] < heights.size }
+  claim follow_path(result, path, tolerance)
+
+  var stops: List<Size> = [0], ends: List<Size> = [heights.size]
+  while ends.last() is some(end) {
+    spec reached = stops[stops.size - 1]
+
+    invariant stops.size > 0 and stops[0] == 0 and (ends.first() else reached) == heights.size
+    invariant every at in 0..stops.size - 1 { stops[at] < reached }
+    invariant every later, it in ends {
+      reached < it <= heights.size and every at in 0..later { it < ends[at] }
+    }
+
+    invariant follow_path(stops, path, tolerance)
+    decreases (heights.size - reached, ends.last() else 0)
+
+    start = stops[stops.size - 1]
+    side = Segment { start: path[start], end: path[end] }
+    if path[start + 1..end].any(corner => side.distance_to(corner) > tolerance) {
+      ends.append(highest(heights, start + 1, end, tolerance))
+    } else {
+      stops.push(end)
+      _ = ends.pop()
+    }
+  }
+
+  stops
+}
+
+// Each corner of the path before the last stop is beside the side from one stop to the next.
+spec fn follow_path(stops: [Size], path: [Point], tolerance: F64) -> Bool {
+  stops.size > 0 and stops.all(at => at < path.size) and every at in 0..stops[stops.size - 1] {
+    any side in 0..stops.size - 1 {
+      is_beside(path[at], path[stops[side]], path[stops[side + 1]], tolerance)
+    }
+  }
+}
+
+// Returns the positions in a range that tie for the greatest height, or are over the tolerance. The
+// last is first.
 fn highest(heights: [F64], from: Size, to: Size, tolerance: F64) -> List<Size> {
   proved require from < to <= heights.size
 
-  positions = List<Size>.filled_by(to - from, at => from + at)
-  top = positions.max_by(at => heights[at]) else never
-  positions.filter(at => at == top or heights[at] > min(tie_ratio * heights[top], tolerance))
+  claim result.size > 0 and every later, it in result {
+    from <= it < to and every at in 0..later { it < result[at] }
+  }
+
+  top = from + (heights[from..to].find_max_by(height => height) else never)
+  var found = List<Size>()
+  for at in reverse from..to {
+    invariant at > top or found.size > 0
+    invariant every later, it in found {
+      at <= it < to and every earlier in 0..later { it < found[earlier] }
+    }
+
+    if at == top or heights[at] > min(tie_ratio * heights[top], tolerance) { found.push(at) }
+  }
+
+  found
 }
