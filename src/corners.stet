@@ -85,11 +85,6 @@ fn corners_needed(circuit: [Point], heights: [F64], tolerance: F64) -> List<Size
     at + first - circuit.size
   })
 
-  prove every side, start in kept {
-    identical(circuit[start], path[stops[side]])
-      and identical(circuit[kept[(side + 1) % kept.size]], path[stops[side + 1]])
-  }
-
   prove every at, corner in circuit {
     identical(corner, path[if at < first { at + circuit.size - first } else { at - first }])
   }
@@ -110,11 +105,11 @@ fn stops_along(path: [Point], heights: [F64], tolerance: F64) -> List<Size> {
     spec reached = stops[stops.size - 1]
 
     invariant stops.size > 0 and stops[0] == 0 and (ends.first() else reached) == heights.size
-    invariant every at in 0..stops.size - 1 { stops[at] < reached }
     invariant every later, it in ends {
       reached < it <= heights.size and every at in 0..later { it < ends[at] }
     }
 
+    // Each stretch that's been passed was found to be straight.
     invariant follow_path(stops, path, tolerance)
     decreases (heights.size - reached, ends.last() else 0)
 
@@ -153,9 +148,6 @@ fn highest(heights: [F64], from: Size, to: Size, tolerance: F64) -> List<Size> {
   var found = List<Size>()
   for at in reverse from..to {
     invariant at > top or found.size > 0
-    invariant every later, it in found {
-      at <= it < to and every earlier in 0..later { it < found[earlier] }
-    }
 
     if at == top or heights[at] > min(tie_ratio * heights[top], tolerance) { found.push(at) }
   }

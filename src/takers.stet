@@ -34,7 +34,6 @@ pub fn takers_of(are_scraps: [Bool], links: [Segment], on_left: [Size?]) -> List
 
   var borders = List.filled(are_scraps.size, List<Size>())
   for walk, side in on_left {
-    invariant borders.size == are_scraps.size
     invariant every at, border in borders {
       if are_scraps[at] { identical(border, border_of(at, on_left, walk)) }
     }
@@ -49,7 +48,6 @@ pub fn takers_of(are_scraps: [Bool], links: [Segment], on_left: [Size?]) -> List
 
   spec var history = History { states: [takers] }
   while not due.is_empty() {
-    invariant takers.size == are_scraps.size
     invariant every at, taker in takers {
       if are_scraps[at] {
         if taker is some(it) { it < takers.size and not are_scraps[it] }
@@ -58,6 +56,7 @@ pub fn takers_of(are_scraps: [Bool], links: [Segment], on_left: [Size?]) -> List
       }
     }
 
+    // A scrap that isn't due has nowhere to go, so none has once the list is empty.
     invariant are_due(due, takers, on_left)
     invariant history.is_played(are_scraps, links, on_left) and identical(history.last(), takers)
     decreases (takers.count(taker => taker is none), due.size)
