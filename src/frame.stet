@@ -1,7 +1,8 @@
 // The edge of a screen, a door or an inlay, which a pattern is fitted to.
 
 import ./corners { rounding }
-import ./geometry { Point, Segment, distance, edges, encloses, midpoint }
+import ./geometry { Point, Segment, distance, edges, encloses, midpoint, signed_area }
+import ./joining
 import ./nearby { Bounds, Index }
 import ./tiling { Tiling, is_tolerance }
 
@@ -87,12 +88,15 @@ fn counterclockwise(corners: [Point], part: FramePart, tolerance: F64) -> List<P
   if thinned.size == corners.size { return thinned }
 
   // A tiling keeps whichever of some close corners is listed first, so copies of one curve would be
-  // cut differently. That's only needed for a curve that's tangled within the tolerance.
-  whole = Tiling([with_clusters_merged(corners, tolerance)], rounding * tolerance) catch _ {
+  // cut differently. The thinned ring is only used if the whole one is tangled.
+  mesh = joining.join([with_clusters_merged(corners, tolerance)], rounding * tolerance)
+  whole = mesh.rings[0].map(corner => mesh.corners[corner])
+  if Set.of(mesh.rings[0]).size < max(whole.size, 3)
+      or joining.find_crossing(edges(whole)) is not none {
     return thinned
   }
 
-  whole.polygons[0]
+  if signed_area(whole) < 0.0 { whole.reversed() } else { whole }
 }
 
 // Makes one corner of each run that fits within the tolerance. A longer run of close corners is a

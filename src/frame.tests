@@ -1,5 +1,5 @@
-import ./geometry { signed_area }
-import ./helpers { outline_of, rectangle }
+import ./geometry { heading }
+import ./helpers { at, outline_of, rectangle }
 
 const outline = rectangle(-1.0, -1.0, 5.0, 5.0)
 const bowtie = outline_of([(0.0, 0.0), (4.0, 4.0), (4.0, 0.0), (0.0, 4.0)])
@@ -42,6 +42,12 @@ test "a longer run of close corners is kept, unless it's tangled" {
   tangle = outline_of([(0.0, 0.0), (0.4, 0.1), (0.7, 0.2), (0.5, 0.3), (0.6, 0.0), (1.0, 0.0)])
   expect rings_of(Frame { outline: curve + far }, 0.5)[0].size == 9
   expect rings_of(Frame { outline: tangle + far }, 0.5) == [[tangle[0], tangle[2]] + far]
+}
+
+test "a circle that's finer than the tolerance keeps its corners, however far out it lies" {
+  center = at(each(0.0, 1e6, 4e11), 0.0)
+  circle = List.filled_by(360, degrees => center + heading(F64(degrees)) * 10.0)
+  expect rings_of(Frame { outline: each(circle, circle.reversed()) }, 0.5) == [circle]
 }
 
 test "an outline or an opening is refused as a tiling's polygon would be" {
