@@ -63,14 +63,17 @@ The built-in tilings are `triangles`, `squares`, `hexagons`, `octagons_squares`,
 
 The tolerance decides which points are the same and which shapes match. By default it's a ten-thousandth of the smallest polygon's longest edge. If your corners were rounded, pass about ten times the rounding error. Shapes match by their corners, so copies can then still be counted apart within a few degrees of 90, where a bend is about a tolerance from straight, where lines miss each other by about that much, along a fine curve, or where rounding moves the tip of a very sharp notch. A larger tolerance or more exact corners will usually bring them together.
 
-Exact copies share a group wherever they lie, however they're turned, and with `can_flip` if they're mirrored. So that they can, a face keeps all the corners along an even curve, even if fewer would do. **The limit is where rounding alone decides.** If something misses by exactly the tolerance, as a frame that's 0.5 from a bend does with a tolerance of 0.5, then one copy may count as touching and another not. They come back as different shapes, and a slightly different tolerance brings them together. The same goes for any other exact tie in how a piece is cut. Such ties are likelier very far from the origin, where rounding is coarser. And if a frame's curve is tangled on a scale below the tolerance, it's thinned from its first corner, so list its copies from matching corners.
+Exact copies of a piece share a group, wherever they lie and however they're turned, and with `can_flip` so do mirror images. To that end a face keeps all the corners of an even curve, even if fewer would do. The limits are:
+- **Rounding alone decides a miss of exactly the tolerance,** as when a frame is 0.5 from a bend and the tolerance is 0.5. One copy may then count as touching and another not, and they come back as two shapes. A slightly different tolerance brings them together. Rounding also decides any other exact tie in how a piece is cut.
+- It decides for a curve whose corners are closer than a thousandth of the tolerance, or that's so far from the origin, around 1e11 tolerances, that rounding hides how it bends.
+- A frame's curve that crosses or touches itself within the tolerance is thinned from its first corner, so list its copies from matching corners.
 
 A tiling of 100,000 four-sided polygons takes about three seconds, or about fifteen if its shapes all differ by just a few tolerances. Three things grow faster than the tiling does:
 - The work within a polygon grows with the square of its corners. One with 1,000 takes about half a second.
 - Long, thin polygons that lie side by side at a slant are each compared with all the others. 10,000 take about ten seconds.
 - Finding a face's holes takes their number times its corners. 20,000 islands in one narrow channel take about half a minute.
 
-Fitting draws the whole pattern, and then takes about as long again. A round frame with 1,000 corners over 90,000 squares takes 1.6 seconds in all, where `draw` takes 0.9. Each place where the frame crosses a line adds to that, so 500 spikes that reach almost to the center take six seconds. Joining scraps adds too little to measure, unless one piece takes thousands along one straight side. That grows with their square, and 40,000 take four seconds.
+Fitting draws the whole pattern, and then takes about as long again. A round frame with 1,000 corners over 90,000 squares takes 1.6 seconds in all, where `draw` takes 0.9. Each place where the frame crosses a line adds to that, so 500 spikes that reach almost to the center take six seconds. Every corner of a frame's curves counts, however coarse the tolerance, and 3,600 holes with 360 each take eight seconds. Joining scraps adds little, even for a chain of 100,000 that goes one round at a time.
 
 ## The demo
 demo/main.stet fits a built-in tiling's pattern to an SVG picture, colors each piece as its source, or plain gray if it has none, and logs how many of each shape to cut for what's shown.
@@ -95,12 +98,12 @@ The proofs take distances and areas as floats work them out, by helpers that are
 - It's only tested that these loops are the enclosed regions. That takes lines being cut wherever they cross, and the angles and areas being right. Finding a face's holes, and keeping its corners in order, are only tested too.
 
 **Groups.** Each face is in exactly one group. A group's shape is its first face, and can be slid and turned onto each of its other faces so that every corner is within the tolerance. They have as many holes, and each hole of either lands on one of the other's. A shape is only turned over if you pass `can_flip`.
-- It's only tested that faces of one shape aren't split between groups.
+- It's only tested that faces of one shape aren't split between groups, and that exact copies keep the same corners.
 
 **Frames.** A fitted pattern's `unframed` is exactly what `draw_partial` returns. Each part has all its points on the line that it names. If a piece has a source, that's one of the unframed faces, and a whole piece is that very face. What's proved of groups holds for the pieces too. `fit_partial` fails just when the angle or the least area is out of range, or the frame is refused. `fit` succeeds whenever both `fit_partial` and `draw` do.
 - It's only tested that the pieces fill the frame, that each has the right source and is called whole when it is, and that the parts are just what's inside the frame. So are deciding which frames to refuse, and finding which unsuitable polygons reach into one.
 
-**Scraps.** A least area never changes the unframed pattern or the parts of lines, and one of 0 leaves the pieces as they were cut. A piece that isn't a scrap, and takes none, is still there just as it was. Only a scrap is given to a neighbor, and never to another scrap. In each round, every scrap that was found to have neighbors that aren't scraps is given to the one that shared the most outline with it as the round began. In the end, no scrap that's given to none was found beside a piece that isn't a scrap, or beside a scrap that was given to one.
+**Scraps.** A least area never changes the unframed pattern or the parts of lines, and one of 0 leaves the pieces as they were cut. A piece that isn't a scrap, and takes none, is still there just as it was. Among the scraps and neighbors that were found, only a scrap is given away, and never to another scrap. It goes in the first round that it has a neighbor that isn't a scrap, to the one that shared the most outline with it as that round began. When the rounds end, no scrap is left beside a piece that isn't one, or beside anything that such a piece was given.
 - Finding all the scraps and their neighbors is only tested.
 - So is the joining itself: that a scrap comes off the list, and that the piece which takes it stays on the list and keeps its source, as one face with no seam.
 
@@ -109,4 +112,4 @@ The proofs take distances and areas as floats work them out, by helpers that are
 ## What's only tested
 Besides what's named above, it's only tested that lines leave at the contact angle and stay inside their polygon, that faces don't overlap, and that the built-in tilings are right and cover their frames.
 
-Most of this is checked on random tilings, against plain geometry in tests/ that shares no code with the package. The pairing, the faces and the groups are checked at the default tolerance as well as a fine one, on samples that have ties, straight lines, near misses and holes. Random polygons, many of them symmetric, are also moved, turned, relisted and mirrored, and compared with a plain search that settles ties both ways. Random frames are put right on the lines, or within a few tolerances of them, and their pieces and parts are compared with the same plain geometry, before and after their scraps are joined. test/scaling.sh times tilings that are hard to group against a plain grid, fitting against drawing, and joining scraps against leaving them. slow/new_project.sh proves and runs the example above in a new project. `stet test --scripts` leaves that one out, so run it from this folder after a change.
+Most of this is checked on random tilings, against plain geometry in tests/ that shares no code with the package. The pairing, the faces and the groups are checked at the default tolerance as well as a fine one, on samples that have ties, straight lines, near misses and holes. Random polygons, many of them symmetric, are also moved, turned, relisted and mirrored, and compared with a plain search that settles ties both ways. Random frames are put right on the lines, or within a few tolerances of them, and their pieces and parts are compared with the same plain geometry, before and after their scraps are joined, round by round. On random symmetric screens, each piece has to share a group with its images. test/scaling.sh times tilings that are hard to group against a plain grid, fitting against drawing, and joining scraps against leaving them. slow/new_project.sh proves and runs the example above in a new project. `stet test --scripts` leaves that one out, so run it from this folder after a change.

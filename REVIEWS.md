@@ -1,4 +1,5 @@
 # Reviews
+The bugs in the two reviews below are fixed, and the owner has settled their questions. NOTES.md and README.md have the rules.
 
 ## 2027-01-07, at 80936af
 I called the library from a program of my own, and checked its answers with separate geometry.

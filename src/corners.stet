@@ -39,7 +39,8 @@ pub fn without_flat_corners(circuit: [Point], tolerance: F64) -> List<Point> {
   heights = heights_among(circuit, List<Size>.filled_by(circuit.size, at => at))
   if heights.all(height => height > tolerance) { return copy circuit }
 
-  // One copy can have such corners where another hasn't, so they mustn't sway the choice.
+  // One copy can have exactly flat corners where another hasn't. They go first, so that they don't
+  // change the heights of the real ones.
   real = corners_needed(circuit, heights, rounding * tolerance)
   kept = corners_needed(circuit, heights_among(circuit, real), tolerance)
 
