@@ -107,7 +107,7 @@ The proofs take distances and areas as floats work them out, by helpers that are
 - Finding all the scraps and their neighbors is only tested.
 - So is the joining itself: that a scrap comes off the list, and that the piece which takes it stays on the list and keeps its source, as one face with no seam.
 
-**Panics and loops.** `Tiling`, `draw`, `draw_partial`, `fit` and `fit_partial` always end and never panic, on any input, unless memory runs out. `BuiltIn.tiling` and `BuiltIn.covering` share the package's only two calls of `panic`, for a bug in a built-in tiling. `stet add` also warns of five loops, because it doesn't prove claims. `stet prove` leaves no guard or loop in the package unproved.
+**Panics and loops.** `Tiling`, `draw`, `draw_partial`, `fit` and `fit_partial` always end and never panic, on any input, unless memory runs out. `BuiltIn.tiling` and `BuiltIn.covering` share the package's only two calls of `panic`, for a bug in a built-in tiling. `stet add` also warns of six loops, because it doesn't prove claims. `stet prove` leaves no guard or loop in the package unproved.
 
 ## What's only tested
 Besides what's named above, it's only tested that lines leave at the contact angle and stay inside their polygon, that faces don't overlap, and that the built-in tilings are right and cover their frames.

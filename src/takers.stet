@@ -47,7 +47,10 @@ pub fn takers_of(are_scraps: [Bool], links: [Segment], on_left: [Size?]) -> List
   prove every at in 0..takers.size { due.has(at) == are_scraps[at] } by { prove all[at] == at }
 
   spec var history = History { states: [takers] }
-  while not due.is_empty() {
+
+  // Each round but the last gives a scrap away, so none is still due when these run out.
+  for round in 0..are_scraps.size + 1 {
+    invariant due.is_empty() or round + takers.count(taker => taker is none) <= are_scraps.size
     invariant every at, taker in takers {
       if are_scraps[at] {
         if taker is some(it) { it < takers.size and not are_scraps[it] }
@@ -59,8 +62,8 @@ pub fn takers_of(are_scraps: [Bool], links: [Segment], on_left: [Size?]) -> List
     // A scrap that isn't due has nowhere to go, so none has once the list is empty.
     invariant are_due(due, takers, on_left)
     invariant history.is_played(are_scraps, links, on_left) and identical(history.last(), takers)
-    decreases (takers.count(taker => taker is none), due.size)
 
+    if due.is_empty() { break }
     due = play_round(edit takers, due, borders, links, on_left)
     spec history = History { states: history.states + [takers] }
   }
