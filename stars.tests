@@ -128,3 +128,9 @@ test "a polygon in which no tie matters lists its lines as the counterclockwise 
 
   expect orders == [[(1, 6), (2, 5), (0, 3), (4, 7)], [(0, 3), (4, 7), (2, 5), (1, 6)]]
 }
+
+test "lines that tie are listed from the first of a polygon's matching corners" {
+  first = each(0..4)
+  lines = draw(Tiling([square[first..] + square[..first]]), 60.0).lines
+  expect lines.map(line => (line.first_ray, line.second_ray)) == [(0, 3), (1, 6), (2, 5), (4, 7)]
+}

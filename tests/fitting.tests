@@ -12,6 +12,7 @@ fn rectangle(left: F64, bottom: F64, right: F64, top: F64) -> List<Point> {
 
 const square = rectangle(0.0, 0.0, 4.0, 4.0)
 const diamond = outline_of([(2.0, 0.0), (4.0, 2.0), (2.0, 4.0), (0.0, 2.0)])
+const bowtie = outline_of([(0.0, 0.0), (4.0, 4.0), (4.0, 0.0), (0.0, 4.0)])
 
 const slotted = outline_of([
   (0.0, 0.0),
@@ -91,6 +92,17 @@ test "a slot cuts a face in two" {
   expect diamond_in(slotted.reversed()) == fitted
 }
 
+test "a face whose tip is only just cut off keeps both new corners, and isn't whole" {
+  fitted = diamond_in(rectangle(-1.0, -1.0, 5.0, 3.9995))
+  [cut, rest] = fitted.pieces.sorted_by(area_of) else panic("there should be two")
+  blunted = outline_of([(2.0, 0.0), (4.0, 2.0), (2.0005, 3.9995), (1.9995, 3.9995), (0.0, 2.0)])
+  expect has_outline(cut, blunted) and cut.source == 0 and not cut.is_whole
+  expect rest.face.outline.size == 9 and area_of(rest) == 21.997 and rest.source is none
+
+  whole = diamond_in(rectangle(-1.0, -1.0, 5.0, 3.9997)).pieces.filter(piece => piece.is_whole)
+  expect whole is [piece] and has_outline(piece, diamond)
+}
+
 test "an opening within a face is a hole" {
   fitted = diamond_in(rectangle(-1.0, -1.0, 5.0, 5.0), [rectangle(1.5, 1.5, 2.5, 2.5)])
   expect summary(fitted) == [(7.0, true, false), (28.0, false, false)]
@@ -108,11 +120,32 @@ test "a frame that isn't sound is refused, and so is a bad angle" {
   expect diamond_in(outline, [rectangle(11.5, 1.5, 12.5, 2.5)]) fails :outside(0)
   expect diamond_in(outline, [lock, lock]) fails :touching(:opening(0), :opening(1))
 
-  bowtie = outline_of([(0.0, 0.0), (4.0, 4.0), (4.0, 0.0), (0.0, 4.0)])
   expect diamond_in(bowtie) fails FrameError.self_intersecting(:outline)
   expect diamond_in(Frame.rectangle(0.0, 1.0).outline) fails FrameError.too_few_corners(:outline)
   expect diamond_in(Frame.rectangle(F64.nan(), 1.0).outline) fails FrameError.out_of_range(:outline)
   expect fit(Tiling([square]), Frame { outline }, 90.0) fails :bad_angle
+}
+
+test "the angle is checked first, then the least area, and then the frame" {
+  (tiling, frame) = (Tiling([square]), Frame { outline: bowtie })
+  expect fit(tiling, frame, 90.0, least_area: -1.0) fails :bad_angle
+  expect fit_partial(tiling, frame, 90.0, least_area: -1.0) fails :bad_angle
+  expect fit(tiling, frame, 45.0, least_area: -1.0) fails :bad_least_area
+  expect fit_partial(tiling, frame, 45.0, least_area: -1.0) fails :bad_least_area
+  expect fit(tiling, frame, 45.0) fails FrameError.self_intersecting(:outline)
+  expect fit_partial(tiling, frame, 45.0) fails FrameError.self_intersecting(:outline)
+}
+
+expect "{PatternError.bad_angle}"
+  == "the contact angle must be more than 0 degrees and less than 90"
+
+test "the message for nested openings names the inner one first" {
+  (outline, lock) = (rectangle(-1.0, -1.0, 5.0, 5.0), rectangle(1.5, 1.5, 2.5, 2.5))
+  var messages = List<Text>()
+  _ = diamond_in(outline, [lock, square]) catch e { messages.push("{e}") }
+  _ = diamond_in(outline, [square, lock]) catch e { messages.push("{e}") }
+  expect messages
+    == ["the frame's opening 0 is inside opening 1", "the frame's opening 1 is inside opening 0"]
 }
 
 test "a frame uses the tiling's tolerance" {
@@ -139,6 +172,13 @@ test "a frame along lines of symmetry has half and quarter stars, and no slivers
   }
 
   expect cutting_list(on_squares(4.0)).map(group => group.0) == [0.0732, 0.1464, 0.2929, 0.7071]
+}
+
+test "a rectangle with a negative width or height is the same frame" {
+  frame = Frame.rectangle(each(4.0, -4.0), each(4.0, -4.0))
+  fitted = fit(BuiltIn.squares.covering(frame), frame, 67.5)
+  expect fitted.parts.size == 64 and fitted.pieces.size == 41
+  expect cutting_list(fitted) == [(0.0732, 4, 4), (0.1464, 5, 12), (0.2929, 8, 9), (0.7071, 8, 16)]
 }
 
 test "slivers that are larger than the tolerance are kept" {
@@ -334,6 +374,12 @@ test "a piece that takes a scrap keeps its source, and loses its flat corners" {
   joined = outline_of([(2.0, 0.0), (2.5, 0.5), (2.5, 4.0), (2.0, 4.0), (0.0, 2.0)])
   [piece] = fitted.pieces.filter(it => has_outline(it, joined)) else panic("there should be one")
   expect area_of(piece) == 5.875 and piece.source == 0
+}
+
+test "a piece that takes a scrap keeps its turn in the list" {
+  expect diamond_in(slotted).pieces.map(area_of) == [5.75, 1.5, 0.25, 2.0, 0.875, 0.125, 2.0]
+  expect diamond_in(slotted, least_area: 0.2).pieces.map(area_of)
+    == [5.875, 1.5, 0.25, 2.0, 0.875, 2.0]
 }
 
 test "a scrap with a tie goes to one of the two neighbors" {

@@ -206,13 +206,14 @@ test "two pinwheels give the same pattern, whichever corner each is listed from"
   shift = Point { x: 2.0, y: 2.0 }
   moved = pinwheel.map(corner => corner + shift)
   expected = stars.draw(Tiling([pinwheel, moved]), 30.0)
-  counts = (expected.faces.size, expected.groups.size)
-  expect counts == (9, 3) or counts == (11, 4)
+  expect areas(expected)
+    == "1.1443 1.1443 1.1443 1.1443 0.9613 0.9613 0.9613 0.9613 0.2887 0.2403 0.2403"
+  expect expected.groups.size == 4
 
   for first in listings(pinwheel) {
     for second in listings(moved) {
       pattern = stars.draw(Tiling([first, second]), 30.0)
-      expect (pattern.faces.size, pattern.groups.size) == counts
+      expect (pattern.faces.size, pattern.groups.size) == (11, 4)
       expect are_moved(lines_of(expected, 0), lines_of(pattern, 0), Point.zero())
       expect are_moved(lines_of(expected, 0), lines_of(pattern, 1), shift)
     }
