@@ -5,7 +5,7 @@
 import ./geometry { Point, Segment }
 
 // A distance that's this fraction of the tolerance, or less, is put down to rounding.
-pub const rounding = 1e-3
+pub const rounding_per_tolerance = 1e-3
 
 // Corners tie if one sticks out by this fraction of what the other does. It's wide so that a curve
 // keeps all its corners, and it isn't round so that no regular design lands right on it.
@@ -41,7 +41,7 @@ pub fn without_flat_corners(circuit: [Point], tolerance: F64) -> List<Point> {
 
   // One copy can have exactly flat corners where another hasn't. They go first, so that they don't
   // change the heights of the real ones.
-  real = corners_needed(circuit, heights, rounding * tolerance)
+  real = corners_needed(circuit, heights, rounding_per_tolerance * tolerance)
   kept = corners_needed(circuit, heights_among(circuit, real), tolerance)
 
   // A sliver about as thin as the tolerance needs its corners to have any area.

@@ -2,7 +2,7 @@
 // of different polygons only ever meet at their ends.
 
 import ./geometry { Point, Segment }
-import ./joining
+import ./mesh
 import ./lines { Line }
 import ./nearby { Index }
 
@@ -53,8 +53,8 @@ pub fn split_lines(lines: [Line], tolerance: F64) -> Split? {
   }
 
   points.append(crossing_points(lines.flat_map(legs_of)))
-  (nodes, node_of) = joining.weld(points, tolerance)
-  index = joining.index_of(nodes)
+  (nodes, node_of) = mesh.weld(points, tolerance)
+  index = mesh.index_of(nodes)
 
   var links = Set<Link>(), segments = List<Segment>(), counts = List<Size>()
   for at, line in lines {
@@ -79,35 +79,35 @@ pub fn split_lines(lines: [Line], tolerance: F64) -> Split? {
       if link.0 == link.1 or not links.add(link) { return none }
     }
 
-    pieces = segments_between(nodes, steps)
+    own_segments = segments_between(nodes, steps)
     spec path = stops.map(stop => nodes[stop])
     spec course = route.map(node => nodes[node])
     prove is_route_of(routes[at], points, line)
     prove is_course_of(course, line, tolerance)
     prove every step in 1..path.size { runs_along(path[step - 1], path[step], course, tolerance) }
     prove every step in 1..path.size { is_along(path[step - 1], path[step], line, tolerance) }
-    prove every piece in pieces { is_along(piece.start, piece.end, line, tolerance) }
+    prove every it in own_segments { is_along(it.start, it.end, line, tolerance) }
 
-    // Each step of the path is one piece, which may point either way.
+    // Each step of the path is one segment, which may point either way.
     prove every step in 1..path.size {
-      identical(pieces[step - 1], Segment { start: path[step - 1], end: path[step] })
-        or identical(pieces[step - 1], Segment { start: path[step], end: path[step - 1] })
+      identical(own_segments[step - 1], Segment { start: path[step - 1], end: path[step] })
+        or identical(own_segments[step - 1], Segment { start: path[step], end: path[step - 1] })
     }
 
-    prove leads(path, line.start, line.end, pieces)
+    prove leads(path, line.start, line.end, own_segments)
     prove line.bend is none or stops.has(node_of[routes[at][1]])
     prove visits_bend(path, line, tolerance)
-    prove keep_line(pieces, line, tolerance)
-    prove every done in 0..=at { keep_line(segments + pieces, lines[done], tolerance) } by {
-      more_segments_keep_line(segments, pieces, lines[done], tolerance)
+    prove keep_line(own_segments, line, tolerance)
+    prove every done in 0..=at { keep_line(segments + own_segments, lines[done], tolerance) } by {
+      more_segments_keep_line(segments, own_segments, lines[done], tolerance)
     }
 
-    counts.push(pieces.size)
-    segments.append(pieces)
+    counts.push(own_segments.size)
+    segments.append(own_segments)
   }
 
   // Moving a line onto a node may have pushed it across another.
-  if joining.find_crossing(segments) is none { Split { segments, counts } } else { none }
+  if mesh.find_crossing(segments) is none { Split { segments, counts } } else { none }
 }
 
 spec fn is_route_of(route: [Size], points: [Point], line: Line) -> Bool {
@@ -121,7 +121,7 @@ spec fn is_route_of(route: [Size], points: [Point], line: Line) -> Bool {
 // Returns the route's nodes, with the others that lie on the way between them.
 fn stops_along(route: [Size], nodes: [Point], index: Index, tolerance: F64) -> List<Size> {
   proved require route.size >= 2 and route.all(node => node < nodes.size)
-  proved require joining.is_index_of(index, nodes)
+  proved require mesh.is_index_of(index, nodes)
 
   claim result.size >= 2 and result.all(node => node < nodes.size)
   claim every node in route { result.has(node) }
@@ -134,7 +134,7 @@ fn stops_along(route: [Size], nodes: [Point], index: Index, tolerance: F64) -> L
     invariant stops.all(node => node < nodes.size)
     invariant keeps_to(stops, route, nodes, tolerance)
 
-    stops.append(joining.points_between(nodes, index, route[at - 1], route[at], tolerance))
+    stops.append(mesh.points_between(nodes, index, route[at - 1], route[at], tolerance))
     stops.push(route[at])
   }
 
@@ -189,7 +189,7 @@ spec fn is_course_of(course: [Point], line: Line, tolerance: F64) -> Bool {
     and identical(course[0], line.start)
     and identical(course[course.size - 1], line.end)
     and if line.bend is some(bend) {
-      joining.is_within(course[1], bend, tolerance) or identical(course[1], bend)
+      mesh.is_within(course[1], bend, tolerance) or identical(course[1], bend)
     }
 }
 
@@ -213,7 +213,7 @@ spec fn is_on_leg(point: Point, start: Point, end: Point, tolerance: F64) -> Boo
 spec fn visits_bend(path: [Point], line: Line, tolerance: F64) -> Bool {
   bend = line.bend else return true
   any point in path {
-    joining.is_within(point, bend, tolerance) or identical(point, bend)
+    mesh.is_within(point, bend, tolerance) or identical(point, bend)
   }
 }
 

@@ -51,20 +51,20 @@ pub fn cut_out(
 
   // The outside comes after the faces.
   region_of: List<Size> = traced.on_left.map(face => face else traced.faces.size)
-  places = places_of(region_of, traced.faces.size, walls, proof_only(sources.size))
+  states = states_of(region_of, traced.faces.size, walls, proof_only(sources.size))
 
   var is_cut = List.filled(sources.size, false)
   for walk in overlay.border {
-    if walls[walk].beyond is :same_source and places[region_of[walk]]?.source is some(source) {
+    if walls[walk].beyond is :same_source and states[region_of[walk]]?.source is some(source) {
       is_cut[source] = true
     }
   }
 
-  var pieces = List<Piece>(), piece_of = List<Size?>.filled(places.size, none)
+  var pieces = List<Piece>(), piece_of = List<Size?>.filled(states.size, none)
   for at, face in take traced.faces {
     invariant every piece in pieces { piece.is_from(sources) }
 
-    some(Place { is_inside: true, source }) = places[at] else continue
+    some(RegionState { is_inside: true, source }) = states[at] else continue
     piece_of[at] = pieces.size
     if source is some(whole) and not is_cut[whole] {
       pieces.push(Piece { face: sources[whole], source, is_whole: true })
@@ -75,7 +75,7 @@ pub fn cut_out(
 
   stretches = overlay.routes.map(route => route.map(walk => {
     Segment { start, end } = overlay.links[walk / 2]
-    is_inside = not walls[walk].is_border and places[region_of[walk]]?.is_inside == true
+    is_inside = not walls[walk].is_border and states[region_of[walk]]?.is_inside == true
     if walk % 2 == 0 {
       Stretch { start, end, is_inside }
     } else {
@@ -86,7 +86,8 @@ pub fn cut_out(
   Cutout { pieces, stretches, links: overlay.links, on_left: region_of.map(at => piece_of[at]) }
 }
 
-type Place { is_inside: Bool, source: Size? }
+// Whether a region is inside the frame, and which of the sources it lies in.
+type RegionState { is_inside: Bool, source: Size? }
 
 // What changes on stepping over a walk, from its left to its right.
 type Wall { is_border: Bool = false, changes_side: Bool = false, beyond: Beyond = :same_source }
@@ -100,13 +101,13 @@ spec fn lead_to_sources(walls: [Wall], count: Int) -> Bool {
   }
 }
 
-spec fn Place.is_among(self, count: Int) -> Bool {
+spec fn RegionState.is_among(self, count: Int) -> Bool {
   if @source is some(source) { source < count }
 }
 
 // Returns a wall for each walk along the links.
 fn walls_of(overlay: Overlay, on_left: [Size?], sources: ProofOnly<Size>) -> List<Wall> {
-  proved require overlay.is_whole()
+  proved require overlay.is_in_range()
   proved require on_left.size == 2 * overlay.routes.size and are_below(on_left, sources)
 
   claim result.size == 2 * overlay.links.size and lead_to_sources(result, sources)
@@ -130,19 +131,19 @@ fn walls_of(overlay: Overlay, on_left: [Size?], sources: ProofOnly<Size>) -> Lis
   walls
 }
 
-// Spreads from the outside over the walls, and returns each region's place.
-fn places_of(
+// Spreads from the outside over the walls, and returns each region's state.
+fn states_of(
   region_of: [Size],
   outside: Size,
   walls: [Wall],
   sources: ProofOnly<Size>,
-) -> List<Place?> {
+) -> List<RegionState?> {
   proved require region_of.size % 2 == 0 and region_of.all(region => region <= outside)
   proved require walls.size == region_of.size and lead_to_sources(walls, sources)
 
   claim result.size == outside + 1
-  claim every place in result {
-    if place is some(it) { it.is_among(sources) }
+  claim every state in result {
+    if state is some(it) { it.is_among(sources) }
   }
 
   var walks_around = List.filled(outside + 1, List<Size>())
@@ -152,29 +153,31 @@ fn places_of(
     walks_around[region].push(walk)
   }
 
-  var places = List<Place?>.filled(outside + 1, none)
-  var waiting: List<(Size, Place)> = [(outside, Place { is_inside: false, source: none })]
-  places[outside] = waiting[0].1
+  var states = List<RegionState?>.filled(outside + 1, none)
+  var waiting: List<(Size, RegionState)> = [
+    (outside, RegionState { is_inside: false, source: none }),
+  ]
+  states[outside] = waiting[0].1
 
   // Each region waits just once.
   for _ in 0..=outside {
     invariant every (at, it) in waiting { at <= outside and it.is_among(sources) }
 
-    (region, place) = waiting.pop() else break
+    (region, state) = waiting.pop() else break
     for walk in walks_around[region] {
       neighbor = region_of[opposite(walk)]
-      if places[neighbor] is not none { continue }
+      if states[neighbor] is not none { continue }
       source = match walls[walk].beyond {
-        :same_source => place.source
+        :same_source => state.source
         :source(other) => other
         :unknown => continue
       }
 
-      next = Place { is_inside: place.is_inside != walls[walk].changes_side, source }
-      places[neighbor] = next
+      next = RegionState { is_inside: state.is_inside != walls[walk].changes_side, source }
+      states[neighbor] = next
       waiting.push((neighbor, next))
     }
   }
 
-  places
+  states
 }

@@ -1,8 +1,8 @@
 // The edge of a screen, a door or an inlay, which a pattern is fitted to.
 
-import ./corners { rounding }
+import ./corners { rounding_per_tolerance }
 import ./geometry { Point, Segment, distance, edges, encloses, midpoint, signed_area }
-import ./joining
+import ./mesh { Mesh, find_crossing }
 import ./nearby { Bounds, Index }
 import ./tiling { Tiling, is_tolerance }
 
@@ -89,10 +89,9 @@ fn counterclockwise(corners: [Point], part: FramePart, tolerance: F64) -> List<P
 
   // A tiling keeps whichever of some close corners is listed first, so copies of one curve would be
   // cut differently. The thinned ring is only used if the whole one is tangled.
-  mesh = joining.join([with_clusters_merged(corners, tolerance)], rounding * tolerance)
+  mesh = Mesh([with_clusters_merged(corners, tolerance)], rounding_per_tolerance * tolerance)
   whole = mesh.rings[0].map(corner => mesh.corners[corner])
-  if Set.of(mesh.rings[0]).size < max(whole.size, 3)
-      or joining.find_crossing(edges(whole)) is not none {
+  if Set.of(mesh.rings[0]).size < max(whole.size, 3) or find_crossing(edges(whole)) is not none {
     return thinned
   }
 

@@ -2,13 +2,13 @@
 
 import ./faces { are_below }
 import ./geometry { Point, Segment, edges }
-import ./joining
+import ./mesh
 import ./nearby { Bounds, Index }
 import ./snapping
 
 // Points that are this close, for the size of their coordinates, only differ by rounding. That's at
 // most a hundredth of the tolerance.
-const rounding = 1e-14
+const rounding_per_coordinate = 1e-14
 
 // Snapping has found nearly all the crossings, and a second round makes the rest. More are only
 // needed if rounding one crossing makes another.
@@ -24,7 +24,7 @@ pub data Overlay {
   border: List<Size>,
 }
 
-pub spec fn Overlay.is_whole(self) -> Bool {
+pub spec fn Overlay.is_in_range(self) -> Bool {
   are_walks(@border, @links) and every route in @routes { are_walks(route, @links) }
 }
 
@@ -34,7 +34,7 @@ pub spec fn are_walks(route: [Size], links: [Segment]) -> Bool {
 
 // The segments must meet only at their ends. They aren't moved, beyond rounding.
 pub fn lay_over(segments: [Segment], rings: [List<Point>], tolerance: F64) -> Overlay {
-  claim result.is_whole() and result.routes.size == segments.size
+  claim result.is_in_range() and result.routes.size == segments.size
 
   snapped = snapping.snap(rings, segments, tolerance)
   (nodes, paths) = cut(snapped.near.map(at => segments[at]) + snapped.rings.flat_map(edges))
@@ -104,13 +104,14 @@ fn cut(segments: [Segment]) -> (List<Point>, List<List<Size>>) {
   })
 
   var paths = List<List<Size>>.filled_by(segments.size, at => [2 * at, 2 * at + 1])
-  hair = rounding * (nodes.map(node => node.max_abs_component()).max_by(it => it) else 0.0)
+  largest = nodes.map(node => node.max_abs_component()).max_by(it => it) else 0.0
+  hair = rounding_per_coordinate * largest
   for _ in 0..max_rounds {
     invariant every path in paths { path.all(node => node < nodes.size) }
 
     // Welding keeps the earlier of two points, so the segments' own ends stay where they are.
-    (welded, node_of) = joining.weld(nodes, hair)
-    index = joining.index_of(welded)
+    (welded, node_of) = mesh.weld(nodes, hair)
+    index = mesh.index_of(welded)
     paths = paths.map(path => with_stops(path.map(node => node_of[node]), welded, index, hair))
     nodes = welded
 
@@ -124,7 +125,7 @@ fn cut(segments: [Segment]) -> (List<Point>, List<List<Size>>) {
 
 // Adds the nodes that lie on the way, and drops any that repeat.
 fn with_stops(path: [Size], nodes: [Point], index: Index, hair: F64) -> List<Size> {
-  proved require path.all(node => node < nodes.size) and joining.is_index_of(index, nodes)
+  proved require path.all(node => node < nodes.size) and mesh.is_index_of(index, nodes)
 
   claim result.all(node => node < nodes.size)
 
@@ -132,7 +133,7 @@ fn with_stops(path: [Size], nodes: [Point], index: Index, hair: F64) -> List<Siz
   for node in path {
     if stops.last() is some(last) {
       if last == node { continue }
-      stops.append(joining.points_between(nodes, index, last, node, hair))
+      stops.append(mesh.points_between(nodes, index, last, node, hair))
     }
 
     stops.push(node)

@@ -2,7 +2,7 @@
 
 import ./geometry { Point }
 import ./rays { Meeting }
-import ./walks { Walk }
+import ./tours { Tour }
 
 // The chosen meetings use no ray twice, and any other was only passed over because one of its rays
 // went to a meeting that's no longer, to within the tolerance.
@@ -58,7 +58,7 @@ pub spec fn strands_a_ray(ray_count: Int, meetings: [Meeting], tolerance: F64) -
 }
 
 // Pairs all of a polygon's rays, shortest meeting first. Its ties are settled in two ways, by a
-// walk in each direction, so that its mirror image has the same choices. Returns those that leave
+// tour in each direction, so that its mirror image has the same choices. Returns those that leave
 // no ray over, with the one to prefer first.
 internal fn pair_up(outline: [Point], meetings: [Meeting], tolerance: F64) -> List<List<Meeting>> {
   proved require tolerance.is_finite() and tolerance >= 0.0
@@ -74,12 +74,12 @@ internal fn pair_up(outline: [Point], meetings: [Meeting], tolerance: F64) -> Li
   claim result.size == 2 or strands_a_ray(2 * outline.size, meetings, tolerance)
 
   ties = ties_in(meetings, tolerance)
-  forward = Walk(outline, is_clockwise: false, tolerance)
-  backward = Walk(outline, is_clockwise: true, tolerance)
+  forward = Tour(outline, is_clockwise: false, tolerance)
+  backward = Tour(outline, is_clockwise: true, tolerance)
 
   var ways = List<List<Meeting>>()
-  for walk in [forward, backward] {
-    (chosen, is_paired) = settle(ties, walk.places, walk.listed_places)
+  for tour in [forward, backward] {
+    (chosen, is_paired) = settle(ties, tour.ray_numbers, tour.listed_numbers)
     prove is_shortest_first(chosen, meetings, tolerance)
     if not is_paired.has(false) { ways.push(chosen) }
   }
@@ -136,15 +136,15 @@ fn ties_in(meetings: [Meeting], tolerance: F64) -> List<List<Meeting>> {
 // Settles each tie in turn. Returns the meetings that were taken, and whether each ray is in one.
 fn settle(
   ties: [List<Meeting>],
-  places: [Size],
-  listed_places: [Size],
+  ray_numbers: [Size],
+  listed_numbers: [Size],
 ) -> (List<Meeting>, List<Bool>) {
-  proved require listed_places.size == places.size
+  proved require listed_numbers.size == ray_numbers.size
   proved require every tie in ties {
-    every meeting in tie { meeting.second_ray < places.size }
+    every meeting in tie { meeting.second_ray < ray_numbers.size }
   }
 
-  claim result.1.size == places.size
+  claim result.1.size == ray_numbers.size
   claim every ray: Int { uses_of(ray, result.0) == mark_of(ray, result.1) }
   claim every pair in result.0 {
     any tie in ties { is_among(pair, tie) }
@@ -154,7 +154,7 @@ fn settle(
     every meeting in tie { is_settled(meeting, result.0, ties, later) }
   }
 
-  var is_paired = List.filled(places.size, false), chosen = List<Meeting>()
+  var is_paired = List.filled(ray_numbers.size, false), chosen = List<Meeting>()
   for done, tie in ties {
     invariant every ray: Int { uses_of(ray, chosen) == mark_of(ray, is_paired) }
     invariant every pair in chosen {
@@ -166,9 +166,9 @@ fn settle(
       every meeting in ties[later] { is_settled(meeting, chosen, ties, later) }
     }
 
-    open = still_open(tie, is_paired, places)
+    open = still_open(tie, is_paired, ray_numbers)
     var taken = take_in_turn(open, edit is_paired)
-    taken.sort_by(meeting => rank(meeting, listed_places))
+    taken.sort_by(meeting => rank(meeting, listed_numbers))
     chosen.append(taken)
     prove every meeting in tie { not are_free(meeting, is_paired) }
     prove every meeting in tie {
@@ -181,9 +181,9 @@ fn settle(
 
 // Returns a tie's meetings whose rays are both free, in the order to try them. Most of a large
 // polygon's meetings have lost a ray by their turn, so it's much faster not to sort those.
-fn still_open(tie: [Meeting], is_paired: [Bool], places: [Size]) -> List<Meeting> {
-  proved require is_paired.size == places.size
-  proved require every meeting in tie { meeting.second_ray < places.size }
+fn still_open(tie: [Meeting], is_paired: [Bool], ray_numbers: [Size]) -> List<Meeting> {
+  proved require is_paired.size == ray_numbers.size
+  proved require every meeting in tie { meeting.second_ray < ray_numbers.size }
 
   claim every meeting in result { is_among(meeting, tie) }
   claim every meeting in tie {
@@ -191,7 +191,7 @@ fn still_open(tie: [Meeting], is_paired: [Bool], places: [Size]) -> List<Meeting
   }
 
   var open = tie.filter(meeting => are_free(meeting, is_paired))
-  open.sort_by(meeting => rank(meeting, places))
+  open.sort_by(meeting => rank(meeting, ray_numbers))
   open
 }
 
@@ -237,13 +237,13 @@ fn are_free(meeting: Meeting, is_paired: [Bool]) -> Bool {
 
 // Orders meetings that tie. Ties are common, and if rounding or the order of the corners settled
 // them, then two copies of one polygon could get different lines. So a tie goes to the edges that
-// are fewest steps apart, and then to those that a walk comes to first. A ray that crosses both
+// are fewest steps apart, and then to those that a tour comes to first. A ray that crosses both
 // rays of an edge has no real tie, since the way by the nearer one is always shorter, so there the
 // exact length decides. Only if it points straight at both does the rays' lean count.
-inline fn rank(meeting: Meeting, places: [Size]) -> (Int, (Int, Int), F64, Int) {
-  (a, b) = (places[meeting.first_ray], places[meeting.second_ray])
+inline fn rank(meeting: Meeting, ray_numbers: [Size]) -> (Int, (Int, Int), F64, Int) {
+  (a, b) = (ray_numbers[meeting.first_ray], ray_numbers[meeting.second_ray])
   (first, second) = (min(a, b) / 2, max(a, b) / 2)
-  steps = min(second - first, places.size / 2 - (second - first))
+  steps = min(second - first, ray_numbers.size / 2 - (second - first))
   (steps, (first, second), meeting.length, a % 2 + b % 2)
 }
 

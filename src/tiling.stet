@@ -1,7 +1,7 @@
 // The hidden tiling that a pattern is drawn over.
 
 import ./geometry { Point, edges, encloses, midpoint, signed_area }
-import ./joining
+import ./mesh { Mesh, find_crossing, is_stand_in, is_within, is_within_itself }
 import ./nearby { Bounds, Index }
 
 // The default tolerance, as a fraction of the smallest polygon's longest edge.
@@ -26,9 +26,9 @@ pub type Tiling {
   claim @tolerance.is_finite() and @tolerance >= min_tolerance
   claim every outline in @polygons { outline.size >= 3 }
   // Corners that nearly agree are the very same point, so neighbors share their edges exactly.
-  claim corners_are_joined(@polygons, @tolerance)
+  claim corners_are_welded(@polygons, @tolerance)
 
-pub spec fn corners_are_joined(polygons: [List<Point>], tolerance: F64) -> Bool {
+pub spec fn corners_are_welded(polygons: [List<Point>], tolerance: F64) -> Bool {
   every own in polygons {
     every other in polygons {
       every a in own {
@@ -41,17 +41,17 @@ pub spec fn corners_are_joined(polygons: [List<Point>], tolerance: F64) -> Bool 
 }
 
 pub spec fn is_same_corner(a: Point, b: Point, tolerance: F64) -> Bool {
-  joining.is_within(a, b, tolerance) and joining.is_within(b, a, tolerance)
+  is_within(a, b, tolerance) and is_within(b, a, tolerance)
 }
 
 // Each corner that was given has moved by no more than the tolerance, and every polygon that had it
 // has the very same point for it.
-pub spec fn keeps_corners(given: [List<Point>], joined: [List<Point>], tolerance: F64) -> Bool {
-  joined.size == given.size and every polygon, corners in given {
+pub spec fn keeps_corners(given: [List<Point>], welded: [List<Point>], tolerance: F64) -> Bool {
+  welded.size == given.size and every polygon, corners in given {
     every corner in corners {
-      any moved in joined[polygon] {
-        joining.is_within(moved, corner, tolerance) and every other in 0..given.size {
-          if has_point(given[other], corner) { has_point(joined[other], moved) }
+      any moved in welded[polygon] {
+        is_within(moved, corner, tolerance) and every other in 0..given.size {
+          if has_point(given[other], corner) { has_point(welded[other], moved) }
         }
       }
     }
@@ -106,7 +106,7 @@ pub fn Tiling.new(polygons: [List<Point>], tolerance: F64? = none) -> Tiling fai
   if not is_tolerance(chosen) { fail :bad_tolerance }
   check_range(polygons, chosen * max_tolerances_from_origin)
 
-  mesh = joining.join(polygons, chosen)
+  mesh = Mesh(polygons, chosen)
   var rings = List<List<Size>>(), outlines = List<List<Point>>()
   for polygon, given in mesh.rings {
     invariant rings.size == polygon and outlines.size == polygon
@@ -137,15 +137,15 @@ pub fn Tiling.new(polygons: [List<Point>], tolerance: F64? = none) -> Tiling fai
   }
 
   prove every corners in polygons {
-    every corner in corners { joining.is_within(corner, corner, chosen) }
+    every corner in corners { is_within(corner, corner, chosen) }
   } by {
-    joining.is_within_itself(corner, chosen)
+    is_within_itself(corner, chosen)
   }
 
   prove every polygon, corners in polygons {
     every corner in corners {
       every at in 0..mesh.corners.size {
-        if joining.is_stand_in(mesh.corners, at, corner, chosen) {
+        if is_stand_in(mesh.corners, at, corner, chosen) {
           has_point(outlines[polygon], mesh.corners[at])
         }
       }
@@ -187,7 +187,7 @@ fn default_tolerance(polygons: [List<Point>]) -> F64 fails TilingError {
 }
 
 fn check_crossings(outlines: [List<Point>]) fails TilingError {
-  (first, second) = joining.find_crossing(outlines.flat_map(edges)) else return
+  (first, second) = find_crossing(outlines.flat_map(edges)) else return
 
   var owners = List<Size>()
   for polygon, outline in outlines {

@@ -167,12 +167,12 @@ test "near 90 degrees, a polygon is only reported if its lines crowd each other"
 }
 
 // Returns the lines that a polygon on a grid gets if its ties go counterclockwise from the corner
-// whose walk is first in dictionary order, or none if that strands a ray.
+// whose tour is first in dictionary order, or none if that strands a ray.
 fn settled_one_way(outline: [Point], degrees: F64) -> List<Line>? {
-  walks = List.filled_by(outline.size, first => outline[first..] + outline[..first])
-  walk = walks.min_by(walk_key) else panic("a polygon has corners")
+  tours = List.filled_by(outline.size, first => outline[first..] + outline[..first])
+  tour = tours.min_by(tour_key) else panic("a polygon has corners")
 
-  var free = options_in(walk, degrees, 1e-9), lines = List<Line>()
+  var free = options_in(tour, degrees, 1e-9), lines = List<Line>()
   while free.min_by(option => option.length) is some(shortest) {
     tied = free.filter(option => option.length.is_near(shortest.length, 1e-9))
     best = tied.min_by(it => (it.steps, it.edges())) else panic("the shortest ties with itself")
@@ -192,7 +192,7 @@ fn settled_one_way(outline: [Point], degrees: F64) -> List<Line>? {
 }
 
 // Lists how far each side goes ahead and to the left of the one before, in millionths.
-fn walk_key(outline: [Point]) -> List<Int> {
+fn tour_key(outline: [Point]) -> List<Int> {
   vectors = sides(outline).map(side => side.to - side.from)
   var key = List<Int>()
   for at, vector in vectors {

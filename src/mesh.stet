@@ -1,4 +1,4 @@
-// Joins polygons that were given separately, so that neighbors share their corners and edges
+// Welds polygons that were given separately, so that neighbors share their corners and edges
 // exactly.
 
 import ./geometry { Point, Segment, distance }
@@ -7,7 +7,7 @@ import ./nearby { Bounds, Index }
 // Each ring lists one polygon's corners, as positions in `corners`.
 pub data Mesh { corners: List<Point>, rings: List<List<Size>> }
 
-pub spec fn Mesh.is_whole(self) -> Bool {
+pub spec fn Mesh.is_in_range(self) -> Bool {
   every ring in @rings {
     every corner in ring { corner < @corners.size }
   }
@@ -28,8 +28,8 @@ pub spec fn are_apart(points: [Point], tolerance: F64) -> Bool {
 }
 
 // Merges corners that are within the tolerance, and splits each edge at the corners that lie on it.
-pub fn join(polygons: [List<Point>], tolerance: F64) -> Mesh {
-  claim result.rings.size == polygons.size and result.is_whole()
+pub fn Mesh.new(polygons: [List<Point>], tolerance: F64) -> Mesh {
+  claim result.rings.size == polygons.size and result.is_in_range()
   claim are_apart(result.corners, tolerance)
   claim every at, polygon in polygons { polygon.size > 0 or result.rings[at].is_empty() }
   claim every at, polygon in polygons {

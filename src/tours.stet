@@ -1,32 +1,33 @@
-// Walks around a polygon from a corner that its shape decides, however it's turned or listed. If
+// Goes around a polygon from a corner that its shape decides, however it's turned or listed. If
 // the shape is symmetric, the way that it lies decides among the corners that match.
 
 import ./geometry { Point, edge }
 
-// The walk that goes clockwise is the one that the polygon's mirror image has counterclockwise.
-pub type Walk {
-  // The number that each ray would have, if the polygon were listed as it's walked.
-  pub readonly places: List<Size>,
+// The tour that goes clockwise is the one that the polygon's mirror image has counterclockwise.
+pub type Tour {
+  // The number that each ray would have, if the polygon were listed in the tour's order.
+  pub readonly ray_numbers: List<Size>,
   // The same, from the matching corner that's listed first. It only decides the order of the lines.
-  pub readonly listed_places: List<Size>,
-  // Each edge as it looks to someone who has just walked along the one before.
+  pub readonly listed_numbers: List<Size>,
+  // Each edge as it looks to someone who has just come along the one before.
   steps: List<Point>,
 }
 
-pub fn Walk.new(outline: [Point], is_clockwise: Bool, tolerance: F64) -> Walk {
-  claim result.places.size == 2 * outline.size and result.listed_places.size == 2 * outline.size
+pub fn Tour.new(outline: [Point], is_clockwise: Bool, tolerance: F64) -> Tour {
+  claim result.ray_numbers.size == 2 * outline.size
+    and result.listed_numbers.size == 2 * outline.size
 
   steps = if is_clockwise { steps_around(mirrored(outline)) } else { steps_around(outline) }
   leaders = leading_corners(steps, tolerance)
   start = leftmost(leaders, if is_clockwise { backward(outline) } else { copy outline }, tolerance)
-  Walk {
-    places: places_from(start, 2 * outline.size, is_clockwise),
-    listed_places: places_from(leaders.first() else start, 2 * outline.size, is_clockwise),
+  Tour {
+    ray_numbers: numbers_from(start, 2 * outline.size, is_clockwise),
+    listed_numbers: numbers_from(leaders.first() else start, 2 * outline.size, is_clockwise),
     steps: List.filled_by(steps.size, at => steps[(start + at) % steps.size]),
   }
 }
 
-fn places_from(start: Size, ray_count: Size, is_clockwise: Bool) -> List<Size> {
+fn numbers_from(start: Size, ray_count: Size, is_clockwise: Bool) -> List<Size> {
   claim result.size == ray_count
 
   List<Size>.filled_by(ray_count, ray => {
@@ -34,9 +35,9 @@ fn places_from(start: Size, ray_count: Size, is_clockwise: Bool) -> List<Size> {
   })
 }
 
-// Compares a polygon's two walks in dictionary order. Neither is first if the polygon is its own
+// Compares a polygon's two tours in dictionary order. Neither is first if the polygon is its own
 // mirror image, to within the tolerance.
-pub fn Walk.precedes(self, other: Walk, tolerance: F64) -> Bool {
+pub fn Tour.precedes(self, other: Tour, tolerance: F64) -> Bool {
   require @steps.size == other.steps.size
 
   for at, step in @steps {

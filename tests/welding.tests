@@ -1,4 +1,4 @@
-// Checks that neighbors are joined, on random walls of bricks whose corners don't quite agree.
+// Checks that neighbors are welded, on random walls of bricks whose corners don't quite agree.
 
 import random
 import stars { Point, Tiling }
@@ -36,7 +36,7 @@ test "a brick gets just the corners that touch it, and shares each part of an ed
   radians: u8,
 ) {
   (bricks, turn) = (wall(seed), Point { x: F64(radians).cos(), y: F64(radians).sin() })
-  joined = Tiling(roughened(bricks, turn, seed)).polygons
+  welded = Tiling(roughened(bricks, turn, seed)).polygons
   places = Set.of(bricks.flatten().map(corner => (Int(corner.x), Int(corner.y)))).keys()
   corners = places.map(((x, y)) => Point { x: F64(x), y: F64(y) })
   for at, brick in bricks {
@@ -46,12 +46,12 @@ test "a brick gets just the corners that touch it, and shares each part of an ed
     })
 
     first =
-      joined[at].find_min_by(corner => (corner - expected[0]).length()) else panic("no corners")
-    outline = joined[at][first..] + joined[at][..first]
+      welded[at].find_min_by(corner => (corner - expected[0]).length()) else panic("no corners")
+    outline = welded[at][first..] + welded[at][..first]
     expect outline.size == expected.size
     for step, corner in outline { expect (corner - expected[step]).length() < 2.5e-5 }
   }
 
-  all = joined.flatten()
+  all = welded.flatten()
   expect all.all(a => all.all(b => a == b or (a - b).length() > 0.5))
 }

@@ -5,13 +5,13 @@ test "a left turn and a right turn by the same angle aren't tied for the leading
   expect leading_corners(steps, 1e-4) == [1] and leading_corners(steps.reversed(), 1e-4) == [0]
 
   (left, right) = (
-    Walk { places: [], listed_places: [], steps },
-    Walk { places: [], listed_places: [], steps: steps.reversed() },
+    Tour { ray_numbers: [], listed_numbers: [], steps },
+    Tour { ray_numbers: [], listed_numbers: [], steps: steps.reversed() },
   )
   expect right.precedes(left, 1e-4) and not left.precedes(right, 1e-4)
 }
 
-test "a walk takes the same steps from whichever corner they're listed, to within the tolerance" (
+test "a tour takes the same steps from whichever corner they're listed, to within the tolerance" (
   sizes: List<(u8, u8)>,
   shift: u8,
 ) {
@@ -28,7 +28,7 @@ test "a walk takes the same steps from whichever corner they're listed, to withi
   }
 }
 
-test "a symmetric polygon is walked from its leftmost matching corner, or the lowest of those" {
+test "a symmetric polygon is toured from its leftmost matching corner, or the lowest of those" {
   // The square's first corner is the one, even where the corner above it is a hair farther left.
   corners = each(
     [(0.0, 0.0), (1.0, 0.0), (1.0, 1.0), (0.0, 1.0)],
@@ -38,6 +38,6 @@ test "a symmetric polygon is walked from its leftmost matching corner, or the lo
 
   (outline, shift) = (outline_of(corners), each(0..4))
   listed = outline[4 - shift..] + outline[..4 - shift]
-  expect Walk(listed, is_clockwise: false, 1e-4).places[2 * shift] == 0
-  expect Walk(listed, is_clockwise: true, 1e-4).places[(2 * shift + 7) % 8] == 0
+  expect Tour(listed, is_clockwise: false, 1e-4).ray_numbers[2 * shift] == 0
+  expect Tour(listed, is_clockwise: true, 1e-4).ray_numbers[(2 * shift + 7) % 8] == 0
 }
