@@ -7,12 +7,13 @@ must only panic explicitly
 must terminate
 
 import ./src/built_in
-import ./src/crossings { Split, are_on_lines, keep_line }
+import ./src/crossings { Split, are_counts_of, are_on_lines, keep_line }
 import ./src/cutout
 import ./src/faces { Traced }
 import ./src/frame { rings_of }
 import ./src/geometry { Segment }
 import ./src/groups
+import ./src/layout { Layout }
 import ./src/lines { follow_shortest, lines_in }
 import ./src/pairing { strands_a_ray }
 import ./src/parts
@@ -189,21 +190,21 @@ pub fn fit_partial(
   if least_area < 0.0 or not least_area.is_finite() { fail :bad_least_area }
   rings = rings_of(frame, tiling.tolerance)
 
-  Drawing { pattern, split, on_left } = drawing_of(tiling, degrees, can_flip)
+  Drawing { pattern, layout, counts } = drawing_of(tiling, degrees, can_flip)
 
-  // The block frees the cutout's links before grouping, which is when the most memory is in use.
+  // The block frees the cutout's layout before grouping, which is when the most memory is in use.
   (pieces, stretches) = {
-    cut = cutout.cut_out(split.segments, pattern.faces, on_left, rings, tiling.tolerance)
-    (scraps.join(cut.pieces, cut.links, cut.on_left, least_area, tiling.tolerance), cut.stretches)
+    cut = cutout.cut_out(layout, pattern.faces, rings, tiling.tolerance)
+    (scraps.join(cut.pieces, cut.layout, least_area, tiling.tolerance), cut.stretches)
   }
 
   grouped = groups.group_faces(pieces.map(piece => piece.face), tiling.tolerance, can_flip)
-  inside = parts.parts_of(pattern.lines, split, stretches)
+  inside = parts.parts_of(pattern.lines, counts, layout.segments, stretches)
   Fitted { unframed: pattern, parts: inside, pieces, groups: grouped }
 }
 
-// A pattern, the segments that its faces were traced from, and the face on each side of those.
-type Drawing { pattern: Pattern, split: Split, on_left: List<Size?> }
+// A pattern, the layout of its faces, and how many of that layout's segments each line has.
+type Drawing { pattern: Pattern, layout: Layout, counts: List<Size> }
 
 fn drawing_of(tiling: Tiling, degrees: F64, can_flip: Bool) -> Drawing {
   spec drawn_lines = result.pattern.lines
@@ -214,8 +215,8 @@ fn drawing_of(tiling: Tiling, degrees: F64, can_flip: Bool) -> Drawing {
   claim all_join_midpoints(tiling, drawn_lines)
   claim has_every_face(result.pattern.faces, drawn_lines, tiling.tolerance)
   claim groups_each_face(result.pattern, tiling.tolerance, can_flip)
-  claim result.split.is_of(drawn_lines) and result.on_left.size == 2 * result.split.segments.size
-  claim faces.are_below(result.on_left, result.pattern.faces.size)
+  claim are_counts_of(result.counts, drawn_lines, result.layout.segments)
+  claim result.layout.region_count == result.pattern.faces.size
 
   var all_lines = List<Line>(), unsuitable = List<Unsuitable>()
   var segments = List<Segment>(), counts = List<Size>()
@@ -248,10 +249,10 @@ fn drawing_of(tiling: Tiling, degrees: F64, can_flip: Bool) -> Drawing {
     counts.append(split.counts)
   }
 
-  Traced { faces: traced, on_left } = faces.trace(segments, tiling.tolerance)
+  Traced { faces: traced, layout } = faces.trace(segments, tiling.tolerance)
   grouped = groups.group_faces(traced, tiling.tolerance, can_flip)
   pattern = Pattern { lines: all_lines, faces: traced, groups: grouped, unsuitable }
-  Drawing { pattern, split: Split { segments, counts }, on_left }
+  Drawing { pattern, layout, counts }
 }
 
 // Returns the first of a polygon's sets of lines that can be cut into segments, and the segments.

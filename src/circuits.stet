@@ -1,9 +1,9 @@
 // Follows segments around the regions that they bound.
 
 import ./geometry { Point, Segment, signed_area }
+import ./layout { along, opposite }
 
-// A closed route along segments. Walk 2i goes forward along segment i, and walk 2i + 1 goes back.
-// Each walk begins at the corner that has the same position.
+// A closed route along segments. Each walk begins at the corner that has the same position.
 pub data Circuit { corners: List<Point>, walks: List<Size> }
 
 // A circuit runs clockwise if it goes around the outside of some connected lines.
@@ -35,20 +35,14 @@ spec fn start_of(walk: Int, segments: [Segment]) -> Point {
 fn exits_of(segments: [Segment]) -> List<Exit> {
   claim result.size == 2 * segments.size
 
-  List.filled_by(2 * segments.size, walk => {
-    Segment { start, end } = segments[walk / 2]
-    if walk % 2 == 0 { Exit.toward(start, end) } else { Exit.toward(end, start) }
-  })
+  List.filled_by(2 * segments.size, walk => Exit.of(along(segments, walk)))
 }
 
 // Walks along each side of each segment once, always turning as far left as possible.
 pub fn circuits(segments: [Segment]) -> List<Circuit> {
   claim walk_each_side_once(result, segments)
 
-  starts = List.filled_by(2 * segments.size, walk => {
-    if walk % 2 == 0 { segments[walk / 2].start } else { segments[walk / 2].end }
-  })
-
+  starts = List.filled_by(2 * segments.size, walk => along(segments, walk).start)
   neighbors = clockwise_neighbors(exits_of(segments))
   next = List.filled_by(starts.size, walk => neighbors[opposite(walk)])
 
@@ -134,7 +128,9 @@ spec fn are_newly_walked(walks: [Size], before: [Bool], after: [Bool]) -> Bool {
 // How a walk leaves its corner.
 data Exit { place: (u64, u64), angle: F64 }
 
-fn Exit.toward(start: Point, end: Point) -> Exit {
+fn Exit.of(segment: Segment) -> Exit {
+  Segment { start, end } = segment
+
   // Adding 0 turns -0 into 0, which is the same place but has different bits.
   place = ((start.x + 0.0).bits(), (start.y + 0.0).bits())
   Exit { place, angle: (end.y - start.y).atan2(end.x - start.x) }
@@ -241,10 +237,4 @@ fn walks_by_place(exits: [Exit]) -> Map<(u64, u64), List<Size>> {
   }
 
   leaving
-}
-
-pub fn opposite(walk: Size) -> Int {
-  claim result != walk and result >= 0 and result / 2 == walk / 2
-
-  if walk % 2 == 0 { walk + 1 } else { walk - 1 }
 }

@@ -12,8 +12,8 @@ type Link = (Size, Size)
 // The segments are in the order of their lines, and there's a count of them for each line.
 pub data Split { segments: List<Segment> = [], counts: List<Size> = [] }
 
-pub spec fn Split.is_of(self, lines: [Line]) -> Bool {
-  @counts.size == lines.size and @counts.sum() == @segments.size
+pub spec fn are_counts_of(counts: [Size], lines: [Line], segments: [Segment]) -> Bool {
+  counts.size == lines.size and counts.sum() == segments.size
 }
 
 // Returns segments that meet only at their ends, where they share the very same point. Returns none
@@ -25,7 +25,7 @@ pub fn split_lines(lines: [Line], tolerance: F64) -> Split? {
   }
 
   claim if result is some(split) { are_on_lines(split.segments, lines, tolerance) }
-  claim if result is some(split) { split.is_of(lines) }
+  claim if result is some(split) { are_counts_of(split.counts, lines, split.segments) }
 
   // Welding keeps the earlier of two points. So the midpoints, which neighbors share, come first.
   var points = List.filled_by(2 * lines.size, at => if at % 2 == 0 {

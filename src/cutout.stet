@@ -2,9 +2,9 @@
 // learns from a neighbor whether it's inside the frame and which face it lies in. Testing a point
 // of each region instead would go wrong in slivers.
 
-import ./circuits { opposite }
-import ./faces { Face, are_below }
+import ./faces { Face, Traced }
 import ./geometry { Point, Segment }
+import ./layout { Layout, along, opposite }
 import ./overlay { Overlay, lay_over }
 
 // A face in a frame. Its source is the position of the unframed pattern's face that it lies in, and
@@ -24,34 +24,25 @@ pub data Cutout {
   pieces: List<Piece>,
   // Each segment has a list of stretches, from its start to its end.
   stretches: List<List<Stretch>>,
-  // What the pieces were traced from.
-  links: List<Segment>,
-  // The piece on the left of each walk along the links, unless that side is outside the frame.
-  on_left: List<Size?>,
+  // The regions are the pieces, and the segments are those that they were traced from.
+  layout: Layout,
 }
 
-// The sources are the faces that the segments enclose, and `on_left` is as in Traced.
-pub fn cut_out(
-  segments: [Segment],
-  sources: [Face],
-  on_left: [Size?],
-  rings: [List<Point>],
-  tolerance: F64,
-) -> Cutout {
-  proved require on_left.size == 2 * segments.size and are_below(on_left, sources.size)
+// The sources are the regions of the unframed layout.
+pub fn cut_out(unframed: Layout, sources: [Face], rings: [List<Point>], tolerance: F64) -> Cutout {
+  proved require unframed.region_count == sources.size
 
   claim every piece in result.pieces { piece.is_from(sources) }
-  claim result.stretches.size == segments.size
-  claim result.on_left.size == 2 * result.links.size
-    and are_below(result.on_left, result.pieces.size)
+  claim result.stretches.size == unframed.segments.size
+  claim result.layout.region_count == result.pieces.size
 
-  overlay = lay_over(segments, rings, tolerance)
-  walls = walls_of(overlay, on_left, proof_only(sources.size))
-  traced = faces.trace(overlay.links, tolerance)
+  overlay = lay_over(unframed.segments, rings, tolerance)
+  walls = walls_of(overlay, unframed)
+  Traced { faces: regions, layout: framed } = faces.trace(take overlay.links, tolerance)
 
-  // The outside comes after the faces.
-  region_of: List<Size> = traced.on_left.map(face => face else traced.faces.size)
-  states = states_of(region_of, traced.faces.size, walls, proof_only(sources.size))
+  // The outside comes after the other regions.
+  region_of: List<Size> = framed.on_left.map(region => region else regions.size)
+  states = states_of(region_of, regions.size, walls, proof_only(sources.size))
 
   var is_cut = List.filled(sources.size, false)
   for walk in overlay.border {
@@ -60,8 +51,8 @@ pub fn cut_out(
     }
   }
 
-  var pieces = List<Piece>(), piece_of = List<Size?>.filled(states.size, none)
-  for at, face in take traced.faces {
+  var pieces = List<Piece>(), piece_of = List<Size?>.filled(regions.size, none)
+  for at, face in take regions {
     invariant every piece in pieces { piece.is_from(sources) }
 
     some(RegionState { is_inside: true, source }) = states[at] else continue
@@ -74,16 +65,12 @@ pub fn cut_out(
   }
 
   stretches = overlay.routes.map(route => route.map(walk => {
-    Segment { start, end } = overlay.links[walk / 2]
+    Segment { start, end } = along(framed.segments, walk)
     is_inside = not walls[walk].is_border and states[region_of[walk]]?.is_inside == true
-    if walk % 2 == 0 {
-      Stretch { start, end, is_inside }
-    } else {
-      Stretch { start: end, end: start, is_inside }
-    }
+    Stretch { start, end, is_inside }
   }))
 
-  Cutout { pieces, stretches, links: overlay.links, on_left: region_of.map(at => piece_of[at]) }
+  Cutout { layout: framed.renumbered(piece_of, pieces.size), pieces, stretches }
 }
 
 // Whether a region is inside the frame, and which of the sources it lies in.
@@ -106,18 +93,18 @@ spec fn RegionState.is_among(self, count: Int) -> Bool {
 }
 
 // Returns a wall for each walk along the links.
-fn walls_of(overlay: Overlay, on_left: [Size?], sources: ProofOnly<Size>) -> List<Wall> {
-  proved require overlay.is_in_range()
-  proved require on_left.size == 2 * overlay.routes.size and are_below(on_left, sources)
+fn walls_of(overlay: Overlay, unframed: Layout) -> List<Wall> {
+  proved require overlay.is_in_range() and overlay.routes.size == unframed.segments.size
 
-  claim result.size == 2 * overlay.links.size and lead_to_sources(result, sources)
+  claim result.size == 2 * overlay.links.size and lead_to_sources(result, unframed.region_count)
 
   var walls = List.filled(2 * overlay.links.size, Wall {})
   for at, route in overlay.routes {
+    (left, right) = (unframed.on_left[2 * at], unframed.on_right(2 * at))
     for walk in route {
       is_new = walls[walk].beyond is :same_source
-      walls[walk].beyond = if is_new { :source(on_left[2 * at + 1]) } else { :unknown }
-      walls[opposite(walk)].beyond = if is_new { :source(on_left[2 * at]) } else { :unknown }
+      walls[walk].beyond = if is_new { :source(right) } else { :unknown }
+      walls[opposite(walk)].beyond = if is_new { :source(left) } else { :unknown }
     }
   }
 

@@ -3,6 +3,7 @@
 import ./circuits { Circuit, circuits, walk_each_side_once }
 import ./corners { keeps_shape, without_flat_corners }
 import ./geometry { Point, Segment, encloses, signed_area }
+import ./layout { Layout, are_below }
 import ./nearby { Bounds, Index }
 
 // A region that no line passes through. Its outline runs counterclockwise. A hole runs clockwise,
@@ -29,20 +30,14 @@ spec fn keep_shapes(faces: [Face], borders: [Circuit], tolerance: F64) -> Bool {
     and every at, face in faces { keeps_shape(face.outline, borders[at].corners, tolerance) }
 }
 
-// Each walk along a segment has a face on its left, unless that side is open to the outside. Walks
-// are numbered as in a Circuit.
-pub data Traced { faces: List<Face>, on_left: List<Size?> }
-
-pub spec fn are_below(positions: [Size?], count: Int) -> Bool {
-  every position in positions {
-    if position is some(at) { at < count }
-  }
-}
+// The layout's regions are the faces.
+pub data Traced { faces: List<Face>, layout: Layout }
 
 // The segments must meet only at their ends, and share the very same point there.
-pub fn trace(segments: [Segment], tolerance: F64) -> Traced {
-  claim are_all_traced(result.faces, segments, tolerance)
-  claim result.on_left.size == 2 * segments.size and are_below(result.on_left, result.faces.size)
+pub fn trace(take segments: List<Segment>, tolerance: F64) -> Traced {
+  claim are_all_traced(result.faces, old segments, tolerance)
+  claim identical(result.layout.segments, old segments)
+  claim result.layout.region_count == result.faces.size
 
   var faces = List<Face>(), rims = List<Circuit>()
   var on_left = List<Size?>.filled(2 * segments.size, none)
@@ -89,5 +84,5 @@ pub fn trace(segments: [Segment], tolerance: F64) -> Traced {
 
   for edit face in faces { face.outline = without_flat_corners(face.outline, tolerance) }
   prove keep_shapes(faces, borders, tolerance)
-  Traced { faces, on_left }
+  Traced { layout: Layout(segments, on_left, faces.size), faces }
 }

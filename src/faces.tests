@@ -34,7 +34,7 @@ test "a point with a negative zero is the same point" {
     Segment { start: at(0.0, 2.0), end: at(-0.0, -0.0) },
   ]
 
-  expect trace(halves, 1e-4).faces.map(face => face.area()) == [1.0]
+  expect trace(copy halves[..], 1e-4).faces.map(face => face.area()) == [1.0]
 }
 
 test "an island is a hole in the nearest face around it" {
@@ -68,7 +68,7 @@ test "a hole has no flat corners either" {
 test "each side of a segment has the face that it borders, as an outline or as a hole" {
   nested = [5.0, 1.0].map(half => rectangle(-half, -half, half, half))
   traced = trace(nested.flat_map(edges), 1e-4)
-  areas = traced.on_left.map(face => face.map(it => traced.faces[it].area()) else 0.0)
+  areas = traced.layout.on_left.map(face => face.map(it => traced.faces[it].area()) else 0.0)
   expect areas == List.filled_by(16, walk => [96.0, 0.0, 4.0, 96.0][walk / 8 * 2 + walk % 2])
 }
 

@@ -1,7 +1,7 @@
 // Lays a frame's edge over some segments, and cuts both wherever they meet.
 
-import ./faces { are_below }
 import ./geometry { Point, Segment, edges }
+import ./layout { are_below }
 import ./mesh
 import ./nearby { Bounds, Index }
 import ./snapping
@@ -14,7 +14,7 @@ const rounding_per_coordinate = 1e-14
 // needed if rounding one crossing makes another.
 const max_rounds = 8
 
-// A route is a list of walks along links, which are numbered as in a Circuit.
+// A route is a list of walks along links, which are numbered as in a Layout.
 pub data Overlay {
   // These meet only at their ends, and share the very same point there.
   links: List<Segment>,

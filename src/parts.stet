@@ -1,6 +1,6 @@
 // Finds the parts of lines that are inside a frame, from the same cuts that made its faces.
 
-import ./crossings { Split, legs_of }
+import ./crossings { are_counts_of, legs_of }
 import ./cutout { Stretch }
 import ./geometry { Point, Segment, distance }
 import ./lines { Line }
@@ -27,34 +27,40 @@ spec fn is_on(point: Point, leg: Segment) -> Bool {
     or any other: Point { identical(point, leg.nearest(other)) }
 }
 
-// The lines were split into the segments, and each of those was cut into stretches.
-pub fn parts_of(lines: [Line], split: Split, stretches: [List<Stretch>]) -> List<LinePart> {
-  proved require split.is_of(lines) and stretches.size == split.segments.size
+// The lines were split into the segments, with these counts, and each of those was cut into
+// stretches.
+pub fn parts_of(
+  lines: [Line],
+  counts: [Size],
+  segments: [Segment],
+  stretches: [List<Stretch>],
+) -> List<LinePart> {
+  proved require are_counts_of(counts, lines, segments) and stretches.size == segments.size
 
   claim every part in result { part.is_on(lines) }
 
   var parts = List<LinePart>(), first = 0
   for position, line in lines {
-    invariant 0 <= first and first + split.counts[position..].sum() == stretches.size
+    invariant 0 <= first and first + counts[position..].sum() == stretches.size
     invariant every part in parts { part.is_on(lines) }
 
     // The segments lead from the line's start to its end, but each may point either way.
     var course = List<Stretch>(), reached = line.start
-    for at in first..first + split.counts[position] {
-      if split.segments[at].start == reached {
+    for at in first..first + counts[position] {
+      if segments[at].start == reached {
         course.extend(stretches[at])
-        reached = split.segments[at].end
+        reached = segments[at].end
       } else {
         for it in reverse stretches[at] {
           course.push(Stretch { ..it, start: it.end, end: it.start })
         }
 
-        reached = split.segments[at].start
+        reached = segments[at].start
       }
     }
 
     for points in runs_inside(line, course) { parts.push(LinePart { line: position, points }) }
-    first += split.counts[position]
+    first += counts[position]
   }
 
   parts

@@ -1,24 +1,23 @@
 // Joins each piece that's too small to cut to a piece beside it.
 
-import ./circuits { opposite }
 import ./cutout { Piece }
-import ./faces { Face, are_below }
+import ./faces { Face }
 import ./geometry { Segment }
+import ./layout { Layout, along }
 import ./takers { takers_of }
 
-// The links and `on_left` are as in a Cutout. A scrap that no neighbor can ever take stays as it
-// is, or the frame would be bare there.
+// The pieces are the layout's regions. A scrap that no neighbor can ever take stays as it is, or
+// the frame would be bare there.
 pub fn join(
   take pieces: List<Piece>,
-  links: [Segment],
-  on_left: [Size?],
+  layout: Layout,
   least_area: F64,
   tolerance: F64,
 ) -> List<Piece> {
-  proved require on_left.size == 2 * links.size and are_below(on_left, pieces.size)
+  proved require layout.region_count == pieces.size
 
   spec before = old pieces
-  spec goes_to = takers_of(before.map(piece => is_scrap(piece, least_area)), links, on_left)
+  spec goes_to = takers_of(before.map(piece => is_scrap(piece, least_area)), layout)
   claim if least_area == 0.0 { identical(result, before) }
   claim are_joined(result, before, least_area)
 
@@ -31,8 +30,8 @@ pub fn join(
 
   if least_area == 0.0 { return pieces }
 
-  takers = takers_of(pieces.map(piece => is_scrap(piece, least_area)), links, on_left)
-  joined = sides_of(takers, links, on_left).map(sides => face_within(sides, tolerance))
+  takers = takers_of(pieces.map(piece => is_scrap(piece, least_area)), layout)
+  joined = sides_of(takers, layout).map(sides => face_within(sides, tolerance))
 
   var kept = List<Piece>()
   for at, piece in take pieces {
@@ -82,11 +81,10 @@ fn is_scrap(piece: Piece, least_area: F64) -> Bool {
   not piece.is_whole and piece.face.area() < least_area
 }
 
-// For each piece that takes a scrap, returns the links around it and its scraps, turned so that
+// For each piece that takes a scrap, returns the segments around it and its scraps, turned so that
 // those are on the left. The faces' own sides wouldn't meet, since they've lost their flat corners.
-fn sides_of(takers: [Size], links: [Segment], on_left: [Size?]) -> List<List<Segment>> {
-  proved require on_left.size == 2 * links.size and are_below(on_left, takers.size)
-  proved require takers.all(taker => taker < takers.size)
+fn sides_of(takers: [Size], layout: Layout) -> List<List<Segment>> {
+  proved require layout.region_count == takers.size and takers.all(taker => taker < takers.size)
 
   claim result.size == takers.size
   claim every piece, around in result { around.is_empty() or not is_alone(piece, takers) }
@@ -99,15 +97,10 @@ fn sides_of(takers: [Size], links: [Segment], on_left: [Size?]) -> List<List<Seg
   }
 
   var sides = List.filled(takers.size, List<Segment>())
-  for walk, side in on_left {
+  for walk, side in layout.on_left {
     taker = takers[side else continue]
-    is_seam = on_left[opposite(walk)] is some(neighbor) and takers[neighbor] == taker
-    if takes_scrap[taker] and not is_seam {
-      link = links[walk / 2]
-      sides[taker].push(
-        if walk % 2 == 0 { link } else { Segment { start: link.end, end: link.start } }
-      )
-    }
+    is_seam = layout.on_right(walk) is some(neighbor) and takers[neighbor] == taker
+    if takes_scrap[taker] and not is_seam { sides[taker].push(along(layout.segments, walk)) }
   }
 
   sides
@@ -118,6 +111,6 @@ fn sides_of(takers: [Size], links: [Segment], on_left: [Size?]) -> List<List<Seg
 fn face_within(sides: [Segment], tolerance: F64) -> Face? {
   if sides.is_empty() { return none }
 
-  traced = faces.trace(sides, tolerance)
-  traced.faces[try traced.on_left[0]]
+  traced = faces.trace(copy sides, tolerance)
+  traced.faces[try traced.layout.on_left[0]]
 }

@@ -5,15 +5,14 @@ import ./helpers { outline_of, rectangle }
 
 // Cuts a frame along some loops, which mustn't cross or touch each other.
 fn cut_along(loops: [List<Point>], rings: [List<Point>]) -> Cutout {
-  segments = loops.flat_map(edges)
-  traced = faces.trace(segments, 1e-4)
-  cutout.cut_out(segments, traced.faces, traced.on_left, rings, 1e-4)
+  traced = faces.trace(loops.flat_map(edges), 1e-4)
+  cutout.cut_out(traced.layout, traced.faces, rings, 1e-4)
 }
 
 // Returns the area of each piece and of the one that it goes to, smallest first.
 fn moves(cut: Cutout, least_area: F64) -> List<(F64, F64)> {
   areas = cut.pieces.map(piece => piece.face.area().round_to(9))
-  takers = takers_of(cut.pieces.map(piece => is_scrap(piece, least_area)), cut.links, cut.on_left)
+  takers = takers_of(cut.pieces.map(piece => is_scrap(piece, least_area)), cut.layout)
   List.filled_by(areas.size, at => (areas[at], areas[takers[at]])).sorted_by(it => it)
 }
 
@@ -48,9 +47,9 @@ test "a scrap never goes to another scrap, but follows it to the piece that take
 
 // Returns where each piece goes, given the length that each two share. The first two aren't scraps.
 fn takers_by(count: Size, shared: [(Size, Size, F64)]) -> List<Size> {
-  links = shared.map(it => Segment { start: Point.zero(), end: Point { x: it.2, y: 0.0 } })
+  segments = shared.map(it => Segment { start: Point.zero(), end: Point { x: it.2, y: 0.0 } })
   on_left = shared.flat_map(((left, right, _)) => [some(left), some(right)])
-  takers_of(List.filled_by(count, at => at >= 2), links, on_left)
+  takers_of(List.filled_by(count, at => at >= 2), Layout(segments, on_left, count))
 }
 
 test "a scrap doesn't wait for a better neighbor, or count one that comes in the same round" {
@@ -68,7 +67,7 @@ test "a slot that has closed up along a line leaves no slit in the joined piece"
   island = outline_of([(1.0, 1.0), (4.0, 1.0), (6.0, 1.0), (9.0, 1.0), (9.0, 3.0), (1.0, 3.0)])
   slot = rectangle(2.0, 0.99993, 8.0, 1.00007)
   cut = cut_along([island], [rectangle(0.5, 0.5, 9.5, 3.5), slot])
-  [piece] = join(cut.pieces, cut.links, cut.on_left, 12.0, 1e-4) else panic("there should be one")
+  [piece] = join(cut.pieces, cut.layout, 12.0, 1e-4) else panic("there should be one")
   expect piece.face.area() == 27.0 and piece.face.outline.size == 4 and piece.face.holes.is_empty()
 }
 
@@ -77,7 +76,7 @@ test "an opening that a joined piece's outline touches is part of that outline, 
   peak = outline_of([(5.0, 0.0), (7.0, 4.0), (3.0, 4.0)])
   opening = outline_of([(5.0, 0.00009), (5.5, 2.0), (4.5, 2.0)])
   cut = cut_along([peak], [rectangle(0.0, -0.00009, 10.0, 10.0), opening])
-  [piece] = join(cut.pieces, cut.links, cut.on_left, 8.0, 1e-4) else panic("there should be one")
+  [piece] = join(cut.pieces, cut.layout, 8.0, 1e-4) else panic("there should be one")
   expect piece.face.area().is_near(99.0, 1e-3) and piece.face.holes.is_empty()
   expect piece.face.outline.count(corner => corner == peak[0]) == 2
 }
