@@ -59,18 +59,31 @@ FrameError is Shown {
 pub fn rings_of(frame: Frame, tolerance: F64) -> List<List<Point>> fails FrameError {
   require is_tolerance(tolerance)
 
-  var rings: List<List<Point>> = [counterclockwise(frame.outline, :outline, tolerance)]
-  for at, opening in frame.openings {
-    rings.push(counterclockwise(opening, :opening(at), tolerance))
-  }
+  var rings: List<List<Point>> = [ring_of(frame.outline, :outline, tolerance)]
+  for at, opening in frame.openings { rings.push(ring_of(opening, :opening(at), tolerance)) }
 
   check_gaps(frame, tolerance)
   check_nesting(frame)
   rings
 }
 
-fn counterclockwise(corners: [Point], part: FramePart, tolerance: F64) -> List<Point>
-    fails FrameError {
+// Checks the outline or an opening, and returns it as it's to be cut.
+fn ring_of(corners: [Point], part: FramePart, tolerance: F64) -> List<Point> fails FrameError {
+  require is_tolerance(tolerance)
+
+  claim if succeeds { corners.size > 0 }
+
+  thinned = as_polygon(corners, part, tolerance)
+  if thinned.size == corners.size { return thinned }
+
+  // Thinning keeps whichever of some close corners is listed first, so copies of one curve would be
+  // cut differently. That's only better than a ring that's tangled.
+  with_curves_kept(corners, tolerance) else thinned
+}
+
+// Returns the polygon that a tiling would make of the corners, or fails as a tiling would. It runs
+// counterclockwise, and is thinned until no two corners are within the tolerance.
+fn as_polygon(corners: [Point], part: FramePart, tolerance: F64) -> List<Point> fails FrameError {
   require is_tolerance(tolerance)
 
   claim if succeeds { corners.size > 0 }
@@ -84,18 +97,19 @@ fn counterclockwise(corners: [Point], part: FramePart, tolerance: F64) -> List<P
     }
   }
 
-  thinned = alone.polygons[0]
-  if thinned.size == corners.size { return thinned }
+  alone.polygons[0]
+}
 
-  // A tiling keeps whichever of some close corners is listed first, so copies of one curve would be
-  // cut differently. The thinned ring is only used if the whole one is tangled.
+// Returns a counterclockwise ring that has every corner of its curves, or none if that's tangled.
+fn with_curves_kept(corners: [Point], tolerance: F64) -> List<Point>? {
   mesh = Mesh([with_clusters_merged(corners, tolerance)], rounding_per_tolerance * tolerance)
-  whole = mesh.rings[0].map(corner => mesh.corners[corner])
-  if Set.of(mesh.rings[0]).size < max(whole.size, 3) or find_crossing(edges(whole)) is not none {
-    return thinned
-  }
+  ring = mesh.rings[0].map(corner => mesh.corners[corner])
 
-  if signed_area(whole) < 0.0 { whole.reversed() } else { whole }
+  // A mesh splits an edge at any corner that lies on it, so a ring that touches itself comes to
+  // some corner twice.
+  touches_itself = Set.of(mesh.rings[0]).size < ring.size
+  if ring.size < 3 or touches_itself or find_crossing(edges(ring)) is not none { return none }
+  if signed_area(ring) < 0.0 { ring.reversed() } else { ring }
 }
 
 // Makes one corner of each run that fits within the tolerance. A longer run of close corners is a

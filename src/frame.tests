@@ -44,6 +44,12 @@ test "a longer run of close corners is kept, unless it's tangled" {
   expect rings_of(Frame { outline: tangle + far }, 0.5) == [[tangle[0], tangle[2]] + far]
 }
 
+test "a curve that only touches itself is thinned too" {
+  far = outline_of([(9.0, 0.0), (9.0, 9.0), (-9.0, 1.0)])
+  pinched = outline_of([(0.0, 0.0), (0.4, 0.0), (0.4, 0.2), (0.2, 0.0), (0.2, 0.3), (0.6, 0.3)])
+  expect rings_of(Frame { outline: pinched + far }, 0.5) == [[pinched[0], pinched[5]] + far]
+}
+
 test "a circle that's finer than the tolerance keeps its corners, however far out it lies" {
   center = at(each(0.0, 1e6, 4e11), 0.0)
   circle = List.filled_by(360, degrees => center + heading(F64(degrees)) * 10.0)
