@@ -30,6 +30,7 @@ SPEC.md and README.md give the rest.
 - Two rays that point at each other make one straight line. Two that bend by less than about 18 degrees meet halfway along their line, if they're within the tolerance of each other there.
 - The shortest meeting ties with all that are within the tolerance of it, and then so does the shortest of the rest. A tie goes to the rays whose edges are fewest steps apart, and between the same two edges, to the shorter meeting. The rest are settled in README.md's two ways, from a corner that the polygon's shape decides. If both ways suit it, its shape also decides which is drawn, whatever `can_flip` is.
 - A polygon is unsuitable for `crowded_lines` if a way pairs every ray, but its lines run together or are too close for the tolerance to tell apart. If neither way pairs every ray, the reason is `unpaired_ray`, even where a longer pairing would use them all.
+- A polygon's lines are listed shortest first, and those that tie go by the order of its corners. The order of the faces, pieces and groups follows from that, so it has to stay as src/listing.stet has it.
 
 ### Faces and groups
 - Lines may cross inside a polygon, and the crossings are corners of faces. A face's corner may be up to the tolerance away from its lines.

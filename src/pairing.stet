@@ -1,8 +1,9 @@
 // Chooses which of a polygon's rays to pair.
 
 import ./geometry { Point }
+import ./listing { Way, in_listed_order }
 import ./rays { Meeting }
-import ./tours { Tour }
+import ./tours { Tour, rank }
 
 // The chosen meetings use no ray twice, and any other was only passed over because one of its rays
 // went to a meeting that's no longer, to within the tolerance.
@@ -77,26 +78,50 @@ internal fn pair_up(outline: [Point], meetings: [Meeting], tolerance: F64) -> Li
   forward = Tour(outline, is_clockwise: false, tolerance)
   backward = Tour(outline, is_clockwise: true, tolerance)
 
-  var ways = List<List<Meeting>>()
-  for tour in [forward, backward] {
-    (chosen, is_paired) = settle(ties, tour.ray_numbers, tour.listed_numbers)
-    prove is_shortest_first(chosen, meetings, tolerance)
-    if not is_paired.has(false) { ways.push(chosen) }
+  // The shape decides which to prefer, or mirror images would prefer different ones.
+  var tours = [forward, backward]
+  if tours[1].precedes(tours[0], tolerance) { tours.swap(0, 1) }
+
+  var ways = List<Way>()
+  for done, tour in take tours {
+    invariant ways.size == done or strands_a_ray(2 * outline.size, meetings, tolerance)
+    invariant every way in ways {
+      way.tour.ray_numbers.size == 2 * outline.size
+        and pairs_all(way.pairs, 2 * outline.size, meetings, tolerance)
+    }
+
+    (pairs, is_paired) = settle(ties, tour.ray_numbers)
+    prove is_shortest_first(pairs, meetings, tolerance)
+    if not is_paired.has(false) { ways.push(Way { tour, pairs }) }
   }
 
-  // Where the two differ, the shape has to decide, or mirror images would prefer different ones.
-  // Where they don't, swapping them would only change the order of the lines.
-  if ways is [first, second]
-      and backward.precedes(forward, tolerance)
-      and rays_in(first) != rays_in(second) {
-    ways.reverse()
+  listed = in_listed_order(ways, ties)
+  prove every pairs in listed {
+    every way in ways {
+      if is_permutation(pairs, way.pairs) {
+        pairs_all(pairs, 2 * outline.size, meetings, tolerance)
+      }
+    }
+  } by {
+    order_is_ignored(pairs, way.pairs, meetings, tolerance)
   }
 
-  ways
+  listed
 }
 
-fn rays_in(pairs: [Meeting]) -> List<(Size, Size)> {
-  pairs.map(pair => (pair.first_ray, pair.second_ray)).sorted()
+spec fn pairs_all(pairs: [Meeting], ray_count: Int, meetings: [Meeting], tolerance: F64) -> Bool {
+  is_shortest_first(pairs, meetings, tolerance)
+    and every ray in 0..ray_count { uses_of(ray, pairs) == 1 }
+}
+
+proof fn order_is_ignored(pairs: [Meeting], given: [Meeting], meetings: [Meeting], tolerance: F64) {
+  claim if is_permutation(pairs, given) {
+    every ray: Int { uses_of(ray, pairs) == uses_of(ray, given) }
+  }
+
+  claim if is_permutation(pairs, given) and is_shortest_first(given, meetings, tolerance) {
+    is_shortest_first(pairs, meetings, tolerance)
+  }
 }
 
 // Sorts meetings by length. The shortest ties with all that are within the tolerance of it, and
@@ -134,12 +159,7 @@ fn ties_in(meetings: [Meeting], tolerance: F64) -> List<List<Meeting>> {
 }
 
 // Settles each tie in turn. Returns the meetings that were taken, and whether each ray is in one.
-fn settle(
-  ties: [List<Meeting>],
-  ray_numbers: [Size],
-  listed_numbers: [Size],
-) -> (List<Meeting>, List<Bool>) {
-  proved require listed_numbers.size == ray_numbers.size
+fn settle(ties: [List<Meeting>], ray_numbers: [Size]) -> (List<Meeting>, List<Bool>) {
   proved require every tie in ties {
     every meeting in tie { meeting.second_ray < ray_numbers.size }
   }
@@ -167,9 +187,7 @@ fn settle(
     }
 
     open = still_open(tie, is_paired, ray_numbers)
-    var taken = take_in_turn(open, edit is_paired)
-    taken.sort_by(meeting => rank(meeting, listed_numbers))
-    chosen.append(taken)
+    chosen.append(take_in_turn(open, edit is_paired))
     prove every meeting in tie { not are_free(meeting, is_paired) }
     prove every meeting in tie {
       any pair in chosen { share_ray(pair, meeting) }
@@ -233,18 +251,6 @@ fn are_free(meeting: Meeting, is_paired: [Bool]) -> Bool {
   proved require meeting.second_ray < is_paired.size
 
   not is_paired[meeting.first_ray] and not is_paired[meeting.second_ray]
-}
-
-// Orders meetings that tie. Ties are common, and if rounding or the order of the corners settled
-// them, then two copies of one polygon could get different lines. So a tie goes to the edges that
-// are fewest steps apart, and then to those that a tour comes to first. A ray that crosses both
-// rays of an edge has no real tie, since the way by the nearer one is always shorter, so there the
-// exact length decides. Only if it points straight at both does the rays' lean count.
-inline fn rank(meeting: Meeting, ray_numbers: [Size]) -> (Int, (Int, Int), F64, Int) {
-  (a, b) = (ray_numbers[meeting.first_ray], ray_numbers[meeting.second_ray])
-  (first, second) = (min(a, b) / 2, max(a, b) / 2)
-  steps = min(second - first, ray_numbers.size / 2 - (second - first))
-  (steps, (first, second), meeting.length, a % 2 + b % 2)
 }
 
 proof fn sums_keep_order(low: F64, high: F64, extra: F64) {

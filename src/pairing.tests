@@ -18,7 +18,7 @@ test "nothing is paired if a ray would be left over" {
   expect pair_up(two_edges, [], 1e-4).is_empty()
 
   in_turn: List<List<Meeting>> = meetings_of([(0, 3), (0, 2), (1, 3)]).map(meeting => [meeting])
-  expect settle(in_turn, [0, 1, 2, 3], [0, 1, 2, 3]).1 == [true, false, false, true]
+  expect settle(in_turn, [0, 1, 2, 3]).1 == [true, false, false, true]
 }
 
 // Returns the pairs of rays, numbered as if the list of corners hadn't been shifted.

@@ -2,32 +2,36 @@
 // the shape is symmetric, the way that it lies decides among the corners that match.
 
 import ./geometry { Point, edge }
+import ./rays { Meeting }
 
 // The tour that goes clockwise is the one that the polygon's mirror image has counterclockwise.
 pub type Tour {
+  pub readonly is_clockwise: Bool,
   // The number that each ray would have, if the polygon were listed in the tour's order.
   pub readonly ray_numbers: List<Size>,
-  // The same, from the matching corner that's listed first. It only decides the order of the lines.
-  pub readonly listed_numbers: List<Size>,
+  // The corners that match the one where it starts. They're counted in the tour's direction, from
+  // the one that's listed first.
+  pub readonly leaders: List<Size>,
   // Each edge as it looks to someone who has just come along the one before.
   steps: List<Point>,
 }
 
 pub fn Tour.new(outline: [Point], is_clockwise: Bool, tolerance: F64) -> Tour {
   claim result.ray_numbers.size == 2 * outline.size
-    and result.listed_numbers.size == 2 * outline.size
 
   steps = if is_clockwise { steps_around(mirrored(outline)) } else { steps_around(outline) }
   leaders = leading_corners(steps, tolerance)
   start = leftmost(leaders, if is_clockwise { backward(outline) } else { copy outline }, tolerance)
   Tour {
+    is_clockwise,
     ray_numbers: numbers_from(start, 2 * outline.size, is_clockwise),
-    listed_numbers: numbers_from(leaders.first() else start, 2 * outline.size, is_clockwise),
+    leaders,
     steps: List.filled_by(steps.size, at => steps[(start + at) % steps.size]),
   }
 }
 
-fn numbers_from(start: Size, ray_count: Size, is_clockwise: Bool) -> List<Size> {
+// Numbers the rays in one direction around a polygon, from a corner that's counted that way too.
+pub fn numbers_from(start: Size, ray_count: Size, is_clockwise: Bool) -> List<Size> {
   claim result.size == ray_count
 
   List<Size>.filled_by(ray_count, ray => {
@@ -47,6 +51,18 @@ pub fn Tour.precedes(self, other: Tour, tolerance: F64) -> Bool {
   }
 
   false
+}
+
+// Orders meetings that tie. Ties are common, and if rounding or the order of the corners settled
+// them, then two copies of one polygon could get different lines. So a tie goes to the edges that
+// are fewest steps apart, and then to those that a tour comes to first. A ray that crosses both
+// rays of an edge has no real tie, since the way by the nearer one is always shorter, so there the
+// exact length decides. Only if it points straight at both does the rays' lean count.
+pub inline fn rank(meeting: Meeting, ray_numbers: [Size]) -> (Int, (Int, Int), F64, Int) {
+  (a, b) = (ray_numbers[meeting.first_ray], ray_numbers[meeting.second_ray])
+  (first, second) = (min(a, b) / 2, max(a, b) / 2)
+  steps = min(second - first, ray_numbers.size / 2 - (second - first))
+  (steps, (first, second), meeting.length, a % 2 + b % 2)
 }
 
 // The image runs counterclockwise from the same corner, so its edges and rays are in reverse order.

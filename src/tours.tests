@@ -4,10 +4,8 @@ test "a left turn and a right turn by the same angle aren't tied for the leading
   steps = outline_of([(0.0, 1.0), (0.0, -1.0)])
   expect leading_corners(steps, 1e-4) == [1] and leading_corners(steps.reversed(), 1e-4) == [0]
 
-  (left, right) = (
-    Tour { ray_numbers: [], listed_numbers: [], steps },
-    Tour { ray_numbers: [], listed_numbers: [], steps: steps.reversed() },
-  )
+  left = Tour { is_clockwise: false, ray_numbers: [], leaders: [], steps }
+  right = Tour { ..left, steps: steps.reversed() }
   expect right.precedes(left, 1e-4) and not left.precedes(right, 1e-4)
 }
 
