@@ -7,7 +7,7 @@ must only panic explicitly
 must terminate
 
 import ./src/built_in
-import ./src/crossings { Split, are_counts_of, are_on_lines, keep_line }
+import ./src/splitting { Split, are_counts_of, are_on_lines, keep_line }
 import ./src/cutout
 import ./src/faces { Traced }
 import ./src/frame { rings_of }
@@ -258,7 +258,7 @@ fn drawing_of(tiling: Tiling, degrees: F64, can_flip: Bool) -> Drawing {
 // Returns the first of a polygon's sets of lines that can be cut into segments, and the segments.
 fn first_uncrowded(ways: [List<Line>], tolerance: F64) -> (List<Line>, Split)? {
   for drawn in ways {
-    if crossings.split_lines(drawn, tolerance) is some(split) { return (drawn, split) }
+    if splitting.split_lines(drawn, tolerance) is some(split) { return (drawn, split) }
   }
 
   none
@@ -313,7 +313,7 @@ spec fn has_cause(tiling: Tiling, degrees: F64, report: Unsuitable) -> Bool {
     :crowded_lines => {
       ways = lines_in(report.polygon, outline, degrees, tiling.tolerance)
       ways.size > 0
-        and every drawn in ways { crossings.split_lines(drawn, tiling.tolerance) is none }
+        and every drawn in ways { splitting.split_lines(drawn, tiling.tolerance) is none }
     }
   }
 }

@@ -1,6 +1,6 @@
 // Finds the parts of lines that are inside a frame, from the same cuts that made its faces.
 
-import ./crossings { are_counts_of, legs_of }
+import ./splitting { are_counts_of, legs_of }
 import ./cutout { Stretch }
 import ./geometry { Point, Segment, distance }
 import ./lines { Line }
