@@ -58,7 +58,9 @@ pub fn Tour.precedes(self, other: Tour, tolerance: F64) -> Bool {
 // are fewest steps apart, and then to those that a tour comes to first. A ray that crosses both
 // rays of an edge has no real tie, since the way by the nearer one is always shorter, so there the
 // exact length decides. Only if it points straight at both does the rays' lean count.
-pub inline fn rank(meeting: Meeting, ray_numbers: [Size]) -> (Int, (Int, Int), F64, Int) {
+internal inline fn rank(meeting: Meeting, ray_numbers: [Size]) -> (Int, (Int, Int), F64, Int) {
+  proved require meeting.second_ray < ray_numbers.size
+
   (a, b) = (ray_numbers[meeting.first_ray], ray_numbers[meeting.second_ray])
   (first, second) = (min(a, b) / 2, max(a, b) / 2)
   steps = min(second - first, ray_numbers.size / 2 - (second - first))
