@@ -1,8 +1,9 @@
 // The edge of a screen, a door or an inlay, which a pattern is fitted to.
 
 import ./corners { rounding_per_tolerance }
+import ./crossings { find_crossing }
 import ./geometry { Point, Segment, distance, edges, encloses, midpoint, signed_area }
-import ./mesh { Mesh, find_crossing }
+import ./mesh { Mesh }
 import ./nearby { Bounds, Index }
 import ./tiling { Tiling, is_tolerance }
 

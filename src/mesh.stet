@@ -1,8 +1,9 @@
 // Welds polygons that were given separately, so that neighbors share their corners and edges
 // exactly.
 
-import ./geometry { Point, Segment, distance }
-import ./nearby { Bounds, Index }
+import ./geometry { Point }
+import ./nearby { Index }
+import ./points { are_apart, index_of, is_index_of, is_stand_in, points_between, weld }
 
 // Each ring lists one polygon's corners, as positions in `corners`.
 pub data Mesh { corners: List<Point>, rings: List<List<Size>> }
@@ -10,20 +11,6 @@ pub data Mesh { corners: List<Point>, rings: List<List<Size>> }
 pub spec fn Mesh.is_in_range(self) -> Bool {
   every ring in @rings {
     every corner in ring { corner < @corners.size }
-  }
-}
-
-// Says whether the second point is within the tolerance of the first. The test of the bounds only
-// differs from that of the distance by rounding.
-pub spec fn is_within(point: Point, other: Point, tolerance: F64) -> Bool {
-  distance(point, other) <= tolerance
-    and point.x - tolerance <= other.x <= point.x + tolerance
-    and point.y - tolerance <= other.y <= point.y + tolerance
-}
-
-pub spec fn are_apart(points: [Point], tolerance: F64) -> Bool {
-  every later in 0..points.size {
-    every at in 0..later { not is_within(points[at], points[later], tolerance) }
   }
 }
 
@@ -85,127 +72,4 @@ fn ring_through(given: [Size], corners: [Point], index: Index, tolerance: F64) -
   }
 
   ring
-}
-
-pub spec fn is_index_of(index: Index, points: [Point]) -> Bool {
-  index.given.size == points.size
-    and every at, point in points { identical(index.given[at], Bounds.at(point)) }
-}
-
-pub fn index_of(points: [Point]) -> Index {
-  claim is_index_of(result, points)
-
-  Index(points.map(point => Bounds.at(point)))
-}
-
-// Drops each point that's within the tolerance of an earlier one that was kept. Returns the points
-// that were kept, and for each given point, the position of the one that stands for it.
-pub fn weld(points: [Point], tolerance: F64) -> (List<Point>, List<Size>) {
-  spec kept_points = result.0
-  spec positions = result.1
-  claim are_apart(kept_points, tolerance)
-  claim positions.size == points.size
-  claim every at, position in positions {
-    is_stand_in(kept_points, position, points[at], tolerance)
-  }
-
-  index = index_of(points)
-  var kept = List<Point>(), stand_ins = List<Size?>.filled(points.size, none)
-  for at, point in points {
-    // A point is only kept if none that was kept before is near enough to stand in for it.
-    invariant are_apart(kept, tolerance)
-    invariant every done in 0..at { stand_ins[done] is not none }
-    invariant every other, stand_in in stand_ins {
-      match stand_in {
-        some(position) => is_stand_in(kept, position, points[other], tolerance)
-        none => kept.all(it => not is_within(it, points[other], tolerance))
-      }
-    }
-
-    if stand_ins[at] is not none { continue }
-    stand_ins[at] = kept.size
-    spec before = stand_ins
-    near = index.overlapping(Bounds.at(point).grown(tolerance))
-    for done, other in near {
-      invariant every it in 0..points.size {
-        stand_ins[it]
-          == if before[it] is none
-              and near[..done].has(it)
-              and distance(point, points[it]) <= tolerance {
-                some(kept.size)
-              } else {
-                before[it]
-              }
-      }
-
-      if stand_ins[other] is none and distance(point, points[other]) <= tolerance {
-        stand_ins[other] = kept.size
-      }
-    }
-
-    kept.push(point)
-  }
-
-  (kept, stand_ins.map(stand_in => stand_in else never))
-}
-
-// A point's stand-in is the first of the kept points that's near enough, or else the point itself.
-pub spec fn is_stand_in(kept: [Point], position: Int, point: Point, tolerance: F64) -> Bool {
-  0 <= position < kept.size
-    and (is_within(kept[position], point, tolerance) or identical(kept[position], point))
-    and every earlier in 0..position { not is_within(kept[earlier], point, tolerance) }
-}
-
-pub proof fn is_within_itself(point: Point, tolerance: F64) {
-  require point.x.is_finite() and point.y.is_finite() and tolerance >= 0.0
-
-  claim is_within(point, point, tolerance)
-}
-
-// Returns the other points that lie on the segment between two of them, in order along it.
-internal fn points_between(
-  points: [Point],
-  index: Index,
-  from: Size,
-  to: Size,
-  tolerance: F64,
-) -> List<Size> {
-  require from < points.size and to < points.size
-  proved require is_index_of(index, points)
-
-  spec ends = Segment { start: points[min(from, to)], end: points[max(from, to)] }
-  claim every at in result { at < points.size }
-  claim every at, point in points {
-    result.has(at) == (at != from and at != to and lies_on(point, ends, tolerance))
-  }
-
-  // Neighbors run along their shared edge in opposite directions, and must get the same answer.
-  segment = Segment { start: points[min(from, to)], end: points[max(from, to)] }
-
-  var between = index.overlapping(Bounds.of([segment.start, segment.end]).grown(tolerance))
-  between.retain(at => at != from and at != to and segment.distance_to(points[at]) <= tolerance)
-  between.sort_by(at => segment.fraction_at(points[at]))
-  if from > to { between.reverse() }
-  between
-}
-
-// The test of the bounds only differs from that of the distance by rounding.
-spec fn lies_on(point: Point, segment: Segment, tolerance: F64) -> Bool {
-  segment.distance_to(point) <= tolerance
-    and Bounds.at(point).overlaps(Bounds.of([segment.start, segment.end]).grown(tolerance))
-}
-
-// Returns the positions of two segments that pass through each other, the lower first.
-pub fn find_crossing(segments: [Segment]) -> (Size, Size)? {
-  claim if result is some((first, second)) { first < second < segments.size }
-
-  bounds = segments.map(segment => Bounds.of([segment.start, segment.end]))
-  index = Index(bounds)
-  for at, segment in segments {
-    for other in index.overlapping(bounds[at]) {
-      if other > at and segment.crossing(segments[other]) is not none { return (at, other) }
-    }
-  }
-
-  none
 }

@@ -2,8 +2,8 @@
 
 import ./geometry { Point, Segment, edges }
 import ./layout { are_below }
-import ./mesh
 import ./nearby { Bounds, Index }
+import ./points { index_of, is_index_of, points_between, weld }
 import ./snapping
 
 // Points that are this close, for the size of their coordinates, only differ by rounding. That's at
@@ -110,8 +110,8 @@ fn cut(segments: [Segment]) -> (List<Point>, List<List<Size>>) {
     invariant every path in paths { path.all(node => node < nodes.size) }
 
     // Welding keeps the earlier of two points, so the segments' own ends stay where they are.
-    (welded, node_of) = mesh.weld(nodes, hair)
-    index = mesh.index_of(welded)
+    (welded, node_of) = weld(nodes, hair)
+    index = index_of(welded)
     paths = paths.map(path => with_stops(path.map(node => node_of[node]), welded, index, hair))
     nodes = welded
 
@@ -125,7 +125,7 @@ fn cut(segments: [Segment]) -> (List<Point>, List<List<Size>>) {
 
 // Adds the nodes that lie on the way, and drops any that repeat.
 fn with_stops(path: [Size], nodes: [Point], index: Index, hair: F64) -> List<Size> {
-  proved require path.all(node => node < nodes.size) and mesh.is_index_of(index, nodes)
+  proved require path.all(node => node < nodes.size) and is_index_of(index, nodes)
 
   claim result.all(node => node < nodes.size)
 
@@ -133,7 +133,7 @@ fn with_stops(path: [Size], nodes: [Point], index: Index, hair: F64) -> List<Siz
   for node in path {
     if stops.last() is some(last) {
       if last == node { continue }
-      stops.append(mesh.points_between(nodes, index, last, node, hair))
+      stops.append(points_between(nodes, index, last, node, hair))
     }
 
     stops.push(node)

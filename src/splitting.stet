@@ -1,10 +1,11 @@
 // Cuts one polygon's lines wherever they cross or touch. Lines stay inside their polygon, so those
 // of different polygons only ever meet at their ends.
 
+import ./crossings { find_crossing }
 import ./geometry { Point, Segment }
-import ./mesh
 import ./lines { Line }
 import ./nearby { Index }
+import ./points { index_of, is_index_of, is_within, points_between, weld }
 
 // Two positions in a list of points.
 type Link = (Size, Size)
@@ -53,8 +54,8 @@ pub fn split_lines(lines: [Line], tolerance: F64) -> Split? {
   }
 
   points.append(crossing_points(lines.flat_map(legs_of)))
-  (nodes, node_of) = mesh.weld(points, tolerance)
-  index = mesh.index_of(nodes)
+  (nodes, node_of) = weld(points, tolerance)
+  index = index_of(nodes)
 
   var links = Set<Link>(), segments = List<Segment>(), counts = List<Size>()
   for at, line in lines {
@@ -107,7 +108,7 @@ pub fn split_lines(lines: [Line], tolerance: F64) -> Split? {
   }
 
   // Moving a line onto a node may have pushed it across another.
-  if mesh.find_crossing(segments) is none { Split { segments, counts } } else { none }
+  if find_crossing(segments) is none { Split { segments, counts } } else { none }
 }
 
 spec fn is_route_of(route: [Size], points: [Point], line: Line) -> Bool {
@@ -121,7 +122,7 @@ spec fn is_route_of(route: [Size], points: [Point], line: Line) -> Bool {
 // Returns the route's nodes, with the others that lie on the way between them.
 fn stops_along(route: [Size], nodes: [Point], index: Index, tolerance: F64) -> List<Size> {
   proved require route.size >= 2 and route.all(node => node < nodes.size)
-  proved require mesh.is_index_of(index, nodes)
+  proved require is_index_of(index, nodes)
 
   claim result.size >= 2 and result.all(node => node < nodes.size)
   claim every node in route { result.has(node) }
@@ -134,7 +135,7 @@ fn stops_along(route: [Size], nodes: [Point], index: Index, tolerance: F64) -> L
     invariant stops.all(node => node < nodes.size)
     invariant keeps_to(stops, route, nodes, tolerance)
 
-    stops.append(mesh.points_between(nodes, index, route[at - 1], route[at], tolerance))
+    stops.append(points_between(nodes, index, route[at - 1], route[at], tolerance))
     stops.push(route[at])
   }
 
@@ -189,7 +190,7 @@ spec fn is_course_of(course: [Point], line: Line, tolerance: F64) -> Bool {
     and identical(course[0], line.start)
     and identical(course[course.size - 1], line.end)
     and if line.bend is some(bend) {
-      mesh.is_within(course[1], bend, tolerance) or identical(course[1], bend)
+      is_within(course[1], bend, tolerance) or identical(course[1], bend)
     }
 }
 
@@ -212,9 +213,7 @@ spec fn is_on_leg(point: Point, start: Point, end: Point, tolerance: F64) -> Boo
 
 spec fn visits_bend(path: [Point], line: Line, tolerance: F64) -> Bool {
   bend = line.bend else return true
-  any point in path {
-    mesh.is_within(point, bend, tolerance) or identical(point, bend)
-  }
+  any point in path { is_within(point, bend, tolerance) or identical(point, bend) }
 }
 
 spec fn leads(path: [Point], from: Point, to: Point, segments: [Segment]) -> Bool {

@@ -1,8 +1,10 @@
 // The hidden tiling that a pattern is drawn over.
 
+import ./crossings { find_crossing }
 import ./geometry { Point, edges, encloses, midpoint, signed_area }
-import ./mesh { Mesh, find_crossing, is_stand_in, is_within, is_within_itself }
+import ./mesh { Mesh }
 import ./nearby { Bounds, Index }
+import ./points { is_stand_in, is_within, is_within_itself }
 
 // The default tolerance, as a fraction of the smallest polygon's longest edge.
 internal const default_precision = 1e-4
