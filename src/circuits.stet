@@ -2,6 +2,7 @@
 
 import ./geometry { Point, Segment, signed_area }
 import ./layout { along, opposite }
+import ./points { PointKey, key_of }
 
 // A closed route along segments. Each walk begins at the corner that has the same position.
 pub data Circuit { corners: List<Point>, walks: List<Size> }
@@ -126,22 +127,18 @@ spec fn are_newly_walked(walks: [Size], before: [Bool], after: [Bool]) -> Bool {
 }
 
 // How a walk leaves its corner.
-data Exit { place: (u64, u64), angle: F64 }
+data Exit { corner: PointKey, angle: F64 }
 
 fn Exit.of(segment: Segment) -> Exit {
-  Segment { start, end } = segment
-
-  // Adding 0 turns -0 into 0, which is the same place but has different bits.
-  place = ((start.x + 0.0).bits(), (start.y + 0.0).bits())
-  Exit { place, angle: (end.y - start.y).atan2(end.x - start.x) }
+  Exit { corner: key_of(segment.start), angle: segment.vector().y.atan2(segment.vector().x) }
 }
 
 // The neighbor leaves from the walk's corner, and no other walk leaves from there between the two.
 spec fn is_next_clockwise(neighbor: Int, walk: Int, exits: [Exit]) -> Bool {
   0 <= neighbor < exits.size
-    and exits[neighbor].place == exits[walk].place
+    and exits[neighbor].corner == exits[walk].corner
     and every other in exits {
-      other.place != exits[walk].place
+      other.corner != exits[walk].corner
         or not is_between(exits[neighbor].angle, other.angle, exits[walk].angle, neighbor == walk)
     }
 }
@@ -156,31 +153,31 @@ fn clockwise_neighbors(exits: [Exit]) -> List<Size> {
   claim every walk, neighbor in result { is_next_clockwise(neighbor, walk, exits) }
 
   var neighbors = List<Size>.filled(exits.size, 0)
-  leaving = walks_by_place(exits)
-  for place, walks in leaving {
+  leaving = walks_by_corner(exits)
+  for corner, walks in leaving {
     invariant every walk, exit in exits {
-      _rest.has(exit.place) or is_next_clockwise(neighbors[walk], walk, exits)
+      _rest.has(exit.corner) or is_next_clockwise(neighbors[walk], walk, exits)
     }
 
     invariant every walk, exit in exits {
-      _rest.has(exit.place) or every other in 0..exits.size {
-        other == walk or exits[other].place != exit.place or neighbors[other] != neighbors[walk]
+      _rest.has(exit.corner) or every other in 0..exits.size {
+        other == walk or exits[other].corner != exit.corner or neighbors[other] != neighbors[walk]
       }
     }
 
-    link_around(edit neighbors, walks, exits, place)
+    link_around(edit neighbors, walks, exits, corner)
   }
 
   neighbors
 }
 
-fn link_around(edit neighbors: [Size], walks: [Size], exits: [Exit], place: (u64, u64)) {
-  proved require neighbors.size == exits.size and are_all_at(place, walks, exits)
+fn link_around(edit neighbors: [Size], walks: [Size], exits: [Exit], corner: PointKey) {
+  proved require neighbors.size == exits.size and are_all_at(corner, walks, exits)
 
   claim every walk, exit in exits {
-    if exit.place == place {
+    if exit.corner == corner {
       is_next_clockwise(neighbors[walk], walk, exits) and every other in 0..exits.size {
-        other == walk or exits[other].place != place or neighbors[other] != neighbors[walk]
+        other == walk or exits[other].corner != corner or neighbors[other] != neighbors[walk]
       }
     } else {
       neighbors[walk] == (old neighbors)[walk]
@@ -188,7 +185,7 @@ fn link_around(edit neighbors: [Size], walks: [Size], exits: [Exit], place: (u64
   }
 
   counterclockwise = walks.sorted_by(walk => exits[walk].angle)
-  prove are_all_at(place, counterclockwise, exits)
+  prove are_all_at(corner, counterclockwise, exits)
   prove every later, walk in counterclockwise {
     every at in 0..later {
       exits[counterclockwise[at]].angle <= exits[walk].angle or exits[walk].angle.is_nan()
@@ -197,7 +194,7 @@ fn link_around(edit neighbors: [Size], walks: [Size], exits: [Exit], place: (u64
 
   for at, walk in counterclockwise {
     invariant every other, exit in exits {
-      exit.place == place or neighbors[other] == (old neighbors)[other]
+      exit.corner == corner or neighbors[other] == (old neighbors)[other]
     }
 
     invariant every done in 0..at {
@@ -218,22 +215,22 @@ fn link_around(edit neighbors: [Size], walks: [Size], exits: [Exit], place: (u64
   }
 }
 
-spec fn are_all_at(place: (u64, u64), walks: [Size], exits: [Exit]) -> Bool {
+spec fn are_all_at(corner: PointKey, walks: [Size], exits: [Exit]) -> Bool {
   walks.all_distinct(walk => walk)
-    and (every walk in walks { walk < exits.size and exits[walk].place == place })
-    and every walk, exit in exits { exit.place != place or walks.has(walk) }
+    and (every walk in walks { walk < exits.size and exits[walk].corner == corner })
+    and every walk, exit in exits { exit.corner != corner or walks.has(walk) }
 }
 
-fn walks_by_place(exits: [Exit]) -> Map<(u64, u64), List<Size>> {
-  claim every place, walks in result { are_all_at(place, walks, exits) }
-  claim every exit in exits { result.has(exit.place) }
+fn walks_by_corner(exits: [Exit]) -> Map<PointKey, List<Size>> {
+  claim every corner, walks in result { are_all_at(corner, walks, exits) }
+  claim every exit in exits { result.has(exit.corner) }
 
-  var leaving = Map<(u64, u64), List<Size>>()
+  var leaving = Map<PointKey, List<Size>>()
   for walk, exit in exits {
-    invariant every place, walks in leaving { are_all_at(place, walks, exits[..walk]) }
-    invariant every done in 0..walk { leaving.has(exits[done].place) }
+    invariant every corner, walks in leaving { are_all_at(corner, walks, exits[..walk]) }
+    invariant every done in 0..walk { leaving.has(exits[done].corner) }
 
-    leaving.get_or_insert(exit.place, []).push(walk)
+    leaving.get_or_insert(exit.corner, []).push(walk)
   }
 
   leaving

@@ -4,6 +4,7 @@
 // each has its own side on its left.
 
 import ./geometry { Point, Segment, edges }
+import ./points { PointKey, key_of }
 
 // Segments that divide the plane into regions, such as a pattern's faces or a frame's pieces. A
 // region is named by its position in a list of those.
@@ -88,7 +89,3 @@ pub fn opposite(walk: Size) -> Int {
 
   if walk % 2 == 0 { walk + 1 } else { walk - 1 }
 }
-
-type PointKey = (u64, u64)
-
-fn key_of(point: Point) -> PointKey { (point.x.bits(), point.y.bits()) }

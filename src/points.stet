@@ -1,7 +1,24 @@
-// Tools for lists of points: welding those that are close, and finding those that lie on a segment.
+// Tools for points: telling whether two are the same, welding those that are close, and finding
+// those that lie on a segment.
 
 import ./geometry { Point, Segment, distance }
 import ./nearby { Bounds, Index }
+
+// A Map's key for a point. Points have the same key just when they're at the same place.
+pub type PointKey = (u64, u64)
+
+// Adding 0 turns -0 into 0, which is the same place but has different bits.
+pub fn key_of(point: Point) -> PointKey { bits_of(Point { x: point.x + 0.0, y: point.y + 0.0 }) }
+
+// Unlike keys, this tells -0 from 0. It's for showing that a point was left exactly as it was,
+// which the claims need bit for bit.
+pub fn is_very_same(a: Point, b: Point) -> Bool {
+  claim result == identical(a, b)
+
+  bits_of(a) == bits_of(b)
+}
+
+fn bits_of(point: Point) -> (u64, u64) { (point.x.bits(), point.y.bits()) }
 
 // Says whether the second point is within the tolerance of the first. The test of the bounds only
 // differs from that of the distance by rounding.

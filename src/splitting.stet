@@ -5,7 +5,7 @@ import ./crossings { find_crossing }
 import ./geometry { Point, Segment }
 import ./lines { Line }
 import ./nearby { Index }
-import ./points { index_of, is_index_of, is_within, points_between, weld }
+import ./points { index_of, is_index_of, is_very_same, is_within, points_between, weld }
 
 // Two positions in a list of points.
 type Link = (Size, Size)
@@ -149,12 +149,6 @@ spec fn keeps_to(stops: [Size], route: [Size], nodes: [Point], tolerance: F64) -
         and is_on_leg(nodes[stops[step]], nodes[route[leg - 1]], nodes[route[leg]], tolerance)
     }
   }
-}
-
-fn is_very_same(a: Point, b: Point) -> Bool {
-  claim result == identical(a, b)
-
-  a.x.bits() == b.x.bits() and a.y.bits() == b.y.bits()
 }
 
 // The segments lead without a break from the very point where the line starts to the very point
