@@ -143,9 +143,9 @@ fn check_gaps(frame: Frame, tolerance: F64) fails FrameError {
     for side in edges(opening) { sides.push((:opening(at), side)) }
   }
 
-  index = Index(sides.map(((_, side)) => Bounds.of([side.start, side.end])))
+  index = Index(sides.map(((_, side)) => Bounds.along(side)))
   for (part, side) in sides {
-    for at in index.overlapping(Bounds.of([side.start, side.end]).grown(tolerance)) {
+    for at in index.overlapping(Bounds.along(side).grown(tolerance)) {
       (other_part, other) = sides[at]
       if other_part != part and side.is_near(other, tolerance) { fail :touching(part, other_part) }
     }

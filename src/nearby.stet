@@ -1,7 +1,7 @@
 // Finds the things near a place without looking at all of them, by a tree of bounding boxes. Unlike
 // a grid, it stays fast when a tiling mixes very large polygons with very small ones.
 
-import ./geometry { Point }
+import ./geometry { Point, Segment }
 
 const leaf_size = 8
 
@@ -19,6 +19,8 @@ pub fn Bounds.of(points: [Point]) -> Bounds {
 }
 
 pub fn Bounds.at(point: Point) -> Bounds { Bounds { low: point, high: point } }
+
+pub fn Bounds.along(segment: Segment) -> Bounds { Bounds.of([segment.start, segment.end]) }
 
 pub fn Bounds.grown(self, margin: F64) -> Bounds {
   step = Point { x: margin, y: margin }

@@ -1,8 +1,9 @@
 // Lays a frame's edge over some segments, and cuts both wherever they meet.
 
+import ./crossings { crossings_among }
 import ./geometry { Point, Segment, edges }
 import ./layout { are_below }
-import ./nearby { Bounds, Index }
+import ./nearby { Index }
 import ./points { index_of, is_index_of, points_between, weld }
 import ./snapping
 
@@ -115,9 +116,9 @@ fn cut(segments: [Segment]) -> (List<Point>, List<List<Size>>) {
     paths = paths.map(path => with_stops(path.map(node => node_of[node]), welded, index, hair))
     nodes = welded
 
-    crossings = crossings_of(paths, nodes)
-    if crossings.is_empty() { break }
-    nodes.append(crossings)
+    found = crossings_among(steps_of(paths, nodes))
+    if found.is_empty() { break }
+    nodes.append(found.map(crossing => crossing.point))
   }
 
   (nodes, paths)
@@ -142,7 +143,8 @@ fn with_stops(path: [Size], nodes: [Point], index: Index, hair: F64) -> List<Siz
   stops
 }
 
-fn crossings_of(paths: [List<Size>], nodes: [Point]) -> List<Point> {
+// Returns a segment for each step of each path.
+fn steps_of(paths: [List<Size>], nodes: [Point]) -> List<Segment> {
   proved require every path in paths { path.all(node => node < nodes.size) }
 
   var steps = List<Segment>()
@@ -152,14 +154,5 @@ fn crossings_of(paths: [List<Size>], nodes: [Point]) -> List<Point> {
     }
   }
 
-  bounds = steps.map(step => Bounds.of([step.start, step.end]))
-  index = Index(bounds)
-  var crossings = List<Point>()
-  for at, step in steps {
-    for other in index.overlapping(bounds[at]) {
-      if other > at and step.crossing(steps[other]) is some(point) { crossings.push(point) }
-    }
-  }
-
-  crossings
+  steps
 }

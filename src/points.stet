@@ -129,7 +129,7 @@ internal fn points_between(
   // Neighbors run along their shared edge in opposite directions, and must get the same answer.
   segment = Segment { start: points[min(from, to)], end: points[max(from, to)] }
 
-  var between = index.overlapping(Bounds.of([segment.start, segment.end]).grown(tolerance))
+  var between = index.overlapping(Bounds.along(segment).grown(tolerance))
   between.retain(at => at != from and at != to and segment.distance_to(points[at]) <= tolerance)
   between.sort_by(at => segment.fraction_at(points[at]))
   if from > to { between.reverse() }

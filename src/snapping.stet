@@ -20,7 +20,7 @@ pub fn snap(rings: [List<Point>], segments: [Segment], tolerance: F64) -> Snappe
   stubs = stubs_of(sides, segments)
   index = Index(stubs.map(stub => stub.bounds.grown(reach)))
   for at, segment in segments {
-    var found = index.overlapping(Bounds.of([segment.start, segment.end])).map(it => stubs[it].side)
+    var found = index.overlapping(Bounds.along(segment)).map(it => stubs[it].side)
     found.dedup()
     found.retain(side => segment.is_near(sides[side], reach))
     for side in found { near_side[side].push(segment) }

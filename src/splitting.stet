@@ -244,6 +244,8 @@ pub fn legs_of(line: Line) -> List<Segment> {
   [Segment { start: line.start, end: bend }, Segment { start: bend, end: line.end }]
 }
 
+// This isn't `crossings_among`, which finds them in another order and measures each along the other
+// segment. Either would change which point is kept. A polygon has too few legs to need an index.
 fn crossing_points(segments: [Segment]) -> List<Point> {
   var points = List<Point>()
   for at, segment in segments {
