@@ -79,7 +79,7 @@ fn corners_needed(circuit: [Point], heights: [F64], tolerance: F64) -> List<Size
 
   first = heights.find_max_by(height => height) else return []
   path = circuit[first..] + circuit[..first + 1]
-  stops = stops_along(path, heights[first..] + heights[..first], tolerance)
+  stops = straight_stops(path, heights[first..] + heights[..first], tolerance)
   kept: List<Size> = stops[..stops.size - 1].map(at => if at < circuit.size - first {
     at + first
   } else {
@@ -94,7 +94,7 @@ fn corners_needed(circuit: [Point], heights: [F64], tolerance: F64) -> List<Size
 }
 
 // The same for a path, whose first and last corners are always among the stops.
-fn stops_along(path: [Point], heights: [F64], tolerance: F64) -> List<Size> {
+fn straight_stops(path: [Point], heights: [F64], tolerance: F64) -> List<Size> {
   proved require path.size == heights.size + 1 and heights.size > 0
 
   claim result.size >= 2 and result[0] == 0 and result[result.size - 1] == heights.size

@@ -3,8 +3,7 @@
 import ./crossings { crossings_among }
 import ./geometry { Point, Segment, edges }
 import ./layout { are_below }
-import ./nearby { Index }
-import ./points { index_of, is_index_of, points_between, weld }
+import ./points { index_of, stops_along, weld }
 import ./snapping
 
 // Points that are this close, for the size of their coordinates, only differ by rounding. That's at
@@ -108,12 +107,17 @@ fn cut(segments: [Segment]) -> (List<Point>, List<List<Size>>) {
   largest = nodes.map(node => node.max_abs_component()).max_by(it => it) else 0.0
   hair = rounding_per_coordinate * largest
   for _ in 0..max_rounds {
-    invariant every path in paths { path.all(node => node < nodes.size) }
+    invariant every path in paths { path.size > 0 and path.all(node => node < nodes.size) }
 
     // Welding keeps the earlier of two points, so the segments' own ends stay where they are.
     (welded, node_of) = weld(nodes, hair)
     index = index_of(welded)
-    paths = paths.map(path => with_stops(path.map(node => node_of[node]), welded, index, hair))
+    paths = paths.map(path => {
+      var route = path.map(node => node_of[node])
+      route.dedup()
+      stops_along(route, welded, index, hair)
+    })
+
     nodes = welded
 
     found = crossings_among(steps_of(paths, nodes))
@@ -122,25 +126,6 @@ fn cut(segments: [Segment]) -> (List<Point>, List<List<Size>>) {
   }
 
   (nodes, paths)
-}
-
-// Adds the nodes that lie on the way, and drops any that repeat.
-fn with_stops(path: [Size], nodes: [Point], index: Index, hair: F64) -> List<Size> {
-  proved require path.all(node => node < nodes.size) and is_index_of(index, nodes)
-
-  claim result.all(node => node < nodes.size)
-
-  var stops = List<Size>()
-  for node in path {
-    if stops.last() is some(last) {
-      if last == node { continue }
-      stops.append(points_between(nodes, index, last, node, hair))
-    }
-
-    stops.push(node)
-  }
-
-  stops
 }
 
 // Returns a segment for each step of each path.

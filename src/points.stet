@@ -109,6 +109,48 @@ pub proof fn is_within_itself(point: Point, tolerance: F64) {
   claim is_within(point, point, tolerance)
 }
 
+// Returns the route's nodes, with the others that lie on the way between them.
+internal fn stops_along(route: [Size], nodes: [Point], index: Index, tolerance: F64) -> List<Size> {
+  proved require route.size > 0 and route.all(node => node < nodes.size)
+  proved require is_index_of(index, nodes)
+
+  claim result.size >= route.size and result.all(node => node < nodes.size)
+  claim every node in route { result.has(node) }
+  claim result[0] == route[0] and result[result.size - 1] == route[route.size - 1]
+  claim keeps_to(result, route, nodes, tolerance)
+
+  var stops: List<Size> = [route[0]]
+  for at in 1..route.size {
+    invariant stops.size >= at and stops[stops.size - 1] == route[at - 1]
+    invariant stops.all(node => node < nodes.size)
+    invariant keeps_to(stops, route, nodes, tolerance)
+
+    stops.append(points_between(nodes, index, route[at - 1], route[at], tolerance))
+    stops.push(route[at])
+  }
+
+  stops
+}
+
+pub spec fn keeps_to(stops: [Size], route: [Size], nodes: [Point], tolerance: F64) -> Bool {
+  every step in 1..stops.size {
+    any leg in 1..route.size {
+      is_on_leg(nodes[stops[step - 1]], nodes[route[leg - 1]], nodes[route[leg]], tolerance)
+        and is_on_leg(nodes[stops[step]], nodes[route[leg - 1]], nodes[route[leg]], tolerance)
+    }
+  }
+}
+
+// Rounding can make the distance depend on the leg's direction.
+pub spec fn is_on_leg(point: Point, start: Point, end: Point, tolerance: F64) -> Bool {
+  opaque
+
+  identical(point, start)
+    or identical(point, end)
+    or Segment { start, end }.distance_to(point) <= tolerance
+    or Segment { start: end, end: start }.distance_to(point) <= tolerance
+}
+
 // Returns the other points that lie on the segment between two of them, in order along it.
 internal fn points_between(
   points: [Point],

@@ -4,8 +4,7 @@
 import ./crossings { find_crossing }
 import ./geometry { Point, Segment }
 import ./lines { Line }
-import ./nearby { Index }
-import ./points { index_of, is_index_of, is_very_same, is_within, points_between, weld }
+import ./points { index_of, is_on_leg, is_very_same, is_within, stops_along, weld }
 
 // Two positions in a list of points.
 type Link = (Size, Size)
@@ -119,38 +118,6 @@ spec fn is_route_of(route: [Size], points: [Point], line: Line) -> Bool {
     and if line.bend is some(bend) { identical(points[route[1]], bend) }
 }
 
-// Returns the route's nodes, with the others that lie on the way between them.
-fn stops_along(route: [Size], nodes: [Point], index: Index, tolerance: F64) -> List<Size> {
-  proved require route.size >= 2 and route.all(node => node < nodes.size)
-  proved require is_index_of(index, nodes)
-
-  claim result.size >= 2 and result.all(node => node < nodes.size)
-  claim every node in route { result.has(node) }
-  claim result[0] == route[0] and result[result.size - 1] == route[route.size - 1]
-  claim keeps_to(result, route, nodes, tolerance)
-
-  var stops: List<Size> = [route[0]]
-  for at in 1..route.size {
-    invariant stops.size > 0 and stops[stops.size - 1] == route[at - 1]
-    invariant stops.all(node => node < nodes.size)
-    invariant keeps_to(stops, route, nodes, tolerance)
-
-    stops.append(points_between(nodes, index, route[at - 1], route[at], tolerance))
-    stops.push(route[at])
-  }
-
-  stops
-}
-
-spec fn keeps_to(stops: [Size], route: [Size], nodes: [Point], tolerance: F64) -> Bool {
-  every step in 1..stops.size {
-    any leg in 1..route.size {
-      is_on_leg(nodes[stops[step - 1]], nodes[route[leg - 1]], nodes[route[leg]], tolerance)
-        and is_on_leg(nodes[stops[step]], nodes[route[leg - 1]], nodes[route[leg]], tolerance)
-    }
-  }
-}
-
 // The segments lead without a break from the very point where the line starts to the very point
 // where it ends. They keep to the line all the way, and pass within the tolerance of its bend.
 pub spec fn keep_line(segments: [Segment], line: Line, tolerance: F64) -> Bool {
@@ -193,16 +160,6 @@ spec fn runs_along(a: Point, b: Point, course: [Point], tolerance: F64) -> Bool 
     is_on_leg(a, course[leg - 1], course[leg], tolerance)
       and is_on_leg(b, course[leg - 1], course[leg], tolerance)
   }
-}
-
-// Rounding can make the distance depend on the leg's direction.
-spec fn is_on_leg(point: Point, start: Point, end: Point, tolerance: F64) -> Bool {
-  opaque
-
-  identical(point, start)
-    or identical(point, end)
-    or Segment { start, end }.distance_to(point) <= tolerance
-    or Segment { start: end, end: start }.distance_to(point) <= tolerance
 }
 
 spec fn visits_bend(path: [Point], line: Line, tolerance: F64) -> Bool {
