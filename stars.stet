@@ -7,7 +7,6 @@ must only panic explicitly
 must terminate
 
 import ./src/built_in
-import ./src/splitting { Split, are_counts_of, are_on_lines, keep_line }
 import ./src/cutout
 import ./src/faces { Traced }
 import ./src/frame { rings_of }
@@ -20,6 +19,7 @@ import ./src/parts
 import ./src/rays
 import ./src/reach
 import ./src/scraps
+import ./src/splitting { Split, are_counts_of, are_on_lines, keep_line }
 import ./src/tiling
 
 pub type Point = geometry.Point

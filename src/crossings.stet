@@ -9,6 +9,8 @@ pub data Crossing { first: Size, second: Size, point: Point }
 // Returns the crossings in the order of their segments. It stops once it has as many as are wanted,
 // since a tangle can have one for every two segments.
 pub fn crossings_among(segments: [Segment], wanted: Size? = none) -> List<Crossing> {
+  require wanted != 0
+
   claim every crossing in result { crossing.first < crossing.second < segments.size }
 
   bounds = segments.map(segment => Bounds.along(segment))

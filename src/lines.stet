@@ -22,6 +22,12 @@ pub fn Line.points(self) -> List<Point> {
   if @bend is some(bend) { [@start, bend, @end] } else { [@start, @end] }
 }
 
+// This isn't a method, since the package's users would then get it too.
+pub fn legs_of(line: Line) -> List<Segment> {
+  bend = line.bend else return [Segment { start: line.start, end: line.end }]
+  [Segment { start: line.start, end: bend }, Segment { start: bend, end: line.end }]
+}
+
 pub spec fn Line.has_ray(self, polygon: Int, ray: Int) -> Bool {
   @polygon == polygon and (@first_ray == ray or @second_ray == ray)
 }

@@ -1,9 +1,9 @@
 // Finds the parts of lines that are inside a frame, from the same cuts that made its faces.
 
-import ./splitting { are_counts_of, legs_of }
 import ./cutout { Stretch }
 import ./geometry { Point, Segment, distance }
-import ./lines { Line }
+import ./lines { Line, legs_of }
+import ./splitting { are_counts_of }
 
 // A part of the line that has this position in the unframed pattern. It has two or three points,
 // and runs the same way as its line.

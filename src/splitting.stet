@@ -3,8 +3,9 @@
 
 import ./crossings { find_crossing }
 import ./geometry { Point, Segment }
-import ./lines { Line }
-import ./points { index_of, is_on_leg, is_very_same, is_within, stops_along, weld }
+import ./lines { Line, legs_of }
+import ./nearby { Index }
+import ./points { index_of, is_index_of, is_on_leg, is_very_same, is_within, stops_along, weld }
 
 // Two positions in a list of points.
 type Link = (Size, Size)
@@ -26,6 +27,36 @@ pub fn split_lines(lines: [Line], tolerance: F64) -> Split? {
 
   claim if result is some(split) { are_on_lines(split.segments, lines, tolerance) }
   claim if result is some(split) { are_counts_of(split.counts, lines, split.segments) }
+
+  (points, routes) = routes_of(lines)
+  (nodes, node_of) = weld(points, tolerance)
+  index = index_of(nodes)
+
+  var used = Set<Link>(), segments = List<Segment>(), counts = List<Size>()
+  for at, line in lines {
+    invariant counts.size == at and counts.sum() == segments.size
+    invariant every done in 0..at { keep_line(segments, lines[done], tolerance) }
+    invariant are_on_lines(segments, lines, tolerance)
+
+    prove is_route_of(routes[at], points, line)
+    route = routes[at].map(point => node_of[point])
+    own = try split_line(line, route, nodes, index, edit used, tolerance)
+    prove every done in 0..=at { keep_line(segments + own, lines[done], tolerance) } by {
+      more_segments_keep_line(segments, own, lines[done], tolerance)
+    }
+
+    counts.push(own.size)
+    segments.append(own)
+  }
+
+  // Moving a line onto a node may have pushed it across another.
+  if find_crossing(segments) is none { Split { segments, counts } } else { none }
+}
+
+// Returns the lines' ends, bends and crossings, and each line's route through those points.
+fn routes_of(lines: [Line]) -> (List<Point>, List<List<Size>>) {
+  claim result.1.size == lines.size
+  claim every at, route in result.1 { is_route_of(route, result.0, lines[at]) }
 
   // Welding keeps the earlier of two points. So the midpoints, which neighbors share, come first.
   var points = List.filled_by(2 * lines.size, at => if at % 2 == 0 {
@@ -53,61 +84,59 @@ pub fn split_lines(lines: [Line], tolerance: F64) -> Split? {
   }
 
   points.append(crossing_points(lines.flat_map(legs_of)))
-  (nodes, node_of) = weld(points, tolerance)
-  index = index_of(nodes)
+  (points, routes)
+}
 
-  var links = Set<Link>(), segments = List<Segment>(), counts = List<Size>()
-  for at, line in lines {
-    invariant counts.size == at and counts.sum() == segments.size
-    invariant every done in 0..at { keep_line(segments, lines[done], tolerance) }
-    invariant are_on_lines(segments, lines, tolerance)
+// Cuts one line at each node on its route, and adds its links to those that are used. Returns none
+// if an end of it has moved, or a link has no length or was used already.
+fn split_line(
+  line: Line,
+  route: [Size],
+  nodes: [Point],
+  index: Index,
+  edit used: Set<Link>,
+  tolerance: F64,
+) -> List<Segment>? {
+  proved require is_welded_route_of(route, nodes, line, tolerance) and is_index_of(index, nodes)
 
-    route = routes[at].map(point => node_of[point])
-    stops = stops_along(route, nodes, index, tolerance)
-
-    // If a midpoint had moved, the neighbor's lines would no longer meet this one.
-    if not is_very_same(nodes[stops[0]], line.start)
-        or not is_very_same(nodes[stops[stops.size - 1]], line.end) {
-      return none
-    }
-
-    steps = List<Link>.filled_by(
-      stops.size - 1,
-      step => (min(stops[step], stops[step + 1]), max(stops[step], stops[step + 1])),
-    )
-    for link in steps {
-      if link.0 == link.1 or not links.add(link) { return none }
-    }
-
-    own_segments = segments_between(nodes, steps)
-    spec path = stops.map(stop => nodes[stop])
-    spec course = route.map(node => nodes[node])
-    prove is_route_of(routes[at], points, line)
-    prove is_course_of(course, line, tolerance)
-    prove every step in 1..path.size { runs_along(path[step - 1], path[step], course, tolerance) }
-    prove every step in 1..path.size { is_along(path[step - 1], path[step], line, tolerance) }
-    prove every it in own_segments { is_along(it.start, it.end, line, tolerance) }
-
-    // Each step of the path is one segment, which may point either way.
-    prove every step in 1..path.size {
-      identical(own_segments[step - 1], Segment { start: path[step - 1], end: path[step] })
-        or identical(own_segments[step - 1], Segment { start: path[step], end: path[step - 1] })
-    }
-
-    prove leads(path, line.start, line.end, own_segments)
-    prove line.bend is none or stops.has(node_of[routes[at][1]])
-    prove visits_bend(path, line, tolerance)
-    prove keep_line(own_segments, line, tolerance)
-    prove every done in 0..=at { keep_line(segments + own_segments, lines[done], tolerance) } by {
-      more_segments_keep_line(segments, own_segments, lines[done], tolerance)
-    }
-
-    counts.push(own_segments.size)
-    segments.append(own_segments)
+  claim if result is some(segments) { keep_line(segments, line, tolerance) }
+  claim if result is some(segments) {
+    every it in segments { is_along(it.start, it.end, line, tolerance) }
   }
 
-  // Moving a line onto a node may have pushed it across another.
-  if find_crossing(segments) is none { Split { segments, counts } } else { none }
+  stops = stops_along(route, nodes, index, tolerance)
+
+  // If a midpoint had moved, the neighbor's lines would no longer meet this one.
+  if not is_very_same(nodes[stops[0]], line.start)
+      or not is_very_same(nodes[stops[stops.size - 1]], line.end) {
+    return none
+  }
+
+  links = List<Link>.filled_by(
+    stops.size - 1,
+    step => (min(stops[step], stops[step + 1]), max(stops[step], stops[step + 1])),
+  )
+  for link in links {
+    if link.0 == link.1 or not used.add(link) { return none }
+  }
+
+  segments = segments_between(nodes, links)
+  spec path = stops.map(stop => nodes[stop])
+  spec course = route.map(node => nodes[node])
+  prove is_course_of(course, line, tolerance)
+  prove every step in 1..path.size { runs_along(path[step - 1], path[step], course, tolerance) }
+  prove every step in 1..path.size { is_along(path[step - 1], path[step], line, tolerance) }
+
+  // Each step of the path is one segment, which may point either way.
+  prove every step in 1..path.size {
+    identical(segments[step - 1], Segment { start: path[step - 1], end: path[step] })
+      or identical(segments[step - 1], Segment { start: path[step], end: path[step - 1] })
+  }
+
+  prove leads(path, line.start, line.end, segments)
+  prove line.bend is none or stops.has(route[1])
+  prove visits_bend(path, line, tolerance)
+  segments
 }
 
 spec fn is_route_of(route: [Size], points: [Point], line: Line) -> Bool {
@@ -116,6 +145,15 @@ spec fn is_route_of(route: [Size], points: [Point], line: Line) -> Bool {
     and identical(points[route[0]], line.start)
     and identical(points[route[route.size - 1]], line.end)
     and if line.bend is some(bend) { identical(points[route[1]], bend) }
+}
+
+// The same after welding, which may have moved the bend by the tolerance, and the ends too.
+spec fn is_welded_route_of(route: [Size], nodes: [Point], line: Line, tolerance: F64) -> Bool {
+  route.size == (if line.bend is none { 2 } else { 3 })
+    and route.all(it => it < nodes.size)
+    and if line.bend is some(bend) {
+      is_within(nodes[route[1]], bend, tolerance) or identical(nodes[route[1]], bend)
+    }
 }
 
 // The segments lead without a break from the very point where the line starts to the very point
@@ -194,11 +232,6 @@ fn segments_between(points: [Point], links: [Link]) -> List<Segment> {
   proved require every (from, to) in links { from < points.size and to < points.size }
 
   links.map(((from, to)) => Segment { start: points[from], end: points[to] })
-}
-
-pub fn legs_of(line: Line) -> List<Segment> {
-  bend = line.bend else return [Segment { start: line.start, end: line.end }]
-  [Segment { start: line.start, end: bend }, Segment { start: bend, end: line.end }]
 }
 
 // This isn't `crossings_among`, which finds them in another order and measures each along the other
