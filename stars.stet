@@ -8,19 +8,17 @@ must terminate
 
 import ./src/built_in
 import ./src/cutout
-import ./src/faces { Traced }
+import ./src/faces
 import ./src/frame { rings_of }
-import ./src/geometry { Segment }
+import ./src/geometry
 import ./src/groups
-import ./src/layout { Layout }
-import ./src/lines { follow_shortest, lines_in }
-import ./src/pairing { strands_a_ray }
+import ./src/lines
 import ./src/parts
-import ./src/rays
 import ./src/reach
 import ./src/scraps
-import ./src/splitting { Split, are_counts_of, are_on_lines, keep_line }
 import ./src/tiling
+
+part src/drawing, src/promises
 
 pub type Point = geometry.Point
 pub type Tiling = tiling.Tiling
@@ -201,150 +199,4 @@ pub fn fit_partial(
   grouped = groups.group_faces(pieces.map(piece => piece.face), tiling.tolerance, can_flip)
   inside = parts.parts_of(pattern.lines, counts, layout.segments, stretches)
   Fitted { unframed: pattern, parts: inside, pieces, groups: grouped }
-}
-
-// A pattern, the layout of its faces, and how many of that layout's segments each line has.
-type Drawing { pattern: Pattern, layout: Layout, counts: List<Size> }
-
-fn drawing_of(tiling: Tiling, degrees: F64, can_flip: Bool) -> Drawing {
-  spec drawn_lines = result.pattern.lines
-  spec reports = result.pattern.unsuitable
-  claim pairs_each_ray_once(tiling, drawn_lines, reports, tiling.polygons.size)
-  claim pairs_shortest_first(tiling, degrees, drawn_lines, reports, tiling.polygons.size)
-  claim every report in reports { has_cause(tiling, degrees, report) }
-  claim all_join_midpoints(tiling, drawn_lines)
-  claim has_every_face(result.pattern.faces, drawn_lines, tiling.tolerance)
-  claim groups_each_face(result.pattern, tiling.tolerance, can_flip)
-  claim are_counts_of(result.counts, drawn_lines, result.layout.segments)
-  claim result.layout.region_count == result.pattern.faces.size
-
-  var all_lines = List<Line>(), unsuitable = List<Unsuitable>()
-  var segments = List<Segment>(), counts = List<Size>()
-  for polygon, outline in tiling.polygons {
-    invariant every line in all_lines { line.polygon < polygon }
-    invariant every report in unsuitable { report.polygon < polygon }
-    invariant pairs_each_ray_once(tiling, all_lines, unsuitable, polygon)
-
-    // A later polygon never changes what was drawn or reported for an earlier one.
-    invariant pairs_shortest_first(tiling, degrees, all_lines, unsuitable, polygon)
-
-    // A report is only added where its cause has just been found.
-    invariant every report in unsuitable { has_cause(tiling, degrees, report) }
-    invariant every line in all_lines { keep_line(segments, line, tiling.tolerance) }
-    invariant are_on_lines(segments, all_lines, tiling.tolerance)
-
-    ways = lines_in(polygon, outline, degrees, tiling.tolerance)
-    (drawn, split) = first_uncrowded(ways, tiling.tolerance) else {
-      reason: Reason = if ways.is_empty() { :unpaired_ray } else { :crowded_lines }
-      unsuitable.push(Unsuitable { polygon, reason })
-      continue
-    }
-
-    prove every line in all_lines + drawn {
-      keep_line(segments + split.segments, line, tiling.tolerance)
-    }
-
-    all_lines.append(drawn)
-    segments.append(split.segments)
-    counts.append(split.counts)
-  }
-
-  Traced { faces: traced, layout } = faces.trace(segments, tiling.tolerance)
-  grouped = groups.group_faces(traced, tiling.tolerance, can_flip)
-  pattern = Pattern { lines: all_lines, faces: traced, groups: grouped, unsuitable }
-  Drawing { pattern, layout, counts }
-}
-
-// Returns the first of a polygon's sets of lines that can be cut into segments, and the segments.
-fn first_uncrowded(ways: [List<Line>], tolerance: F64) -> (List<Line>, Split)? {
-  for drawn in ways {
-    if splitting.split_lines(drawn, tolerance) is some(split) { return (drawn, split) }
-  }
-
-  none
-}
-
-// Each of the first `done` polygons is either reported and blank, or has each ray in just one line.
-spec fn pairs_each_ray_once(
-  tiling: Tiling,
-  drawn: [Line],
-  unsuitable: [Unsuitable],
-  done: Int,
-) -> Bool {
-  every polygon, outline in tiling.polygons {
-    if polygon < done {
-      if unsuitable.any(report => report.polygon == polygon) {
-        every line in drawn { line.polygon != polygon }
-      } else {
-        every ray in 0..2 * outline.size { drawn.count(line => line.has_ray(polygon, ray)) == 1 }
-      }
-    }
-  }
-}
-
-// Each of the first `done` polygons that isn't reported has the lines of its shortest meetings.
-spec fn pairs_shortest_first(
-  tiling: Tiling,
-  degrees: F64,
-  drawn: [Line],
-  unsuitable: [Unsuitable],
-  done: Int,
-) -> Bool {
-  every polygon, outline in tiling.polygons {
-    if polygon < done and not unsuitable.any(report => report.polygon == polygon) {
-      follow_shortest(
-        drawn,
-        polygon,
-        rays.meetings(outline, degrees, tiling.tolerance),
-        tiling.tolerance,
-      )
-    }
-  }
-}
-
-spec fn has_cause(tiling: Tiling, degrees: F64, report: Unsuitable) -> Bool {
-  outline = tiling.polygons.get(report.polygon) else return false
-  match report.reason {
-    :unpaired_ray => strands_a_ray(
-      2 * outline.size,
-      rays.meetings(outline, degrees, tiling.tolerance),
-      tiling.tolerance,
-    )
-    :crowded_lines => {
-      ways = lines_in(report.polygon, outline, degrees, tiling.tolerance)
-      ways.size > 0
-        and every drawn in ways { splitting.split_lines(drawn, tiling.tolerance) is none }
-    }
-  }
-}
-
-spec fn all_join_midpoints(tiling: Tiling, drawn: [Line]) -> Bool {
-  every line in drawn {
-    line.polygon < tiling.polygons.size and line.joins_midpoints(tiling.polygons[line.polygon])
-  }
-}
-
-// The faces are all those of some segments that follow every line from midpoint to midpoint, and go
-// nowhere else.
-spec fn has_every_face(traced: [Face], drawn: [Line], tolerance: F64) -> Bool {
-  any segments: List<Segment> {
-    faces.are_all_traced(traced, segments, tolerance)
-      and are_on_lines(segments, drawn, tolerance)
-      and every line in drawn { keep_line(segments, line, tolerance) }
-  }
-}
-
-spec fn groups_each_face(pattern: Pattern, tolerance: F64, can_flip: Bool) -> Bool {
-  groups.holds_each_once(pattern.groups, pattern.faces.size)
-    and groups.shapes_fit(pattern.groups, pattern.faces, tolerance, can_flip)
-}
-
-spec fn groups_each_piece(fitted: Fitted, tolerance: F64, can_flip: Bool) -> Bool {
-  groups.holds_each_once(fitted.groups, fitted.pieces.size)
-    and groups.shapes_fit(
-      fitted.groups,
-      fitted.pieces.map(piece => piece.face),
-      tolerance,
-      can_flip,
-    )
 }
