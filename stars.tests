@@ -1,5 +1,5 @@
 import ./src/geometry { distance, heading }
-import ./src/helpers { at, outline_of, rectangle }
+import ./tests/helpers/outlines { at, listed_from, outline_of, rectangle }
 
 const square = rectangle(0.0, 0.0, 2.0, 2.0)
 
@@ -131,7 +131,7 @@ test "a polygon in which no tie matters lists its lines as the counterclockwise 
 
 test "lines that tie are listed from the first of a polygon's matching corners, however it lies" {
   (first, turn) = (each(0..4), heading(each(0.0, 100.0, 200.0)))
-  outline = (square[first..] + square[..first]).map(corner => corner.rotate(turn))
+  outline = listed_from(square, first).map(corner => corner.rotate(turn))
   lines = draw(Tiling([outline]), 60.0).lines
   expect lines.map(line => (line.first_ray, line.second_ray)) == [(0, 3), (1, 6), (2, 5), (4, 7)]
 }

@@ -1,5 +1,5 @@
 import ./geometry { edges, encloses, midpoint, signed_area }
-import ./helpers { rectangle }
+import /tests/helpers/outlines { rectangle }
 
 table corner_counts(kind: BuiltIn) -> List<Int> {
   :triangles                   => [3]

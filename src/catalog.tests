@@ -1,7 +1,7 @@
 import random { Rng }
 import ./geometry { heading }
-import ./helpers { at, rectangle }
 import ./shapes { fits }
+import /tests/helpers/outlines { at, listed_from, rectangle }
 
 fn shaken(ring: [Point], noise: F64, edit rng: Rng) -> List<Point> {
   var moved = List<Point>()
@@ -13,7 +13,7 @@ fn shaken(ring: [Point], noise: F64, edit rng: Rng) -> List<Point> {
 fn placed(face: Face, edit rng: Rng) -> Face {
   (turn, is_flipped, shift) = (heading(360.0 * rng.float()), rng.below(2) == 0, rng.below(99))
   rings = ([face.outline] + face.holes.reversed()).map(ring => {
-    listed = ring[shift % ring.size..] + ring[..shift % ring.size]
+    listed = listed_from(ring, shift % ring.size)
     sided = if is_flipped {
       listed.reversed().map(corner => at(-corner.x, corner.y))
     } else {

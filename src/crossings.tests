@@ -1,4 +1,4 @@
-import ./helpers { at }
+import /tests/helpers/outlines { at }
 
 test "a crossing is found wherever its two segments are in the list" {
   (first, second) = (each(0..4), each(0..4))

@@ -1,6 +1,6 @@
 import random
 import ./geometry { edges, heading }
-import ./helpers { at, outline_of, rectangle }
+import /tests/helpers/outlines { at, listed_from, outline_of, rectangle }
 
 fn faces_in(outlines: [List<Point>]) -> List<Face> { trace(outlines.flat_map(edges), 1e-4).faces }
 
@@ -115,8 +115,7 @@ test "a face keeps the same corners, however it lies and wherever other lines to
 
   (first, flip) = (rng.below(touched.size), each(1.0, -1.0))
   (turn, shift) = (heading(360.0 * rng.float()), at(each(0.0, 1e3), rng.float()))
-  image =
-    (touched[first..] + touched[..first]).map(it => at(flip * it.x, it.y).rotate(turn) + shift)
+  image = listed_from(touched, first).map(it => at(flip * it.x, it.y).rotate(turn) + shift)
 
   [own] = faces_in([ring]) else panic("there should be one face")
   [other] = faces_in([image]) else panic("there should be one face")

@@ -1,5 +1,5 @@
 import ./geometry { heading }
-import ./helpers { at, outline_of, rectangle }
+import /tests/helpers/outlines { at, listed_from, outline_of, rectangle }
 
 const outline = rectangle(-1.0, -1.0, 5.0, 5.0)
 const bowtie = outline_of([(0.0, 0.0), (4.0, 4.0), (4.0, 0.0), (0.0, 4.0)])
@@ -29,7 +29,7 @@ test "each ring runs counterclockwise, whichever way it was given" {
 test "corners that are within the tolerance are one, halfway between, whichever is listed first" {
   blunted = outline_of([(0.25, 0.0), (4.0, 0.0), (4.0, 4.0), (0.0, 0.25)])
   first = each(0..4)
-  listed = blunted[first..] + blunted[..first]
+  listed = listed_from(blunted, first)
   [ring] = rings_of(Frame { outline: each(listed, listed.reversed()) }, 0.5)
     else panic("there should be one ring")
   expect ring.sorted_by(corner => (corner.x, corner.y))

@@ -1,4 +1,4 @@
-import ./helpers { at, outline_of, rectangle }
+import /tests/helpers/outlines { at, outline_of, rectangle }
 
 const base = Segment { start: at(0.0, 0.0), end: at(4.0, 0.0) }
 

@@ -1,6 +1,6 @@
 import random
 import ./geometry { heading }
-import ./helpers { at, rectangle }
+import /tests/helpers/outlines { at, rectangle }
 
 fn plank(length: F64, degrees: F64 = 0.0) -> Face {
   Face { outline: rectangle(0.0, 0.0, length, 1.0).map(corner => corner.rotate(heading(degrees))) }

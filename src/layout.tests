@@ -1,4 +1,4 @@
-import ./helpers { at, rectangle }
+import /tests/helpers/outlines { at, rectangle }
 
 const pair = Layout.around([rectangle(0.0, 0.0, 1.0, 1.0), rectangle(1.0, 0.0, 2.0, 1.0)])
 

@@ -1,5 +1,5 @@
 import random
-import ./helpers { at }
+import /tests/helpers/outlines { at }
 
 expect Index([]).overlapping(Bounds.of([at(0.0, 0.0)])).is_empty()
 

@@ -1,6 +1,6 @@
 import random
 import ./geometry { distance }
-import ./helpers { at, outline_of, rectangle }
+import /tests/helpers/outlines { at, outline_of, rectangle }
 
 const square = edges(rectangle(0.0, 0.0, 4.0, 4.0))
 

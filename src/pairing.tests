@@ -1,6 +1,6 @@
 import ./geometry { heading }
-import ./helpers { outline_of, rectangle }
 import ./rays
+import /tests/helpers/outlines { listed_from, outline_of, rectangle }
 
 fn meetings_of(pairs: [(Size, Size)]) -> List<Meeting> {
   pairs.map(((first_ray, second_ray)) => Meeting { first_ray, second_ray, bend: none, length: 1.0 })
@@ -23,7 +23,7 @@ test "nothing is paired if a ray would be left over" {
 
 // Returns the pairs of rays, numbered as if the list of corners hadn't been shifted.
 fn pairs_in(given: [Point], shift: Size, turn: F64, degrees: F64) -> List<(Int, Int)>? {
-  outline = (given[shift..] + given[..shift]).map(corner => corner.rotate(heading(turn)))
+  outline = listed_from(given, shift).map(corner => corner.rotate(heading(turn)))
   ways = pair_up(outline, rays.meetings(outline, degrees, 1e-4), 1e-4)
   chosen = try ways.first()
   pairs = chosen.map(meeting => {

@@ -1,4 +1,4 @@
-import ./helpers { at }
+import /tests/helpers/outlines { at }
 
 test "a point with a negative zero has the same key, but isn't the very same point" {
   (plain, negative) = (at(0.0, 0.0), each(at(-0.0, 0.0), at(0.0, -0.0)))

@@ -1,4 +1,4 @@
-import ./helpers { at, outline_of, rectangle }
+import /tests/helpers/outlines { at, outline_of, rectangle }
 
 const square = rectangle(0.0, 0.0, 2.0, 2.0)
 

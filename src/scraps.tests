@@ -1,7 +1,7 @@
 import ./cutout { Cutout }
 import ./faces { Face }
 import ./geometry { Point, edges }
-import ./helpers { outline_of, rectangle }
+import /tests/helpers/outlines { outline_of, rectangle }
 
 // Cuts a frame along some loops, which mustn't cross or touch each other.
 fn cut_along(loops: [List<Point>], rings: [List<Point>]) -> Cutout {

@@ -1,5 +1,5 @@
 import ./geometry { heading }
-import ./helpers { at, outline_of, rectangle }
+import /tests/helpers/outlines { at, listed_from, outline_of, rectangle }
 
 // It has no symmetry, so it differs from its mirror image.
 const boot = outline_of([(0.0, 0.0), (2.0, 0.0), (2.0, 1.0), (1.0, 1.0), (1.0, 3.0), (0.0, 3.0)])
@@ -10,9 +10,8 @@ fn fit(shape: [Point], face: [Point], can_flip: Bool = false) -> Bool {
 
 test "a shape fits wherever it's moved, and whichever corner is first" (turn: u8, x: i16, y: i16) {
   shift = each(0..6)
-  moved = (boot[shift..] + boot[..shift]).map(corner => {
-    corner.rotate(heading(F64(turn) * 1.5)) + at(F64(x), F64(y))
-  })
+  moved = listed_from(boot, shift)
+    .map(corner => { corner.rotate(heading(F64(turn) * 1.5)) + at(F64(x), F64(y)) })
 
   expect fit(boot, moved)
 }

@@ -1,6 +1,6 @@
 import random
 import ./geometry { distance }
-import ./helpers { at }
+import /tests/helpers/outlines { at }
 
 fn line(start: Point, bend: Point?, end: Point) -> Line {
   Line { polygon: 0, first_ray: 0, second_ray: 0, start, bend, end }

@@ -1,5 +1,5 @@
 import ./geometry { heading }
-import ./helpers { at, outline_of, rectangle }
+import /tests/helpers/outlines { at, outline_of, rectangle }
 
 const square = rectangle(0.0, 0.0, 1.0, 1.0)
 

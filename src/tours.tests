@@ -1,4 +1,4 @@
-import ./helpers { outline_of }
+import /tests/helpers/outlines { listed_from, outline_of }
 
 test "a left turn and a right turn by the same angle aren't tied for the leading corner" {
   steps = outline_of([(0.0, 1.0), (0.0, -1.0)])
@@ -15,7 +15,7 @@ test "a tour takes the same steps from whichever corner they're listed, to withi
 ) {
   // With a tolerance of 1, a step can tie with two others that don't tie with each other.
   steps = outline_of(sizes.map(((x, y)) => (0.7 * F64(x % 4), 0.7 * F64(y % 4))))
-  relisted = List.filled_by(steps.size, at => steps[(at + Int(shift)) % steps.size])
+  relisted = listed_from(steps, Int(shift) % max(steps.size, 1))
   (starts, other_starts) = (leading_corners(steps, 1.0), leading_corners(relisted, 1.0))
   for at in 0..steps.size {
     expect not starts.is_empty() and starts.size == other_starts.size
@@ -35,7 +35,7 @@ test "a symmetric polygon is toured from its leftmost matching corner, or the lo
   )
 
   (outline, shift) = (outline_of(corners), each(0..4))
-  listed = outline[4 - shift..] + outline[..4 - shift]
+  listed = listed_from(outline, 4 - shift)
   expect Tour(listed, is_clockwise: false, 1e-4).ray_numbers[2 * shift] == 0
   expect Tour(listed, is_clockwise: true, 1e-4).ray_numbers[(2 * shift + 7) % 8] == 0
 }

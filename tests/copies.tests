@@ -3,7 +3,7 @@
 import random { Rng }
 import stars { BuiltIn, Fitted, Frame, Point, Tiling }
 import ./frames { offset }
-import ./samples { mirrored, outline_of, turned }
+import ./helpers/outlines { listed_from, mirrored, outline_of, turned }
 
 fn circle(center: Point, radius: F64, corners: Size) -> List<Point> {
   List.filled_by(corners, at => {
@@ -78,7 +78,7 @@ fn symmetric_frame(design: Design, landmark: Point, tolerance: F64, edit rng: Rn
       images = [hole, mirrored(hole), turned(hole, 180.0), mirrored(turned(hole, 180.0))]
       openings = images.map(image => {
         first = rng.below(corners)
-        image[first..] + image[..first]
+        listed_from(image, first)
       })
 
       Frame { ..Frame.rectangle(240.0, 240.0), openings }

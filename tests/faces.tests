@@ -2,9 +2,9 @@
 
 import graph { UnionFind }
 import stars { Face, Line, Pattern, Point, Tiling }
-import ./plain { Span, covers, is_clear_cut, legs, sides }
-import ./regions { enclosed_regions }
-import ./samples { Family, Sample, nudged, sample }
+import ./helpers/plain { Span, covers, is_clear_cut, legs, sides }
+import ./helpers/regions { enclosed_regions }
+import ./helpers/samples { Family, Sample, nudged, sample }
 
 fn pattern_of(family: Family, seed: u64, tolerance: F64) -> Pattern {
   given = sample(family, seed)

@@ -4,11 +4,7 @@ import stars {
   BuiltIn, Fitted, Frame, FrameError, PatternError, Piece, Point, Tiling, Unsuitable, fit,
   fit_partial,
 }
-import ./samples { outline_of }
-
-fn rectangle(left: F64, bottom: F64, right: F64, top: F64) -> List<Point> {
-  outline_of([(left, bottom), (right, bottom), (right, top), (left, top)])
-}
+import ./helpers/outlines { listed_from, outline_of, rectangle }
 
 const square = rectangle(0.0, 0.0, 4.0, 4.0)
 const diamond = outline_of([(2.0, 0.0), (4.0, 2.0), (2.0, 4.0), (0.0, 2.0)])
@@ -328,7 +324,7 @@ test "a polygon in an opening doesn't reach into the frame" {
 fn has_outline(piece: Piece, corners: [Point]) -> Bool {
   outline = piece.face.outline.map(corner => corner.map(x => x.round_to(4)))
   first = outline.find(corners[0]) else return false
-  outline[first..] + outline[..first] == corners
+  listed_from(outline, first) == corners
 }
 
 test "a piece with just the least area isn't a scrap" {

@@ -2,9 +2,10 @@
 
 import random { Rng }
 import stars { BuiltIn, Face, Fitted, Frame, FrameError, Point, Tiling }
-import ./plain { Span, covers, is_clear_cut, legs, sides }
-import ./regions { enclosed_regions }
-import ./samples { Family, nudged, sample }
+import ./helpers/outlines { outline_of }
+import ./helpers/plain { Span, covers, is_clear_cut, legs, sides }
+import ./helpers/regions { enclosed_regions }
+import ./helpers/samples { Family, nudged, sample }
 
 // How a frame's corners are placed. Most are put on the pattern's bends, crossings and lines, or
 // are then shaken by about the tolerance.
@@ -94,7 +95,7 @@ fn thinned(ring: [Point], tolerance: F64) -> List<Point> {
 }
 
 // The strips can't see an upright side, so this has none.
-const triangle = samples.outline_of([(0.0, 0.0), (1.0, 0.1), (0.3, 1.0)])
+const triangle = outline_of([(0.0, 0.0), (1.0, 0.1), (0.3, 1.0)])
 
 pub fn offset(edit rng: Rng) -> Point { Point { x: rng.float() - 0.5, y: rng.float() - 0.5 } }
 

@@ -2,7 +2,8 @@
 
 import random
 import stars { BuiltIn, Face, Pattern, Point, Tiling }
-import ./samples { Family, nudged, sample }
+import ./helpers/outlines { listings }
+import ./helpers/samples { Family, nudged, sample }
 
 // Says whether every distance between two corners is the same in both lists.
 fn keeps_distances(a: [Point], b: [Point], slack: F64) -> Bool {
@@ -29,22 +30,18 @@ fn pairs_off(
   first = own_rings.first() else return other_rings.is_empty()
   for at, ring in other_rings {
     unused = other_rings[..at] + other_rings[at + 1..]
-    for turned in turns_of(ring) {
-      if pairs_off(own + first, own_rings[1..], other + turned, unused, slack) { return true }
+    for listed in listings(ring) {
+      if pairs_off(own + first, own_rings[1..], other + listed, unused, slack) { return true }
     }
   }
 
   false
 }
 
-fn turns_of(ring: [Point]) -> List<List<Point>> {
-  List.filled_by(ring.size, shift => ring[shift..] + ring[..shift])
-}
-
 // Distances can't tell a shape from its mirror image, but the direction of its outline can.
 fn is_congruent(a: Face, b: Face, slack: F64) -> Bool {
   a.outline.size == b.outline.size
-    and turns_of(b.outline).any(turned => pairs_off(a.outline, a.holes, turned, b.holes, slack))
+    and listings(b.outline).any(listed => pairs_off(a.outline, a.holes, listed, b.holes, slack))
 }
 
 fn is_alike(a: Face, b: Face, can_flip: Bool, slack: F64) -> Bool {

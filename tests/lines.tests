@@ -1,8 +1,8 @@
 // Checks the rules about lines on random tilings.
 
 import stars { Line, Point, Tiling }
-import ./plain { Span, degrees_between, legs, sides, winds_around }
-import ./samples { Family, sample }
+import ./helpers/plain { Span, degrees_between, legs, sides, winds_around }
+import ./helpers/samples { Family, sample }
 
 test "two lines leave each midpoint at the contact angle, or none if the polygon is unsuitable" (
   family: Family,

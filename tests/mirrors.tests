@@ -3,10 +3,11 @@
 
 import random
 import stars { Line, Pattern, Point, Tiling }
-import ./plain { are_moved, have_same_lines }
-import ./samples {
-  Family, lone_polygons, lopsided_polygons, nudged, sample, shuffled, brick, crooked_hexagon,
-  mirrored, outline_of, pentagon, right_triangle, symmetric_polygons, turned,
+import ./helpers/outlines { listed_from, listings, mirrored, outline_of, rectangle, turned }
+import ./helpers/plain { are_moved, have_same_lines }
+import ./helpers/samples {
+  Family, brick, crooked_hexagon, lone_polygons, lopsided_polygons, nudged, pentagon,
+  right_triangle, row_height, sample, shuffled, symmetric_polygons,
 }
 
 fn alone(outline: [Point], degrees: F64, tolerance: F64? = none) -> Pattern {
@@ -32,7 +33,7 @@ test "a right triangle and its mirror image are both drawn at 45 degrees" {
 }
 
 test "a hexagon that's cut into twelve right triangles gets the whole pattern" {
-  x = 4.0 * 0.75.sqrt()
+  x = 4.0 * row_height
   pair = [
     outline_of([(0.0, 0.0), (x, 0.0), (x, 2.0)]),
     outline_of([(0.0, 0.0), (x, -2.0), (x, 0.0)]),
@@ -110,8 +111,7 @@ test "mirror images get the same reason when a ray points straight at both rays 
 }
 
 test "a shorter meeting is never passed over to make a polygon suit the angle" {
-  rectangle = outline_of([(0.0, 0.0), (4.0, 0.0), (4.0, 2.0), (0.0, 2.0)])
-  pattern = stars.draw_partial(Tiling([rectangle]), 60.0)
+  pattern = stars.draw_partial(Tiling([rectangle(0.0, 0.0, 4.0, 2.0)]), 60.0)
   expect pattern.unsuitable.map(it => it.reason) == [:unpaired_ray]
 }
 
@@ -168,7 +168,7 @@ test "a polygon whose edges differ by about the tolerance gets the same lines fr
     (-1.00003, -0.00004),
   ])
   first = each(1..6)
-  relisted = outline[first..] + outline[..first]
+  relisted = listed_from(outline, first)
   expect_same_drawing(Tiling([outline], 1e-4), Tiling([relisted], 1e-4), 75.0, can_flip: false)
 }
 
@@ -192,10 +192,8 @@ const pinwheel = List.filled_by(16, at => {
   corner + Point { x: 2.0, y: 2.0 }
 })
 
-// Returns the outline from each of its corners, in each direction.
-fn listings(outline: [Point]) -> List<List<Point>> {
-  forward = List.filled_by(outline.size, first => outline[first..] + outline[..first])
-  forward + forward.map(listed => listed.reversed())
+fn listings_both_ways(outline: [Point]) -> List<List<Point>> {
+  listings(outline) + listings(outline).map(listed => listed.reversed())
 }
 
 fn lines_of(pattern: Pattern, polygon: Size) -> List<Line> {
@@ -210,8 +208,8 @@ test "two pinwheels give the same pattern, whichever corner each is listed from"
     == "1.1443 1.1443 1.1443 1.1443 0.9613 0.9613 0.9613 0.9613 0.2887 0.2403 0.2403"
   expect expected.groups.size == 4
 
-  for first in listings(pinwheel) {
-    for second in listings(moved) {
+  for first in listings_both_ways(pinwheel) {
+    for second in listings_both_ways(moved) {
       pattern = stars.draw(Tiling([first, second]), 30.0)
       expect (pattern.faces.size, pattern.groups.size) == (11, 4)
       expect are_moved(lines_of(expected, 0), lines_of(pattern, 0), Point.zero())
@@ -232,7 +230,7 @@ test "a polygon that's only moved and listed another way gets the same lines, mo
   polygons = given.polygons.map(outline => turned(outline, degrees))
   shift = Point { x: rng.float(), y: rng.float() } * 100.0
   moved = polygons.map(outline => {
-    listings(outline)[rng.below(2 * outline.size)].map(corner => corner + shift)
+    listings_both_ways(outline)[rng.below(2 * outline.size)].map(corner => corner + shift)
   })
 
   own = stars.draw_partial(Tiling(polygons), given.degrees)

@@ -2,7 +2,8 @@
 
 import random
 import stars { BuiltIn, Fitted, Frame, FrameError, Point, Tiling }
-import ./samples { Family, sample, turned }
+import ./helpers/outlines { outline_of, rectangle, turned }
+import ./helpers/samples { Family, sample }
 
 test "the counts are the same at the smallest and largest sizes" {
   edge = each(1e-95, 1e99)
@@ -41,7 +42,7 @@ test "noise of about the tolerance never makes a face without area" (family: Fam
 }
 
 test "a failure names the polygon" {
-  sliver = [(0.0, 0.0), (9.0, 0.0), (9.0, 1.0), (0.0, 1.0)].map(((x, y)) => Point { x, y })
+  sliver = rectangle(0.0, 0.0, 9.0, 1.0)
   var messages = List<Text>()
   _ = Tiling([sliver, sliver]) catch e { messages.push("{e}") }
   _ = stars.draw(Tiling([sliver]), 45.0) catch e { messages.push("{e}") }
@@ -110,7 +111,7 @@ test "a frame that cuts tips too sharp for floats is still filled" (depth: u8) {
 
 test "a frame that's far larger than the tiling, or hardly larger than the tolerance, is filled" {
   tiling = BuiltIn.squares.tiling(3.0, 3.0)
-  wedge = samples.outline_of([(-9e7, -3e7), (9e7, 3e7), (-3e7, 9e7)])
+  wedge = outline_of([(-9e7, -3e7), (9e7, 3e7), (-3e7, 9e7)])
   vast = stars.fit(tiling, Frame { outline: wedge }, 67.5)
   expect area_of(vast).is_near(9e15, 100.0)
   expect vast.pieces.count(piece => piece.source is none) == 1

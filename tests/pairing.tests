@@ -2,8 +2,9 @@
 
 import random
 import stars { BuiltIn, Line, Point, Tiling }
-import ./plain { Span, degrees_between, have_same_lines, is_clear_cut, legs, sides }
-import ./samples { Family, Sample, lone_polygons, lopsided_polygons, mirrored, nudged, sample }
+import ./helpers/outlines { listed_from, listings, mirrored }
+import ./helpers/plain { Span, degrees_between, have_same_lines, is_clear_cut, legs, sides }
+import ./helpers/samples { Family, Sample, lone_polygons, lopsided_polygons, nudged, sample }
 
 // One way to pair two rays. The steps are how many edges apart they start.
 data Option { rays: (Size, Size), paths: List<Span>, is_straight: Bool, length: F64, steps: Int }
@@ -169,8 +170,7 @@ test "near 90 degrees, a polygon is only reported if its lines crowd each other"
 // Returns the lines that a polygon on a grid gets if its ties go counterclockwise from the corner
 // whose tour is first in dictionary order, or none if that strands a ray.
 fn settled_one_way(outline: [Point], degrees: F64) -> List<Line>? {
-  tours = List.filled_by(outline.size, first => outline[first..] + outline[..first])
-  tour = tours.min_by(tour_key) else panic("a polygon has corners")
+  tour = listings(outline).min_by(tour_key) else panic("a polygon has corners")
 
   var free = options_in(tour, degrees, 1e-9), lines = List<Line>()
   while free.min_by(option => option.length) is some(shortest) {
@@ -255,7 +255,7 @@ test "a polygon's ties are settled the same way however it's turned or listed" (
   given = each(sample(family, seed), lone_polygons(seed))
   for outline in Tiling(given.polygons).polygons {
     shift = Int(turn) % outline.size
-    moved = (outline[shift..] + outline[..shift]).reversed().map(corner => {
+    moved = listed_from(outline, shift).reversed().map(corner => {
       corner.rotate(Point { x: F64(turn).cos(), y: F64(turn).sin() })
     })
 

@@ -3,9 +3,9 @@
 import random
 import stars { Face, Fitted, Frame, Piece }
 import ./frames { Case, Placing, borders_of, gap, length_of, offset, random_case }
-import ./plain { Span, covers, is_clear_cut, legs, sides }
-import ./regions { enclosed_regions }
-import ./samples { Family }
+import ./helpers/plain { Span, covers, is_clear_cut, legs, sides }
+import ./helpers/regions { enclosed_regions }
+import ./helpers/samples { Family }
 
 // Returns the area of one of the pieces, or a little more, so that some of them are scraps.
 fn least_area_for(case: Case, seed: u64) -> F64 {

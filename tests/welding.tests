@@ -2,7 +2,8 @@
 
 import random
 import stars { Point, Tiling }
-import ./plain { sides }
+import ./helpers/outlines { listed_from }
+import ./helpers/plain { sides }
 
 // Returns three rows of bricks, each one to three units long.
 fn wall(seed: u64) -> List<List<Point>> {
@@ -47,7 +48,7 @@ test "a brick gets just the corners that touch it, and shares each part of an ed
 
     first =
       welded[at].find_min_by(corner => (corner - expected[0]).length()) else panic("no corners")
-    outline = welded[at][first..] + welded[at][..first]
+    outline = listed_from(welded[at], first)
     expect outline.size == expected.size
     for step, corner in outline { expect (corner - expected[step]).length() < 2.5e-5 }
   }

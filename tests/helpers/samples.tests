@@ -2,7 +2,15 @@
 
 import random { Rng }
 import stars { BuiltIn, Point, Tiling }
+import ./outlines { at, listed_from, outline_of, turned }
 import ./plain { sides }
+
+// The rows of the slanted grid are this far apart, so that its triangles have sides of 1.
+pub const row_height = 0.75.sqrt()
+
+// The step from one row to the next, on each grid.
+const square_up = at(0.0, 1.0)
+const slanted_up = at(0.5, row_height)
 
 pub type Family = built_in | irregular | on_lattice | with_islands
 
@@ -32,7 +40,7 @@ pub fn sample(family: Family, seed: u64) -> Sample {
   for polygon in polygons {
     if rng.below(if family is :with_islands { 40 } else { 8 }) == 0 { continue }
     first = rng.below(polygon.size)
-    moved = (polygon[first..] + polygon[..first]).map(corner => corner.rotate(turn) + offset)
+    moved = listed_from(polygon, first).map(corner => corner.rotate(turn) + offset)
     kept.push(if rng.below(2) == 0 { moved } else { moved.reversed() })
   }
 
@@ -52,7 +60,7 @@ pub fn nudged(family: Family, seed: u64) -> Sample {
 pub fn lone_polygons(seed: u64) -> Sample {
   var rng = random.new(seed)
   is_square = rng.below(2) == 0
-  up = if is_square { Point { x: 0.0, y: 1.0 } } else { Point { x: 0.5, y: 0.75.sqrt() } }
+  up = if is_square { square_up } else { slanted_up }
   spokes = [(1, 0), (1, 1), (0, 1), (-1, 1), (-1, 0), (-1, -1), (0, -1), (1, -1)]
   polygons = List.filled_by(10, position => {
     var corners = List<Point>()
@@ -74,7 +82,7 @@ pub fn lone_polygons(seed: u64) -> Sample {
 // angle. Few have any symmetry, and in a few of each thousand it matters how a tie is settled.
 pub fn lopsided_polygons(seed: u64) -> Sample {
   var rng = random.new(seed)
-  up = if rng.below(3) == 0 { Point { x: 0.0, y: 1.0 } } else { Point { x: 0.5, y: s } }
+  up = if rng.below(3) == 0 { square_up } else { slanted_up }
   var polygons = List<List<Point>>()
   while polygons.size < 100 {
     var corners = List.filled_by(3 + rng.below(4), _ => {
@@ -97,7 +105,7 @@ pub fn lopsided_polygons(seed: u64) -> Sample {
 pub fn symmetric_polygons(seed: u64) -> Sample {
   var rng = random.new(seed)
   arms = [2, 3, 4, 6][rng.below(4)]
-  up = if arms % 3 == 0 { Point { x: 0.5, y: s } } else { Point { x: 0.0, y: 1.0 } }
+  up = if arms % 3 == 0 { slanted_up } else { square_up }
   var polygons = List<List<Point>>()
   while polygons.size < 30 {
     arm = List.filled_by(2 + rng.below(2), _ => {
@@ -120,32 +128,23 @@ pub fn shuffled(polygons: [List<Point>], seed: u64) -> List<List<Point>> {
   (degrees, offset) = (360.0 * rng.float(), Point { x: 9.0 * rng.float(), y: 9.0 * rng.float() })
   polygons.map(polygon => {
     first = rng.below(polygon.size)
-    moved = turned(polygon[first..] + polygon[..first], degrees).map(corner => corner + offset)
+    moved = turned(listed_from(polygon, first), degrees).map(corner => corner + offset)
     if rng.below(2) == 0 { moved } else { moved.reversed() }
   })
 }
 
-const s = 0.75.sqrt()
-
 // Each of these has a tie that matters, the first two at 45 degrees and the others at 75.
-pub const right_triangle = outline_of([(0.0, 0.0), (-4.0 * s, 0.0), (0.0, 2.0)])
+pub const right_triangle = outline_of([(0.0, 0.0), (-4.0 * row_height, 0.0), (0.0, 2.0)])
 pub const brick = outline_of([(0.0, 0.0), (6.0, 0.0), (6.0, 3.0), (2.0, 3.0), (0.0, 3.0)])
 
-pub const pentagon =
-  outline_of([(1.0, 0.0), (1.0, 2.0 * s), (-2.0, 0.0), (-1.0, -2.0 * s), (0.5, -s)])
+pub const pentagon = in_rows([(1.0, 0), (1.0, 2), (-2.0, 0), (-1.0, -2), (0.5, -1)])
 
 pub const crooked_hexagon =
-  outline_of([(0.5, -3.0 * s), (2.0, -2.0 * s), (1.5, -s), (1.5, s), (0.0, 2.0 * s), (-1.0, 0.0)])
+  in_rows([(0.5, -3), (2.0, -2), (1.5, -1), (1.5, 1), (0.0, 2), (-1.0, 0)])
 
-pub fn outline_of(corners: [(F64, F64)]) -> List<Point> { corners.map(((x, y)) => Point { x, y }) }
-
-pub fn mirrored(points: [Point]) -> List<Point> {
-  points.map(point => Point { x: -point.x, y: point.y })
-}
-
-pub fn turned(points: [Point], degrees: F64) -> List<Point> {
-  turn = Point { x: degrees.to_radians().cos(), y: degrees.to_radians().sin() }
-  points.map(point => point.rotate(turn))
+// Each corner is an x and a row of the slanted grid.
+fn in_rows(corners: [(F64, Int)]) -> List<Point> {
+  corners.map(((x, row)) => at(x, F64(row) * row_height))
 }
 
 // Ways to divide a block of two by two cells, whose corners are numbered in rows of three.
@@ -161,7 +160,7 @@ const divisions: List<List<List<Int>>> = [
 // Returns convex and concave polygons on a square or a slanted grid, whose points are moved at
 // random.
 fn merged_cells(edit rng: Rng, jitter: F64) -> List<List<Point>> {
-  up = if rng.below(2) == 0 { Point { x: 0.0, y: 1.0 } } else { Point { x: 0.5, y: 0.75.sqrt() } }
+  up = if rng.below(2) == 0 { square_up } else { slanted_up }
   grid = List.filled_by(25, at => {
     Point { x: F64(at % 5) + jitter * rng.float(), y: 0.0 }
       + up * (F64(at / 5) + jitter * rng.float())
