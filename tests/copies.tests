@@ -2,8 +2,8 @@
 
 import random { Rng }
 import stars { BuiltIn, Fitted, Frame, Point, Tiling }
-import ./frames { offset }
 import ./helpers/outlines { listed_from, mirrored, outline_of, turned }
+import ./helpers/samples { offset }
 
 fn circle(center: Point, radius: F64, corners: Size) -> List<Point> {
   List.filled_by(corners, at => {

@@ -2,13 +2,14 @@
 
 import graph { UnionFind }
 import stars { Face, Line, Pattern, Point, Tiling }
-import ./helpers/plain { Span, covers, is_clear_cut, legs, sides }
+import ./helpers/plain { borders_of, covers, is_clear_cut, legs, length_of, sides }
 import ./helpers/regions { enclosed_regions }
 import ./helpers/samples { Family, Sample, nudged, sample }
 
-fn pattern_of(family: Family, seed: u64, tolerance: F64) -> Pattern {
-  given = sample(family, seed)
-  stars.draw_partial(Tiling(given.polygons, tolerance), given.degrees)
+// Returns the pattern, and the tolerance that was used. With none, that's the default.
+fn pattern_at(tolerance: F64?, given: Sample) -> (Pattern, F64) {
+  tiling = Tiling(given.polygons, tolerance)
+  (stars.draw_partial(tiling, given.degrees), tiling.tolerance)
 }
 
 // Counts regions without tracing them. Each link between two points that are already connected
@@ -39,15 +40,15 @@ fn region_count(lines: [Line]) -> Int {
 }
 
 test "there are as many faces as enclosed regions" (family: Family, seed: u64) {
-  pattern = pattern_of(family, seed, 1e-9)
+  (pattern, _) = pattern_at(1e-9, sample(family, seed))
   expect pattern.faces.size == region_count(pattern.lines)
 }
 
 test "a face is bounded by lines, and no line passes through it" (family: Family, seed: u64) {
-  pattern = pattern_of(family, seed, 1e-9)
+  (pattern, _) = pattern_at(1e-9, sample(family, seed))
   spans = legs(pattern.lines)
   for face in pattern.faces {
-    borders = sides(face.outline) + face.holes.flat_map(hole => sides(hole))
+    borders = borders_of(face)
     expect borders.all(side => spans.any(span => span.gap_to(side.at(0.37)) < 1e-8))
     for point in spans.map(span => span.at(0.37)) {
       expect borders.any(side => side.gap_to(point) < 1e-8) or not covers(face, point)
@@ -57,7 +58,7 @@ test "a face is bounded by lines, and no line passes through it" (family: Family
 
 test "faces don't overlap, even with a coarse tolerance" (family: Family, seed: u64) {
   tolerance = each(1e-9, 0.02)
-  faces = pattern_of(family, seed, tolerance).faces
+  faces = pattern_at(tolerance, sample(family, seed)).0.faces
   for at, face in faces {
     expect face.area() > 0.0
     for side in sides(face.outline) {
@@ -71,14 +72,6 @@ test "faces don't overlap, even with a coarse tolerance" (family: Family, seed: 
     }
   }
 }
-
-// Returns the pattern, and the tolerance that was used. With none, that's the default.
-fn pattern_at(tolerance: F64?, given: Sample) -> (Pattern, F64) {
-  tiling = Tiling(given.polygons, tolerance)
-  (stars.draw_partial(tiling, given.degrees), tiling.tolerance)
-}
-
-fn borders_of(face: Face) -> List<Span> { sides(face.outline) + face.holes.flat_map(sides) }
 
 test "at the default tolerance, the faces are just the enclosed regions" (
   family: Family,
@@ -97,7 +90,7 @@ test "at the default tolerance, the faces are just the enclosed regions" (
     expect around.size == 1
 
     // A bend that's flat to within the tolerance is dropped, which cuts a sliver off or adds one.
-    perimeter = borders_of(around[0]).sum(side => (side.to - side.from).length())
+    perimeter = length_of(borders_of(around[0]))
     expect around[0].area().is_near(region.area, tolerance * perimeter / 2.0)
   }
 }
@@ -127,7 +120,7 @@ test "where lines nearly meet, no region is lost or merged with another" (
   }
 
   // A near miss may close off a region that's strictly open, so the faces can have more area.
-  slack = tolerance * spans.sum(span => (span.to - span.from).length())
+  slack = tolerance * length_of(spans)
   expect pattern.faces.sum(face => face.area()) >= regions.sum(region => region.area) - slack
 }
 

@@ -1,141 +1,13 @@
 // Checks the rules about frames, on random tilings and on frames that are made to fit them badly.
 
-import random { Rng }
-import stars { BuiltIn, Face, Fitted, Frame, FrameError, Point, Tiling }
-import ./helpers/outlines { outline_of }
-import ./helpers/plain { Span, covers, is_clear_cut, legs, sides }
+import random
+import stars { BuiltIn, Fitted, Frame, FrameError, Point }
+import ./helpers/cases { Case, Placing, random_case, triangle }
+import ./helpers/plain {
+  Span, area_of, borders_of, covers, gap, is_clear_cut, legs, length_of, sides,
+}
 import ./helpers/regions { enclosed_regions }
-import ./helpers/samples { Family, nudged, sample }
-
-// How a frame's corners are placed. Most are put on the pattern's bends, crossings and lines, or
-// are then shaken by about the tolerance.
-pub type Placing = anywhere | exact | shaken
-
-// The frame is the given one as a face, with its close corners merged.
-pub data Case {
-  fitted: Fitted,
-  given: Frame,
-  frame: Face,
-  tolerance: F64,
-  tiling: Tiling,
-  degrees: F64,
-}
-
-pub fn random_case(family: Family, placing: Placing, seed: u64, tolerance: F64? = none) -> Case {
-  given = if placing is :shaken and seed % 2 == 0 {
-    nudged(family, seed)
-  } else {
-    sample(family, seed)
-  }
-
-  tiling = Tiling(given.polygons, tolerance)
-  pattern = stars.draw_partial(tiling, given.degrees)
-  spans = legs(pattern.lines) + sides(tiling.polygons.first() else triangle)
-  var rng = random.new(seed +% 1)
-  var openings = rng.below(3)
-  loop {
-    // Openings are seldom sound, so they get many tries.
-    if openings > 0 and rng.below(60) == 0 { openings -= 1 }
-    rings = List.filled_by(1 + openings, at => {
-      ring = if at == 0 or rng.below(2) == 0 or pattern.faces.is_empty() {
-        ring_among(edit rng, spans, placing, if at == 0 { 9.0 } else { 1.0 })
-      } else {
-        copy pattern.faces[rng.below(pattern.faces.size)].outline
-      }
-
-      noise = if placing is :shaken { 3.0 * tiling.tolerance } else { 0.0 }
-      ring.map(corner => corner + offset(edit rng) * noise)
-    })
-
-    // Many of these frames aren't sound.
-    frame = Frame { outline: rings[0], openings: copy rings[1..] }
-    fitted = stars.fit_partial(tiling, frame, given.degrees) catch FrameError(_) { continue }
-    expect fitted.unframed == pattern
-    merged = rings.map(ring => without_close_corners(ring, tiling.tolerance))
-    return Case {
-      fitted,
-      given: frame,
-      frame: Face { outline: merged[0], holes: copy merged[1..] },
-      tolerance: tiling.tolerance,
-      tiling,
-      degrees: given.degrees,
-    }
-  }
-}
-
-// A run of close corners that fits within the tolerance is one corner, halfway between its ends.
-fn without_close_corners(ring: [Point], tolerance: F64) -> List<Point> {
-  var runs = List<List<Point>>()
-  for side in sides(ring) {
-    if runs.is_empty() or length_of([side]) > tolerance { runs.push([]) }
-    runs[runs.size - 1].push(side.to)
-  }
-
-  if (ring[1] - ring[0]).length() <= tolerance and runs.pop() is some(last) {
-    runs[0] = last + runs[0]
-  }
-
-  merged = runs.flat_map(run => {
-    middle = (run[0] + run[run.size - 1]) / 2.0
-    if run.all(it => (it - middle).length() <= tolerance / 2.0) { [middle] } else { copy run }
-  })
-
-  is_tangled = sides(merged).any(a => sides(merged).any(b => a.crossing(b) is not none))
-  if is_tangled { thinned(ring, tolerance) } else { thinned(merged, 1e-3 * tolerance) }
-}
-
-// As in a tiling, a corner that's within the tolerance of an earlier one is the same corner.
-fn thinned(ring: [Point], tolerance: F64) -> List<Point> {
-  var kept = List<Point>()
-  for corner in ring {
-    if kept.all(other => (corner - other).length() > tolerance) { kept.push(corner) }
-  }
-
-  kept
-}
-
-// The strips can't see an upright side, so this has none.
-const triangle = outline_of([(0.0, 0.0), (1.0, 0.1), (0.3, 1.0)])
-
-pub fn offset(edit rng: Rng) -> Point { Point { x: rng.float() - 0.5, y: rng.float() - 0.5 } }
-
-// Returns a ring around some point, which is usually concave. Some of its sides follow the spans.
-fn ring_among(edit rng: Rng, spans: [Span], placing: Placing, reach: F64) -> List<Point> {
-  center = spans[rng.below(spans.size)].from + offset(edit rng)
-  near = spans.filter(span => span.gap_to(center) < reach)
-  var corners = List<Point>()
-  for _ in 0..3 + rng.below(6) {
-    if placing is :anywhere or rng.below(5) == 0 {
-      corners.push(center + offset(edit rng) * reach)
-    } else {
-      span = near[rng.below(near.size)]
-      for _ in 0..1 + rng.below(2) {
-        corners.push(span.at([0.0, 1.0, 0.5, 2.0, -1.0][rng.below(5)]))
-      }
-    }
-  }
-
-  corners.sort_by(corner => (corner.y - center.y).atan2(corner.x - center.x))
-  if rng.below(2) == 0 { corners } else { corners.reversed() }
-}
-
-pub fn borders_of(face: Face) -> List<Span> { sides(face.outline) + face.holes.flat_map(sides) }
-
-pub fn gap(spans: [Span], point: Point) -> F64 {
-  var least = F64.infinity()
-  for span in spans { least = min(least, span.gap_to(point)) }
-  least
-}
-
-pub fn length_of(spans: [Span]) -> F64 { spans.sum(span => (span.to - span.from).length()) }
-
-fn area_of(frame: Face) -> F64 {
-  areas = ([frame.outline] + frame.holes).map(ring => {
-    sides(ring).sum(side => side.from.cross(side.to)).abs() / 2.0
-  })
-
-  areas[0] - areas[1..].sum()
-}
+import ./helpers/samples { Family, offset }
 
 test "the pieces are just the regions that the lines and the frame enclose" (
   family: Family,

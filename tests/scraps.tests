@@ -2,10 +2,10 @@
 
 import random
 import stars { Face, Fitted, Frame, Piece }
-import ./frames { Case, Placing, borders_of, gap, length_of, offset, random_case }
-import ./helpers/plain { Span, covers, is_clear_cut, legs, sides }
+import ./helpers/cases { Case, Placing, random_case }
+import ./helpers/plain { Span, borders_of, covers, gap, is_clear_cut, legs, length_of, sides }
 import ./helpers/regions { enclosed_regions }
-import ./helpers/samples { Family }
+import ./helpers/samples { Family, offset }
 
 // Returns the area of one of the pieces, or a little more, so that some of them are scraps.
 fn least_area_for(case: Case, seed: u64) -> F64 {

@@ -25,6 +25,25 @@ pub fn Span.gap_to(self, point: Point) -> F64 {
   along.cross(point - @from).abs() / along.length()
 }
 
+pub fn borders_of(face: Face) -> List<Span> { sides(face.outline) + face.holes.flat_map(sides) }
+
+pub fn gap(spans: [Span], point: Point) -> F64 {
+  var least = F64.infinity()
+  for span in spans { least = min(least, span.gap_to(point)) }
+  least
+}
+
+pub fn length_of(spans: [Span]) -> F64 { spans.sum(span => (span.to - span.from).length()) }
+
+// The rings may run in either direction.
+pub fn area_of(face: Face) -> F64 {
+  areas = ([face.outline] + face.holes).map(ring => {
+    sides(ring).sum(side => side.from.cross(side.to)).abs() / 2.0
+  })
+
+  areas[0] - areas[1..].sum()
+}
+
 // Returns how far along each span their lines cross, as fractions. It's none if they're parallel.
 pub fn Span.fractions(self, other: Span) -> (F64, F64)? {
   (a, b, gap) = (@to - @from, other.to - other.from, other.from - @from)

@@ -147,6 +147,9 @@ fn in_rows(corners: [(F64, Int)]) -> List<Point> {
   corners.map(((x, row)) => at(x, F64(row) * row_height))
 }
 
+// Returns a point of the square around the origin whose sides are 1.
+pub fn offset(edit rng: Rng) -> Point { Point { x: rng.float() - 0.5, y: rng.float() - 0.5 } }
+
 // Ways to divide a block of two by two cells, whose corners are numbered in rows of three.
 const divisions: List<List<List<Int>>> = [
   [[0, 1, 4, 3], [1, 2, 5, 4], [3, 4, 7, 6], [4, 5, 8, 7]],
