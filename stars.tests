@@ -1,5 +1,6 @@
 import ./src/geometry { distance, heading }
 import ./tests/helpers/outlines { at, listed_from, outline_of, rectangle }
+import ./tests/helpers/results { corners_and_counts }
 
 const square = rectangle(0.0, 0.0, 2.0, 2.0)
 
@@ -96,27 +97,22 @@ test "a polygon alone in a gap makes a hole in the face around it" {
   expect moat.area().is_near(9.0 - 0.5 + (12.0 * 2.0 + 4.0) / 8.0, 1e-9)
 }
 
-// Returns how many corners each group's shape has, and how many faces it fits.
-fn cutting_list(pattern: Pattern) -> List<(Int, Int)> {
-  pattern.groups.map(group => (group.shape.outline.size, group.count())).sorted()
-}
-
 test "a honeycomb of seven has seven stars, and a hexagon at each inner corner" {
   flower = BuiltIn.hexagons.tiling(4.0, 4.0)
-  expect cutting_list(draw(flower, 60.0)) == [(6, 6), (12, 7)]
+  expect corners_and_counts(draw(flower, 60.0).groups) == [(6, 6), (12, 7)]
 }
 
 test "squares' stars and petals match at 45 degrees, and not otherwise" {
   grid = BuiltIn.squares.tiling(2.0, 4.0)
-  expect cutting_list(draw(grid, 45.0)) == [(4, 23)]
-  expect cutting_list(draw(grid, 60.0)) == [(8, 8), (8, 15)]
+  expect corners_and_counts(draw(grid, 45.0).groups) == [(4, 23)]
+  expect corners_and_counts(draw(grid, 60.0).groups) == [(8, 8), (8, 15)]
 }
 
 test "mirror images are only counted together if a piece can be turned over" {
   wedge = outline_of([(0.0, 0.0), (4.0, 0.0), (1.5, 3.0)])
   pair = Tiling([wedge, wedge.map(corner => at(corner.x, -corner.y))])
-  expect cutting_list(draw(pair, 20.0)) == [(6, 1), (6, 1)]
-  expect cutting_list(draw(pair, 20.0, can_flip: true)) == [(6, 2)]
+  expect corners_and_counts(draw(pair, 20.0).groups) == [(6, 1), (6, 1)]
+  expect corners_and_counts(draw(pair, 20.0, can_flip: true).groups) == [(6, 2)]
 }
 
 test "a polygon in which no tie matters lists its lines as the counterclockwise way does" {

@@ -5,6 +5,7 @@ import stars {
   fit_partial,
 }
 import ./helpers/outlines { listed_from, outline_of, rectangle }
+import ./helpers/results { counts_of, cutting_list, rounded_area, total_area }
 
 const square = rectangle(0.0, 0.0, 4.0, 4.0)
 const diamond = outline_of([(2.0, 0.0), (4.0, 2.0), (2.0, 4.0), (0.0, 2.0)])
@@ -30,19 +31,10 @@ fn diamond_in(
   fit(Tiling([square]), Frame { outline, openings }, 45.0, least_area: least_area)
 }
 
-fn area_of(piece: Piece) -> F64 { piece.face.area().round_to(4) }
-
 // Returns each piece's area, whether it has a source and whether it's whole, smallest first.
 fn summary(fitted: Fitted) -> List<(F64, Bool, Bool)> {
   fitted.pieces
-    .map(piece => (area_of(piece), piece.source is not none, piece.is_whole))
-    .sorted_by(it => it)
-}
-
-// Returns each group's area, corners and count, smallest first.
-fn cutting_list(fitted: Fitted) -> List<(F64, Int, Int)> {
-  fitted.groups
-    .map(group => (group.shape.area().round_to(4), group.shape.outline.size, group.count()))
+    .map(piece => (rounded_area(piece), piece.source is not none, piece.is_whole))
     .sorted_by(it => it)
 }
 
@@ -53,7 +45,7 @@ fn source_corners(fitted: Fitted, piece: Piece) -> Int? {
 test "a square as its own frame has the diamond, and four triangles with no source" {
   fitted = diamond_in(square)
   expect summary(fitted) == List.filled(4, (2.0, false, false)) + [(8.0, true, true)]
-  expect cutting_list(fitted) == [(2.0, 3, 4), (8.0, 4, 1)]
+  expect cutting_list(fitted.groups) == [(2.0, 3, 4), (8.0, 4, 1)]
 }
 
 test "a frame along a face's sides has just that face, even if it's out by nearly the tolerance" {
@@ -90,10 +82,10 @@ test "a slot cuts a face in two" {
 
 test "a face whose tip is only just cut off keeps both new corners, and isn't whole" {
   fitted = diamond_in(rectangle(-1.0, -1.0, 5.0, 3.9995))
-  [cut, rest] = fitted.pieces.sorted_by(area_of) else panic("there should be two")
+  [cut, rest] = fitted.pieces.sorted_by(rounded_area) else panic("there should be two")
   blunted = outline_of([(2.0, 0.0), (4.0, 2.0), (2.0005, 3.9995), (1.9995, 3.9995), (0.0, 2.0)])
   expect has_outline(cut, blunted) and cut.source == 0 and not cut.is_whole
-  expect rest.face.outline.size == 9 and area_of(rest) == 21.997 and rest.source is none
+  expect rest.face.outline.size == 9 and rounded_area(rest) == 21.997 and rest.source is none
 
   whole = diamond_in(rectangle(-1.0, -1.0, 5.0, 3.9997)).pieces.filter(piece => piece.is_whole)
   expect whole is [piece] and has_outline(piece, diamond)
@@ -158,23 +150,25 @@ fn on_squares(side: F64, shift: F64 = 0.0, least_area: F64 = 0.0) -> Fitted {
 
 test "a frame along lines of symmetry has half and quarter stars, and no slivers" {
   fitted = on_squares(each(4.0, 4.0001, 3.9999), each(0.0, 100.0))
-  expect cutting_list(fitted).map(((_, corners, count)) => (corners, count))
+  expect cutting_list(fitted.groups).map(((_, corners, count)) => (corners, count))
     == [(4, 4), (5, 12), (8, 9), (8, 16)]
   for piece in fitted.pieces {
     expect piece.is_whole == (piece.face.outline.size == 8)
     expect piece.source is some(source)
       and fitted.unframed.faces[source].area().round_to(4)
-        == if area_of(piece) == 0.7071 { 0.7071 } else { 0.2929 }
+        == if rounded_area(piece) == 0.7071 { 0.7071 } else { 0.2929 }
   }
 
-  expect cutting_list(on_squares(4.0)).map(group => group.0) == [0.0732, 0.1464, 0.2929, 0.7071]
+  expect cutting_list(on_squares(4.0).groups).map(group => group.0)
+    == [0.0732, 0.1464, 0.2929, 0.7071]
 }
 
 test "a rectangle with a negative width or height is the same frame" {
   frame = Frame.rectangle(each(4.0, -4.0), each(4.0, -4.0))
   fitted = fit(BuiltIn.squares.covering(frame), frame, 67.5)
   expect fitted.parts.size == 64 and fitted.pieces.size == 41
-  expect cutting_list(fitted) == [(0.0732, 4, 4), (0.1464, 5, 12), (0.2929, 8, 9), (0.7071, 8, 16)]
+  expect cutting_list(fitted.groups)
+    == [(0.0732, 4, 4), (0.1464, 5, 12), (0.2929, 8, 9), (0.7071, 8, 16)]
 }
 
 test "slivers that are larger than the tolerance are kept" {
@@ -202,17 +196,18 @@ fn screen(can_flip: Bool = false, least_area: F64 = 0.0) -> Fitted {
 test "the screen is filled by 421 pieces" {
   fitted = screen()
   expect fitted.pieces.size == 421 and fitted.pieces.all(piece => piece.source is not none)
-  expect fitted.pieces.sum(piece => piece.face.area()).is_near(540000.0, 1e-6)
+  expect total_area(fitted.pieces).is_near(540000.0, 1e-6)
 
   whole = fitted.pieces.filter(piece => piece.is_whole).map(piece => piece.face.outline.size)
   expect whole.sorted() == List.filled(204, 6) + List.filled(60, 8) + List.filled(45, 16)
   for piece in fitted.pieces.sorted_by(piece => piece.face.area())[..24] {
-    expect area_of(piece) == 1.6885 and source_corners(fitted, piece) == 16
+    expect rounded_area(piece) == 1.6885 and source_corners(fitted, piece) == 16
   }
 }
 
 test "the screen's mirror images only match if a piece can be turned over" {
-  (face_up, either_way) = (cutting_list(screen()), cutting_list(screen(can_flip: true)))
+  (face_up, either_way) =
+    (cutting_list(screen().groups), cutting_list(screen(can_flip: true).groups))
   expect face_up.size == 13 and face_up[..2] == [(1.6885, 3, 12), (1.6885, 3, 12)]
   expect either_way.size == 10 and either_way[0] == (1.6885, 3, 24)
 }
@@ -280,7 +275,7 @@ test "an unsuitable polygon outside the frame is reported, and drawing succeeds"
   fitted = fit(Tiling([small_square, long_rectangle]), Frame { outline: small_square }, 60.0)
   expect named(fitted.unframed.unsuitable) == [1]
   expect summary(fitted) == List.filled(4, (0.634, false, false)) + [(1.4641, true, true)]
-  expect fitted.groups.map(group => group.count()).sorted() == [1, 4]
+  expect counts_of(fitted.groups) == [1, 4]
 }
 
 test "drawing fails for an unsuitable polygon in the frame, unless it's left blank" {
@@ -334,7 +329,7 @@ test "a piece with just the least area isn't a scrap" {
 test "a whole piece takes all the scraps around it, even if it's under the least area" {
   (before, after) = (diamond_in(square), diamond_in(square, least_area: each(3.0, 100.0)))
   expect summary(after) == [(16.0, true, false)] and has_outline(after.pieces[0], square)
-  expect cutting_list(after) == [(16.0, 4, 1)]
+  expect cutting_list(after.groups) == [(16.0, 4, 1)]
   expect after.parts.size == 4 and after.parts == before.parts and after.unframed == before.unframed
 }
 
@@ -360,7 +355,7 @@ test "a scrap goes to the neighbor that it shares most with, and not to the larg
 
   joined = outline_of([(3.0, 0.0), (4.0, 0.0), (4.0, 2.0), (3.5, 2.5), (3.0, 1.0)])
   expect after.pieces.any(piece => has_outline(piece, joined))
-  expect after.pieces.max_by(area_of) == before.pieces.max_by(area_of)
+  expect after.pieces.max_by(rounded_area) == before.pieces.max_by(rounded_area)
 }
 
 test "a piece that takes a scrap keeps its source, and loses its flat corners" {
@@ -369,12 +364,12 @@ test "a piece that takes a scrap keeps its source, and loses its flat corners" {
 
   joined = outline_of([(2.0, 0.0), (2.5, 0.5), (2.5, 4.0), (2.0, 4.0), (0.0, 2.0)])
   [piece] = fitted.pieces.filter(it => has_outline(it, joined)) else panic("there should be one")
-  expect area_of(piece) == 5.875 and piece.source == 0
+  expect rounded_area(piece) == 5.875 and piece.source == 0
 }
 
 test "a piece that takes a scrap keeps its turn in the list" {
-  expect diamond_in(slotted).pieces.map(area_of) == [5.75, 1.5, 0.25, 2.0, 0.875, 0.125, 2.0]
-  expect diamond_in(slotted, least_area: 0.2).pieces.map(area_of)
+  expect diamond_in(slotted).pieces.map(rounded_area) == [5.75, 1.5, 0.25, 2.0, 0.875, 0.125, 2.0]
+  expect diamond_in(slotted, least_area: 0.2).pieces.map(rounded_area)
     == [5.875, 1.5, 0.25, 2.0, 0.875, 2.0]
 }
 
@@ -402,10 +397,10 @@ test "the screen's 24 triangles go to the pieces beside them" {
   expect summary(after)[0].0 == 98.7658
 
   gone = before.pieces.filter(piece => not after.pieces.has(piece))
-  expect gone.map(piece => (area_of(piece), piece.face.outline.size)).sorted_by(it => it)
+  expect gone.map(piece => (rounded_area(piece), piece.face.outline.size)).sorted_by(it => it)
     == List.filled(24, (1.6885, 3)) + List.filled(24, (1141.4721, 7))
 
-  either_way = cutting_list(screen(can_flip: true, least_area: 25.0))
+  either_way = cutting_list(screen(can_flip: true, least_area: 25.0).groups)
   expect either_way.size == 9 and either_way.has((1143.1606, 6, 24))
 }
 
@@ -445,7 +440,7 @@ test "a wider screen has no scrap left in its corners" {
     (299.7056, 410.4163),
     (325.0, 420.8936),
   ])
-  expect fitted.pieces.any(piece => has_outline(piece, corner) and area_of(piece) == 1094.4801)
+  expect fitted.pieces.any(piece => has_outline(piece, corner) and rounded_area(piece) == 1094.4801)
 }
 
 test "a scrap stays if it has no neighbor, or none but scraps" {

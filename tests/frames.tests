@@ -2,11 +2,12 @@
 
 import random
 import stars { BuiltIn, Fitted, Frame, FrameError, Point }
-import ./helpers/cases { Case, Placing, random_case, triangle }
+import ./helpers/cases { Case, Placing, expect_filled, probes_beside, random_case, triangle }
 import ./helpers/plain {
   Span, area_of, borders_of, covers, gap, is_clear_cut, legs, length_of, sides,
 }
 import ./helpers/regions { enclosed_regions }
+import ./helpers/results { pieces_at }
 import ./helpers/samples { Family, offset }
 
 test "the pieces are just the regions that the lines and the frame enclose" (
@@ -21,8 +22,8 @@ test "the pieces are just the regions that the lines and the frame enclose" (
   regions = enclosed_regions(spans).filter(region => covers(frame, region.probe))
   expect fitted.pieces.size == regions.size
   for region in regions {
-    [piece] = fitted.pieces.filter(it => covers(it.face, region.probe))
-      else panic("one piece should cover each region")
+    [piece] =
+      pieces_at(fitted.pieces, region.probe) else panic("one piece should cover each region")
     expect piece.face.area()
       .is_near(region.area, tolerance * length_of(borders_of(piece.face)) / 2.0)
     expect piece.source == fitted.unframed.faces.find_where(face => covers(face, region.probe))
@@ -37,12 +38,12 @@ test "the pieces fill the frame, however near its edge is to the lines" (
   placing: Placing,
   seed: u64,
 ) {
-  expect_filled(random_case(family, placing, seed, each(none, 0.02)), seed)
+  expect_cut_to_frame(random_case(family, placing, seed, each(none, 0.02)), seed)
 }
 
 test "a frame's edge passes halfway between two corners that are within the tolerance" {
   seed: u64 = 9065912935487501233
-  expect_filled(random_case(:built_in, :shaken, seed, 0.02), seed)
+  expect_cut_to_frame(random_case(:built_in, :shaken, seed, 0.02), seed)
 }
 
 test "the pieces fill a frame whose corners are closer together than the tolerance" (
@@ -59,37 +60,26 @@ test "the pieces fill a frame whose corners are closer together than the toleran
   // With so many corners, a sharp tip comes within the tolerance of touching itself.
   fine = Frame { outline: rings[0], openings: copy rings[1..] }
   fitted = stars.fit_partial(case.tiling, fine, case.degrees) catch FrameError(_) { return }
-  expect_filled(Case { ..case, fitted }, seed)
+  expect_cut_to_frame(Case { ..case, fitted }, seed)
 }
 
-fn expect_filled(case: Case, seed: u64) {
+fn expect_cut_to_frame(case: Case, seed: u64) {
   Case { fitted, frame, tolerance, .. } = case
   (edge, lines) = (borders_of(frame), legs(fitted.unframed.lines))
   both = edge + lines
-  faces = fitted.pieces.map(piece => piece.face)
-  expect faces.all(face => face.area() > 0.0)
-  expect faces.sum(face => face.area()).is_near(area_of(frame), tolerance * length_of(both))
+  expect_filled(fitted, area_of(frame), both, tolerance)
 
   // No corner sticks out, and each is on a line or on the frame's edge.
-  for side in faces.flat_map(borders_of) {
+  for side in fitted.pieces.flat_map(piece => borders_of(piece.face)) {
     expect covers(frame, side.from) or gap(edge, side.from) <= 1.01 * tolerance
     expect gap(both, side.from) <= 2.0 * tolerance
   }
 
-  // Snapping can move a side by the tolerance, and so can dropping a flat corner.
-  var rng = random.new(seed)
-  for _ in 0..60 {
-    spans = if lines.is_empty() or rng.below(2) == 0 { edge } else { lines }
-    point = spans[rng.below(spans.size)].at(rng.float()) + offset(edit rng) * (20.0 * tolerance)
-    if gap(both, point) <= 2.0 * tolerance { continue }
-
-    sources = fitted.pieces.filter(piece => covers(piece.face, point)).map(piece => piece.source)
+  for point in probes_beside([edge, lines], tolerance, seed) {
+    sources = pieces_at(fitted.pieces, point).map(piece => piece.source)
     source = fitted.unframed.faces.find_where(face => covers(face, point))
     expect sources == if covers(frame, point) { [source] } else { [] }
   }
-
-  grouped = fitted.groups.flat_map(group => group.faces).sorted()
-  expect grouped == List<Size>.filled_by(faces.size, at => at)
 }
 
 test "the parts are just what's inside the frame of each line" (

@@ -1,8 +1,9 @@
 // Checks the rules about groups on random tilings.
 
 import random
-import stars { BuiltIn, Face, Pattern, Point, Tiling }
+import stars { BuiltIn, Face, Point, Tiling }
 import ./helpers/outlines { listings }
+import ./helpers/results { corners_and_counts, counts_of, expect_each_grouped_once }
 import ./helpers/samples { Family, nudged, sample }
 
 // Says whether every distance between two corners is the same in both lists.
@@ -57,8 +58,7 @@ test "each face is in the one group that has its shape" (
   given = each(sample(family, seed), nudged(family, seed))
   tiling = Tiling(given.polygons, each(1e-6, none))
   pattern = stars.draw_partial(tiling, given.degrees, can_flip)
-  grouped = pattern.groups.flat_map(group => group.faces).sorted()
-  expect grouped == List<Size>.filled_by(pattern.faces.size, at => at)
+  expect_each_grouped_once(pattern.groups, pattern.faces.size)
   for at, group in pattern.groups {
     faces = group.faces.map(face => pattern.faces[face])
     expect faces.all(face => is_alike(group.shape, face, can_flip, 2.0 * tiling.tolerance))
@@ -86,22 +86,21 @@ test "the samples have faces whose holes match, mirror each other and differ" {
   expect matching > 0 and mirrored > 0 and different > 0
 }
 
-fn counts(pattern: Pattern) -> List<Int> { pattern.groups.map(group => group.count()).sorted() }
-
 test "the counts don't depend on the units, the position or rounded corners" {
   kind = each(BuiltIn.all)
   tiling = kind.tiling(9.0, 9.0)
-  expected = counts(stars.draw(tiling, kind.classic_angle))
+  expected = counts_of(stars.draw(tiling, kind.classic_angle).groups)
   for scale in [1e-40, 25.4, 1e40] {
     moved = tiling.polygons.map(outline => outline.map(corner => (corner + 1e6) * scale))
-    expect counts(stars.draw(Tiling(moved), kind.classic_angle)) == expected
+    expect counts_of(stars.draw(Tiling(moved), kind.classic_angle).groups) == expected
   }
 
   turn = Point { x: 0.6, y: 0.8 }
   rounded = tiling.polygons.map(
     outline => outline.map(corner => corner.rotate(turn).map(x => x.round_to(3)))
   )
-  expect counts(stars.draw(Tiling(rounded, tolerance: 0.005), kind.classic_angle)) == expected
+  expect counts_of(stars.draw(Tiling(rounded, tolerance: 0.005), kind.classic_angle).groups)
+    == expected
 }
 
 fn rounded(tiling: Tiling, radians: F64, places: Int) -> List<List<Point>> {
@@ -113,13 +112,8 @@ test "rounded corners don't split a group whose lines are nearly straight" {
   (kind, degrees) = each((BuiltIn.decagons_bowties, 56.0), (BuiltIn.hexagons, 29.0))
   exact = kind.tiling(8.0, 8.0)
   rough = Tiling(rounded(exact, 0.7, 3), tolerance: 0.005)
-  expect counts(stars.draw(rough, degrees)) == counts(stars.draw(exact, degrees))
-}
-
-// Returns how many corners each group's shape has, and how many faces it fits.
-fn cutting_list(polygons: [List<Point>], tolerance: F64, degrees: F64) -> List<(Int, Int)> {
-  groups = stars.draw(Tiling(polygons, tolerance), degrees).groups
-  groups.map(group => (group.shape.outline.size, group.count())).sorted()
+  expect counts_of(stars.draw(rough, degrees).groups)
+    == counts_of(stars.draw(exact, degrees).groups)
 }
 
 test "with the tolerance that's advised, rounded corners don't change what there is to cut" (
@@ -133,10 +127,12 @@ test "with the tolerance that's advised, rounded corners don't change what there
 
   // Nearer to 90 degrees, a star's notches are so sharp that rounding really changes their depth.
   degrees = 5.0 + 80.0 * rng.float()
-  expected = cutting_list(exact.polygons, tolerance, degrees)
+  drawn = [1.0, 0.5, 2.0].map(scale => {
+    corners_and_counts(stars.draw(Tiling(exact.polygons, tolerance * scale), degrees).groups)
+  })
 
   // A bend that's about a tolerance from straight may count as a corner or not.
-  if [0.5, 2.0].all(scale => cutting_list(exact.polygons, tolerance * scale, degrees) == expected) {
-    expect cutting_list(rough, tolerance, degrees) == expected
+  if drawn.all(it => it == drawn[0]) {
+    expect corners_and_counts(stars.draw(Tiling(rough, tolerance), degrees).groups) == drawn[0]
   }
 }

@@ -1,14 +1,15 @@
 // Input at the edges of what's allowed, and beyond them.
 
 import random
-import stars { BuiltIn, Fitted, Frame, FrameError, Point, Tiling }
+import stars { BuiltIn, Frame, FrameError, Point, Tiling }
 import ./helpers/outlines { outline_of, rectangle, turned }
+import ./helpers/results { counts_of, total_area }
 import ./helpers/samples { Family, sample }
 
 test "the counts are the same at the smallest and largest sizes" {
   edge = each(1e-95, 1e99)
   pattern = stars.draw(BuiltIn.hexagons.tiling(4.0 * edge, 4.0 * edge, edge), 60.0)
-  expect pattern.groups.map(group => group.count()).sorted() == [6, 7]
+  expect counts_of(pattern.groups) == [6, 7]
 }
 
 test "any numbers are either refused or drawn" (
@@ -62,8 +63,6 @@ test "a built-in tiling is refused or whole, whatever its edge length" (kind: Bu
   expect tiling.polygons.size == kind.tiling(4.1, 3.3).polygons.size
 }
 
-fn area_of(fitted: Fitted) -> F64 { fitted.pieces.sum(piece => piece.face.area()) }
-
 test "any frame is either refused or filled" (frame: Frame) {
   fitted = stars.fit(BuiltIn.squares.tiling(3.0, 3.0), frame, 67.5) catch FrameError(_) { return }
   expect fitted.pieces.all(piece => piece.face.area() > 0.0)
@@ -78,7 +77,7 @@ test "a frame has the same pieces at the smallest and largest sizes, and far fro
 
   fitted = stars.fit(BuiltIn.squares.covering(frame, edge), frame, 67.5)
   expect fitted.parts.size == 64
-  expect fitted.groups.map(group => group.count()).sorted() == [4, 9, 12, 16]
+  expect counts_of(fitted.groups) == [4, 9, 12, 16]
 }
 
 test "a frame that's right at the tolerance from a row of crossings is still filled" (
@@ -91,7 +90,7 @@ test "a frame that's right at the tolerance from a row of crossings is still fil
   tiling = Tiling(BuiltIn.squares.tiling(6.0, 6.0).polygons.map(it => turned(it, turn)))
   frame = Frame { outline: turned(Frame.rectangle(side, side).outline, turn) }
   fitted = stars.fit(tiling, frame, each(45.0, 67.5, 89.9))
-  expect area_of(fitted).is_near(side * side, 4.0 * side * 1.01e-4)
+  expect total_area(fitted.pieces).is_near(side * side, 4.0 * side * 1.01e-4)
   expect fitted.pieces.all(piece => piece.source is not none and piece.face.area() > 0.0)
   expect fitted.pieces.count(piece => piece.is_whole) >= 9 + 4
 }
@@ -102,7 +101,7 @@ test "a frame that cuts tips too sharp for floats is still filled" (depth: u8) {
   side = 3.0 + 2e-11 * F64(depth) * each(1.0, -1.0)
   frame = Frame { outline: turned(Frame.rectangle(side, side).outline, 20.0) }
   fitted = stars.fit(tiling, frame, 89.999)
-  expect area_of(fitted).is_near(side * side, 1e-9)
+  expect total_area(fitted.pieces).is_near(side * side, 1e-9)
   for piece in fitted.pieces {
     expect piece.source is some(source)
       and (piece.face.area() > 0.2) == (fitted.unframed.faces[source].area() > 0.5)
@@ -113,7 +112,7 @@ test "a frame that's far larger than the tiling, or hardly larger than the toler
   tiling = BuiltIn.squares.tiling(3.0, 3.0)
   wedge = outline_of([(-9e7, -3e7), (9e7, 3e7), (-3e7, 9e7)])
   vast = stars.fit(tiling, Frame { outline: wedge }, 67.5)
-  expect area_of(vast).is_near(9e15, 100.0)
+  expect total_area(vast.pieces).is_near(9e15, 100.0)
   expect vast.pieces.count(piece => piece.source is none) == 1
 
   tiny = stars.fit(tiling, Frame.rectangle(1.5e-4, 1.5e-4), 67.5)
@@ -130,7 +129,8 @@ test "a slot that's hardly wider than the tolerance still cuts the faces apart" 
 test "any least area is either refused or leaves the frame filled" (least_area: F64) {
   (tiling, frame) = (BuiltIn.squares.tiling(3.0, 3.0), Frame.rectangle(2.3, 3.1))
   if least_area >= 0.0 and least_area <= F64.max_value() {
-    expect area_of(stars.fit(tiling, frame, 67.5, false, least_area)).is_near(2.3 * 3.1, 1e-9)
+    expect total_area(stars.fit(tiling, frame, 67.5, false, least_area).pieces)
+      .is_near(2.3 * 3.1, 1e-9)
   } else {
     expect stars.fit(tiling, frame, 67.5, false, least_area) fails :bad_least_area
   }
@@ -153,6 +153,6 @@ test "scraps at tips too sharp for floats are joined, and the frame is still fil
   side = 3.0 + 2e-11 * F64(depth) * each(1.0, -1.0)
   frame = Frame { outline: turned(Frame.rectangle(side, side).outline, 20.0) }
   fitted = stars.fit(tiling, frame, 89.999, least_area: 0.1)
-  expect area_of(fitted).is_near(side * side, 1e-9)
+  expect total_area(fitted.pieces).is_near(side * side, 1e-9)
   expect fitted.pieces.all(piece => piece.is_whole or piece.face.area() >= 0.1)
 }

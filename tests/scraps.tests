@@ -2,10 +2,11 @@
 
 import random
 import stars { Face, Fitted, Frame, Piece }
-import ./helpers/cases { Case, Placing, random_case }
+import ./helpers/cases { Case, Placing, expect_filled, probes_beside, random_case }
 import ./helpers/plain { Span, borders_of, covers, gap, is_clear_cut, legs, length_of, sides }
 import ./helpers/regions { enclosed_regions }
-import ./helpers/samples { Family, offset }
+import ./helpers/results { pieces_at, total_area }
+import ./helpers/samples { Family }
 
 // Returns the area of one of the pieces, or a little more, so that some of them are scraps.
 fn least_area_for(case: Case, seed: u64) -> F64 {
@@ -55,8 +56,8 @@ fn expect_tidy(face: Face, tolerance: F64) {
 fn makings(case: Case, after: [Piece]) -> List<List<Piece>> {
   var made_of = List.filled(after.size, List<Piece>())
   for region in enclosed_regions(legs(case.fitted.unframed.lines) + borders_of(case.frame)) {
-    was = case.fitted.pieces.filter(piece => covers(piece.face, region.probe))
-    expect after.count(piece => covers(piece.face, region.probe)) == was.size
+    was = pieces_at(case.fitted.pieces, region.probe)
+    expect pieces_at(after, region.probe).size == was.size
     if after.find_where(piece => covers(piece.face, region.probe)) is some(at) {
       made_of[at].append(was)
     }
@@ -122,10 +123,8 @@ fn expect_joined(case: Case, seed: u64) {
     expect_tidy(piece.face, tolerance)
 
     // A corner that was flat enough to drop can be a real one after joining, or the reverse.
-    expect piece.face.area().is_near(
-      made_of.sum(it => it.face.area()),
-      tolerance * length_of(borders_of(piece.face)) / 2.0,
-    )
+    expect piece.face.area()
+      .is_near(total_area(made_of), tolerance * length_of(borders_of(piece.face)) / 2.0)
   }
 }
 
@@ -141,26 +140,12 @@ test "joined pieces still fill the frame, however near its edge is to the lines"
 
   // Dropping a flat corner can move a side by the tolerance, both before joining and after.
   spans = before.pieces.flat_map(piece => borders_of(piece.face))
-  faces = after.pieces.map(piece => piece.face)
-  expect faces.all(face => face.area() > 0.0)
-  expect faces
-    .sum(face => face.area())
-    .is_near(before.pieces.sum(piece => piece.face.area()), case.tolerance * length_of(spans))
-
-  var rng = random.new(seed)
-  for _ in 0..60 {
-    span = rng.choice(spans) else break
-    point = span.at(rng.float()) + offset(edit rng) * (20.0 * case.tolerance)
-    if gap(spans, point) <= 2.0 * case.tolerance { continue }
-
-    was = before.pieces.filter(piece => covers(piece.face, point))
-    now = after.pieces.filter(piece => covers(piece.face, point))
+  expect_filled(after, total_area(before.pieces), spans, case.tolerance)
+  for point in probes_beside([spans], case.tolerance, seed) {
+    (was, now) = (pieces_at(before.pieces, point), pieces_at(after.pieces, point))
     expect now.size == was.size
     if was is [piece] and not is_scrap(piece, least_area) { expect now[0].source == piece.source }
   }
-
-  grouped = after.groups.flat_map(group => group.faces).sorted()
-  expect grouped == List<Size>.filled_by(faces.size, at => at)
 }
 
 test "the random scraps share takers, have none, wait, and go to pieces with holes" {

@@ -3,7 +3,8 @@
 import random { Rng }
 import stars { Face, Fitted, Frame, FrameError, Point, Tiling }
 import ./outlines { outline_of }
-import ./plain { Span, legs, length_of, sides }
+import ./plain { Span, gap, legs, length_of, sides }
+import ./results { expect_each_grouped_once, total_area }
 import ./samples { Family, nudged, offset, sample }
 
 // How a frame's corners are placed. Most are put on the pattern's bends, crossings and lines, or
@@ -114,4 +115,26 @@ fn ring_among(edit rng: Rng, spans: [Span], placing: Placing, reach: F64) -> Lis
 
   corners.sort_by(corner => (corner.y - center.y).atan2(corner.x - center.x))
   if rng.below(2) == 0 { corners } else { corners.reversed() }
+}
+
+// Checks what holds for any pieces that fill a frame of this area, whatever they were cut from. The
+// spans are those that they run along, each of which can be out by the tolerance.
+pub fn expect_filled(fitted: Fitted, area: F64, spans: [Span], tolerance: F64) {
+  expect fitted.pieces.all(piece => piece.face.area() > 0.0)
+  expect total_area(fitted.pieces).is_near(area, tolerance * length_of(spans))
+  expect_each_grouped_once(fitted.groups, fitted.pieces.size)
+}
+
+// Returns random points that are just clear of the spans, and about as many for each set of them. A
+// side can move by the tolerance as it's cut, and again when a flat corner is dropped.
+pub fn probes_beside(sets: [List<Span>], tolerance: F64, seed: u64) -> List<Point> {
+  (choices, all) = (sets.filter(set => not set.is_empty()), sets.flatten())
+  var rng = random.new(seed), probes = List<Point>()
+  for _ in 0..60 {
+    spans = rng.choice(choices) else break
+    point = spans[rng.below(spans.size)].at(rng.float()) + offset(edit rng) * (20.0 * tolerance)
+    if gap(all, point) > 2.0 * tolerance { probes.push(point) }
+  }
+
+  probes
 }

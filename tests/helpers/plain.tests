@@ -1,7 +1,6 @@
 // Slow and obvious geometry, which shares no code with the package.
 
 import stars { Face, Line, Point }
-import ./outlines { at }
 
 pub data Span { from: Point, to: Point }
 

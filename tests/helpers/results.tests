@@ -1,0 +1,31 @@
+// Ways to sum up what the package returns, and checks that hold for all of it.
+
+import stars { Group, Piece, Point }
+import ./plain { covers }
+
+pub fn rounded_area(piece: Piece) -> F64 { piece.face.area().round_to(4) }
+
+pub fn total_area(pieces: [Piece]) -> F64 { pieces.sum(piece => piece.face.area()) }
+
+pub fn pieces_at(pieces: [Piece], point: Point) -> List<Piece> {
+  pieces.filter(piece => covers(piece.face, point))
+}
+
+// Returns each group's area, corners and count, smallest first.
+pub fn cutting_list(groups: [Group]) -> List<(F64, Int, Int)> {
+  groups
+    .map(group => (group.shape.area().round_to(4), group.shape.outline.size, group.count()))
+    .sorted_by(it => it)
+}
+
+// The same without the areas, fewest corners first.
+pub fn corners_and_counts(groups: [Group]) -> List<(Int, Int)> {
+  cutting_list(groups).map(((_, corners, count)) => (corners, count)).sorted()
+}
+
+pub fn counts_of(groups: [Group]) -> List<Int> { groups.map(group => group.count()).sorted() }
+
+pub fn expect_each_grouped_once(groups: [Group], face_count: Size) {
+  expect groups.flat_map(group => group.faces).sorted()
+    == List<Size>.filled_by(face_count, at => at)
+}
