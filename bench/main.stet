@@ -1,6 +1,6 @@
 // Checks that the built package draws an awkward tiling about as fast as a plain grid with as many
-// polygons, and fits a pattern to a frame about as fast as it draws it. Comparing two times keeps
-// the check fair on a slow machine.
+// polygons, fits a pattern to a frame about as fast as it draws it, and joins scraps about as fast
+// as it leaves them. Comparing two times keeps the check fair on a slow machine.
 
 import math { tau }
 import random
@@ -108,7 +108,7 @@ fn time_to_fit(tiling: Tiling, frame: Frame, area: F64) -> Duration {
   Clock.monotonic() - started
 }
 
-// A rectangle of 300.1 by 300.1 has 181,801 pieces, and 1,200 of them are slivers along its edge.
+// Times a fit with this least area, which has to leave `count` pieces and no scraps.
 fn time_to_join(tiling: Tiling, frame: Frame, least_area: F64, count: Int) -> Duration {
   started = Clock.monotonic()
   pieces = stars.fit(tiling, frame, 67.5, least_area: least_area).pieces
@@ -116,6 +116,9 @@ fn time_to_join(tiling: Tiling, frame: Frame, least_area: F64, count: Int) -> Du
   if pieces.any(piece => piece.face.area() < least_area) { panic("no scrap is left") }
   Clock.monotonic() - started
 }
+
+// It has 181,801 pieces, and 1,200 of them are slivers along its edge.
+fn square_with_slivers() -> Frame { Frame.rectangle(300.1, 300.1) }
 
 // A square with a long, thin arm. All but 37 of its 10,037 pieces are scraps, and those in the arm
 // go one round at a time.
@@ -125,8 +128,16 @@ fn square_with_arm() -> Frame {
   Frame { outline: body[..2] + arm + body[2..] }
 }
 
-// Prints how the times compare, and says whether that's fast enough.
-fn report(name: Str, taken: Duration, plain: Duration, max_times: Int) -> Bool {
+// Prints how a job's time compares with a plain one's, and says whether that's fast enough. The
+// plain one is timed before and after, in case the machine gets busier.
+fn keeps_up<E>(
+  name: Str,
+  max_times: Int,
+  time_job: fn() -> Duration fails E,
+  time_plain: fn() -> Duration fails E,
+) -> Bool {
+  (before, taken, after) = (time_plain(), time_job(), time_plain())
+  plain = max(before, after)
   is_slow = taken > plain * max_times
   Console.print("{if is_slow { "TOO SLOW" } else { "ok" }}: {name} took {taken}, against {plain}")
   not is_slow
@@ -142,12 +153,11 @@ fn main() -> u8 {
     ("two faces with many holes", lakes()),
   ]
 
-  var status: u8 = 0
+  var verdicts = List<Bool>()
   for (name, polygons) in tilings {
-    // The grid is timed before and after, in case the machine gets busier.
-    (before, taken, after) =
-      (time_to_draw(grid(0.0)), time_to_draw(polygons), time_to_draw(grid(0.0)))
-    if not report(name, taken, max(before, after), max_times_slower) { status = 1 }
+    verdicts.push(
+      keeps_up(name, max_times_slower, () => time_to_draw(polygons), () => time_to_draw(grid(0.0)))
+    )
   }
 
   for (name, root, area) in [
@@ -156,23 +166,30 @@ fn main() -> u8 {
   ] {
     frame = gear(root)
     tiling = BuiltIn.squares.covering(frame)
-    (before, taken, after) =
-      (time_to_draw_over(tiling), time_to_fit(tiling, frame, area), time_to_draw_over(tiling))
-    if not report(name, taken, max(before, after), max_times_slower_to_fit) { status = 1 }
+    verdicts.push(
+      keeps_up(
+        name,
+        max_times_slower_to_fit,
+        () => time_to_fit(tiling, frame, area),
+        () => time_to_draw_over(tiling),
+      )
+    )
   }
 
   for (name, frame, least_area, cut, left) in [
-    ("joining scraps", Frame.rectangle(300.1, 300.1), 0.01, 181_801, 180_601),
+    ("joining scraps", square_with_slivers(), 0.01, 181_801, 180_601),
     ("joining a chain of scraps", square_with_arm(), 0.1, 10_037, 37),
   ] {
     tiling = BuiltIn.squares.covering(frame)
-    (before, taken, after) = (
-      time_to_join(tiling, frame, 0.0, cut),
-      time_to_join(tiling, frame, least_area, left),
-      time_to_join(tiling, frame, 0.0, cut),
+    verdicts.push(
+      keeps_up(
+        name,
+        max_times_slower_to_join,
+        () => time_to_join(tiling, frame, least_area, left),
+        () => time_to_join(tiling, frame, 0.0, cut),
+      )
     )
-    if not report(name, taken, max(before, after), max_times_slower_to_join) { status = 1 }
   }
 
-  status
+  if verdicts.has(false) { 1 } else { 0 }
 }
