@@ -80,7 +80,7 @@ test "at the default tolerance, the faces are just the enclosed regions" (
   (pattern, tolerance) = pattern_at(none, sample(family, seed))
   spans = legs(pattern.lines)
 
-  // The next two tests cover the other patterns.
+  // The tests that begin "where lines nearly meet" cover the other patterns.
   if not is_clear_cut(spans, tolerance) { return }
 
   regions = enclosed_regions(spans)

@@ -1,5 +1,5 @@
-// Checks that a polygon's shape alone decides its lines, so that its mirror image gets them
-// mirrored.
+// Checks that a copy of a polygon gets the same lines, however it's moved or listed. One that's
+// turned or mirrored gets them turned or mirrored, but only up to the polygon's own symmetry.
 
 import random
 import stars { Line, Pattern, Point, Tiling }

@@ -241,30 +241,6 @@ test "a built-in tiling suits the angles near every round one, at any tolerance"
   }
 }
 
-// A polygon's symmetry may turn its lines, but it doesn't change their lengths.
-fn leg_lengths(outline: [Point], degrees: F64) -> List<F64> {
-  lines = stars.draw_partial(Tiling([copy outline]), degrees).lines
-  legs(lines).map(leg => (leg.to - leg.from).length()).sorted_by(length => length)
-}
-
-test "a polygon's ties are settled the same way however it's turned or listed" (
-  family: Family,
-  seed: u64,
-  turn: u8,
-) {
-  given = each(sample(family, seed), lone_polygons(seed))
-  for outline in Tiling(given.polygons).polygons {
-    shift = Int(turn) % outline.size
-    moved = listed_from(outline, shift).reversed().map(corner => {
-      corner.rotate(Point { x: F64(turn).cos(), y: F64(turn).sin() })
-    })
-
-    (before, after) = (leg_lengths(outline, given.degrees), leg_lengths(moved, given.degrees))
-    expect before.size == after.size
-    for at, length in before { expect length.is_near(after[at], 1e-7) }
-  }
-}
-
 test "the samples have straight lines, ties that steps settle, and ties that they don't" {
   var straight = 0, settled = 0, open = 0
   for seed in 0..40 {
