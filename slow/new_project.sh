@@ -1,5 +1,5 @@
 #!/bin/sh
-# Adds the package to an empty project, and proves and runs the README's example there. A user's
+# Adds the package to an empty project, and proves and runs the README's examples there. A user's
 # project gets none of proofs/, and has to prove again any `proved require` on a `pub` function, so
 # it can fail even though the package's own proofs pass.
 set -eu
@@ -11,22 +11,23 @@ cd "$project"
 
 stet new . tool empty
 stet add "$package" art/stars
-{
-  printf 'must only panic explicitly\nmust terminate\n\n'
-  sed -n '/^```stet$/,/^```$/p' "$package/README.md" | grep -v '^```'
-} > src/main.stet
 
-stet prove --thorough
-stet run src/main.stet > printed.txt
-diff - printed.txt <<END
-cut 24 with 6 corners and area 1143.2
-cut 14 with 3 corners and area 98.8
-cut 12 with 5 corners and area 120.3
-cut 4 with 5 corners and area 237.4
-cut 60 with 8 corners and area 468.6
-cut 204 with 6 corners and area 1248.5
-cut 18 with 13 corners and area 2669.9
-cut 16 with 5 corners and area 255.6
-cut 45 with 16 corners and area 3862.7
-8 lines enclose 2 stars
-END
+# Prints one of the README's code blocks, given its kind and its number among those.
+block() {
+  awk -v fence='```'"$1" -v wanted="$2" '
+    /^```/ { is_inside = $0 == fence && ++count == wanted; next }
+    is_inside
+  ' "$package/README.md"
+}
+
+for example in 1 2; do
+  {
+    printf 'must only panic explicitly\nmust terminate\n\n'
+    block stet "$example"
+  } > src/main.stet
+
+  stet prove --thorough
+  stet run > printed.txt
+  [ -s printed.txt ]
+  block text "$example" | diff - printed.txt
+done
