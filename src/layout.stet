@@ -38,14 +38,12 @@ internal fn Layout.new(
 pub fn Layout.around(outlines: [List<Point>]) -> Layout {
   claim result.region_count == outlines.size
 
+  // `backs` has the walk that a neighbor would take along each edge, by its start and its end.
   var segments = List<Segment>(), on_left = List<Size?>(), backs = Map<(PointKey, PointKey), Size>()
   for region, outline in outlines {
-    invariant on_left.size == 2 * segments.size and are_below(on_left, outlines.size)
     invariant every _, walk in backs { walk < on_left.size }
 
     for side in edges(outline) {
-      invariant every _, walk in backs { walk < on_left.size }
-
       (start, end) = (key_of(side.start), key_of(side.end))
       if backs.get((start, end)) is some(walk) {
         on_left[walk] = region

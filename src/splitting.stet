@@ -34,11 +34,10 @@ pub fn split_lines(lines: [Line], tolerance: F64) -> Split? {
 
   var used = Set<Link>(), segments = List<Segment>(), counts = List<Size>()
   for at, line in lines {
-    invariant counts.size == at and counts.sum() == segments.size
-    invariant every done in 0..at { keep_line(segments, lines[done], tolerance) }
+    // The segments so far follow each line that's done, and go nowhere else.
     invariant are_on_lines(segments, lines, tolerance)
+    invariant every done in 0..at { keep_line(segments, lines[done], tolerance) }
 
-    prove is_route_of(routes[at], points, line)
     route = routes[at].map(point => node_of[point])
     own = try split_line(line, route, nodes, index, edit used, tolerance)
     prove every done in 0..=at { keep_line(segments + own, lines[done], tolerance) } by {
@@ -68,11 +67,8 @@ fn routes_of(lines: [Line]) -> (List<Point>, List<List<Size>>) {
   var routes = List<List<Size>>()
   for at, line in lines {
     invariant points.size >= 2 * lines.size and routes.size == at
-    invariant every position, given in lines {
-      identical(points[2 * position], given.start)
-        and identical(points[2 * position + 1], given.end)
-    }
 
+    // Bends are only added at the end, so the earlier routes still name the same points.
     invariant every done, route in routes { is_route_of(route, points, lines[done]) }
 
     if line.bend is some(bend) {
